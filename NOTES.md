@@ -1,0 +1,37 @@
+# Notes
+
+## Open questions about the spec
+- **Who gets the first tie?** The brief doesn't say. The farmer chooses when opening a side, by naming that customer first.
+- **What is a "combined rank"?** We add the cut's places in the two rankings, and the lowest sum wins. So 1st + 3rd ties with 2nd + 2nd, and the tie can go against the compromise.
+- **When is a sheet beyond change?** The brief lets any change of ranking clear both approvals, but a butcher can't uncut a side. So a customer can change their mind even after both have approved, until the farmer locks the sheet.
+- **What becomes of a section with no common choice?** Nobody overrules a customer, so the sheet can't be approved until one of them accepts another cut. The farmer can help by offering a new one.
+- **Are rankings secret?** Not from the other customer, who needs them to settle a disagreement. A customer who accepts only one cut therefore gets it or blocks the sheet.
+
+## Rules that always hold
+Who may see and do what:
+- A visitor can only sign in, join or reset a password.
+- A customer sees only the sides that they share. There they rank cuts, approve the sheet and write messages.
+- A farmer sees every side. Only a farmer changes the cut list, or opens, edits, locks or removes a side.
+- An admin is a farmer who also gives out roles.
+- Nobody ranks or approves for someone else, not even a farmer.
+- Only farmers see email addresses.
+
+The cutting sheet:
+- A side is shared by two different customers, who stay the same.
+- A section is cut only one way, and never in a way that either customer didn't accept.
+- Each section gets the cut that both accept with the best combined rank.
+- Ties favor the two customers in turn, going down the sheet. A section with no tie doesn't use up a turn.
+- A section with no common choice is pointed out, and gets no cut.
+- A ranking has only cuts that its section offers, each once.
+
+Approving:
+- Any change of ranking clears both approvals. So does any change to the side's sections.
+- An approval of an outdated sheet is refused, even if the rankings have since been changed back.
+- Nobody approves a sheet until every section has a cut.
+- The butcher gets only a sheet that both customers have approved.
+- A locked side is never changed or removed.
+
+## Other rules
+- Anyone can join, and has nothing to see until a farmer gives them a side.
+- A side keeps the cut list that it was opened with, until a farmer brings it up to date.
+- A butcher date that has passed locks nothing. The side is shown as overdue.
