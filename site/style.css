@@ -9,6 +9,12 @@
   --paper: light-dark(#f7f0e4, #262019);
 }
 
+/* Each style of cut has the same color wherever it's shown. */
+.style-steaks { --style-color: light-dark(#a63324, #f0907f) }
+.style-roasts { --style-color: light-dark(#8a5a0b, #e3b25c) }
+.style-ground { --style-color: light-dark(#3c6382, #8db7d8) }
+.style-other { --style-color: light-dark(#5c6642, #b3bf92) }
+
 .account-link { display: flex; align-items: center; gap: .5rem; color: inherit; text-decoration: none }
 .short-form { max-width: 30rem }
 

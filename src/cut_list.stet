@@ -1,7 +1,10 @@
 // The farm's cut list, which each new side starts from. Only farmers can call these.
-import server/backend { Staff }
+import calls { Edit, Seen }
+import server/backend { Staff, Tx }
 import ../share/cuts { Section }
-import ./state { State }
+import ./state { CutListEntry, State }
+
+const max_sections = 30
 
 pub data ListedSection { key id: Text, section: Section }
 
@@ -12,3 +15,46 @@ pub fn in_order(db: State) -> List<ListedSection> {
 }
 
 export query sections(_farmer: Staff, db: State) -> List<ListedSection> { in_order(db) }
+
+export mutation add(_farmer: Staff, edit db: State, edit tx: Tx, section: Section) {
+  if db.cut_list.size() >= max_sections {
+    fail calls.invalid("A cut list can have up to {max_sections} sections.")
+  }
+
+  id = tx.new_id()
+  check_names(db, id, section)
+  last_position = db.cut_list.all().values().map(entry => entry.position).max() else 0
+  db.cut_list.insert(id, CutListEntry { position: last_position + 1, section })
+}
+
+export mutation update(_farmer: Staff, edit db: State, id: Text, change: Edit<Section>) -> Section {
+  saved = find(db, id)
+  section = change.over(saved.section)
+  check_names(db, id, section)
+  db.cut_list.put(id, CutListEntry { ..saved, section })
+  section
+}
+
+export mutation remove(_farmer: Staff, edit db: State, seen: Seen<ListedSection>) {
+  id = seen.value.id
+  seen.check_unchanged(ListedSection { id, section: find(db, id).section })
+  db.cut_list.remove(id)
+}
+
+fn find(db: State, id: Str) -> CutListEntry {
+  db.cut_list.get(id) else fail calls.not_found("That section has been removed.")
+}
+
+// A butcher goes by names alone, so each has to mean one thing.
+fn check_names(db: State, id: Str, section: Section) {
+  if in_order(db)
+      .any(other => other.id != id and cuts.is_same_name(other.section.name, section.name)) {
+    fail calls.invalid("You already have a section with that name.", field: "name")
+  }
+
+  for index, cut in section.cuts {
+    if section.cuts[..index].any(earlier => cuts.is_same_name(earlier.name, cut.name)) {
+      fail calls.invalid("“{cut.name}” is listed twice. Give each cut its own name.")
+    }
+  }
+}

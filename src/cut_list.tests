@@ -1,5 +1,6 @@
-import test_tabs
+import test_tabs { css }
 import server/scenarios
+import ../share/cuts { Cut, Name }
 import ./account { joined, signed_in }
 import ./main { play }
 
@@ -9,5 +10,62 @@ test "a new farm's cut list is empty, and only for farmers" with test_tabs {
   play(() => {
     expect signed_in("admin").open_tab("/cut-list").is_visible("Your cut list is empty")
     expect joined("ann").send(Server.cut_list.sections()) fails e and e.kind is :forbidden
+  })
+}
+
+pub fn section_with(name: Name, cut_names: [Name]) -> Section {
+  Section {
+    name,
+    pounds: 20,
+    cuts: List.filled_by(cut_names.size, id => Cut { id, name: cut_names[id] }),
+  }
+}
+
+test "a farmer adds, edits and removes a section" with test_tabs {
+  play(() => {
+    tab = signed_in("admin").open_tab("/cut-list")
+    tab.click("Add a section")
+    tab.type("Section", "Rib")
+    tab.type("Pounds per side", "21")
+    tab.type("Name of cut 1", "Ribeyes")
+    tab.click("Add a cut")
+    tab.type("Name of cut 2", "Prime rib")
+    tab.click("Save")
+    expect tab.texts(css(".offered .badge")) == ["Ribeyes", "Prime rib"]
+    expect tab.is_visible("About 21 lb")
+
+    tab.click("Edit Rib")
+    tab.click("Remove cut 1")
+    tab.click("Save")
+    expect tab.texts(css(".offered .badge")) == ["Prime rib"]
+
+    tab.click("Remove Rib")
+    tab.click("Remove")
+    expect tab.is_visible("Your cut list is empty")
+  })
+}
+
+test "two sections can't share a name, and nor can two cuts of a section" {
+  play(() => {
+    farmer = signed_in("admin")
+    farmer.send(Server.cut_list.add(section_with("Rib", ["Steaks"])))
+    expect farmer.send(Server.cut_list.add(section_with(" RIB", ["Ground"]))) fails e
+      and e.message == "You already have a section with that name."
+    expect farmer.send(Server.cut_list.add(section_with("Loin", ["Ground", "ground"]))) fails e
+      and e.message.contains("“ground” is listed twice")
+  })
+}
+
+test "a section isn't edited or removed from a screen that's out of date" {
+  play(() => {
+    farmer = signed_in("admin")
+    farmer.send(Server.cut_list.add(section_with("Rib", ["Steaks"])))
+    seen = copy farmer.send(Server.cut_list.sections())[0]
+    change = Server.cut_list.update(seen.id, Edit.of(seen.section, section_with("Rib", ["Roast"])))
+    _ = farmer.send(change)
+    late = Server.cut_list.update(seen.id, Edit.of(seen.section, section_with("Rib", ["Ground"])))
+    expect farmer.send(late) fails e and e.code == "changed_elsewhere"
+    expect farmer.send(Server.cut_list.remove(Seen.of(seen))) fails e
+      and e.code == "changed_elsewhere"
   })
 }

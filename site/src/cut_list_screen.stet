@@ -1,14 +1,70 @@
 // The farmer's list of sections, and the ways that each can be cut.
-import ../../src/cut_list
+import calls
+import icons { Icon }
+import widgets/dialog
+import ../../src/cut_list { ListedSection }
 import ./layout { Shell }
+import ./section_form { EditSectionDialog, NewSectionDialog }
 
 view CutListScreen() at "/cut-list" in Shell {
   live sections = await Server.cut_list.sections()
+  var is_adding = false
+  var editing_id: Text? = none
 
   <title>"Cut list"</title>
-  <h1>"Cut list"</h1>
+  <header>
+    <hgroup>
+      <h1>"Cut list"</h1>
+      <p>
+        "The sections of a side, and the ways you offer to cut each. Every new side starts from this."
+      </p>
+    </hgroup>
+    <button class.primary={not @sections.is_empty()} on.click={@is_adding = true}>
+      <Icon name={icons.plus}/>"Add a section"
+    </button>
+  </header>
   if @sections.is_empty() { <p class="empty">"Your cut list is empty"</p> }
   <ul class="list">
-    for listed in @sections { <li>{listed.section.name}</li> }
+    for listed in @sections {
+      <li><SectionRow listed={listed} on.edit={@editing_id = listed.id}/></li>
+    }
   </ul>
+  if @is_adding { <NewSectionDialog on.close={@is_adding = false}/> }
+  if @sections.first_where(it => it.id == @editing_id) is some(listed) {
+    <EditSectionDialog key={listed.id} listed={listed} on.close={@editing_id = none}/>
+  }
+}
+
+view SectionRow(listed: ListedSection, on.edit) {
+  live section = listed.section
+  live decision = calls.deciding_on(listed)
+
+  fn remove() {
+    detail = "Sides that are already open will keep it."
+    if await dialog.confirm(
+      "Remove {@section.name}?",
+      detail: detail,
+      accept: "Remove",
+      is_destructive: true,
+    ) {
+      await Server.cut_list.remove(@decision.seen)
+    }
+  }
+
+  <div class="listed-section">
+    <div><h2>{@section.name}</h2><small class="muted">"About {@section.pounds} lb"</small></div>
+    <div class="row offered">
+      for cut in @section.cuts {
+        <span class="badge style-{cut.style.name}">{cut.name}</span>
+      }
+    </div>
+    <div class="row tools">
+      <button class="ghost icon" aria-label="Edit {@section.name}" on.click={on.edit()}>
+        <Icon name={icons.pencil}/>
+      </button>
+      <button class="ghost icon" aria-label="Remove {@section.name}" on.click={await remove()}>
+        <Icon name={icons.trash}/>
+      </button>
+    </div>
+  </div>
 }
