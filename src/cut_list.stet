@@ -2,6 +2,7 @@
 import calls { Edit, Seen }
 import server/backend { Staff, Tx }
 import ../share/cuts { Section }
+import ./standard_cuts
 import ./state { CutListEntry, State }
 
 const max_sections = 30
@@ -39,6 +40,26 @@ export mutation remove(_farmer: Staff, edit db: State, seen: Seen<ListedSection>
   id = seen.value.id
   seen.check_unchanged(ListedSection { id, section: find(db, id).section })
   db.cut_list.remove(id)
+}
+
+// Puts a section just before another, or else last. The order matters, since ties are shared out
+// going down the sheet.
+export mutation move(_farmer: Staff, edit db: State, id: Text, before_id: Text?) {
+  var ids = in_order(db).map(listed => listed.id).filter(other => other != id)
+  ids.insert(ids.find_where(other => other == before_id) else ids.size, id)
+  for position, section_id in ids {
+    db.cut_list.put(section_id, CutListEntry { ..find(db, section_id), position })
+  }
+}
+
+export mutation load_standard(_farmer: Staff, edit db: State, edit tx: Tx) {
+  if db.cut_list.size() > 0 {
+    fail calls.invalid("Your cut list already has sections in it.")
+  }
+
+  for position, section in standard_cuts.sections {
+    db.cut_list.insert(tx.new_id(), CutListEntry { position, section })
+  }
 }
 
 fn find(db: State, id: Str) -> CutListEntry {

@@ -69,3 +69,33 @@ test "a section isn't edited or removed from a screen that's out of date" {
       and e.code == "changed_elsewhere"
   })
 }
+
+test "the standard list is loaded once, and can be put in another order" with test_tabs {
+  play(() => {
+    farmer = signed_in("admin")
+    tab = farmer.open_tab("/cut-list")
+    tab.click("Use the standard list")
+    expect tab.has_text(css("main"), "About 210 lb of beef from each side.")
+    expect farmer.send(Server.cut_list.load_standard()) fails e and e.kind is :invalid
+
+    tab.click("Move Chuck")
+    tab.press("down")
+    tab.press("enter")
+    tab.reload()
+    expect tab.texts(css("li h2"))[..3] == ["Rib", "Chuck", "Short loin"]
+    expect tab.count(css("li h2")) == 9
+  })
+}
+
+test "a new section goes last, until the list is full" {
+  play(() => {
+    farmer = signed_in("admin")
+    for number in 1..=30 {
+      farmer.send(Server.cut_list.add(section_with("{number}", ["Ground"])))
+    }
+
+    expect farmer.send(Server.cut_list.sections()).last()?.section.name == "30"
+    expect farmer.send(Server.cut_list.add(section_with("31", ["Ground"]))) fails e
+      and e.message == "A cut list can have up to 30 sections."
+  })
+}

@@ -1,6 +1,7 @@
 // The farmer's list of sections, and the ways that each can be cut.
 import calls
 import icons { Icon }
+import extra/sortable { Sortable }
 import widgets/dialog
 import ../../src/cut_list { ListedSection }
 import ./layout { Shell }
@@ -23,16 +24,56 @@ view CutListScreen() at "/cut-list" in Shell {
       <Icon name={icons.plus}/>"Add a section"
     </button>
   </header>
-  if @sections.is_empty() { <p class="empty">"Your cut list is empty"</p> }
-  <ul class="list">
-    for listed in @sections {
-      <li><SectionRow listed={listed} on.edit={@editing_id = listed.id}/></li>
-    }
-  </ul>
+  if @sections.is_empty() {
+    <EmptyList/>
+  } else {
+    <SectionList sections={@sections} on.edit={@editing_id = value}/>
+  }
   if @is_adding { <NewSectionDialog on.close={@is_adding = false}/> }
   if @sections.first_where(it => it.id == @editing_id) is some(listed) {
     <EditSectionDialog key={listed.id} listed={listed} on.close={@editing_id = none}/>
   }
+}
+
+view EmptyList() {
+  <div class="empty">
+    <Icon name={icons.slice}/>
+    <h2>"Your cut list is empty"</h2>
+    <p>"Start with the nine usual sections, and change whatever your butcher does differently."</p>
+    <button class="primary" on.click={await Server.cut_list.load_standard()}>
+      "Use the standard list"
+    </button>
+  </div>
+}
+
+view SectionList(sections: List<ListedSection>, on.edit: Text) {
+  // A row stays where it was dropped while its move is being saved.
+  live shown = {
+    var rows = copy sections
+    for call in Server.cut_list.move.pending {
+      from = rows.find_where(row => row.id == call.args.id) else continue
+      moved = rows.remove(from)
+      rows.insert(rows.find_where(row => row.id == call.args.before_id) else rows.size, moved)
+    }
+
+    rows
+  }
+
+  <Sortable
+    items={@shown}
+    id={listed => listed.id}
+    name={listed => listed.section.name}
+    label="Sections"
+    by_handle_only
+    on.move={Server.cut_list.move(value.id, value.before)}
+  >
+    view row(listed) {
+      <SectionRow listed={listed} on.edit={on.edit(listed.id)}/>
+    }
+  </Sortable>
+  <p class="muted">
+    "About {sections.sum(listed => Int(listed.section.pounds))} lb of beef from each side. Drag the sections into the order your butcher likes."
+  </p>
 }
 
 view SectionRow(listed: ListedSection, on.edit) {
