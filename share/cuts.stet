@@ -46,6 +46,13 @@ pub data Section {
 
 pub fn Section.cut_named(self, name: Str) -> Cut? { @cuts.first_where(cut => cut.name == name) }
 
+pub fn Section.offers(self, name: Str) -> Bool { @cuts.any(cut => cut.name == name) }
+
+// Whether a ranking has only this section's cuts, each once.
+pub fn Section.allows(self, ranking: [Text]) -> Bool {
+  ranking.all(name => @offers(name) and ranking.count(other => other == name) == 1)
+}
+
 // People would take two names for the same thing if they differ only in capitals or spaces.
 pub fn is_same_name(one: Str, another: Str) -> Bool {
   unicode.name_key(one) == unicode.name_key(another)

@@ -1,10 +1,13 @@
 // What the server saves, and the rules that it follows. Rows are held in memory, and each change is
 // synced to a log on disk before the reply is sent.
 import server/members
+import server/private_rows { Private }
 import server/saved_state
 import server/store
 import ../share/cuts { Section }
 import ./roles { Role }
+import ./side { Side }
+import ./side_rules
 
 // A form shows the message that follows each `where`.
 pub type UserName = Text
@@ -13,10 +16,23 @@ pub type UserName = Text
 // A section of the farm's cut list. Those with lower positions come first.
 pub data CutListEntry { position: Int, section: Section }
 
+pub data SideIndexes { customer: store.Index<Text> }
+
+pub SideIndexes is store.Indexes<Text, Private<Side>> {
+  fn add_keys(edit self, _id: Text, stored: Private<Side>) {
+    customer_ids = stored.read_for_index(@customer).customer_ids
+    @customer.add(customer_ids.first)
+    @customer.add(customer_ids.second)
+  }
+}
+
 pub type State {
   // By user id. Show these to others, and not email addresses.
   pub names: store.Table<Text, UserName> = store.Table(),
   pub cut_list: store.Table<Text, CutListEntry> = store.Table(),  // by section id
+
+  // By id, which is also the row's owner. access.stet says who may look inside.
+  pub sides: store.Table<Text, Private<Side>, store.InMemory, SideIndexes> = store.Table(),
 }
 
 pub State is store.Tables
@@ -42,7 +58,7 @@ pub State is saved_state.Stored {
   // This runs after every change, whichever mutation, job or sign-up made it. If a rule is broken,
   // nothing is saved. Each `proved require` has `stet prove` show that no change can break it.
   fn rules(before: State, after: State, edit tx: saved_state.Tx) {
-    State { names, cut_list } = after
+    State { names, cut_list, sides } = after
     is_farmer = tx.role >= Role.farmer.rank()
 
     only_own_name = names.all_changes(before.names, (member_id, _, _) => member_id == tx.user_id)
@@ -51,5 +67,76 @@ pub State is saved_state.Stored {
     is_same_list = cut_list.all_changes(before.cut_list, (_, _, _) => false)
     kept_cut_list = tx.keeps_rule("only a farmer changes the cut list", is_same_list or is_farmer)
     proved require kept_cut_list
+
+    is_customers_change = sides.all_changes(before.sides, (_, old_row, new_row) => {
+      old_row is some(was)
+        and new_row is some(now)
+        and side_rules.keeps_farmers_parts(inside(was), inside(now))
+    })
+
+    tx.guard_rule(
+      "only a farmer opens, edits, locks or removes a side",
+      is_customers_change or is_farmer,
+    )
+
+    ranking_rules(before, after, edit tx)
+    approval_rules(before, after, edit tx)
+    locking_rules(before, after, edit tx)
   }
+}
+
+fn ranking_rules(before: State, after: State, edit tx: saved_state.Tx) {
+  start_blank = after.sides.all_changes(before.sides, (_, old_row, new_row) => {
+    (none, some(opened)) = (old_row, new_row) else return true
+    side_rules.starts_blank(inside(opened))
+  })
+
+  kept_blank = tx.keeps_rule("a new side has no rankings or approvals", start_blank)
+  proved require kept_blank
+
+  same_customers = all_edits(before, after, (was, now) => now.customer_ids == was.customer_ids)
+  kept_customers = tx.keeps_rule("a side keeps its two customers", same_customers)
+  proved require kept_customers
+
+  own_rankings =
+    all_edits(before, after, (was, now) => side_rules.rankings_are_own(was, now, tx.user_id))
+  tx.guard_rule("nobody ranks for someone else", own_rankings)
+}
+
+fn approval_rules(before: State, after: State, edit tx: saved_state.Tx) {
+  are_cleared = all_edits(before, after, side_rules.change_clears_approvals)
+  kept_cleared = tx.keeps_rule("any change to a sheet clears both approvals", are_cleared)
+  proved require kept_cleared
+
+  are_own =
+    all_edits(before, after, (was, now) => side_rules.approvals_are_own(was, now, tx.user_id))
+  kept_own = tx.keeps_rule("nobody approves for someone else", are_own)
+  proved require kept_own
+
+  are_complete = all_edits(before, after, side_rules.approved_only_if_complete)
+  kept_complete = tx.keeps_rule("only a complete sheet is approved", are_complete)
+  proved require kept_complete
+}
+
+fn locking_rules(before: State, after: State, edit tx: saved_state.Tx) {
+  are_approved = all_edits(before, after, (_, now) => now.locked_at is none or now.is_approved())
+  kept_approved = tx.keeps_rule("only a sheet that both approve is locked", are_approved)
+  proved require kept_approved
+
+  stay_locked = after.sides.all_old_rows(before.sides, row => inside(row).locked_at is none)
+  kept_locked = tx.keeps_rule("a locked side is never changed or removed", stay_locked)
+  proved require kept_locked
+}
+
+// Whether `holds` is true of each side that a change edits, as it was and as it is now.
+fn all_edits(before: State, after: State, holds: fn(Side, Side) -> Bool) -> Bool {
+  after.sides.all_changes(before.sides, (_, old_row, new_row) => {
+    (some(was), some(now)) = (old_row, new_row) else return true
+    holds(inside(was), inside(now))
+  })
+}
+
+// The claim in main.stet lets only the rules call this.
+fn inside(stored: Private<Side>) -> read Side {
+  stored.read(private_rows.read_as(stored.owner)) else never
 }

@@ -1,8 +1,15 @@
 // These tests break each rule in `State.rules` on purpose. The mutations never do, so nothing else
 // would notice if a rule were weakened or removed.
+import time
 import ../share/cuts { Cut }
+import ../share/seats { Pair }
+import ./side { Details, Line }
 
-const rib = Section { name: "Rib", pounds: 20, cuts: [Cut { id: 1, name: "Steaks" }] }
+const rib = Section {
+  name: "Rib",
+  pounds: 20,
+  cuts: [Cut { id: 1, name: "Steaks" }, Cut { id: 2, name: "Roast" }],
+}
 
 // Returns the rule that `user_id` would break by making this edit. Fay is the farmer.
 fn broken_rule(before: State, user_id: Str, make_edit: fn(edit State)) -> Text? {
@@ -24,4 +31,107 @@ test "only a farmer changes the cut list" {
   expect broken_rule(State {}, "fay", db => db.cut_list.put("rib", entry)) is none
   expect broken_rule(State {}, "ann", db => db.cut_list.put("rib", entry))
     == "only a farmer changes the cut list"
+}
+
+// ## Sides
+
+const noon = Moment.epoch() + 12h
+
+fn blank_side() -> Side {
+  Side {
+    details: Details { title: "Steer 1", butcher_date: time.date(noon) },
+    customer_ids: Pair { first: "ann", second: "bo" },
+    lines: [Line { section_id: "rib", section: rib }],
+  }
+}
+
+fn agreed_side() -> Side {
+  rankings: Pair<List<Text>> = Pair { first: ["Steaks"], second: ["Steaks"] }
+  Side { ..blank_side(), lines: [Line { section_id: "rib", section: rib, rankings }] }
+}
+
+fn approved_side() -> Side {
+  Side { ..agreed_side(), approvals: Pair { first: noon, second: noon } }
+}
+
+fn state_with(saved: Side) -> State {
+  var db = State {}
+  db.sides.insert("1", Private("1", saved))
+  db
+}
+
+fn broken_by_opening(opened: Side, user_id: Str) -> Text? {
+  broken_rule(State {}, user_id, db => db.sides.insert("1", Private("1", opened)))
+}
+
+fn broken_by_edit(saved: Side, user_id: Str, make_edit: fn(edit Side)) -> Text? {
+  var edited = copy saved
+  make_edit(edit edited)
+  broken_rule(state_with(saved), user_id, db => db.sides.put("1", Private("1", edited)))
+}
+
+fn ann_accepts_roast(edit saved: Side) {
+  saved.lines[0] = Line {
+    ..saved.lines[0],
+    rankings: Pair { first: ["Steaks", "Roast"], second: ["Steaks"] },
+  }
+
+  saved.revision += 1
+}
+
+test "only a farmer opens, edits, locks or removes a side" {
+  rule = "only a farmer opens, edits, locks or removes a side"
+  expect broken_by_opening(blank_side(), "fay") is none
+  expect broken_by_opening(blank_side(), "ann") == rule
+  expect broken_by_edit(blank_side(), "ann", it => { it.details.title = "Mine" }) == rule
+  expect broken_by_edit(blank_side(), "ann", it => it.lines.clear()) == rule
+  expect broken_by_edit(approved_side(), "ann", it => { it.locked_at = noon }) == rule
+  expect broken_rule(state_with(blank_side()), "ann", db => db.sides.remove("1")) == rule
+}
+
+test "a side starts blank, and keeps its two customers" {
+  expect broken_by_opening(agreed_side(), "fay") == "a new side has no rankings or approvals"
+  expect broken_by_edit(blank_side(), "fay", it => { it.customer_ids.second = "cy" })
+    == "a side keeps its two customers"
+}
+
+test "nobody ranks for someone else" {
+  expect broken_by_edit(agreed_side(), "ann", ann_accepts_roast) is none
+  expect broken_by_edit(agreed_side(), each("bo", "fay"), ann_accepts_roast)
+    == "nobody ranks for someone else"
+}
+
+test "any change to a sheet clears both approvals, and takes a new revision" {
+  rule = "any change to a sheet clears both approvals"
+  expect broken_by_edit(approved_side(), "ann", it => {
+    ann_accepts_roast(edit it)
+    it.approvals.first = none
+  }) == rule
+
+  expect broken_by_edit(agreed_side(), "ann", it => {
+    ann_accepts_roast(edit it)
+    it.revision = 1
+  }) == rule
+}
+
+test "a customer approves only for themselves, and only a complete sheet" {
+  expect broken_by_edit(agreed_side(), "bo", it => { it.approvals.second = noon }) is none
+  expect broken_by_edit(agreed_side(), each("ann", "fay"), it => { it.approvals.second = noon })
+    == "nobody approves for someone else"
+  expect broken_by_edit(blank_side(), "ann", it => { it.approvals.first = noon })
+    == "only a complete sheet is approved"
+}
+
+test "only a sheet that both approve is locked" {
+  half_approved = Side { ..agreed_side(), approvals: Pair { first: noon, second: none } }
+  expect broken_by_edit(approved_side(), "fay", it => { it.locked_at = noon }) is none
+  expect broken_by_edit(half_approved, "fay", it => { it.locked_at = noon })
+    == "only a sheet that both approve is locked"
+}
+
+test "a locked side is never changed or removed" {
+  rule = "a locked side is never changed or removed"
+  locked = Side { ..approved_side(), locked_at: noon }
+  expect broken_by_edit(locked, "fay", it => { it.locked_at = none }) == rule
+  expect broken_rule(state_with(locked), "fay", db => db.sides.remove("1")) == rule
 }

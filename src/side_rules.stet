@@ -1,0 +1,46 @@
+// How a saved side may change. `State.rules` applies these to every change, whatever made it.
+import ../share/seats { Seat }
+import ./side { Side, no_approvals }
+
+pub fn starts_blank(opened: Side) -> Bool {
+  opened.approvals == no_approvals
+    and opened.locked_at is none
+    and opened.lines.all(line => line.rankings.first.is_empty() and line.rankings.second.is_empty())
+}
+
+// A revision is never used twice, so it tells an outdated sheet from the current one.
+pub fn change_clears_approvals(before: Side, after: Side) -> Bool {
+  if after.lines == before.lines { return after.revision == before.revision }
+  after.approvals == no_approvals and after.revision > before.revision
+}
+
+pub fn approvals_are_own(before: Side, after: Side, user_id: Str) -> Bool {
+  (not gains_approval(before, after, :first) or after.customer_ids.first == user_id)
+    and (not gains_approval(before, after, :second) or after.customer_ids.second == user_id)
+}
+
+pub fn approved_only_if_complete(before: Side, after: Side) -> Bool {
+  after.is_complete()
+    or not (gains_approval(before, after, :first) or gains_approval(before, after, :second))
+}
+
+fn gains_approval(before: Side, after: Side, seat: Seat) -> Bool {
+  after.approvals.at(seat) is not none and after.approvals.at(seat) != before.approvals.at(seat)
+}
+
+// All that anyone else can do to a customer's ranking is stop offering some of its cuts.
+pub fn rankings_are_own(before: Side, after: Side, user_id: Str) -> Bool {
+  other_seats = Seat.all.filter(seat => after.customer_ids.at(seat) != user_id)
+  other_seats.all(seat => after.lines.all(line => {
+    earlier = before.lines.first_where(it => it.section_id == line.section_id)
+      else return line.rankings.at(seat).is_empty()
+    line.rankings.at(seat) == earlier.rankings.at(seat).filter(cut => line.section.offers(cut))
+  }))
+}
+
+// Whether the parts that a farmer decides are as they were.
+pub fn keeps_farmers_parts(before: Side, after: Side) -> Bool {
+  after.details == before.details
+    and after.locked_at == before.locked_at
+    and after.lines.map(line => line.section) == before.lines.map(line => line.section)
+}
