@@ -9,6 +9,8 @@
   --paper: light-dark(#f7f0e4, #262019);
 }
 
+h2 { font-family: var(--font-heading); margin-block: 0 }
+
 /* Each style of cut has the same color wherever it's shown. */
 .style-steaks { --style-color: light-dark(#a63324, #f0907f) }
 .style-roasts { --style-color: light-dark(#8a5a0b, #e3b25c) }

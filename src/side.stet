@@ -2,6 +2,7 @@
 import time
 import ../share/cuts { Name, Note, Section }
 import ../share/seats { Pair, Seat }
+import ../share/stage { Stage }
 import ./matching { Outcome, Ranking }
 
 pub data Details { title: Name, butcher: Note = "", butcher_date: time.Date }
@@ -39,4 +40,11 @@ pub fn Side.is_complete(self) -> Bool {
 
 pub fn Side.is_approved(self) -> Bool {
   @approvals.first is not none and @approvals.second is not none
+}
+
+pub fn Side.stage(self) -> Stage {
+  if @locked_at is not none { return :locked }
+  if @is_approved() { return :approved }
+  if @is_complete() { return :approving }
+  if @outcomes().has(:no_common_cut) { :disputed } else { :ranking }
 }

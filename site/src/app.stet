@@ -2,10 +2,11 @@
 // import that file here.
 import calls { CallError }
 import site
-import ./layout { Layout }
 import ./account_screen
 import ./cut_list_screen
 import ./home_screen
+import ./layout { Layout }
+import ./new_side_screen
 import ./people_screen
 import ./reset_screens
 import ./sign_in { SignInForm }

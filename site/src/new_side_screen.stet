@@ -1,0 +1,68 @@
+// Where a farmer pairs two customers on a side.
+import router
+import text_search
+import time
+import widgets/combobox { Option, SearchableSelect }
+import ../../share/cuts { Name, Note }
+import ../../src/cut_list
+import ../../src/farm
+import ../../src/people { Person }
+import ../../src/side { Details }
+import ./layout { Field, Shell }
+
+view NewSideScreen() at "/sides/new" in Shell {
+  live everyone = await Server.people.list()
+  live sections = await Server.cut_list.sections()
+
+  fn open(title: Name, butcher: Note, butcher_date: time.Date, first_id: Text, second_id: Text) {
+    id = await Server.farm.open_side(Details { title, butcher, butcher_date }, first_id, second_id)
+    router.push("/sides/{id}")
+  }
+
+  <title>"Open a side"</title>
+  <h1>"Open a side"</h1>
+  if @sections.is_empty() {
+    <p class="alert warning">
+      <span>
+        "There's nothing to rank yet. " <a href="/cut-list">"Write your cut list first."</a>
+      </span>
+    </p>
+  }
+  <form class="card short-form" on.submit={await open(form)}>
+    <Field label="Name of the side" name="title" placeholder="Steer 214, left side" required/>
+    <CustomerField label="First customer" name="first_id" everyone={@everyone}/>
+    <CustomerField label="Second customer" name="second_id" everyone={@everyone}/>
+    <small class="muted">
+      "The sheet's first tie favors the first customer, and then they take turns. Someone missing? "
+      <a href="/people">"Invite them."</a>
+    </small>
+    <Field label="Butcher date" name="butcher_date" type="date" required/>
+    <Field label="Butcher (optional)" name="butcher"/>
+    <footer>
+      <button type="button" on.click={router.push("/")}>"Cancel"</button>
+      <button class="primary">"Open this side"</button>
+    </footer>
+  </form>
+}
+
+view CustomerField(label: Str, name: HtmlName, everyone: List<Person>) {
+  var search = ""
+  live options = everyone
+    .filter(person => not person.is_disabled)
+    .map(person => Option { value: person.id, label: "{person.name} ({person.email})" })
+    .filter(option => text_search.contains(option.label, @search))
+
+  <div>
+    <label>
+      {label}
+      <SearchableSelect
+        name={name}
+        options={@options}
+        mode={:auto_highlight}
+        placeholder="Search by name or email"
+        on.search={@search = value}
+        required
+      />
+    </label>
+  </div>
+}

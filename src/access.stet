@@ -1,0 +1,32 @@
+// Who may see a side. Queries and mutations get their rows from these functions, since nothing else
+// can look inside one.
+import server/backend { User }
+import server/private_rows { Private }
+import ./roles { Role }
+import ./side { Side }
+import ./state { State }
+
+pub fn is_farmer(user: User) -> Bool { user.role >= Role.farmer.rank() }
+
+// Returns none if the user may not see this side.
+pub fn read_side(user: User, stored: Private<Side>) -> Side? {
+  claim if result is some(shown) {
+    user.role >= Role.farmer.rank()
+      or user.id == shown.customer_ids.first
+      or user.id == shown.customer_ids.second
+  }
+
+  saved = try stored.read(private_rows.read_as(stored.owner))
+  if is_farmer(user) or saved.seat_of(user.id) is not none { saved } else { none }
+}
+
+// Every side that the user may see, with its id.
+pub fn visible_sides(db: State, user: User) -> List<(Text, Side)> {
+  rows = if is_farmer(user) {
+    db.sides.all().to_list()
+  } else {
+    db.sides.all_with_key(it => it.customer, user.id).to_list()
+  }
+
+  rows.filter_map(((id, stored)) => (id, try read_side(user, stored)))
+}

@@ -1,0 +1,58 @@
+// What only a farmer can do to a side.
+import calls
+import time
+import server/backend { Staff, Tx }
+import server/private_rows { Private }
+import ../share/seats { Pair }
+import ./cut_list
+import ./side { Details, Line, Side }
+import ./state { State }
+
+// Returns the new side's id. Its first tie favors the first customer.
+export mutation open_side(
+  _farmer: Staff,
+  edit db: State,
+  edit tx: Tx,
+  details: Details,
+  first_id: Text,
+  second_id: Text,
+) -> Text {
+  check_not_past(details.butcher_date, tx.now)
+  check_can_share(tx, first_id, field: "first_id")
+  check_can_share(tx, second_id, field: "second_id")
+  if first_id == second_id {
+    fail calls.invalid("Choose two different customers.", field: "second_id")
+  }
+
+  opened = Side {
+    details,
+    customer_ids: Pair { first: first_id, second: second_id },
+    lines: blank_lines(db),
+  }
+
+  id = tx.new_id()
+  db.sides.insert(id, Private(id, opened))
+  id
+}
+
+fn blank_lines(db: State) -> List<Line> {
+  sections = cut_list.in_order(db)
+  if sections.is_empty() {
+    fail calls.invalid("Add some sections to your cut list first.")
+  }
+
+  sections.map(listed => Line { section_id: listed.id, section: listed.section })
+}
+
+fn check_can_share(tx: Tx, member_id: Str, field: Str) {
+  if tx.members.get(member_id)?.disabled != false {
+    fail calls.invalid("That account has been removed or disabled.", field: field)
+  }
+}
+
+// The server doesn't know the farm's time zone, so a day has passed once it's over everywhere.
+fn check_not_past(day: time.Date, now: Moment) {
+  if day < time.date(now - 12h) {
+    fail calls.invalid("That date has already passed.", field: "butcher_date")
+  }
+}

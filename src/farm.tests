@@ -1,0 +1,78 @@
+import test_tabs { css, wait }
+import server/scenarios
+import ./account { joined, signed_in }
+import ./main { play }
+import ./people { id_of, invited }
+import ./scene { Scene, details }
+import ./sides
+
+with scenarios
+
+test "a farmer opens a side, and only its two customers get it" with test_tabs {
+  play(() => {
+    (here, cy) = (Scene(), joined("cy"))
+    expect cy.open_tab("/").is_visible("You don't have a side yet")
+    tab = here.farmer.open_tab("/")
+    tab.click("Open a side")
+    tab.type("Name of the side", "Heifer 7")
+    tab.type("First customer", "cy")
+    tab.press("enter")
+    tab.type("Second customer", "bo")
+    tab.press("enter")
+    tab.type("Butcher date", "2027-02-27")
+    tab.click("Open this side")
+    expect tab.is_visible("That date has already passed.")
+    tab.type("Butcher date", "2027-03-01")
+    tab.click("Open this side")
+
+    expect cy.send(Server.sides.list()).map(it => it.my_seat) == [some(:first)]
+    expect here.ann.open_tab("/").texts(css(".side-card h2")) == ["Steer 1"]
+    expect here.bo.open_tab("/").texts(css(".side-card .muted"))
+      == ["Shared with cy · To be cut Mar 1, 2027", "Shared with ann · To be cut Mar 15, 2027"]
+  })
+}
+
+test "a side needs a cut list, and two different people who can sign in" {
+  play(() => {
+    (farmer, (_, ann_id), (_, bo_id)) = (signed_in("admin"), invited("ann"), invited("bo"))
+    steer = details("Steer 1")
+    expect farmer.send(Server.farm.open_side(steer, ann_id, bo_id)) fails e
+      and e.message == "Add some sections to your cut list first."
+    farmer.send(Server.cut_list.load_standard())
+    expect farmer.send(Server.farm.open_side(steer, ann_id, ann_id)) fails e
+      and e.message == "Choose two different customers."
+    farmer.send(Server.people.set_disabled(bo_id, true))
+    for missing_id in [bo_id, "nobody"] {
+      expect farmer.send(Server.farm.open_side(steer, ann_id, missing_id)) fails e
+        and e.message == "That account has been removed or disabled."
+    }
+  })
+}
+
+test "an invitation can't be deleted once its person has a side" {
+  play(() => {
+    here = Scene()
+    here.farmer.send(Server.people.invite("cy", "cy@example.com", :customer))
+    cy_id = id_of(here.farmer, "cy")
+    _ = here.farmer.send(Server.farm.open_side(details("Steer 2"), here.ann_id, cy_id))
+    expect here.farmer.send(Server.people.withdraw(cy_id)) fails e
+      and e.message.contains("They share a side")
+  })
+}
+
+test "a side is overdue from the day after its butcher date" with test_tabs {
+  play(() => {
+    here = Scene()
+    _ = here.farmer.send(
+      Server.farm.open_side(details("Steer 2", "2027-03-01"), here.bo_id, here.ann_id)
+    )
+    tab = here.farmer.open_tab("/")
+    expect tab.texts(css("tbody td:nth-child(3)")) == ["Mar 1, 2027", "Mar 15, 2027"]
+    tab.close()
+    wait(24h)
+    expect here.farmer.open_tab("/").texts(css("tbody td")) == [
+      "Steer 2", "bo and ann", "Mar 1, 2027 (overdue)", "0 of 3 settled", "Being ranked",
+      "Steer 1", "ann and bo", "Mar 15, 2027", "0 of 3 settled", "Being ranked",
+    ]
+  })
+}

@@ -1,0 +1,51 @@
+// What the page is told about where a side stands.
+import server/backend { User }
+import ../share/seats { Pair, Seat }
+import ../share/stage { Stage }
+import ./account
+import ./side { Details, Side }
+import ./state { State }
+
+pub data Customer { name: Text, unranked_count: Int, approved_at: Moment? }
+
+// `my_seat` is none for a farmer who isn't one of this side's customers.
+pub data Summary {
+  key id: Text,
+  details: Details,
+  customers: Pair<Customer>,
+  my_seat: Seat?,
+  stage: Stage,
+  section_count: Int,
+  settled_count: Int,
+  disputed_sections: List<Text>,
+}
+
+pub fn Summary.new(db: State, user: User, id: Str, saved: Side) -> Summary {
+  outcomes = saved.outcomes()
+  var disputed_sections = List<Text>()
+  for index, outcome in outcomes {
+    if outcome is :no_common_cut { disputed_sections.push(saved.lines[index].section.name) }
+  }
+
+  Summary {
+    id,
+    details: saved.details,
+    customers: Pair {
+      first: customer_at(db, saved, :first),
+      second: customer_at(db, saved, :second),
+    },
+    my_seat: saved.seat_of(user.id),
+    stage: saved.stage(),
+    section_count: outcomes.size,
+    settled_count: outcomes.count(outcome => outcome is :chosen(_)),
+    disputed_sections,
+  }
+}
+
+fn customer_at(db: State, saved: Side, seat: Seat) -> Customer {
+  Customer {
+    name: account.name_of(db, saved.customer_ids.at(seat)),
+    unranked_count: saved.lines.count(line => line.rankings.at(seat).is_empty()),
+    approved_at: saved.approvals.at(seat),
+  }
+}
