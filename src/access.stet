@@ -1,7 +1,9 @@
 // Who may see a side. Queries and mutations get their rows from these functions, since nothing else
 // can look inside one.
+import calls
 import server/backend { User }
 import server/private_rows { Private }
+import ../share/seats { Seat }
 import ./roles { Role }
 import ./side { Side }
 import ./state { State }
@@ -18,6 +20,17 @@ pub fn read_side(user: User, stored: Private<Side>) -> Side? {
 
   saved = try stored.read(private_rows.read_as(stored.owner))
   if is_farmer(user) or saved.seat_of(user.id) is not none { saved } else { none }
+}
+
+// A stranger gets the same answer whether or not the side exists.
+pub fn visible_side(db: State, user: User, id: Str) -> Side {
+  if db.sides.get(id) is some(stored) and read_side(user, stored) is some(saved) { return saved }
+  fail calls.not_found("That side has been removed, or isn't yours.")
+}
+
+pub fn own_seat(user: User, saved: Side) -> Seat {
+  saved.seat_of(user.id)
+    else fail calls.forbidden("Only this side's two customers can rank cuts or approve.")
 }
 
 // Every side that the user may see, with its id.

@@ -1,15 +1,18 @@
 import server/access_test { Customer }
-import server/scenarios { anonymous }
+import server/scenarios { TestClient, anonymous }
 import server/two_worlds
+import ../share/cuts { Name }
 import ./account { joined, signed_in }
+import ./farm
 import ./main { play }
 import ./people { invited }
+import ./scene { Scene, details }
 
 // This fails if a user can see or change what's another's, or use what's only for farmers. It finds
 // each export by itself. What the app is meant to share is listed here.
 test "each route keeps users apart" with scenarios {
   set_time_limit(5m)
-  access_test.run(play, set_up_users, [
+  access_test.run(play_with_cut_list, set_up_users, [
     :shared("/_calls/account/join"),
     :shared("/_calls/reset/*"),
   ])
@@ -30,24 +33,58 @@ test "only farmers can tell what a customer's email address is" with scenarios {
   })
 }
 
+test "another side's customer can't tell how Ann ranks her cuts" with scenarios {
+  set_time_limit(5m)
+  two_worlds.run(play, worlds => {
+    (here, (cy, cy_id)) = (Scene(), invited("cy"))
+    _ = here.farmer.send(Server.farm.open_side(details("Steer 2"), here.ann_id, cy_id))
+    (steaks, roast) = (
+      here.ranking_call(here.ann, "Rib", ["Steaks"]),
+      here.ranking_call(here.ann, "Rib", ["Roast"]),
+    )
+    _ = worlds.secretly_either(
+      owner: here.ann,
+      outsiders: [cy, anonymous()],
+      () => here.ann.post_call(steaks),
+      () => here.ann.post_call(roast),
+    )
+  })
+}
+
 // List what a lower role may use after `except`, so that a route that's added later is refused too.
 const only_for_admins = """
   /_calls/people/* except /_calls/people/list /_calls/people/invite /_calls/people/withdraw
   /_calls/people/set_disabled
   """
 
+fn play_with_cut_list(steps: fn()) {
+  play(() => {
+    scene.add_sections(signed_in("admin"))
+    steps()
+  })
+}
+
 // This is called for each of two users, on one server. If the test can't make an export work, it
 // prints a line to add here, and a release waits for that.
 fn set_up_users(name: Str) -> Customer {
-  (user, signed_out, admin) = (joined(name), joined("old-{name}"), signed_in("admin"))
+  (signed_out, admin) = (joined("old-{name}"), signed_in("admin"))
   expect signed_out.post("/_calls/sign_out", "").status() == 204
   ((clerk, _), (leaver, leaver_id)) =
     (invited("clerk-{name}", :farmer), invited("left-{name}", :farmer))
   Customer {
-    people: [user],
+    people: pair_with_a_side(admin, name),
     staff: [copy admin, copy clerk],  // They may see every user's data.
     staff_only: ["/_calls/people/*", "/_calls/cut_list/*", "/_calls/farm/*"],
     refused: [(signed_out, "/_calls/account/my_name"), (clerk, only_for_admins)],
     leavers: [(leaver, admin.new_call(Server.people.set_disabled(leaver_id, true)))],
   }
+}
+
+fn pair_with_a_side(farmer: TestClient, name: Str) -> List<TestClient> {
+  ((ann, ann_id), (bo, bo_id)) = (invited(name), invited("partner-{name}"))
+  title = Name.of("Steer for {name}") else panic("that's short enough")
+  side_id = farmer.send(Server.farm.open_side(details(title), ann_id, bo_id))
+  here = Scene { farmer, ann, bo, ann_id, bo_id, side_id }
+  here.rank(ann, "Rib", ["Steaks"])
+  [ann, bo]
 }

@@ -1,6 +1,10 @@
 // What a side's customers can call. Farmers can call the queries too.
 import server/backend { User }
+import server/private_rows { Private }
 import ./access
+import ./agreement
+import ./matching { Ranking }
+import ./sheet { Sheet }
 import ./state { State }
 import ./summary { Summary }
 
@@ -10,4 +14,23 @@ export query list(user: User, db: State) -> List<Summary> {
     .map(((id, saved)) => Summary(db, user, id, saved))
     .sorted_by(it => it.details.butcher_date)
   by_date.filter(it => it.stage != :locked) + by_date.filter(it => it.stage == :locked).reversed()
+}
+
+export query get(user: User, db: State, id: Text) -> Sheet {
+  saved = access.visible_side(db, user, id)
+  Sheet(saved, Summary(db, user, id, saved))
+}
+
+export mutation rank(
+  user: User,
+  edit db: State,
+  id: Text,
+  section_id: Text,
+  was: Ranking,
+  ranking: Ranking,
+) {
+  var saved = access.visible_side(db, user, id)
+  seat = access.own_seat(user, saved)
+  agreement.rank(edit saved, seat, section_id, was, ranking)
+  db.sides.put(id, Private(id, saved))
 }

@@ -28,6 +28,8 @@ view NewSideScreen() at "/sides/new" in Shell {
       </span>
     </p>
   }
+
+  // allow(unchecked-edit): This only adds a side, and the people are just its choices.
   <form class="card short-form" on.submit={await open(form)}>
     <Field label="Name of the side" name="title" placeholder="Steer 214, left side" required/>
     <CustomerField label="First customer" name="first_id" everyone={@everyone}/>

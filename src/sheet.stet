@@ -1,0 +1,30 @@
+// A side's proposed cutting sheet, as the page gets it.
+import ../share/cuts { Section }
+import ../share/seats { Pair }
+import ./matching { Outcome, Ranking }
+import ./side { Side }
+import ./summary { Summary }
+
+pub data SheetLine {
+  key section_id: Text,
+  section: Section,
+  rankings: Pair<Ranking>,
+  outcome: Outcome,
+}
+
+pub data Sheet { side: Summary, revision: Int, lines: List<SheetLine> }
+
+pub fn Sheet.new(saved: Side, take overview: Summary) -> Sheet {
+  var lines = List<SheetLine>()
+  for index, outcome in saved.outcomes() {
+    line = saved.lines[index]
+    lines.push(SheetLine {
+      section_id: line.section_id,
+      section: line.section,
+      rankings: line.rankings,
+      outcome,
+    })
+  }
+
+  Sheet { side: overview, revision: saved.revision, lines }
+}
