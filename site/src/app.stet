@@ -9,6 +9,7 @@ import ./layout { Layout }
 import ./new_side_screen
 import ./people_screen
 import ./reset_screens
+import ./side_screen
 import ./sign_in { SignInForm }
 
 // The page's settings, which an ordinary app leaves as they are.
