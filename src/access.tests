@@ -85,6 +85,14 @@ fn pair_with_a_side(farmer: TestClient, name: Str) -> List<TestClient> {
   title = Name.of("Steer for {name}") else panic("that's short enough")
   side_id = farmer.send(Server.farm.open_side(details(title), ann_id, bo_id))
   here = Scene { farmer, ann, bo, ann_id, bo_id, side_id }
-  here.rank(ann, "Rib", ["Steaks"])
+
+  // The test's own requests may have changed the cut list by now.
+  for line in here.sheet().lines {
+    offered = line.section.cuts.map(cut => Text(cut.name))
+    here.rank(ann, line.section.name, offered)
+    here.rank(bo, line.section.name, offered)
+  }
+
+  here.approve(ann)
   [ann, bo]
 }

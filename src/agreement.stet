@@ -6,6 +6,12 @@ import ./side { Line, Side, no_approvals }
 
 // Replaces one customer's ranking of one section. `was` is the ranking that their screen showed.
 pub fn rank(edit saved: Side, seat: Seat, section_id: Str, was: Ranking, ranking: Ranking) {
+  claim if saved.lines == old saved.lines {
+    saved == old saved
+  } else {
+    saved.approvals.first is none and saved.approvals.second is none
+  }
+
   check_unlocked(saved)
   index = saved.lines.find_where(line => line.section_id == section_id)
     else fail calls.invalid("The farm has taken that section off this side.")
@@ -26,6 +32,33 @@ pub fn rank(edit saved: Side, seat: Seat, section_id: Str, was: Ranking, ranking
   var lines = copy saved.lines
   lines[index] = Line { ..saved.lines[index], rankings }
   revise(edit saved, lines)
+}
+
+// `revision` is that of the sheet which the customer read.
+pub fn approve(edit saved: Side, seat: Seat, revision: Int, now: Moment) {
+  claim succeeds
+    == (saved.locked_at is none and revision == old saved.revision and saved.is_complete())
+  claim if succeeds { saved.approvals.at(seat) is not none } else { saved == old saved }
+  claim saved.approvals.at(seat.other()) == (old saved).approvals.at(seat.other())
+
+  check_unlocked(saved)
+  check_current(saved, revision)
+  if not saved.is_complete() {
+    fail calls.invalid("Every section needs a cut that you both accept before you can approve.")
+  }
+
+  if saved.approvals.at(seat) is none { saved.approvals.set(seat, now) }
+}
+
+pub fn withdraw_approval(edit saved: Side, seat: Seat) {
+  check_unlocked(saved)
+  saved.approvals.set(seat, none)
+}
+
+fn check_current(saved: Side, revision: Int) {
+  if revision != saved.revision {
+    fail calls.invalid("The sheet has changed since you saw it. Read it again before you decide.")
+  }
 }
 
 fn revise(edit saved: Side, take lines: List<Line>) {

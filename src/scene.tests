@@ -1,5 +1,5 @@
 // The farm that most scenes start from. Ann and Bo share a side that has three sections.
-import calls { ExportCall }
+import calls { ExportCall, Seen }
 import time
 import server/scenarios { TestClient }
 import ../share/cuts { Cut, Name, Section }
@@ -8,7 +8,7 @@ import ./cut_list
 import ./farm
 import ./matching { Ranking }
 import ./people { invited }
-import ./sheet { Sheet }
+import ./sheet { Sheet, Version }
 import ./side { Details }
 import ./sides
 
@@ -70,4 +70,33 @@ pub fn Scene.ranking_call(
 
 pub fn Scene.rank(self, customer: TestClient, section: Str, ranking: Ranking) {
   customer.send(@ranking_call(customer, section, ranking))
+}
+
+// Chuck is a tie, which gives Ann her roast. Rib is another, which gives Bo his steaks. All that
+// they both accept for the round is ground.
+pub fn Scene.rank_everything(self) {
+  @rank(@ann, "Chuck", ["Roast", "Ground"])
+  @rank(@bo, "Chuck", ["Ground", "Roast"])
+  @rank(@ann, "Rib", ["Roast", "Steaks"])
+  @rank(@bo, "Rib", ["Steaks", "Roast"])
+  @rank(@ann, "Round", ["Steaks", "Roast", "Ground"])
+  @rank(@bo, "Round", ["Ground"])
+}
+
+pub fn Scene.seen(self) -> Seen<Version> {
+  Seen.of(Version { side_id: @side_id, revision: @sheet().revision })
+}
+
+pub fn Scene.approve(self, customer: TestClient) { customer.send(Server.sides.approve(@seen())) }
+
+pub fn Scene.reach_agreement(self) {
+  @rank_everything()
+  @approve(@ann)
+  @approve(@bo)
+}
+
+// The names of those who have approved.
+pub fn Scene.approvers(self) -> List<Text> {
+  customers = @sheet().side.customers
+  [customers.first, customers.second].filter(it => it.approved_at is not none).map(it => it.name)
 }

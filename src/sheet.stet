@@ -12,6 +12,9 @@ pub data SheetLine {
   outcome: Outcome,
 }
 
+// What a decision about a sheet is made on.
+pub data Version { side_id: Text, revision: Int }
+
 pub data Sheet { side: Summary, revision: Int, lines: List<SheetLine> }
 
 pub fn Sheet.new(saved: Side, take overview: Summary) -> Sheet {

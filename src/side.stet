@@ -35,6 +35,10 @@ pub fn Side.outcomes(self) -> List<Outcome> { matching.propose(@lines.map(line =
 
 // Whether every section has a cut that both accept.
 pub fn Side.is_complete(self) -> Bool {
+  claim result == every line in @lines {
+    any cut in line.rankings.second { line.rankings.first.has(cut) }
+  }
+
   @lines.all(line => line.rankings.first.any(cut => line.rankings.second.has(cut)))
 }
 

@@ -1,10 +1,11 @@
 // What a side's customers can call. Farmers can call the queries too.
-import server/backend { User }
+import calls { Seen }
+import server/backend { Tx, User }
 import server/private_rows { Private }
 import ./access
 import ./agreement
 import ./matching { Ranking }
-import ./sheet { Sheet }
+import ./sheet { Sheet, Version }
 import ./state { State }
 import ./summary { Summary }
 
@@ -32,5 +33,20 @@ export mutation rank(
   var saved = access.visible_side(db, user, id)
   seat = access.own_seat(user, saved)
   agreement.rank(edit saved, seat, section_id, was, ranking)
+  db.sides.put(id, Private(id, saved))
+}
+
+export mutation approve(user: User, edit db: State, edit tx: Tx, seen: Seen<Version>) {
+  id = seen.value.side_id
+  var saved = access.visible_side(db, user, id)
+  seat = access.own_seat(user, saved)
+  agreement.approve(edit saved, seat, seen.value.revision, tx.now)
+  db.sides.put(id, Private(id, saved))
+}
+
+export mutation withdraw_approval(user: User, edit db: State, id: Text) {
+  var saved = access.visible_side(db, user, id)
+  seat = access.own_seat(user, saved)
+  agreement.withdraw_approval(edit saved, seat)
   db.sides.put(id, Private(id, saved))
 }

@@ -1,5 +1,6 @@
 // These call the server directly, as anyone could.
-import server/scenarios { anonymous }
+import tasks
+import server/scenarios { anonymous, kill, start }
 import ./account { joined }
 import ./main { play }
 import ./scene { Scene }
@@ -43,5 +44,115 @@ test "a stranger can't see or rank a side, and a farmer can't rank it" {
     expect stranger.send(Server.sides.get(here.side_id)) fails e and e.kind is :not_found
     expect stranger.send(ranking) fails e and e.kind is :not_found
     expect here.farmer.send(ranking) fails e and e.kind is :forbidden
+  })
+}
+
+// ## Approving
+
+test "any change of ranking clears both approvals, even if the cuts stay the same" {
+  play(() => {
+    here = Scene()
+    here.reach_agreement()
+    expect here.sheet().side.stage is :approved
+    here.rank(here.ann, "Round", ["Roast", "Steaks", "Ground"])
+    expect here.approvers().is_empty() and here.sheet().side.stage is :approving
+  })
+}
+
+test "sending the same ranking again isn't a change" {
+  play(() => {
+    here = Scene()
+    here.reach_agreement()
+    here.rank(here.bo, "Round", ["Ground"])
+    expect here.approvers() == ["ann", "bo"]
+  })
+}
+
+test "an approval of an outdated sheet is refused, even if the ranking was changed back" {
+  play(() => {
+    here = Scene()
+    here.rank_everything()
+    outdated = Server.sides.approve(here.seen())
+    here.rank(here.bo, "Round", ["Roast"])
+    expect here.ann.send(outdated) fails e and e.message.contains("has changed since you saw it")
+    here.rank(here.bo, "Round", ["Ground"])
+    expect here.ann.send(outdated) fails e and e.message.contains("has changed since you saw it")
+    expect here.approvers().is_empty()
+  })
+}
+
+test "a sheet can't be approved while a section is unranked or disputed" {
+  play(() => {
+    here = Scene()
+    here.rank_everything()
+    here.rank(here.ann, "Round", [])
+    expect here.approve(here.bo) fails e and e.message.contains("Every section needs a cut")
+    here.rank(here.ann, "Round", ["Roast"])
+    expect here.approve(here.bo) fails e and e.message.contains("Every section needs a cut")
+  })
+}
+
+test "only a side's customers approve, and each withdraws just their own approval" {
+  play(() => {
+    (here, stranger) = (Scene(), joined("mal"))
+    here.reach_agreement()
+    for call in [Server.sides.approve(here.seen()), Server.sides.withdraw_approval(here.side_id)] {
+      expect stranger.send(call) fails e and e.kind is :not_found
+      expect here.farmer.send(call) fails e and e.kind is :forbidden
+    }
+
+    here.bo.send(Server.sides.withdraw_approval(here.side_id))
+    expect here.approvers() == ["ann"]
+  })
+}
+
+// ## At the same time, and through failures
+
+test "an approval that races a change of ranking never survives it" {
+  play(() => simulate(only: [], () => {
+    here = Scene()
+    here.rank_everything()
+    racers = [
+      (copy here.ann, Server.sides.approve(here.seen())),
+      (copy here.bo, here.ranking_call(here.bo, "Round", ["Roast"])),
+    ]
+    replies = tasks.map_index(2, i => racers[i].0.post_call(racers[i].1))
+    expect replies[1].status() == 200 and here.approvers().is_empty()
+  }))
+}
+
+test "two customers can rank one section at once, and then approve at once" {
+  play(() => simulate(only: [], () => {
+    here = Scene()
+    here.rank_everything()
+    both = [copy here.ann, copy here.bo]
+    _ = tasks.map_index(2, i => both[i].post_call(here.ranking_call(both[i], "Rib", ["Roast"])))
+    rankings = here.sheet().lines[1].rankings
+    expect rankings.first == ["Roast"] and rankings.second == ["Roast"]
+
+    approval = Server.sides.approve(here.seen())
+    _ = tasks.map_index(2, i => both[i].post_call(approval))
+    expect here.approvers() == ["ann", "bo"]
+  }))
+}
+
+test "an approved sheet is the same after a restart" {
+  play(() => {
+    here = Scene()
+    here.reach_agreement()
+    before = here.sheet()
+    kill()
+    start([])
+    expect here.sheet() == before
+  })
+}
+
+test "a crash never leaves a new ranking under the old approvals" {
+  play(() => {
+    here = Scene()
+    here.reach_agreement()
+    change = here.ranking_call(here.bo, "Round", ["Roast"])
+    _ = simulate(() => here.bo.post_call(change))
+    expect (here.sheet().lines[2].rankings.second == ["Roast"]) == here.approvers().is_empty()
   })
 }
