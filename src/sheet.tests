@@ -56,3 +56,89 @@ test "quick clicks on a bad network are all saved, once each and in order" {
     expect here.sheet().revision == 4
   })
 }
+
+test "the sheet shows each cut, where each customer ranked it, and who won each tie" {
+  play(() => {
+    here = Scene()
+    here.rank_everything()
+    tab = here.bo.open_tab(here.address())
+    expect tab.texts(css("th")) == ["Section", "Cut", "ann", "You"]
+    expect tab.texts(css("td:nth-child(2) .cell > *"))
+      == ["Roast", "3 lb each", "Steaks", "1 in thick", "Ground", "1 lb packs"]
+    expect tab.texts(css("td:nth-child(3) .cell > *"))
+      == ["1st choice", "Won the tie", "2nd choice", "3rd choice"]
+    expect tab.texts(css("td:nth-child(4) .cell > *"))
+      == ["2nd choice", "1st choice", "Won the tie", "1st choice"]
+  })
+}
+
+test "an unfinished sheet says what it's waiting for, and offers no approval" {
+  play(() => {
+    here = Scene()
+    here.rank_everything()
+    here.rank(here.bo, "Rib", [])
+    expect here.bo.open_tab("/").is_visible("You have 1 section left to rank.")
+    tab = here.ann.open_tab(here.address())
+    expect tab.is_visible("Waiting for bo to finish ranking.")
+    tab.click("Drop Ground for Round")
+    tab.click("Review the sheet")
+    expect tab.texts(css(".cut")) == ["Roast", "Waiting for bo's ranking", "No common choice"]
+    expect tab.texts(css(".approvals small")) == ["Not approved", "1 section to rank"]
+    expect tab.is_visible("No common choice for Round.")
+      and not tab.is_visible("Approve this sheet")
+
+    overview = here.farmer.open_tab("/")
+    expect overview.is_visible("1 of 3 settled")
+      and overview.texts(css(".stats dd")) == ["0", "1", "0", "0"]
+  })
+}
+
+test "a customer approves, withdraws, and is asked before a change clears an approval" {
+  play(() => {
+    here = Scene()
+    here.rank_everything()
+    here.approve(here.bo)
+    expect here.bo.open_tab("/").is_visible("Waiting for ann to approve.")
+    tab = here.ann.open_tab(here.address())
+    tab.click("Approve this sheet")
+    expect here.approvers() == ["ann", "bo"] and tab.is_visible("Approved by both")
+    tab.click("Withdraw approval")
+    expect tab.is_visible("The sheet is ready for your approval.")
+
+    tab.click("Rank your cuts")
+    tab.click("Accept Steaks for Chuck")
+    tab.click("Cancel")
+    expect here.approvers() == ["bo"]
+    tab.click("Accept Steaks for Chuck")
+    tab.click("Change it")
+    expect here.approvers().is_empty()
+  })
+}
+
+test "Approve is refused once if the sheet has changed under the reader" {
+  play(() => {
+    here = Scene()
+    here.rank_everything()
+    tab = here.ann.open_tab(here.address())
+    here.rank(here.bo, "Round", ["Roast"])
+    wait(2s)
+    tab.click("Approve this sheet")
+    expect tab.has_text(css("body"), "has changed since") and here.approvers().is_empty()
+    tab.click("Approve this sheet")
+    expect here.approvers() == ["ann"]
+  })
+}
+
+test "a slow approval that's overtaken by a change is refused, and says why" {
+  play(() => {
+    here = Scene()
+    here.rank_everything()
+    tab = here.ann.open_tab(here.address())
+    tab.set_network(:late_request(2s))
+    tab.click("Approve this sheet")
+    here.rank(here.bo, "Round", ["Roast"])
+    wait(10s)
+    expect tab.has_text(css("body"), "The sheet has changed since you saw it.")
+    expect here.approvers().is_empty()
+  })
+}

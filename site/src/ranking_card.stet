@@ -1,6 +1,7 @@
 // Where a customer ranks one section's cuts, beside the other customer's ranking and the result.
 import icons { Icon }
 import extra/sortable { Sortable }
+import widgets/dialog
 import ../../share/cuts { Cut }
 import ../../share/seats { Seat }
 import ../../src/sheet { SheetLine }
@@ -17,7 +18,19 @@ pub view RankingCard(side: Summary, line: SheetLine, seat: Seat) {
   )
   live mine: List<Text> = @unsaved?.args.ranking else line.rankings.at(seat)
 
-  action save(ranking: List<Text>) { Server.sides.rank(side.id, line.section_id, @mine, ranking) }
+  action save(ranking: List<Text>) {
+    skip if running
+
+    was = copy @mine
+    if Server.sides.rank.pending.is_empty() and has_approval(side) {
+      detail = "This clears the approvals, so you'll both need to approve the new sheet."
+      if not await dialog.confirm("Change your ranking?", detail: detail, accept: "Change it") {
+        return
+      }
+    }
+
+    Server.sides.rank(side.id, line.section_id, was, ranking)
+  }
 
   <article
     class="card ranking-card"
@@ -39,6 +52,10 @@ pub view RankingCard(side: Summary, line: SheetLine, seat: Seat) {
     </div>
     <Result side={side} line={line} seat={seat}/>
   </article>
+}
+
+fn has_approval(side: Summary) -> Bool {
+  Seat.all.any(seat => side.customers.at(seat).approved_at is not none)
 }
 
 view RankingEditor(section: cuts.Section, ranking: List<Text>, on.change: List<Text>) {

@@ -1,14 +1,28 @@
 // One side, for its two customers and for farmers.
+import widgets/tabs
 import ../../share/seats { Seat }
 import ../../src/sheet { Sheet }
 import ../../src/sides
+import ./approvals { ApprovalBar, ApprovalList }
 import ./layout { Shell }
 import ./ranking_card { RankingCard }
-import ./status { ButcherDate }
+import ./sheet_table { SheetTable }
+import ./status { ButcherDate, StageBadge }
 
-view SideScreen(id: Text) at "/sides/{id}" in Shell {
+table Tab | label: Str {
+  ranking | "Rank your cuts"
+  sheet   | "Cutting sheet"
+}
+
+view SideScreen(id: Text, edit show: Tab? = none) at "/sides/{id}" in Shell {
   live proposal = await Server.sides.get(id)
   live side = @proposal.side
+  live active_seat = if @side.stage is :locked { none } else { @side.my_seat }
+  live offered = Tab.all.filter(it => it != :ranking or @active_seat is not none)
+
+  // This is a var so that ranking the last section doesn't switch tabs under the customer.
+  var opening_tab = if @side.stage is :ranking | :disputed { Tab.ranking } else { Tab.sheet }
+  live current = @offered.first_where(it => it == (@show else @opening_tab)) else Tab.sheet
 
   <title>{@side.details.title}</title>
   <header>
@@ -17,7 +31,34 @@ view SideScreen(id: Text) at "/sides/{id}" in Shell {
       <p>"{status.who_shares(@side)} · To be cut " <ButcherDate side={@side}/></p>
     </hgroup>
   </header>
-  if @side.my_seat is some(seat) { <Rankings proposal={@proposal} seat={seat}/> }
+  <div class="side">
+    <Standing proposal={@proposal}/>
+    <div class="work">
+      <tabs.Tabs
+        id="side"
+        aria-label="This side"
+        items={@offered}
+        selected={@current}
+        on.select={@show = value}
+      >
+        view label(item) { {item.label} }
+      </tabs.Tabs>
+      <tabs.Panel id="side" class="stack">
+        match @current {
+          :ranking => if @active_seat is some(seat) { <Rankings proposal={@proposal} seat={seat}/> }
+          :sheet => <ProposedSheet proposal={@proposal} seat={@active_seat}/>
+        }
+      </tabs.Panel>
+    </div>
+  </div>
+}
+
+view Standing(proposal: Sheet) {
+  <aside class="card stack" aria-label="Where this side stands">
+    <div><StageBadge stage={proposal.side.stage}/></div>
+    <p class="next-step" role="status">{status.next_step(proposal.side)}</p>
+    <ApprovalList side={proposal.side}/>
+  </aside>
 }
 
 view Rankings(proposal: Sheet, seat: Seat) {
@@ -27,4 +68,16 @@ view Rankings(proposal: Sheet, seat: Seat) {
   for line in proposal.lines {
     <RankingCard side={proposal.side} line={line} seat={seat}/>
   }
+  <div class="action-bar">
+    <p>"That's every section. See what the two of you would get."</p>
+    <a class="button primary" href="/sides/{proposal.side.id}?show=sheet">"Review the sheet"</a>
+  </div>
+}
+
+view ProposedSheet(proposal: Sheet, seat: Seat?) {
+  <p class="muted">
+    "Each section gets the cut that both accept with the best combined rank. Ties go to each customer in turn, starting with {proposal.side.customers.first.name}."
+  </p>
+  <SheetTable proposal={proposal}/>
+  if seat is some(mine) { <ApprovalBar proposal={proposal} seat={mine}/> }
 }
