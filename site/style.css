@@ -39,3 +39,7 @@ h2 { font-family: var(--font-heading); margin-block: 0 }
 .sign-in-again > .row { order: -1 }
 .sign-in-again::backdrop { background: var(--background) }
 fieldset[name=code] { display: contents }
+
+@media print {
+  .shell > header { display: none }
+}

@@ -55,6 +55,19 @@ pub fn withdraw_approval(edit saved: Side, seat: Seat) {
   saved.approvals.set(seat, none)
 }
 
+// `revision` is that of the sheet which the farmer read.
+pub fn lock(edit saved: Side, revision: Int, now: Moment) {
+  claim if succeeds { revision == old saved.revision }
+
+  check_unlocked(saved)
+  check_current(saved, revision)
+  if not saved.is_approved() {
+    fail calls.invalid("Both customers have to approve the sheet first.")
+  }
+
+  saved.locked_at = now
+}
+
 fn check_current(saved: Side, revision: Int) {
   if revision != saved.revision {
     fail calls.invalid("The sheet has changed since you saw it. Read it again before you decide.")

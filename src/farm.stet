@@ -1,12 +1,17 @@
 // What only a farmer can do to a side.
-import calls
+import calls { Seen }
 import time
-import server/backend { Staff, Tx }
+import server/backend { Staff, Tx, User }
 import server/private_rows { Private }
 import ../share/seats { Pair }
+import ./access
+import ./agreement
 import ./cut_list
+import ./final_sheet { FinalSheet }
+import ./sheet { Version }
 import ./side { Details, Line, Side }
 import ./state { State }
+import ./summary { Summary }
 
 // Returns the new side's id. Its first tie favors the first customer.
 export mutation open_side(
@@ -33,6 +38,23 @@ export mutation open_side(
   id = tx.new_id()
   db.sides.insert(id, Private(id, opened))
   id
+}
+
+export query butcher_sheet(farmer: Staff, db: State, id: Text) -> FinalSheet {
+  user = User.of_staff(farmer)
+  saved = access.visible_side(db, user, id)
+  FinalSheet {
+    side: Summary(db, user, id, saved),
+    revision: saved.revision,
+    orders: final_sheet.orders(saved),
+  }
+}
+
+export mutation lock(farmer: Staff, edit db: State, edit tx: Tx, seen: Seen<Version>) {
+  id = seen.value.side_id
+  var saved = access.visible_side(db, User.of_staff(farmer), id)
+  agreement.lock(edit saved, seen.value.revision, tx.now)
+  db.sides.put(id, Private(id, saved))
 }
 
 fn blank_lines(db: State) -> List<Line> {

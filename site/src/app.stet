@@ -3,6 +3,7 @@
 import calls { CallError }
 import site
 import ./account_screen
+import ./butcher_screen
 import ./cut_list_screen
 import ./home_screen
 import ./layout { Layout }

@@ -1,9 +1,11 @@
 // One side, for its two customers and for farmers.
 import widgets/tabs
 import ../../share/seats { Seat }
+import ../../src/account
 import ../../src/sheet { Sheet }
 import ../../src/sides
 import ./approvals { ApprovalBar, ApprovalList }
+import ./farmer_tools { FarmerTools }
 import ./layout { Shell }
 import ./ranking_card { RankingCard }
 import ./sheet_table { SheetTable }
@@ -16,6 +18,7 @@ table Tab | label: Str {
 
 view SideScreen(id: Text, edit show: Tab? = none) at "/sides/{id}" in Shell {
   live proposal = await Server.sides.get(id)
+  live is_farmer = await Server.account.is_farmer()
   live side = @proposal.side
   live active_seat = if @side.stage is :locked { none } else { @side.my_seat }
   live offered = Tab.all.filter(it => it != :ranking or @active_seat is not none)
@@ -30,6 +33,7 @@ view SideScreen(id: Text, edit show: Tab? = none) at "/sides/{id}" in Shell {
       <h1>{@side.details.title}</h1>
       <p>"{status.who_shares(@side)} · To be cut " <ButcherDate side={@side}/></p>
     </hgroup>
+    if @is_farmer { <FarmerTools side={@side}/> }
   </header>
   <div class="side">
     <Standing proposal={@proposal}/>

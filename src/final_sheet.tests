@@ -1,0 +1,97 @@
+import tasks
+import test_tabs { css, wait }
+import server/scenarios
+import ./farm
+import ./main { play }
+import ./scene { Scene }
+import ./sides
+
+with scenarios
+
+test "the farmer reads the final sheet, and locks it before printing" with test_tabs {
+  play(() => {
+    here = Scene()
+    here.reach_agreement()
+    tab = here.farmer.open_tab("/")
+    tab.click("Steer 1")
+    tab.click("Butcher's sheet")
+    expect tab.texts(css("td")).chunks(3).map(row => row.join(" | "))
+      == ["Chuck | Roast | 3 lb each", "Rib | Steaks | 1 in thick", "Round | Ground | 1 lb packs"]
+    expect tab.texts(css(".facts dd"))[..3] == ["Hill Meats", "Mar 15, 2027", "ann and bo"]
+    expect tab.has_text(css(".paper"), "Not locked") and not tab.is_visible("Print")
+
+    tab.click("Lock for the butcher")
+    tab.click("Lock it")
+    expect tab.is_visible("Print") and not tab.has_text(css(".paper"), "Not locked")
+  })
+}
+
+test "there's no final sheet, and no locking, with only one approval" {
+  play(() => {
+    here = Scene()
+    here.rank_everything()
+    here.approve(if each(true, false) { here.ann } else { here.bo })
+    expect here.farmer.send(Server.farm.butcher_sheet(here.side_id)) fails e
+      and e.message == "There's no final sheet until both customers approve."
+    expect here.farmer.send(Server.farm.lock(here.seen())) fails e
+      and e.message == "Both customers have to approve the sheet first."
+  })
+}
+
+test "a final sheet leaves the farmer's screen when a customer changes their mind" with test_tabs {
+  play(() => {
+    here = Scene()
+    here.reach_agreement()
+    tab = here.farmer.open_tab("{here.address()}/butcher")
+    here.rank(here.bo, "Round", ["Roast"])
+    wait(2s)
+    expect tab.is_visible("There's no final sheet until both customers approve.")
+    expect tab.count(css("td")) == 0
+  })
+}
+
+test "only a farmer locks a sheet, and only the one that they saw" {
+  play(() => {
+    here = Scene()
+    here.reach_agreement()
+    locking = Server.farm.lock(here.seen())
+    expect here.ann.send(locking) fails e and e.kind is :forbidden
+    here.rank(here.bo, "Round", ["Roast"])
+    here.approve(here.ann)
+    here.approve(here.bo)
+    expect here.farmer.send(locking) fails e and e.message.contains("has changed since you saw it")
+  })
+}
+
+test "a customer can read a locked sheet, but can't change it" with test_tabs {
+  play(() => {
+    here = Scene()
+    here.reach_agreement()
+    here.farmer.send(Server.farm.lock(here.seen()))
+    tab = here.bo.open_tab("{here.address()}?show=ranking")
+    expect tab.texts(css(".cut")) == ["Roast", "Steaks", "Ground"]
+    expect not tab.is_visible("Rank your cuts") and not tab.is_visible("Withdraw approval")
+
+    for call in [
+      here.ranking_call(here.bo, "Round", ["Roast"]),
+      Server.sides.withdraw_approval(here.side_id),
+    ] {
+      expect here.bo.send(call) fails e and e.message.contains("locked for the butcher")
+    }
+  })
+}
+
+test "when a lock races a change of ranking, exactly one of them wins" {
+  play(() => simulate(only: [], () => {
+    here = Scene()
+    here.reach_agreement()
+    racers = [
+      (copy here.farmer, Server.farm.lock(here.seen())),
+      (copy here.bo, here.ranking_call(here.bo, "Round", ["Roast"])),
+    ]
+    statuses = tasks.map_index(2, i => racers[i].0.post_call(racers[i].1).status())
+    stage = here.sheet().side.stage
+    expect (statuses == [200, 400] and stage is :locked)
+      or (statuses == [400, 200] and stage is :approving)
+  }))
+}
