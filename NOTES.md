@@ -33,5 +33,8 @@ Approving:
 
 ## Other rules
 - Anyone can join, and has nothing to see until a farmer gives them a side.
-- A side keeps the cut list that it was opened with, until a farmer brings it up to date.
+- A side keeps the cut list that it was opened with, until a farmer brings it up to date. Rankings then keep only the cuts whose names are unchanged.
+- Changing a side's name, butcher or date leaves its approvals alone. A new date can't be in the past.
+- A customer can withdraw their own approval until the sheet is locked.
+- A cut list has up to 30 sections, each with 1 to 8 cuts. No two sections share a name, and nor do two cuts of one section.
 - A butcher date that has passed locks nothing. The side is shown as overdue.

@@ -1,6 +1,6 @@
 // The steps by which a side gets to an agreed sheet. Each refuses in words that the page can show.
 import calls
-import ../share/seats { Seat }
+import ../share/seats { Pair, Seat }
 import ./matching { Ranking }
 import ./side { Line, Side, no_approvals }
 
@@ -32,6 +32,20 @@ pub fn rank(edit saved: Side, seat: Seat, section_id: Str, was: Ranking, ranking
   var lines = copy saved.lines
   lines[index] = Line { ..saved.lines[index], rankings }
   revise(edit saved, lines)
+}
+
+// Gives a side these sections in place of its own. Each ranking keeps the cuts that are still
+// offered under the same name.
+pub fn replace_sections(edit saved: Side, blank_lines: [Line]) {
+  lines = blank_lines.map(blank => with_earlier_rankings(blank, saved.lines))
+  revise(edit saved, lines)
+}
+
+fn with_earlier_rankings(blank: Line, earlier_lines: [Line]) -> Line {
+  earlier = earlier_lines.first_where(line => line.section_id == blank.section_id) else return blank
+  first = earlier.rankings.first.filter(cut => blank.section.offers(cut))
+  second = earlier.rankings.second.filter(cut => blank.section.offers(cut))
+  Line { ..blank, rankings: Pair { first, second } }
 }
 
 // `revision` is that of the sheet which the customer read.

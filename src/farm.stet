@@ -1,12 +1,12 @@
 // What only a farmer can do to a side.
-import calls { Seen }
+import calls { Edit, Seen }
 import time
 import server/backend { Staff, Tx, User }
 import server/private_rows { Private }
 import ../share/seats { Pair }
 import ./access
 import ./agreement
-import ./cut_list
+import ./cut_list { ListedSection }
 import ./final_sheet { FinalSheet }
 import ./sheet { Version }
 import ./side { Details, Line, Side }
@@ -40,6 +40,44 @@ export mutation open_side(
   id
 }
 
+// The details aren't part of what the customers approve, so this leaves their approvals alone.
+export mutation update_details(
+  farmer: Staff,
+  edit db: State,
+  edit tx: Tx,
+  id: Text,
+  change: Edit<Details>,
+) -> Details {
+  var saved = access.visible_side(db, User.of_staff(farmer), id)
+  agreement.check_unlocked(saved)
+  details = change.over(saved.details)
+  if details.butcher_date != saved.details.butcher_date {
+    check_not_past(details.butcher_date, tx.now)
+  }
+
+  saved.details = details
+  db.sides.put(id, Private(id, saved))
+  details
+}
+
+export query has_newer_cut_list(farmer: Staff, db: State, id: Text) -> Bool {
+  saved = access.visible_side(db, User.of_staff(farmer), id)
+  offered = saved.lines.map(line => ListedSection { id: line.section_id, section: line.section })
+  offered != cut_list.in_order(db)
+}
+
+export mutation use_current_cut_list(farmer: Staff, edit db: State, seen: Seen<Summary>) {
+  id = seen.value.id
+  var saved = side_to_change(db, farmer, seen)
+  agreement.replace_sections(edit saved, blank_lines(db))
+  db.sides.put(id, Private(id, saved))
+}
+
+export mutation remove_side(farmer: Staff, edit db: State, seen: Seen<Summary>) {
+  _ = side_to_change(db, farmer, seen)
+  db.sides.remove(seen.value.id)
+}
+
 export query butcher_sheet(farmer: Staff, db: State, id: Text) -> FinalSheet {
   user = User.of_staff(farmer)
   saved = access.visible_side(db, user, id)
@@ -55,6 +93,15 @@ export mutation lock(farmer: Staff, edit db: State, edit tx: Tx, seen: Seen<Vers
   var saved = access.visible_side(db, User.of_staff(farmer), id)
   agreement.lock(edit saved, seen.value.revision, tx.now)
   db.sides.put(id, Private(id, saved))
+}
+
+// This keeps a farmer from throwing away an approval that they haven't seen.
+fn side_to_change(db: State, farmer: Staff, seen: Seen<Summary>) -> Side {
+  (user, id) = (User.of_staff(farmer), seen.value.id)
+  saved = access.visible_side(db, user, id)
+  agreement.check_unlocked(saved)
+  seen.check_unchanged(Summary(db, user, id, saved))
+  saved
 }
 
 fn blank_lines(db: State) -> List<Line> {

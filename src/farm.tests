@@ -1,6 +1,8 @@
 import test_tabs { css, wait }
 import server/scenarios
+import ../share/cuts
 import ./account { joined, signed_in }
+import ./cut_list { section_with }
 import ./main { play }
 import ./people { id_of, invited }
 import ./scene { Scene, details }
@@ -74,5 +76,83 @@ test "a side is overdue from the day after its butcher date" with test_tabs {
       "Steer 2", "bo and ann", "Mar 1, 2027 (overdue)", "0 of 3 settled", "Being ranked",
       "Steer 1", "ann and bo", "Mar 15, 2027", "0 of 3 settled", "Being ranked",
     ]
+  })
+}
+
+// ## Changing a side
+
+fn change_round(here: Scene, cut_names: [cuts.Name]) {
+  round = copy here.farmer.send(Server.cut_list.sections())[2]
+  change = Edit.of(round.section, section_with("Round", cut_names))
+  _ = here.farmer.send(Server.cut_list.update(round.id, change))
+}
+
+test "a farmer moves the butcher date, and the approvals stand" with test_tabs {
+  play(() => {
+    here = Scene()
+    here.reach_agreement()
+    tab = here.farmer.open_tab(here.address())
+    tab.click("Manage")
+    tab.click("Edit details")
+    tab.type("Butcher date", "2027-02-01")
+    tab.click("Save")
+    expect tab.is_visible("That date has already passed.")
+    tab.type("Butcher date", "2027-04-02")
+    tab.click("Save")
+    expect tab.is_visible("Apr 2, 2027") and here.approvers() == ["ann", "bo"]
+  })
+}
+
+test "a side keeps its cut list until the farmer updates it, which clears the approvals"
+    with test_tabs {
+  play(() => {
+    here = Scene()
+    here.reach_agreement()
+    expect not here.farmer.send(Server.farm.has_newer_cut_list(here.side_id))
+    agreed = here.sheet()
+
+    // This renames the ground beef that they had agreed on, and nobody has accepted jerky.
+    change_round(here, ["Steaks", "Roast", "Jerky"])
+    expect here.sheet() == agreed
+
+    tab = here.farmer.open_tab(here.address())
+    tab.click("Use the newer cut list")
+    tab.click("Update")
+    expect tab.texts(css(".cut")) == ["Roast", "Steaks", "Waiting for bo's ranking"]
+    expect here.sheet().lines[2].rankings.first == ["Steaks", "Roast"]
+    expect here.approvers().is_empty() and not tab.is_visible("Use the newer cut list")
+  })
+}
+
+test "a farmer removes a side, but not if it's been approved since they looked" with test_tabs {
+  play(() => {
+    here = Scene()
+    here.rank_everything()
+    outdated = Server.farm.remove_side(Seen.of(here.sheet().side))
+    here.approve(here.ann)
+    expect here.farmer.send(outdated) fails e and e.code == "changed_elsewhere"
+
+    tab = here.farmer.open_tab(here.address())
+    tab.click("Manage")
+    tab.click("Remove this side")
+    tab.click("Remove")
+    expect tab.is_visible("No sides yet")
+    expect here.ann.open_tab(here.address())
+      .is_visible("That side has been removed, or isn't yours.")
+  })
+}
+
+test "a farmer can't change or remove a locked side" {
+  play(() => {
+    here = Scene()
+    here.reach_agreement()
+    here.farmer.send(Server.farm.lock(here.seen()))
+    seen = Seen.of(here.sheet().side)
+    for call in [Server.farm.use_current_cut_list(seen), Server.farm.remove_side(seen)] {
+      expect here.farmer.send(call) fails e and e.message.contains("locked for the butcher")
+    }
+
+    renaming = Server.farm.update_details(here.side_id, Edit.of(seen.value.details, details("Ox")))
+    expect here.farmer.send(renaming) fails e and e.message.contains("locked for the butcher")
   })
 }

@@ -1,13 +1,85 @@
 // What a farmer can do from a side's screen.
+import calls
+import editing { Draft }
 import icons { Icon }
+import router
+import widgets/dialog
+import widgets/menus { Menu, MenuItem }
+import ../../src/farm
 import ../../src/summary { Summary }
+import ./layout { Field }
 
 pub view FarmerTools(side: Summary) {
   <div class="row">
+    if side.stage != :locked { <ChangeButtons side={side}/> }
     if side.stage is :approved | :locked {
       <a class="button primary" href="/sides/{side.id}/butcher">
         <Icon name={icons.file_check}/>"Butcher's sheet"
       </a>
     }
   </div>
+}
+
+view ChangeButtons(side: Summary) {
+  live has_newer_cut_list = Server.farm.has_newer_cut_list(side.id)
+  live decision = calls.deciding_on(side)
+  var is_editing = false
+
+  fn update_sections() {
+    detail = "Any approvals will be cleared, and cuts that you've removed or renamed will drop out of the rankings."
+    if await dialog.confirm("Update this side's sections?", detail: detail, accept: "Update") {
+      await Server.farm.use_current_cut_list(@decision.seen)
+    }
+  }
+
+  fn remove() {
+    detail = "Everything that its customers have entered goes with it."
+    if await dialog.confirm(
+      "Remove {side.details.title}?",
+      detail: detail,
+      accept: "Remove",
+      is_destructive: true,
+    ) {
+      await Server.farm.remove_side(@decision.seen)
+      router.replace("/")
+    }
+  }
+
+  if @has_newer_cut_list == true {
+    <button on.click={await update_sections()}>
+      <Icon name={icons.refresh_cw}/>"Use the newer cut list"
+    </button>
+  }
+  <Menu>
+    view label() { "Manage" <Icon name={icons.chevron_down}/> }
+    <MenuItem on.click={@is_editing = true}>"Edit details"</MenuItem>
+    <MenuItem on.click={await remove()}>"Remove this side"</MenuItem>
+  </Menu>
+  if @is_editing {
+    <DetailsDialog side={side} on.close={@is_editing = false}/>
+  }
+}
+
+view DetailsDialog(side: Summary, on.close) {
+  var draft = Draft.of(side.details)
+
+  <dialog.Dialog aria-label="Edit details" on.close={on.close()}>
+    <form
+      edits={edit @draft}
+      key={side.id}
+      on.submit={
+        await Server.farm.update_details(side.id, form)
+        on.close()
+      }
+    >
+      <h2>"Edit details"</h2>
+      <Field label="Name of the side" value={edit @draft.title} required/>
+      <Field label="Butcher date" type="date" value={edit @draft.butcher_date} required/>
+      <Field label="Butcher (optional)" value={edit @draft.butcher}/>
+      <footer>
+        <button type="button" on.click={on.close()}>"Cancel"</button>
+        <button class="primary">"Save"</button>
+      </footer>
+    </form>
+  </dialog.Dialog>
 }
