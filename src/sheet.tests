@@ -142,3 +142,22 @@ test "a slow approval that's overtaken by a change is refused, and says why" {
     expect here.approvers().is_empty()
   })
 }
+
+test "the chart and the freezer totals follow the sheet" {
+  play(() => {
+    here = Scene()
+    here.rank_everything()
+    tab = here.ann.open_tab(here.address())
+    expect tab.texts(css(".freezer dd")) == ["10 lb", "27.5 lb", "24 lb", "0 lb"]
+    expect tab.texts(css(".steer .style-steaks")) == ["Rib"]
+    expect tab.texts(css(".steer .style-ground")) == ["Round"]
+
+    // With no tie over the chuck, the rib's tie is the first, and gives Ann her roast.
+    here.rank(here.bo, "Chuck", ["Roast"])
+    here.rank(here.ann, "Round", ["Steaks"])
+    wait(2s)
+    expect tab.texts(css(".freezer dd")) == ["0 lb", "37.5 lb", "0 lb", "0 lb"]
+    expect tab.texts(css(".steer .style-roasts")) == ["Chuck", "Rib"]
+    expect tab.texts(css(".steer .disputed")) == ["Round"]
+  })
+}

@@ -5,7 +5,9 @@ import ../../src/account
 import ../../src/sheet { Sheet }
 import ../../src/sides
 import ./approvals { ApprovalBar, ApprovalList }
+import ./beef_chart { BeefChart }
 import ./farmer_tools { FarmerTools }
+import ./freezer { Freezer }
 import ./layout { Shell }
 import ./ranking_card { RankingCard }
 import ./sheet_table { SheetTable }
@@ -61,6 +63,8 @@ view Standing(proposal: Sheet) {
   <aside class="card stack" aria-label="Where this side stands">
     <div><StageBadge stage={proposal.side.stage}/></div>
     <p class="next-step" role="status">{status.next_step(proposal.side)}</p>
+    <BeefChart lines={proposal.lines}/>
+    <Freezer lines={proposal.lines}/>
     <ApprovalList side={proposal.side}/>
   </aside>
 }
