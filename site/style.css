@@ -30,7 +30,7 @@ h2 { font-family: var(--font-heading); margin-block: 0 }
   background: var(--paper);
 }
 
-.action-bar > p { flex: 1 1 16rem }
+.action-bar > p { flex: 1 1 16rem; margin: 0 }
 
 .sign-in { width: 100%; max-width: 24rem; margin-inline: auto }
 .signed-out { visibility: hidden }

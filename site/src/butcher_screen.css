@@ -1,6 +1,6 @@
 .page { width: 100%; max-width: 54rem; margin-inline: auto }
 .paper { --gap: 1.5rem; padding: clamp(1rem, 4vw, 2.5rem) }
-.paper header { padding-bottom: 1rem; border-bottom: 4px double var(--foreground) }
+.paper header { display: block; margin: 0; padding-bottom: 1rem; border-bottom: 4px double var(--foreground) }
 .paper h1 { margin: .25rem 0 0 }
 .kind { font-size: .8rem; font-weight: 700; letter-spacing: .08em; text-transform: uppercase }
 

@@ -46,7 +46,7 @@ view ButcherScreen(id: Text) at "/sides/{id}/butcher" in Shell {
 view Paper(agreed: FinalSheet) {
   live details = agreed.side.details
 
-  <article class="card stack paper">
+  <div class="card stack paper">
     <header>
       <p class="kind">
         "Beef cutting sheet"
@@ -71,7 +71,7 @@ view Paper(agreed: FinalSheet) {
         <div><dt>"Approved by {customer.name}"</dt><dd>{locale.date_time(moment)}</dd></div>
       }
     </dl>
-  </article>
+  </div>
 }
 
 view OrderTable(orders: List<Order>) {

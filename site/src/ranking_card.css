@@ -1,6 +1,6 @@
 .ranking-card { display: grid; grid-template-columns: minmax(0, 5fr) minmax(0, 3fr); gap: 1rem 1.75rem }
 .ranking-card.disputed { border-color: var(--destructive) }
-header, .result { grid-column: 1 / -1 }
+header, .result { grid-column: 1 / -1; max-width: none; margin: 0 }
 header { display: grid; gap: .15rem }
 h2 { font-size: 1.4rem }
 h3 { margin: 0; font-size: .8rem; color: var(--muted-foreground) }
@@ -8,7 +8,7 @@ h3 { margin: 0; font-size: .8rem; color: var(--muted-foreground) }
 .mine, .theirs { display: grid; gap: .5rem; align-content: start }
 .theirs ol { display: grid; gap: .5rem; margin: 0; padding: 0 }
 .theirs li { display: flex; align-items: baseline; gap: .5rem; margin: 0 }
-.place { flex: none; width: 1.7rem; font-size: .85rem; font-weight: 700; color: var(--primary-text) }
+.place { flex: none; width: 1.9rem; font-size: .85rem; font-weight: 700; color: var(--primary-text) }
 .theirs .place { color: var(--muted-foreground) }
 
 .cut-name { flex: 1; display: grid; padding-block: .15rem; line-height: 1.3 }

@@ -32,9 +32,10 @@ pub view RankingCard(side: Summary, line: SheetLine, seat: Seat) {
     Server.sides.rank(side.id, line.section_id, was, ranking)
   }
 
-  <article
+  <div
     class="card ranking-card"
     class.disputed={line.outcome is :no_common_cut}
+    role="group"
     aria-label={@section.name}
     tabindex="-1"
   >
@@ -51,7 +52,7 @@ pub view RankingCard(side: Summary, line: SheetLine, seat: Seat) {
       <TheirRanking theirs={line.rankings.at(seat.other())} mine={@mine}/>
     </div>
     <Result side={side} line={line} seat={seat}/>
-  </article>
+  </div>
 }
 
 fn has_approval(side: Summary) -> Bool {

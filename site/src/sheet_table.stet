@@ -45,7 +45,7 @@ fn heading(side: Summary, seat: Seat) -> Text {
 }
 
 view CutCell(side: Summary, line: SheetLine) {
-  <div class="cell">
+  <div class="cell cut-cell">
     if wording.chosen_cut(line) is some(cut) {
       <strong class="cut style-{cut.style.name}">{cut.name}</strong>
       <small class="muted">{cut.instructions}</small>
