@@ -61,12 +61,15 @@ pub fn approve(edit saved: Side, seat: Seat, revision: Int, now: Moment) {
     fail calls.invalid("Every section needs a cut that you both accept before you can approve.")
   }
 
-  if saved.approvals.at(seat) is none { saved.approvals.set(seat, now) }
+  if saved.approvals.at(seat) is not none { return }
+  saved.approvals.set(seat, now)
+  saved.last_approved.set(seat, saved.orders())
 }
 
 pub fn withdraw_approval(edit saved: Side, seat: Seat) {
   check_unlocked(saved)
   saved.approvals.set(seat, none)
+  saved.last_approved.set(seat, none)
 }
 
 // `revision` is that of the sheet which the farmer read.

@@ -1,12 +1,7 @@
 // The sheet that the butcher gets.
 import calls
-import fields
-import ./side { Line, Side }
+import ./side { Line, Order, Side }
 import ./summary { Summary }
-
-pub data Order { section: Text, cut: Text, instructions: Text }
-
-pub Order is fields.Fields
 
 pub data FinalSheet { side: Summary, revision: Int, orders: List<Order> }
 
@@ -25,10 +20,8 @@ pub fn orders(saved: Side) -> List<Order> {
 
   outcomes = saved.outcomes()
   List.filled_by(outcomes.size, index => {
-    section = saved.lines[index].section
     :chosen(choice) = outcomes[index] else panic("only a complete sheet is approved")
-    offered = section.cut_named(choice.cut) else panic("a ranking has only its section's cuts")
-    Order { section: section.name, cut: choice.cut, instructions: offered.instructions }
+    saved.lines[index].order_for(choice.cut)
   })
 }
 

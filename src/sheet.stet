@@ -1,6 +1,7 @@
 // A side's proposed cutting sheet, as the page gets it.
 import ../share/cuts { Section }
 import ../share/seats { Pair }
+import ./changes { Change }
 import ./matching { Outcome, Ranking }
 import ./side { Side }
 import ./summary { Summary }
@@ -15,7 +16,12 @@ pub data SheetLine {
 // What a decision about a sheet is made on.
 pub data Version { side_id: Text, revision: Int }
 
-pub data Sheet { side: Summary, revision: Int, lines: List<SheetLine> }
+pub data Sheet {
+  side: Summary,
+  revision: Int,
+  lines: List<SheetLine>,
+  since_my_approval: List<Change>?,
+}
 
 pub fn Sheet.new(saved: Side, take overview: Summary) -> Sheet {
   var lines = List<SheetLine>()
@@ -29,5 +35,11 @@ pub fn Sheet.new(saved: Side, take overview: Summary) -> Sheet {
     })
   }
 
-  Sheet { side: overview, revision: saved.revision, lines }
+  since_my_approval = if overview.my_seat is some(seat) {
+    changes.since_approval(saved, seat)
+  } else {
+    none
+  }
+
+  Sheet { side: overview, revision: saved.revision, lines, since_my_approval }
 }

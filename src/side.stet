@@ -1,4 +1,5 @@
 // One side of beef, as it's saved.
+import fields
 import time
 import ../share/cuts { Name, Note, Section }
 import ../share/seats { Pair, Seat }
@@ -14,6 +15,11 @@ pub data Line {
   rankings: Pair<Ranking> = Pair { first: [], second: [] },
 } where section.allows(rankings.first) and section.allows(rankings.second)
 
+// How the butcher is to cut one section.
+pub data Order { section: Text, cut: Text, instructions: Text }
+
+pub Order is fields.Fields
+
 // The cutting sheet isn't saved, since it follows from the lines.
 pub data Side {
   details: Details,
@@ -22,6 +28,9 @@ pub data Side {
   revision: Int = 1,  // This goes up whenever the lines change.
   approvals: Pair<Moment?> = no_approvals,
   locked_at: Moment? = none,
+
+  // This outlasts an approval that's cleared, so that the customer can be shown what's new.
+  last_approved: Pair<List<Order>?> = Pair { first: none, second: none },
 } where customer_ids.first != customer_ids.second
 
 pub const no_approvals: Pair<Moment?> = Pair { first: none, second: none }
@@ -32,6 +41,21 @@ pub fn Side.seat_of(self, user_id: Str) -> Seat? {
 }
 
 pub fn Side.outcomes(self) -> List<Outcome> { matching.propose(@lines.map(line => line.rankings)) }
+
+// Has an order for each section that has a cut so far.
+pub fn Side.orders(self) -> List<Order> {
+  var orders = List<Order>()
+  for index, outcome in @outcomes() {
+    if outcome is :chosen(choice) { orders.push(@lines[index].order_for(choice.cut)) }
+  }
+
+  orders
+}
+
+pub fn Line.order_for(self, cut: Text) -> Order {
+  offered = @section.cut_named(cut) else panic("a ranking has only its section's cuts")
+  Order { section: @section.name, cut, instructions: offered.instructions }
+}
 
 // Whether every section has a cut that both accept.
 pub fn Side.is_complete(self) -> Bool {

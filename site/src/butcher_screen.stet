@@ -6,8 +6,9 @@ import extra/data_table
 import widgets/dialog
 import ../../share/seats { Seat }
 import ../../src/farm
-import ../../src/final_sheet { FinalSheet, Order }
+import ../../src/final_sheet { FinalSheet }
 import ../../src/sheet { Version }
+import ../../src/side { Order }
 import ./layout { Shell }
 import ./sheet_table { whole_sheet }
 import ./status

@@ -6,6 +6,7 @@ import ../../src/sheet { Sheet }
 import ../../src/sides
 import ./approvals { ApprovalBar, ApprovalList }
 import ./beef_chart { BeefChart }
+import ./change_notice { ChangeNotice }
 import ./farmer_tools { FarmerTools }
 import ./freezer { Freezer }
 import ./layout { Shell }
@@ -83,6 +84,7 @@ view Rankings(proposal: Sheet, seat: Seat) {
 }
 
 view ProposedSheet(proposal: Sheet, seat: Seat?) {
+  if proposal.since_my_approval is some(changed) { <ChangeNotice changed={changed}/> }
   <p class="muted">
     "Each section gets the cut that both accept with the best combined rank. Ties go to each customer in turn, starting with {proposal.side.customers.first.name}."
   </p>

@@ -1,0 +1,1 @@
+.change-notice p { margin: .25rem 0 0 }

@@ -1,0 +1,21 @@
+// Tells a customer whose approval was cleared what to look at before they approve again.
+import ../../src/changes { Change }
+
+pub view ChangeNotice(changed: List<Change>) {
+  <div class="alert warning change-notice">
+    <div>
+      <strong>"Your approval was cleared by a change."</strong>
+      if changed.is_empty() { <p>"The cuts are the same as when you approved."</p> }
+      for change in changed { <p>"{change.section}: {describe(change)}"</p> }
+    </div>
+  </div>
+}
+
+fn describe(change: Change) -> Text {
+  match (change.was, change.now) {
+    (some(was), some(now)) if was.cut == now.cut => "still {now.cut}, but with new instructions."
+    (some(was), some(now)) => "was {was.cut}, and is now {now.cut}."
+    (some(was), none) => "was {was.cut}, and now has no cut."
+    (none, _) => "new on this sheet."
+  }
+}
