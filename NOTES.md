@@ -37,4 +37,5 @@ Approving:
 - Changing a side's name, butcher or date leaves its approvals alone. A new date can't be in the past.
 - A customer can withdraw their own approval until the sheet is locked.
 - A cut list has up to 30 sections, each with 1 to 8 cuts. No two sections share a name, and nor do two cuts of one section.
+- Messages can't be edited or deleted, and can still be written once a side is locked. The latest 200 entries are shown.
 - A butcher date that has passed locks nothing. The side is shown as overdue.

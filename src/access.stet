@@ -4,6 +4,7 @@ import calls
 import server/backend { User }
 import server/private_rows { Private }
 import ../share/seats { Seat }
+import ./event { Event }
 import ./roles { Role }
 import ./side { Side }
 import ./state { State }
@@ -42,4 +43,16 @@ pub fn visible_sides(db: State, user: User) -> List<(Text, Side)> {
   }
 
   rows.filter_map(((id, stored)) => (id, try read_side(user, stored)))
+}
+
+// A side's newest events, with their ids.
+pub fn latest_events(db: State, user: User, side_id: Str, limit: Size) -> List<(Text, Event)> {
+  claim if succeeds {
+    db.sides.row(side_id) is some(stored) and read_side(user, stored) is not none
+  }
+
+  _ = visible_side(db, user, side_id)
+  reader = private_rows.read_as(side_id)
+  rows = db.events.all().under(side_id).reversed().limit(limit).to_list()
+  rows.filter_map(((key, stored)) => (key.1, try stored.read(reader)))
 }

@@ -3,6 +3,7 @@ import server/scenarios { TestClient, anonymous }
 import server/two_worlds
 import ../share/cuts { Name }
 import ./account { joined, signed_in }
+import ./conversation
 import ./farm
 import ./main { play }
 import ./people { invited }
@@ -47,6 +48,19 @@ test "another side's customer can't tell how Ann ranks her cuts" with scenarios 
       outsiders: [cy, anonymous()],
       () => here.ann.post_call(steaks),
       () => here.ann.post_call(roast),
+    )
+  })
+}
+
+test "another customer can't tell what Ann writes to Bo" with scenarios {
+  set_time_limit(5m)
+  two_worlds.run(play, worlds => {
+    (here, cy) = (Scene(), joined("cy"))
+    _ = worlds.secretly_either(
+      owner: here.ann,
+      outsiders: [cy, anonymous()],
+      () => here.ann.post_call(Server.conversation.write(here.side_id, "Call me")),
+      () => here.ann.post_call(Server.conversation.write(here.side_id, "Text me")),
     )
   })
 }

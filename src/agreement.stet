@@ -4,8 +4,9 @@ import ../share/seats { Pair, Seat }
 import ./matching { Ranking }
 import ./side { Line, Side, no_approvals }
 
-// Replaces one customer's ranking of one section. `was` is the ranking that their screen showed.
-pub fn rank(edit saved: Side, seat: Seat, section_id: Str, was: Ranking, ranking: Ranking) {
+// Replaces one customer's ranking of one section, and returns that section's name. `was` is the
+// ranking that their screen showed.
+pub fn rank(edit saved: Side, seat: Seat, section_id: Str, was: Ranking, ranking: Ranking) -> Text {
   claim if saved.lines == old saved.lines {
     saved == old saved
   } else {
@@ -16,15 +17,16 @@ pub fn rank(edit saved: Side, seat: Seat, section_id: Str, was: Ranking, ranking
   index = saved.lines.find_where(line => line.section_id == section_id)
     else fail calls.invalid("The farm has taken that section off this side.")
 
+  section = copy saved.lines[index].section
   var rankings = copy saved.lines[index].rankings
-  if rankings.at(seat) == ranking { return }
+  if rankings.at(seat) == ranking { return section.name }
   if rankings.at(seat) != was {
     fail calls.invalid(
       "Your ranking of this section has changed since you saw it. Check it and try again."
     )
   }
 
-  if not saved.lines[index].section.allows(ranking) {
+  if not section.allows(ranking) {
     fail calls.invalid("Rank only the cuts that this section offers, each once.")
   }
 
@@ -32,6 +34,7 @@ pub fn rank(edit saved: Side, seat: Seat, section_id: Str, was: Ranking, ranking
   var lines = copy saved.lines
   lines[index] = Line { ..saved.lines[index], rankings }
   revise(edit saved, lines)
+  section.name
 }
 
 // Gives a side these sections in place of its own. Each ranking keeps the cuts that are still

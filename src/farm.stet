@@ -6,10 +6,12 @@ import server/private_rows { Private }
 import ../share/seats { Pair }
 import ./access
 import ./agreement
+import ./conversation
 import ./cut_list { ListedSection }
 import ./final_sheet { FinalSheet }
 import ./sheet { Version }
 import ./side { Details, Line, Side }
+import ./sides
 import ./state { State }
 import ./summary { Summary }
 
@@ -37,6 +39,7 @@ export mutation open_side(
 
   id = tx.new_id()
   db.sides.insert(id, Private(id, opened))
+  conversation.record(edit db, edit tx, id, :opened)
   id
 }
 
@@ -56,7 +59,7 @@ export mutation update_details(
   }
 
   saved.details = details
-  db.sides.put(id, Private(id, saved))
+  sides.save(edit db, edit tx, id, saved, :updated_details)
   details
 }
 
@@ -66,16 +69,22 @@ export query has_newer_cut_list(farmer: Staff, db: State, id: Text) -> Bool {
   offered != cut_list.in_order(db)
 }
 
-export mutation use_current_cut_list(farmer: Staff, edit db: State, seen: Seen<Summary>) {
+export mutation use_current_cut_list(
+  farmer: Staff,
+  edit db: State,
+  edit tx: Tx,
+  seen: Seen<Summary>,
+) {
   id = seen.value.id
   var saved = side_to_change(db, farmer, seen)
   agreement.replace_sections(edit saved, blank_lines(db))
-  db.sides.put(id, Private(id, saved))
+  sides.save(edit db, edit tx, id, saved, :updated_sections)
 }
 
 export mutation remove_side(farmer: Staff, edit db: State, seen: Seen<Summary>) {
   _ = side_to_change(db, farmer, seen)
   db.sides.remove(seen.value.id)
+  _ = db.events.remove_range(:under(seen.value.id))
 }
 
 export query butcher_sheet(farmer: Staff, db: State, id: Text) -> FinalSheet {
@@ -92,7 +101,7 @@ export mutation lock(farmer: Staff, edit db: State, edit tx: Tx, seen: Seen<Vers
   id = seen.value.side_id
   var saved = access.visible_side(db, User.of_staff(farmer), id)
   agreement.lock(edit saved, seen.value.revision, tx.now)
-  db.sides.put(id, Private(id, saved))
+  sides.save(edit db, edit tx, id, saved, :locked)
 }
 
 // This keeps a farmer from throwing away an approval that they haven't seen.

@@ -17,8 +17,12 @@ import ./people
 import ./routes
 import ./state { database }
 
-// Only these functions can look inside a saved side.
-claim never uses private_rows.read_as except [access.read_side, state.State.rules]
+// Only these functions can look inside a saved side, or its conversation.
+claim never uses private_rows.read_as except [
+  access.read_side,
+  access.latest_events,
+  state.State.rules,
+]
 
 fn main() {
   system.private_file_modes()  // so that this machine's other users can't read what it saves

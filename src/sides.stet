@@ -4,8 +4,11 @@ import server/backend { Tx, User }
 import server/private_rows { Private }
 import ./access
 import ./agreement
+import ./conversation
+import ./event { Happening }
 import ./matching { Ranking }
 import ./sheet { Sheet, Version }
+import ./side { Side }
 import ./state { State }
 import ./summary { Summary }
 
@@ -25,15 +28,19 @@ export query get(user: User, db: State, id: Text) -> Sheet {
 export mutation rank(
   user: User,
   edit db: State,
+  edit tx: Tx,
   id: Text,
   section_id: Text,
   was: Ranking,
   ranking: Ranking,
 ) {
   var saved = access.visible_side(db, user, id)
-  seat = access.own_seat(user, saved)
-  agreement.rank(edit saved, seat, section_id, was, ranking)
+  (seat, old_approvals) = (access.own_seat(user, saved), saved.approvals)
+  section_name = agreement.rank(edit saved, seat, section_id, was, ranking)
   db.sides.put(id, Private(id, saved))
+  if saved.approvals != old_approvals {
+    conversation.record(edit db, edit tx, id, :reranked(section_name))
+  }
 }
 
 export mutation approve(user: User, edit db: State, edit tx: Tx, seen: Seen<Version>) {
@@ -41,12 +48,20 @@ export mutation approve(user: User, edit db: State, edit tx: Tx, seen: Seen<Vers
   var saved = access.visible_side(db, user, id)
   seat = access.own_seat(user, saved)
   agreement.approve(edit saved, seat, seen.value.revision, tx.now)
-  db.sides.put(id, Private(id, saved))
+  save(edit db, edit tx, id, saved, :approved)
 }
 
-export mutation withdraw_approval(user: User, edit db: State, id: Text) {
+export mutation withdraw_approval(user: User, edit db: State, edit tx: Tx, id: Text) {
   var saved = access.visible_side(db, user, id)
   seat = access.own_seat(user, saved)
   agreement.withdraw_approval(edit saved, seat)
-  db.sides.put(id, Private(id, saved))
+  save(edit db, edit tx, id, saved, :withdrew)
+}
+
+// Saves a side and records what happened to it, unless it's just as it was.
+pub fn save(edit db: State, edit tx: Tx, id: Str, changed: Side, happening: Happening) {
+  row = Private(id, changed)
+  if db.sides.get(id) == row { return }
+  db.sides.put(id, row)
+  conversation.record(edit db, edit tx, id, happening)
 }

@@ -5,6 +5,7 @@ import server/private_rows { Private }
 import server/saved_state
 import server/store
 import ../share/cuts { Section }
+import ./event { Event }
 import ./roles { Role }
 import ./side { Side }
 import ./side_rules
@@ -33,6 +34,9 @@ pub type State {
 
   // By id, which is also the row's owner. access.stet says who may look inside.
   pub sides: store.Table<Text, Private<Side>, store.InMemory, SideIndexes> = store.Table(),
+
+  // By the side's id, which is the row's owner, and then their own.
+  pub events: store.Table<(Text, Text), Private<Event>> = store.Table(),
 }
 
 pub State is store.Tables
@@ -58,7 +62,7 @@ pub State is saved_state.Stored {
   // This runs after every change, whichever mutation, job or sign-up made it. If a rule is broken,
   // nothing is saved. Each `proved require` has `stet prove` show that no change can break it.
   fn rules(before: State, after: State, edit tx: saved_state.Tx) {
-    State { names, cut_list, sides } = after
+    State { names, cut_list, sides, events } = after
     is_farmer = tx.role >= Role.farmer.rank()
 
     only_own_name = names.all_changes(before.names, (member_id, _, _) => member_id == tx.user_id)
@@ -78,6 +82,9 @@ pub State is saved_state.Stored {
       "only a farmer opens, edits, locks or removes a side",
       is_customers_change or is_farmer,
     )
+
+    events_are_fixed = events.all_old_rows(before.events, row => not sides.has(row.owner))
+    tx.guard_rule("a conversation is never edited, and lasts as long as its side", events_are_fixed)
 
     ranking_rules(before, after, edit tx)
     approval_rules(before, after, edit tx)

@@ -135,3 +135,15 @@ test "a locked side is never changed or removed" {
   expect broken_by_edit(locked, "fay", it => { it.locked_at = none }) == rule
   expect broken_rule(state_with(locked), "fay", db => db.sides.remove("1")) == rule
 }
+
+test "a conversation is never edited, and lasts as long as its side" {
+  var before = state_with(blank_side())
+  before.events.insert(("1", "a"), Private("1", Event {
+    author_id: "ann",
+    at: noon,
+    happening: :approved,
+  }))
+
+  expect broken_rule(before, "fay", db => db.events.remove(("1", "a")))
+    == "a conversation is never edited, and lasts as long as its side"
+}

@@ -2,6 +2,7 @@
 import widgets/tabs
 import ../../share/seats { Seat }
 import ../../src/account
+import ../../src/conversation
 import ../../src/sheet { Sheet }
 import ../../src/sides
 import ./approvals { ApprovalBar, ApprovalList }
@@ -10,19 +11,23 @@ import ./change_notice { ChangeNotice }
 import ./farmer_tools { FarmerTools }
 import ./freezer { Freezer }
 import ./layout { Shell }
+import ./messages_panel { MessagesPanel }
 import ./ranking_card { RankingCard }
 import ./sheet_table { SheetTable }
 import ./status { ButcherDate, StageBadge }
 
-table Tab | label: Str {
-  ranking | "Rank your cuts"
-  sheet   | "Cutting sheet"
+table Tab  | label: Str {
+  ranking  | "Rank your cuts"
+  sheet    | "Cutting sheet"
+  messages | "Messages"
 }
 
 view SideScreen(id: Text, edit show: Tab? = none) at "/sides/{id}" in Shell {
   live proposal = await Server.sides.get(id)
+  live talk = await Server.conversation.latest(id)
   live is_farmer = await Server.account.is_farmer()
   live side = @proposal.side
+  live message_count = @talk.entries.count(entry => entry.message is not none)
   live active_seat = if @side.stage is :locked { none } else { @side.my_seat }
   live offered = Tab.all.filter(it => it != :ranking or @active_seat is not none)
 
@@ -48,12 +53,16 @@ view SideScreen(id: Text, edit show: Tab? = none) at "/sides/{id}" in Shell {
         selected={@current}
         on.select={@show = value}
       >
-        view label(item) { {item.label} }
+        view label(item) {
+          {item.label}
+          if item is :messages and @message_count > 0 { " ({@message_count})" }
+        }
       </tabs.Tabs>
       <tabs.Panel id="side" class="stack">
         match @current {
           :ranking => if @active_seat is some(seat) { <Rankings proposal={@proposal} seat={seat}/> }
           :sheet => <ProposedSheet proposal={@proposal} seat={@active_seat}/>
+          :messages => <MessagesPanel side_id={id} talk={@talk}/>
         }
       </tabs.Panel>
     </div>

@@ -1,0 +1,52 @@
+// Where a side's customers and the farm talk things over.
+import avatar { Avatar }
+import widgets/relative_time { RelativeTime }
+import ../../src/conversation { Conversation, Entry }
+
+pub view MessagesPanel(side_id: Text, talk: Conversation) {
+  <MessageForm side_id={side_id}/>
+  <ul class="list conversation">
+    for entry in talk.entries { <EntryRow entry={entry}/> }
+  </ul>
+  if talk.has_older {
+    <p class="muted">"Only the latest {talk.entries.size} entries are shown."</p>
+  }
+}
+
+view MessageForm(side_id: Text) {
+  <form
+    key={side_id}
+    on.submit={
+      await Server.conversation.write(side_id, form)
+      form.reset()
+    }
+  >
+    <div>
+      <textarea
+        name="message"
+        aria-label="Message"
+        placeholder="Suggest a trade, or ask the farm about a cut"
+        required
+      ></textarea>
+    </div>
+    <div class="row">
+      <small class="muted">"Both customers and the farm can read this."</small>
+      <button class="primary end">"Send"</button>
+    </div>
+  </form>
+}
+
+view EntryRow(entry: Entry) {
+  <li>
+    <Avatar name={entry.author}/>
+    <div>
+      if entry.message is some(text) {
+        <p class="headline"><strong>{entry.author}</strong></p>
+        <p class="message">{text}</p>
+      } else {
+        <p class="headline muted">"{entry.author} {entry.phrase}."</p>
+      }
+    </div>
+    <small class="muted"><RelativeTime at={entry.at} is_past={true}/></small>
+  </li>
+}

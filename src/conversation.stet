@@ -1,0 +1,40 @@
+// A side's messages, mixed with a record of what's been decided. Its two customers and the farmers
+// can read and write them.
+import server/backend { Tx, User }
+import server/private_rows { Private }
+import ./access
+import ./account
+import ./event { Event, Happening, Message }
+import ./state { State }
+
+pub data Entry { key id: Text, author: Text, at: Moment, phrase: Text, message: Text? }
+
+// `has_older` says that there are entries before the last one here.
+pub data Conversation { entries: List<Entry>, has_older: Bool }
+
+const max_shown = 200
+
+// Gives the newest entries first.
+export query latest(user: User, db: State, id: Text) -> Conversation {
+  var entries = access.latest_events(db, user, id, max_shown + 1).map(((event_id, saved)) => Entry {
+    id: event_id,
+    author: account.name_of(db, saved.author_id),
+    at: saved.at,
+    phrase: saved.happening.phrase(),
+    message: if saved.happening is :wrote(text) { text } else { none },
+  })
+
+  has_older = entries.size > max_shown
+  entries.truncate(max_shown)
+  Conversation { entries, has_older }
+}
+
+export mutation write(user: User, edit db: State, edit tx: Tx, id: Text, message: Message) {
+  _ = access.visible_side(db, user, id)
+  record(edit db, edit tx, id, :wrote(message))
+}
+
+pub fn record(edit db: State, edit tx: Tx, side_id: Str, happening: Happening) {
+  happened = Event { author_id: tx.user_id, at: tx.now, happening }
+  db.events.insert((side_id, tx.new_id()), Private(side_id, happened))
+}

@@ -1,0 +1,61 @@
+import test_tabs { css, wait }
+import server/scenarios
+import ./account { joined }
+import ./main { play }
+import ./scene { Scene }
+import ./sides
+
+with scenarios
+
+test "a message reaches the other customer once, even if its reply is lost" with test_tabs {
+  play(() => {
+    here = Scene()
+    (ann, bo) = (here.ann.open_tab(here.address()), here.bo.open_tab(here.address()))
+    ann.click("Messages")
+    ann.type("Message", "Your rib for my round?")
+    ann.set_network(:lost_reply(1))
+    ann.click("Send")
+    wait(45s)
+    bo.click("Messages (1)")
+    expect bo.texts(css(".conversation p"))
+      == ["ann", "Your rib for my round?", "Admin opened this side for ranking."]
+    expect ann.value("Message") == ""
+  })
+}
+
+test "each decision is recorded once, and a ranking only if it clears an approval" {
+  play(() => {
+    here = Scene()
+    here.reach_agreement()
+    here.approve(here.bo)
+    for _ in 0..2 { here.bo.send(Server.sides.withdraw_approval(here.side_id)) }
+    here.rank(here.bo, "Round", ["Roast"])
+    here.rank(here.bo, "Round", ["Steaks"])
+    entries = here.ann.send(Server.conversation.latest(here.side_id)).entries
+    expect entries.reversed().map(it => "{it.author} {it.phrase}") == [
+      "Admin opened this side for ranking",
+      "ann approved the sheet",
+      "bo approved the sheet",
+      "bo withdrew their approval",
+      "bo changed their ranking for Round, which cleared the approvals",
+    ]
+  })
+}
+
+test "a stranger can't read or join a conversation" {
+  play(() => {
+    (here, stranger) = (Scene(), joined("mal"))
+    expect stranger.send(Server.conversation.latest(here.side_id)) fails e and e.kind is :not_found
+    expect stranger.send(Server.conversation.write(here.side_id, "Hi")) fails e
+      and e.kind is :not_found
+  })
+}
+
+test "a long conversation gives its latest 200 entries, and says that there are more" {
+  play(() => {
+    here = Scene()
+    for _ in 0..200 { here.ann.send(Server.conversation.write(here.side_id, "Hi")) }
+    talk = here.bo.send(Server.conversation.latest(here.side_id))
+    expect talk.has_older and talk.entries.map(it => it.message) == List.filled(200, some("Hi"))
+  })
+}

@@ -1,0 +1,31 @@
+// One entry in a side's conversation, as it's saved.
+
+pub type Message = Text
+  where not it.is_blank() and it.char_count() <= 1_000, "Write a message of up to 1,000 characters."
+
+// A change of ranking is only recorded if it clears an approval.
+pub type Happening =
+  | opened
+  | wrote(Message)
+  | approved
+  | withdrew
+  | reranked(section: Text)
+  | updated_sections
+  | updated_details
+  | locked
+
+pub data Event { author_id: Text, at: Moment, happening: Happening }
+
+// This follows the author's name in a sentence.
+pub fn Happening.phrase(self) -> Text {
+  match self {
+    :opened => "opened this side for ranking"
+    :wrote(_) => "wrote a message"
+    :approved => "approved the sheet"
+    :withdrew => "withdrew their approval"
+    :reranked(section) => "changed their ranking for {section}, which cleared the approvals"
+    :updated_sections => "updated the sections, so the sheet needs a fresh look"
+    :updated_details => "changed this side's name, butcher or date"
+    :locked => "locked the sheet for the butcher"
+  }
+}
