@@ -5,6 +5,8 @@ import server/private_rows { Private }
 import ./access
 import ./account
 import ./event { Event, Happening, Message }
+import ./notices
+import ./side { Side }
 import ./state { State }
 
 pub data Entry { key id: Text, author: Text, at: Moment, phrase: Text, message: Text? }
@@ -30,11 +32,13 @@ export query latest(user: User, db: State, id: Text) -> Conversation {
 }
 
 export mutation write(user: User, edit db: State, edit tx: Tx, id: Text, message: Message) {
-  _ = access.visible_side(db, user, id)
-  record(edit db, edit tx, id, :wrote(message))
+  saved = access.visible_side(db, user, id)
+  record(edit db, edit tx, id, saved, :wrote(message))
 }
 
-pub fn record(edit db: State, edit tx: Tx, side_id: Str, happening: Happening) {
+// Adds what the caller did to the conversation, and tells the others.
+pub fn record(edit db: State, edit tx: Tx, side_id: Str, saved: Side, happening: Happening) {
   happened = Event { author_id: tx.user_id, at: tx.now, happening }
   db.events.insert((side_id, tx.new_id()), Private(side_id, happened))
+  notices.announce(db, edit tx, side_id, saved, happening.phrase())
 }

@@ -9,6 +9,7 @@ import ./agreement
 import ./conversation
 import ./cut_list { ListedSection }
 import ./final_sheet { FinalSheet }
+import ./notices
 import ./sheet { Version }
 import ./side { Details, Line, Side }
 import ./sides
@@ -39,7 +40,7 @@ export mutation open_side(
 
   id = tx.new_id()
   db.sides.insert(id, Private(id, opened))
-  conversation.record(edit db, edit tx, id, :opened)
+  conversation.record(edit db, edit tx, id, opened, :opened)
   id
 }
 
@@ -81,10 +82,12 @@ export mutation use_current_cut_list(
   sides.save(edit db, edit tx, id, saved, :updated_sections)
 }
 
-export mutation remove_side(farmer: Staff, edit db: State, seen: Seen<Summary>) {
-  _ = side_to_change(db, farmer, seen)
-  db.sides.remove(seen.value.id)
-  _ = db.events.remove_range(:under(seen.value.id))
+export mutation remove_side(farmer: Staff, edit db: State, edit tx: Tx, seen: Seen<Summary>) {
+  id = seen.value.id
+  removed = side_to_change(db, farmer, seen)
+  db.sides.remove(id)
+  _ = db.events.remove_range(:under(id))
+  notices.announce(db, edit tx, id, removed, "removed this side")
 }
 
 export query butcher_sheet(farmer: Staff, db: State, id: Text) -> FinalSheet {

@@ -39,7 +39,7 @@ export mutation rank(
   section_name = agreement.rank(edit saved, seat, section_id, was, ranking)
   db.sides.put(id, Private(id, saved))
   if saved.approvals != old_approvals {
-    conversation.record(edit db, edit tx, id, :reranked(section_name))
+    conversation.record(edit db, edit tx, id, saved, :reranked(section_name))
   }
 }
 
@@ -63,5 +63,5 @@ pub fn save(edit db: State, edit tx: Tx, id: Str, changed: Side, happening: Happ
   row = Private(id, changed)
   if db.sides.get(id) == row { return }
   db.sides.put(id, row)
-  conversation.record(edit db, edit tx, id, happening)
+  conversation.record(edit db, edit tx, id, changed, happening)
 }

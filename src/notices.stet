@@ -1,0 +1,78 @@
+// Emails that tell people when something has happened on a side, since they seldom have it open.
+import error
+import json { Json }
+import smtp
+import server/backend { Tx }
+import server/jobs
+import server/mail
+import ./account
+import ./account_mail
+import ./mail_settings { Mailer }
+import ./roles { Role }
+import ./side { Side }
+import ./state { database, State }
+
+// Several changes in a row get one email, about the last of them.
+const quiet_time = 2m
+
+data Notice { member_id: Text, side_id: Text, title: Text, news: Text }
+
+Notice is Json { is_saved = true }
+
+data Notices {}
+
+Notices is jobs.Queue {
+  name = "notices"
+  Value = Notice
+}
+
+// Tells the side's customers what the caller did, in a `phrase` that follows the caller's name.
+// Farmers are told too while the sheet is waiting to be locked.
+pub fn announce(db: State, edit tx: Tx, side_id: Str, saved: Side, phrase: Str) {
+  var member_ids: List<Text> = [saved.customer_ids.first, saved.customer_ids.second]
+  var news: Text = "{account.name_of(db, tx.user_id)} {phrase}."
+  if saved.stage() is :approved {
+    member_ids += farmer_ids(tx)
+    news += " This side is ready for the butcher."
+  }
+
+  for member_id in member_ids {
+    owner: Text = "{member_id} {side_id}"
+    Notices {}.remove_for(edit tx, owner)
+    if member_id == tx.user_id { continue }
+    Notices {}.add(edit tx, owner, Notice { member_id, side_id, title: saved.details.title, news })
+  }
+}
+
+fn farmer_ids(tx: Tx) -> List<Text> {
+  tx.members.list().items
+    .filter(member => member.role >= Role.farmer.rank())
+    .map(member => member.id)
+}
+
+// Sends the notices until the server stops. account_mail logs what's wrong with the settings.
+pub fn send_all() {
+  (mailer, site_url) = account_mail.read_settings() catch _ { return }
+  Notices {}.run_calls(database, :one_peer, job => {
+    time_left = job.added_at + quiet_time - Clock.now()
+    if time_left > 0s { fail jobs.again_in(time_left) }
+    send(mailer, site_url, job.value, job.idempotency_key)
+  })
+}
+
+fn send(mailer: Mailer, site_url: Href, notice: Notice, key: Str) {
+  member = database.members().get(notice.member_id) else return
+  if member.disabled { return }
+
+  address =
+    smtp.Address.parse_international(member.name) else fail jobs.give_up(error.other("bad address"))
+  link: Href = "{site_url}/sides/{notice.side_id}"
+  message = smtp.Mail {
+    sender: smtp.Mailbox { name: "", address: mailer.sender },
+    to: [smtp.Mailbox { name: "", address }],
+    subject: "News about a side of beef",
+    text: "{notice.title}\n\n{notice.news}\n\n{link}\n",
+  }
+
+  jobs.require_sent(mail.try_send_smtp(mailer.relay, key, message))
+}

@@ -1,0 +1,74 @@
+import calls { Seen }
+import server/scenarios { Checkpoint, checkpoint, kill, start, wait }
+import ./conversation
+import ./farm
+import ./main { play }
+import ./people
+import ./scene { Scene }
+
+with scenarios
+
+fn news_for(name: Str, since: Checkpoint) -> List<Text> {
+  since.outgoing_calls("MAIL {name}@example.com").map(email => Text(email.body.lines()[2]))
+}
+
+// Returns a scene whose emails so far have all been sent.
+fn quiet_scene() -> Scene {
+  here = Scene()
+  wait(5m)
+  here
+}
+
+test "both customers are sent a link to their new side, even after a restart" {
+  play(() => {
+    (here, since) = (Scene(), checkpoint())
+    kill()
+    start([])
+    wait(5m)
+    for name in ["ann", "bo"] {
+      expect news_for(name, since) == ["Admin opened this side for ranking."]
+    }
+
+    expect since.outgoing_calls("MAIL")
+      .all(email => email.contains("https://app.example{here.address()}"))
+  })
+}
+
+test "the other customer hears of an approval, and the farmer only of the second" {
+  play(() => {
+    (here, since) = (quiet_scene(), checkpoint())
+    here.rank_everything()
+    here.approve(here.ann)
+    wait(5m)
+    here.approve(here.bo)
+    wait(5m)
+    expect news_for("bo", since) == ["ann approved the sheet."]
+    for name in ["ann", "admin"] {
+      expect news_for(name, since) == ["bo approved the sheet. This side is ready for the butcher."]
+    }
+  })
+}
+
+test "a burst of messages gets one email, which doesn't quote them" {
+  play(() => {
+    (here, since) = (quiet_scene(), checkpoint())
+    for _ in 0..3 {
+      here.ann.send(Server.conversation.write(here.side_id, "Hello?"))
+      wait(20s)
+    }
+
+    wait(5m)
+    expect news_for("bo", since) == ["ann wrote a message."] and news_for("ann", since).is_empty()
+  })
+}
+
+test "customers hear that their side was removed, unless their account is disabled" {
+  play(() => {
+    (here, since) = (quiet_scene(), checkpoint())
+    here.farmer.send(Server.people.set_disabled(here.bo_id, true))
+    here.farmer.send(Server.farm.remove_side(Seen.of(here.sheet().side)))
+    wait(5m)
+    expect news_for("ann", since) == ["Admin removed this side."]
+      and news_for("bo", since).is_empty()
+  })
+}
