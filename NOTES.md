@@ -33,6 +33,8 @@ Approving:
 
 ## Other rules
 - Anyone can join, and has nothing to see until a farmer gives them a side.
+- Anyone can change their own name, and the new one shows everywhere, even on a locked sheet.
+- A farmer can also be one of a side's customers.
 - A side keeps the cut list that it was opened with, until a farmer brings it up to date. Rankings then keep only the cuts whose names are unchanged.
 - Changing a side's name, butcher or date leaves its approvals alone. A new date can't be in the past.
 - A customer can withdraw their own approval until the sheet is locked.

@@ -23,6 +23,22 @@ pub view BeefChart(lines: List<SheetLine>) {
   </Steer>
 }
 
+// The same steer with no sheet behind it, as a picture for visitors.
+pub view SampleChart() {
+  <Steer label="A butcher's chart of a steer">
+    for region in Region.all {
+      <Part region={region} class="settled style-{usual_style(region).name}"/>
+    }
+  </Steer>
+}
+
+table usual_style(region: Region) -> Style {
+  :rib or :short_loin or :sirloin => :steaks
+  :chuck or :round or :brisket    => :roasts
+  :plate or :flank                => :ground
+  else                            => :other
+}
+
 // Where several sections share a region, a problem with any shows, or else the heaviest one's cut.
 fn shading(lines: [SheetLine]) -> Shading {
   if lines.any(line => line.outcome is :no_common_cut) { return :disputed }
