@@ -2,6 +2,7 @@
 
 ## Open questions about the spec
 - **Who gets the first tie?** The brief doesn't say. The farmer chooses when opening a side, by naming that customer first.
+- **Should a tie stay won?** Turns are counted afresh down the sheet, so a change that makes or ends one tie flips every later tie. That keeps them even, but can surprise. A customer whose approval was cleared is shown each cut that changed.
 - **What is a "combined rank"?** We add the cut's places in the two rankings, and the lowest sum wins. So 1st + 3rd ties with 2nd + 2nd, and the tie can go against the compromise.
 - **When is a sheet beyond change?** The brief lets any change of ranking clear both approvals, but a butcher can't uncut a side. So a customer can change their mind even after both have approved, until the farmer locks the sheet.
 - **What becomes of a section with no common choice?** Nobody overrules a customer, so the sheet can't be approved until one of them accepts another cut. The farmer can help by offering a new one.

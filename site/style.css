@@ -19,6 +19,7 @@ h2 { font-family: var(--font-heading); margin-block: 0 }
 
 .account-link { display: flex; align-items: center; gap: .5rem; color: inherit; text-decoration: none }
 .short-form { max-width: 30rem }
+.short-form [role=combobox] { width: 100% }
 
 .action-bar {
   display: flex;
@@ -33,6 +34,7 @@ h2 { font-family: var(--font-heading); margin-block: 0 }
 .action-bar > p { flex: 1 1 16rem; margin: 0 }
 
 .sign-in { width: 100%; max-width: 24rem; margin-inline: auto }
+.sign-in h2 { font-size: 1.5rem }
 .signed-out { visibility: hidden }
 .sign-in-again { width: 26rem; border: 0; background: none; box-shadow: none }
 .sign-in-again[open] { display: grid; gap: 1rem }

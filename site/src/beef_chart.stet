@@ -88,11 +88,11 @@ table shape_of(region: Region) -> Shape? {
   :short_loin => Shape(232, 71, "M208 41Q234 41 256 37L257 104L208 105Z")
   :sirloin    => Shape(284, 78, "M256 37Q290 32 312 33L310 103L257 104Z")
   :round      => Shape(339, 96, "M312 33Q350 33 362 46C384 76 356 126 360 154L322 158L300 138L310 103Z")
-  :brisket    => Shape(126, 135, "M78 110L160 106L158 156H112C98 152 88 132 78 110Z")
+  :brisket    => Shape(126, 135, "M78 110L160 106L158 156H107C96 152 88 132 78 110Z")
   :plate      => Shape(194, 135, "M160 106L228 104.6V158Q195 162 158 156Z")
   :flank      => Shape(264, 131, "M228 104.6L310 103L300 138Q268 154 228 158Z")
-  :shank      => Shape(135, 171, both_shanks)
+  :shank      => Shape(133, 170, both_shanks)
   :other      => none
 }
 
-const both_shanks: Literal = "M112 156H158Q158 174 148 188L146 212L148 222H125L129 210L127 188Q113 174 112 156ZM322 158L360 154Q368 168 367 178L364 212L365 222H344L348 210L346 184Q336 168 322 158Z"
+const both_shanks: Literal = "M107 156H158Q160 178 147 190L145 212L147 222H124L128 210L126 190Q107 180 107 156ZM322 158L360 154Q368 168 367 178L364 212L365 222H344L348 210L346 184Q336 168 322 158Z"

@@ -1,1 +1,1 @@
-.change-notice p { margin: .25rem 0 0 }
+p, small { display: block; margin: .25rem 0 0 }

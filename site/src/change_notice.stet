@@ -7,6 +7,9 @@ pub view ChangeNotice(changed: List<Change>) {
       <strong>"Your approval was cleared by a change."</strong>
       if changed.is_empty() { <p>"The cuts are the same as when you approved."</p> }
       for change in changed { <p>"{change.section}: {describe(change)}"</p> }
+      if changed.size > 1 {
+        <small>"One change can shift whose turn it is in the ties below it."</small>
+      }
     </div>
   </div>
 }

@@ -25,7 +25,7 @@ view MessageForm(side_id: Text) {
       <textarea
         name="message"
         aria-label="Message"
-        placeholder="Suggest a trade, or ask the farm about a cut"
+        placeholder="Say what matters most to you, or suggest a trade"
         required
       ></textarea>
     </div>
