@@ -71,6 +71,7 @@ pub fn approve(edit saved: Side, seat: Seat, revision: Int, now: Moment) {
 
 pub fn withdraw_approval(edit saved: Side, seat: Seat) {
   check_unlocked(saved)
+  if saved.approvals.at(seat) is none { return }
   saved.approvals.set(seat, none)
   saved.last_approved.set(seat, none)
 }

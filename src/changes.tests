@@ -2,6 +2,7 @@ import test_tabs { css, wait }
 import server/scenarios
 import ./main { play }
 import ./scene { Scene }
+import ./sides
 
 test "a section that's added, dropped or cut differently is a change" {
   rib = Order { section: "Rib", cut: "Steaks", instructions: "1 in" }
@@ -40,5 +41,16 @@ test "a customer whose approval is cleared sees each cut that has changed"
       tab.click(button)
       expect tab.count(css(".change-notice")) == 0
     }
+  })
+}
+
+test "withdrawing an approval that's just been cleared doesn't hide what changed" with scenarios {
+  play(() => {
+    here = Scene()
+    here.reach_agreement()
+    here.rank(here.bo, "Round", ["Roast"])
+    here.ann.send(Server.sides.withdraw_approval(here.side_id))
+    changed = here.ann.send(Server.sides.get(here.side_id)).since_my_approval else []
+    expect changed.map(change => change.section) == ["Round"]
   })
 }
