@@ -1,4 +1,5 @@
 import server/access_test { Customer }
+import server/request_search
 import server/scenarios { TestClient, anonymous }
 import server/two_worlds
 import ../share/cuts { Name }
@@ -65,6 +66,11 @@ test "another customer can't tell what Ann writes to Bo" with scenarios {
   })
 }
 
+test "no request breaks a rule or panics" (seed: request_search.Seed) with scenarios {
+  set_time_limit(5m)
+  request_search.run(play_with_cut_list, seed, set_up_users)
+}
+
 // List what a lower role may use after `except`, so that a route that's added later is refused too.
 const only_for_admins = """
   /_calls/people/* except /_calls/people/list /_calls/people/invite /_calls/people/withdraw
@@ -107,6 +113,8 @@ fn pair_with_a_side(farmer: TestClient, name: Str) -> List<TestClient> {
     here.rank(bo, line.section.name, offered)
   }
 
+  first = copy here.sheet().lines[0]
+  here.rank(ann, first.section.name, first.rankings.first.reversed())
   here.approve(ann)
   [ann, bo]
 }

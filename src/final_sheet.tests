@@ -1,6 +1,8 @@
+import calls { Seen }
 import tasks
 import test_tabs { css, wait }
 import server/scenarios
+import ./cut_list { section_with }
 import ./farm
 import ./main { play }
 import ./scene { Scene }
@@ -94,4 +96,24 @@ test "when a lock races a change of ranking, exactly one of them wins" {
     expect (statuses == [200, 400] and stage is :locked)
       or (statuses == [400, 200] and stage is :approving)
   }))
+}
+
+test "the longest sheet is shown whole, to its customers and to the butcher" with test_tabs {
+  play(() => {
+    here = Scene()
+    for number in 4..=30 {
+      here.farmer.send(Server.cut_list.add(section_with("Part {number}", ["Roast"])))
+    }
+
+    here.farmer.send(Server.farm.use_current_cut_list(Seen.of(here.sheet().side)))
+    for line in here.sheet().lines {
+      here.rank(here.ann, line.section.name, ["Roast"])
+      here.rank(here.bo, line.section.name, ["Roast"])
+    }
+
+    here.approve(here.ann)
+    here.approve(here.bo)
+    expect here.ann.open_tab(here.address()).count(css("td strong")) == 30
+    expect here.farmer.open_tab("{here.address()}/butcher").count(css("td strong")) == 30
+  })
 }
