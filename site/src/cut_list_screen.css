@@ -1,4 +1,4 @@
-.listed-section { flex: 1; display: grid; grid-template-columns: 11rem 1fr auto; gap: .5rem 1rem; align-items: center }
+.listed-section { flex: 1; padding-block: .4rem; display: grid; grid-template-columns: 11rem 1fr auto; gap: .5rem 1rem; align-items: center }
 .listed-section h2 { font-size: 1.1rem }
 .offered { --gap: .4rem }
 .tools { --gap: 0 }
