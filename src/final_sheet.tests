@@ -84,18 +84,20 @@ test "a customer can read a locked sheet, but can't change it" with test_tabs {
 }
 
 test "when a lock races a change of ranking, exactly one of them wins" {
-  play(() => simulate(only: [], () => {
+  play(() => {
     here = Scene()
     here.reach_agreement()
     racers = [
       (copy here.farmer, Server.farm.lock(here.seen())),
       (copy here.bo, here.ranking_call(here.bo, "Round", ["Roast"])),
     ]
-    statuses = tasks.map_index(2, i => racers[i].0.post_call(racers[i].1).status())
-    stage = here.sheet().side.stage
-    expect (statuses == [200, 400] and stage is :locked)
-      or (statuses == [400, 200] and stage is :approving)
-  }))
+    simulate(only: [], () => {
+      statuses = tasks.map_index(2, i => racers[i].0.post_call(racers[i].1).status())
+      stage = here.sheet().side.stage
+      expect (statuses == [200, 400] and stage is :locked)
+        or (statuses == [400, 200] and stage is :approving)
+    })
+  })
 }
 
 test "the longest sheet is shown whole, to its customers and to the butcher" with test_tabs {

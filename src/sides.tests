@@ -109,31 +109,35 @@ test "only a side's customers approve, and each withdraws just their own approva
 // ## At the same time, and through failures
 
 test "an approval that races a change of ranking never survives it" {
-  play(() => simulate(only: [], () => {
+  play(() => {
     here = Scene()
     here.rank_everything()
     racers = [
       (copy here.ann, Server.sides.approve(here.seen())),
       (copy here.bo, here.ranking_call(here.bo, "Round", ["Roast"])),
     ]
-    replies = tasks.map_index(2, i => racers[i].0.post_call(racers[i].1))
-    expect replies[1].status() == 200 and here.approvers().is_empty()
-  }))
+    simulate(only: [], () => {
+      replies = tasks.map_index(2, i => racers[i].0.post_call(racers[i].1))
+      expect replies[1].status() == 200 and here.approvers().is_empty()
+    })
+  })
 }
 
 test "two customers can rank one section at once, and then approve at once" {
-  play(() => simulate(only: [], () => {
+  play(() => {
     here = Scene()
     here.rank_everything()
     both = [copy here.ann, copy here.bo]
-    _ = tasks.map_index(2, i => both[i].post_call(here.ranking_call(both[i], "Rib", ["Roast"])))
-    rankings = here.sheet().lines[1].rankings
-    expect rankings.first == ["Roast"] and rankings.second == ["Roast"]
+    simulate(only: [], () => {
+      _ = tasks.map_index(2, i => both[i].post_call(here.ranking_call(both[i], "Rib", ["Roast"])))
+      rankings = here.sheet().lines[1].rankings
+      expect rankings.first == ["Roast"] and rankings.second == ["Roast"]
 
-    approval = Server.sides.approve(here.seen())
-    _ = tasks.map_index(2, i => both[i].post_call(approval))
-    expect here.approvers() == ["ann", "bo"]
-  }))
+      approval = Server.sides.approve(here.seen())
+      _ = tasks.map_index(2, i => both[i].post_call(approval))
+      expect here.approvers() == ["ann", "bo"]
+    })
+  })
 }
 
 test "an approved sheet is the same after a restart" {
