@@ -156,3 +156,26 @@ test "a farmer can't change or remove a locked side" {
     expect here.farmer.send(renaming) fails e and e.message.contains("locked for the butcher")
   })
 }
+
+test "open sides are listed soonest first, and then locked ones, latest first" {
+  play(() => {
+    here = Scene()
+    for day in ["2027-03-05", "2027-03-20", "2027-03-10"] {
+      opening = Server.farm.open_side(details("Ox", day), here.ann_id, here.bo_id)
+      other = Scene { ..here, side_id: here.farmer.send(opening) }
+      if day == "2027-03-10" { continue }
+      other.reach_agreement()
+      other.farmer.send(Server.farm.lock(other.seen()))
+    }
+
+    listed = here.ann.send(Server.sides.list())
+    expect listed.map(side => Int(side.details.butcher_date.day)) == [10, 15, 20, 5]
+  })
+}
+
+test "a day hasn't passed while it's still that evening on a farm west of Greenwich" {
+  today = details("Ox", "2027-03-01").butcher_date
+  midnight = time.parse("2027-03-02T00:00:00Z") else panic("not a time")
+  check_not_past(today, midnight + 8h)
+  expect check_not_past(today, midnight + 12h) fails _
+}

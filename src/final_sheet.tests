@@ -119,3 +119,20 @@ test "the longest sheet is shown whole, to its customers and to the butcher" wit
     expect here.farmer.open_tab("{here.address()}/butcher").count(css("td strong")) == 30
   })
 }
+
+test "the screens say who approved, and when" with test_tabs {
+  play(() => {
+    here = Scene()
+    here.rank_everything()
+    here.approve(here.bo)
+    wait(3h)
+    tab = here.farmer.open_tab(here.address())
+    expect tab.texts(css(".approvals small")) == ["Not approved", "Approved 3 hours ago"]
+
+    here.approve(here.ann)
+    tab.visit("{here.address()}/butcher")
+    expect tab.texts(css(".facts dt"))[3..] == ["Approved by ann", "Approved by bo"]
+    facts = tab.texts(css(".facts dd"))
+    expect facts[3].starts_with("Mar 1, 2027, 12:00") and facts[4].starts_with("Mar 1, 2027, 9:00")
+  })
+}

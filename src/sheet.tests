@@ -1,6 +1,9 @@
 // What the page shows of a sheet as its customers rank.
+import calls { Seen }
 import test_tabs { css, wait }
 import server/scenarios
+import ./cut_list { section_with }
+import ./farm
 import ./main { play }
 import ./scene { Scene }
 
@@ -159,5 +162,22 @@ test "the chart and the freezer totals follow the sheet" {
     expect tab.texts(css(".freezer dd")) == ["0 lb", "37.5 lb", "0 lb", "0 lb"]
     expect tab.texts(css(".steer .style-roasts")) == ["Chuck", "Rib"]
     expect tab.texts(css(".steer .disputed")) == ["Round"]
+  })
+}
+
+test "a part of the chart with two sections waits for both, and then shows the heavier" {
+  play(() => {
+    here = Scene()
+    flat_iron = Section { ..section_with("Flat iron", ["Steaks"]), region: :chuck }
+    here.farmer.send(Server.cut_list.add(flat_iron))
+    here.farmer.send(Server.farm.use_current_cut_list(Seen.of(here.sheet().side)))
+    here.rank_everything()
+    tab = here.ann.open_tab(here.address())
+    expect tab.texts(css(".steer .open")) == ["Chuck"]
+
+    here.rank(here.ann, "Flat iron", ["Steaks"])
+    here.rank(here.bo, "Flat iron", ["Steaks"])
+    wait(2s)
+    expect tab.texts(css(".steer .style-roasts")) == ["Chuck"]
   })
 }
