@@ -91,6 +91,12 @@ export mutation remove_side(farmer: Staff, edit db: State, edit tx: Tx, seen: Se
 }
 
 export query butcher_sheet(farmer: Staff, db: State, id: Text) -> FinalSheet {
+  claim if succeeds {
+    db.side(id) is some(stored)
+      and result.orders == final_sheet.orders(stored)
+      and result.revision == stored.revision
+  }
+
   user = User.of_staff(farmer)
   saved = access.visible_side(db, user, id)
   FinalSheet {

@@ -1,5 +1,6 @@
 // The sheet that the butcher gets.
 import calls
+import ./sheet { Sheet }
 import ./side { Line, Order, Side }
 import ./summary { Summary }
 
@@ -14,15 +15,24 @@ pub fn orders(saved: Side) -> List<Order> {
       and every i in 0..result.size { is_agreed(result[i], saved.lines[i]) }
   }
 
+  // They're the orders that an approval records.
+  claim if succeeds { saved.is_complete() and result == saved.orders() }
+
   if not saved.is_approved() {
     fail calls.forbidden("There's no final sheet until both customers approve.")
   }
 
-  outcomes = saved.outcomes()
-  List.filled_by(outcomes.size, index => {
-    :chosen(choice) = outcomes[index] else panic("only a complete sheet is approved")
-    saved.lines[index].order_for(choice.cut)
-  })
+  if not saved.is_complete() { panic("only a complete sheet is approved") }
+  saved.orders()
+}
+
+// Line for line, the butcher gets the sheet that's sent to the customers, whoever `overview` is
+// for.
+pub proof fn is_what_was_shown(saved: Side, overview: Summary) {
+  claim if orders(saved) returns given and Sheet(saved, overview) returns shown {
+    given.size == shown.lines.size
+      and every i, line in shown.lines { side.carries_out(given[i], line.section, line.outcome) }
+  }
 }
 
 spec fn is_agreed(order: Order, line: Line) -> Bool {

@@ -69,7 +69,7 @@ fn combined_rank(rankings: Pair<Ranking>, cut: Text) -> Int {
 
 // ## What the claims mean
 
-spec fn is_right(outcome: Outcome, rankings: Pair<Ranking>, turn: Seat) -> Bool {
+pub spec fn is_right(outcome: Outcome, rankings: Pair<Ranking>, turn: Seat) -> Bool {
   have_both_ranked = rankings.first.size > 0 and rankings.second.size > 0
   match outcome {
     :unranked => not have_both_ranked
@@ -118,6 +118,6 @@ spec fn ties_won(outcomes: [Outcome], seat: Seat) -> Int {
   outcomes.count(outcome => outcome is :chosen(choice) and choice.tie_winner == seat)
 }
 
-spec fn turn_after(earlier: [Outcome]) -> Seat {
+pub spec fn turn_after(earlier: [Outcome]) -> Seat {
   if ties_won(earlier, :first) == ties_won(earlier, :second) { :first } else { :second }
 }

@@ -3,7 +3,7 @@ import ../share/cuts { Section }
 import ../share/seats { Pair }
 import ./changes { Change }
 import ./matching { Outcome, Ranking }
-import ./side { Side }
+import ./side { Line, Side }
 import ./summary { Summary }
 
 pub data SheetLine {
@@ -24,6 +24,8 @@ pub data Sheet {
 }
 
 pub fn Sheet.new(saved: Side, take overview: Summary) -> Sheet {
+  claim result.shows(saved) and result.side == old overview
+
   var lines = List<SheetLine>()
   for index, outcome in saved.outcomes() {
     line = saved.lines[index]
@@ -42,4 +44,15 @@ pub fn Sheet.new(saved: Side, take overview: Summary) -> Sheet {
   }
 
   Sheet { side: overview, revision: saved.revision, lines, since_my_approval }
+}
+
+// It has the side's revision, and each of its sections in order, with both rankings and the
+// outcome.
+pub spec fn Sheet.shows(self, saved: Side) -> Bool {
+  @revision == saved.revision and @lines.size == saved.lines.size and every i, line in saved.lines {
+    @lines[i].section_id == line.section_id
+      and @lines[i].section == line.section
+      and @lines[i].rankings == line.rankings
+      and @lines[i].outcome == saved.outcomes()[i]
+  }
 }

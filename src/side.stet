@@ -40,10 +40,22 @@ pub fn Side.seat_of(self, user_id: Str) -> Seat? {
   if user_id == @customer_ids.second { :second } else { none }
 }
 
-pub fn Side.outcomes(self) -> List<Outcome> { matching.propose(@lines.map(line => line.rankings)) }
+pub fn Side.outcomes(self) -> List<Outcome> {
+  claim result.size == @lines.size
+  claim every i, line in @lines {
+    matching.is_right(result[i], line.rankings, matching.turn_after(result[..i]))
+  }
+
+  matching.propose(@lines.map(line => line.rankings))
+}
 
 // Has an order for each section that has a cut so far.
 pub fn Side.orders(self) -> List<Order> {
+  claim if @is_complete() {
+    result.size == @lines.size
+      and every i, line in @lines { carries_out(result[i], line.section, @outcomes()[i]) }
+  }
+
   var orders = List<Order>()
   for index, outcome in @outcomes() {
     if outcome is :chosen(choice) { orders.push(@lines[index].order_for(choice.cut)) }
@@ -52,7 +64,16 @@ pub fn Side.orders(self) -> List<Order> {
   orders
 }
 
-pub fn Line.order_for(self, cut: Text) -> Order {
+// The order is for the cut that this section got, with the farmer's instructions for that cut.
+pub spec fn carries_out(order: Order, section: Section, outcome: Outcome) -> Bool {
+  outcome is :chosen(choice)
+    and order.section == section.name
+    and order.cut == choice.cut
+    and section.cuts.first_where(cut => cut.name == choice.cut) is some(offered)
+    and order.instructions == offered.instructions
+}
+
+fn Line.order_for(self, cut: Text) -> Order {
   offered = @section.cut_named(cut) else panic("a ranking has only its section's cuts")
   Order { section: @section.name, cut, instructions: offered.instructions }
 }

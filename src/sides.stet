@@ -21,6 +21,10 @@ export query list(user: User, db: State) -> List<Summary> {
 }
 
 export query get(user: User, db: State, id: Text) -> Sheet {
+  claim if succeeds {
+    db.side(id) is some(stored) and result.shows(stored) and result.side.id == id
+  }
+
   saved = access.visible_side(db, user, id)
   Sheet(saved, Summary(db, user, id, saved))
 }

@@ -143,6 +143,9 @@ fn all_edits(before: State, after: State, holds: fn(Side, Side) -> Bool) -> Bool
   })
 }
 
+// The side that's saved under this id, for claims.
+pub spec fn State.side(self, id: Str) -> Side? { inside(try @sides.row(id)) }
+
 // The claim in main.stet lets only the rules call this.
 fn inside(stored: Private<Side>) -> read Side {
   stored.read(private_rows.read_as(stored.owner)) else never

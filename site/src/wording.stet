@@ -19,6 +19,11 @@ pub fn possessive(side: Summary, seat: Seat) -> Text {
 }
 
 pub fn chosen_cut(line: SheetLine) -> Cut? {
+  claim result == match line.outcome {
+    :chosen(choice) => line.section.cuts.first_where(cut => cut.name == choice.cut)
+    else => none
+  }
+
   :chosen(choice) = line.outcome else return none
   line.section.cut_named(choice.cut)
 }
