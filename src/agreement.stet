@@ -13,6 +13,13 @@ pub fn rank(edit saved: Side, seat: Seat, section_id: Str, was: Ranking, ranking
     saved.approvals.first is none and saved.approvals.second is none
   }
 
+  claim succeeds == can_rank(old saved, seat, section_id, was, ranking)
+  claim if succeeds {
+    is_reranked(old saved, saved, seat, section_id, ranking)
+  } else {
+    saved == old saved
+  }
+
   check_unlocked(saved)
   index = saved.lines.find_where(line => line.section_id == section_id)
     else fail calls.invalid("The farm has taken that section off this side.")
@@ -40,6 +47,18 @@ pub fn rank(edit saved: Side, seat: Seat, section_id: Str, was: Ranking, ranking
 // Gives a side these sections in place of its own. Each ranking keeps the cuts that are still
 // offered under the same name.
 pub fn replace_sections(edit saved: Side, blank_lines: [Line]) {
+  proved require every blank in blank_lines {
+    blank.rankings.first.is_empty() and blank.rankings.second.is_empty()
+  }
+
+  claim is_revised(old saved, saved) and saved.lines.size == blank_lines.size
+  claim every i, line in saved.lines {
+    line.section_id == blank_lines[i].section_id
+      and line.section == blank_lines[i].section
+      and line.rankings.first == carried_over((old saved).lines, line, :first)
+      and line.rankings.second == carried_over((old saved).lines, line, :second)
+  }
+
   lines = blank_lines.map(blank => with_earlier_rankings(blank, saved.lines))
   revise(edit saved, lines)
 }
@@ -56,7 +75,14 @@ pub fn approve(edit saved: Side, seat: Seat, revision: Int, now: Moment) {
   claim succeeds
     == (saved.locked_at is none and revision == old saved.revision and saved.is_complete())
   claim if succeeds { saved.approvals.at(seat) is not none } else { saved == old saved }
-  claim saved.approvals.at(seat.other()) == (old saved).approvals.at(seat.other())
+  claim changes_only_approval(old saved, saved, seat)
+
+  // Approving a second time changes nothing.
+  claim if succeeds and (old saved).approvals.at(seat) is none {
+    saved.approvals.at(seat) == now and saved.last_approved.at(seat) == (old saved).orders()
+  } else {
+    saved == old saved
+  }
 
   check_unlocked(saved)
   check_current(saved, revision)
@@ -70,6 +96,14 @@ pub fn approve(edit saved: Side, seat: Seat, revision: Int, now: Moment) {
 }
 
 pub fn withdraw_approval(edit saved: Side, seat: Seat) {
+  claim succeeds == (old saved.locked_at is none)
+  claim changes_only_approval(old saved, saved, seat)
+  claim if succeeds and (old saved).approvals.at(seat) is not none {
+    saved.approvals.at(seat) is none and saved.last_approved.at(seat) is none
+  } else {
+    saved == old saved
+  }
+
   check_unlocked(saved)
   if saved.approvals.at(seat) is none { return }
   saved.approvals.set(seat, none)
@@ -78,7 +112,13 @@ pub fn withdraw_approval(edit saved: Side, seat: Seat) {
 
 // `revision` is that of the sheet which the farmer read.
 pub fn lock(edit saved: Side, revision: Int, now: Moment) {
-  claim if succeeds { revision == old saved.revision }
+  claim succeeds
+    == (old saved.locked_at is none
+      and revision == old saved.revision
+      and old saved.approvals.first is not none
+      and old saved.approvals.second is not none)
+
+  claim saved == if succeeds { Side { ..old saved, locked_at: now } } else { old saved }
 
   check_unlocked(saved)
   check_current(saved, revision)
@@ -106,4 +146,67 @@ pub fn check_unlocked(saved: Side) {
   if saved.locked_at is not none {
     fail calls.invalid("This sheet is locked for the butcher, so it can't be changed.")
   }
+}
+
+// ## What the claims mean
+
+// The ranking has only cuts that are offered, each once, and doesn't replace one that's unseen.
+pub spec fn can_rank(
+  saved: Side,
+  seat: Seat,
+  section_id: Str,
+  was: Ranking,
+  ranking: Ranking,
+) -> Bool {
+  line = saved.lines.first_where(it => it.section_id == section_id) else return false
+  saved.locked_at is none
+    and (line.rankings.at(seat) == was or line.rankings.at(seat) == ranking)
+    and every name in ranking {
+      ranking.count(other => other == name) == 1
+        and any cut in line.section.cuts { cut.name == name }
+    }
+}
+
+// This customer's ranking of this section is now `ranking`, and every other is as it was.
+pub spec fn is_reranked(
+  before: Side,
+  after: Side,
+  seat: Seat,
+  section_id: Str,
+  ranking: Ranking,
+) -> Bool {
+  index = before.lines.find_where(line => line.section_id == section_id) else return false
+  is_revised(before, after)
+    and after.lines.size == before.lines.size
+    and every i, line in before.lines {
+      after.lines[i].section_id == line.section_id
+        and after.lines[i].section == line.section
+        and after.lines[i].rankings.at(seat.other()) == line.rankings.at(seat.other())
+        and after.lines[i].rankings.at(seat)
+          == if i == index { ranking } else { line.rankings.at(seat) }
+    }
+}
+
+// New lines take the next revision and clear both approvals. Nothing else changes.
+spec fn is_revised(before: Side, after: Side) -> Bool {
+  if after.lines == before.lines { return after == before }
+  after.revision == before.revision + 1
+    and after == Side {
+      ..before,
+      lines: after.lines,
+      revision: after.revision,
+      approvals: Pair { first: none, second: none },
+    }
+}
+
+// What's still offered of this customer's earlier ranking of the line's section, in the same order.
+spec fn carried_over(earlier_lines: [Line], line: Line, seat: Seat) -> [Text] {
+  earlier = earlier_lines.first_where(it => it.section_id == line.section_id) else return []
+  earlier.rankings.at(seat).filter(name => line.section.cuts.any(cut => cut.name == name))
+}
+
+spec fn changes_only_approval(before: Side, after: Side, seat: Seat) -> Bool {
+  after == Side { ..before, approvals: after.approvals, last_approved: after.last_approved }
+    and after.approvals.at(seat.other()) == before.approvals.at(seat.other())
+    and after.last_approved.at(seat.other()) == before.last_approved.at(seat.other())
 }
