@@ -8,6 +8,8 @@ pub table Seat.other(self) -> Seat {
   :second => :first
 }
 
+claim every seat: Seat { seat.other() != seat }
+
 pub data Pair<T> { first: T, second: T }
 
 pub fn Pair.at<T>(self, seat: Seat) -> read T {

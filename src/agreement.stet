@@ -205,7 +205,7 @@ spec fn carried_over(earlier_lines: [Line], line: Line, seat: Seat) -> [Text] {
   earlier.rankings.at(seat).filter(name => line.section.cuts.any(cut => cut.name == name))
 }
 
-spec fn changes_only_approval(before: Side, after: Side, seat: Seat) -> Bool {
+pub spec fn changes_only_approval(before: Side, after: Side, seat: Seat) -> Bool {
   after == Side { ..before, approvals: after.approvals, last_approved: after.last_approved }
     and after.approvals.at(seat.other()) == before.approvals.at(seat.other())
     and after.last_approved.at(seat.other()) == before.last_approved.at(seat.other())

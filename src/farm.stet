@@ -107,6 +107,13 @@ export query butcher_sheet(farmer: Staff, db: State, id: Text) -> FinalSheet {
 }
 
 export mutation lock(farmer: Staff, edit db: State, edit tx: Tx, seen: Seen<Version>) {
+  claim db.sides.differs_only_at(old db.sides, seen.value.side_id)
+  claim if succeeds {
+    (old db).side(seen.value.side_id) is some(before)
+      and before.revision == seen.value.revision
+      and db.side(seen.value.side_id) == Side { ..before, locked_at: old tx.now }
+  }
+
   id = seen.value.side_id
   var saved = access.visible_side(db, User.of_staff(farmer), id)
   agreement.lock(edit saved, seen.value.revision, tx.now)

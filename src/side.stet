@@ -36,6 +36,8 @@ pub data Side {
 pub const no_approvals: Pair<Moment?> = Pair { first: none, second: none }
 
 pub fn Side.seat_of(self, user_id: Str) -> Seat? {
+  claim every seat: Seat { (result == seat) == (@customer_ids.at(seat) == user_id) }
+
   if user_id == @customer_ids.first { return :first }
   if user_id == @customer_ids.second { :second } else { none }
 }

@@ -38,6 +38,14 @@ export mutation rank(
   was: Ranking,
   ranking: Ranking,
 ) {
+  claim db.sides.differs_only_at(old db.sides, id)
+  claim if succeeds {
+    ((old db).side(id), db.side(id)) is (some(before), some(after))
+      and before.seat_of(user.id) is some(own)
+      and agreement.can_rank(before, own, section_id, was, ranking)
+      and agreement.is_reranked(before, after, own, section_id, ranking)
+  }
+
   var saved = access.visible_side(db, user, id)
   (seat, old_approvals) = (access.own_seat(user, saved), saved.approvals)
   section_name = agreement.rank(edit saved, seat, section_id, was, ranking)
@@ -48,6 +56,15 @@ export mutation rank(
 }
 
 export mutation approve(user: User, edit db: State, edit tx: Tx, seen: Seen<Version>) {
+  claim db.sides.differs_only_at(old db.sides, seen.value.side_id)
+  claim if succeeds {
+    ((old db).side(seen.value.side_id), db.side(seen.value.side_id)) is (some(before), some(after))
+      and before.revision == seen.value.revision
+      and before.seat_of(user.id) is some(own)
+      and after.approvals.at(own) is not none
+      and agreement.changes_only_approval(before, after, own)
+  }
+
   id = seen.value.side_id
   var saved = access.visible_side(db, user, id)
   seat = access.own_seat(user, saved)
@@ -56,6 +73,14 @@ export mutation approve(user: User, edit db: State, edit tx: Tx, seen: Seen<Vers
 }
 
 export mutation withdraw_approval(user: User, edit db: State, edit tx: Tx, id: Text) {
+  claim db.sides.differs_only_at(old db.sides, id)
+  claim if succeeds {
+    ((old db).side(id), db.side(id)) is (some(before), some(after))
+      and before.seat_of(user.id) is some(own)
+      and after.approvals.at(own) is none
+      and agreement.changes_only_approval(before, after, own)
+  }
+
   var saved = access.visible_side(db, user, id)
   seat = access.own_seat(user, saved)
   agreement.withdraw_approval(edit saved, seat)
