@@ -19,6 +19,18 @@ pub fn approvals_are_own(before: Side, after: Side, user_id: Str) -> Bool {
     and (not gains_approval(before, after, :second) or after.customer_ids.second == user_id)
 }
 
+// Someone else's approval only goes with the sheet that it was for. The record of what they
+// approved stays even then.
+pub fn others_approvals_stand(before: Side, after: Side, user_id: Str) -> Bool {
+  (after.customer_ids.first == user_id or approval_stands(before, after, :first))
+    and (after.customer_ids.second == user_id or approval_stands(before, after, :second))
+}
+
+fn approval_stands(before: Side, after: Side, seat: Seat) -> Bool {
+  (after.approvals.at(seat) == before.approvals.at(seat) or after.lines != before.lines)
+    and after.last_approved.at(seat) == before.last_approved.at(seat)
+}
+
 pub fn approved_only_if_complete(before: Side, after: Side) -> Bool {
   after.is_complete()
     or not (gains_approval(before, after, :first) or gains_approval(before, after, :second))

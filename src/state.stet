@@ -120,6 +120,11 @@ fn approval_rules(before: State, after: State, edit tx: saved_state.Tx) {
   kept_own = tx.keeps_rule("nobody approves for someone else", are_own)
   proved require kept_own
 
+  others_stand =
+    all_edits(before, after, (was, now) => side_rules.others_approvals_stand(was, now, tx.user_id))
+  kept_standing = tx.keeps_rule("nobody withdraws someone else's approval", others_stand)
+  proved require kept_standing
+
   are_complete = all_edits(before, after, side_rules.approved_only_if_complete)
   kept_complete = tx.keeps_rule("only a complete sheet is approved", are_complete)
   proved require kept_complete

@@ -2,7 +2,7 @@
 // would notice if a rule were weakened or removed.
 import time
 import ../share/cuts { Cut }
-import ../share/seats { Pair }
+import ../share/seats { Pair, Seat }
 import ./side { Details, Line }
 
 const rib = Section {
@@ -120,6 +120,21 @@ test "a customer approves only for themselves, and only a complete sheet" {
     == "nobody approves for someone else"
   expect broken_by_edit(blank_side(), "ann", it => { it.approvals.first = noon })
     == "only a complete sheet is approved"
+}
+
+test "nobody takes away someone else's approval, except by changing the sheet" {
+  rule = "nobody withdraws someone else's approval"
+  (seat, owner, partner) = each((Seat.first, "ann", "bo"), (Seat.second, "bo", "ann"))
+  expect broken_by_edit(approved_side(), owner, it => it.approvals.set(seat, none)) is none
+  for other in [partner, "fay", "mal"] {
+    expect broken_by_edit(approved_side(), other, it => it.approvals.set(seat, none)) == rule
+    expect broken_by_edit(agreed_side(), other, it => it.last_approved.set(seat, [])) == rule
+  }
+
+  expect broken_by_edit(approved_side(), "ann", it => {
+    ann_accepts_roast(edit it)
+    it.approvals = side.no_approvals
+  }) is none
 }
 
 test "only a sheet that both approve is locked" {
