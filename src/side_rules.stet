@@ -1,6 +1,6 @@
 // How a saved side may change. `State.rules` applies these to every change, whatever made it.
 import ../share/seats { Seat }
-import ./side { Side, no_approvals }
+import ./side { Line, Side, no_approvals }
 
 pub fn starts_blank(opened: Side) -> Bool {
   opened.approvals == no_approvals
@@ -42,17 +42,37 @@ fn gains_approval(before: Side, after: Side, seat: Seat) -> Bool {
 
 // All that anyone else can do to a customer's ranking is stop offering some of its cuts.
 pub fn rankings_are_own(before: Side, after: Side, user_id: Str) -> Bool {
-  other_seats = Seat.all.filter(seat => after.customer_ids.at(seat) != user_id)
-  other_seats.all(seat => after.lines.all(line => {
+  (after.customer_ids.first == user_id or rankings_stand(before, after, :first))
+    and (after.customer_ids.second == user_id or rankings_stand(before, after, :second))
+}
+
+fn rankings_stand(before: Side, after: Side, seat: Seat) -> Bool {
+  // A proof doesn't know that the lines' ids differ, so untouched ones are matched by position.
+  are_untouched = lines_match(before, after, (was, now) => {
+    now.section_id == was.section_id and now.rankings.at(seat) == was.rankings.at(seat)
+  })
+
+  are_untouched or after.lines.all(line => {
     earlier = before.lines.first_where(it => it.section_id == line.section_id)
       else return line.rankings.at(seat).is_empty()
     line.rankings.at(seat) == earlier.rankings.at(seat).filter(cut => line.section.offers(cut))
-  }))
+  })
 }
 
 // Whether the parts that a farmer decides are as they were.
 pub fn keeps_farmers_parts(before: Side, after: Side) -> Bool {
   after.details == before.details
     and after.locked_at == before.locked_at
-    and after.lines.map(line => line.section) == before.lines.map(line => line.section)
+    and lines_match(before, after, (was, now) => {
+      now.section_id == was.section_id and now.section == was.section
+    })
+}
+
+fn lines_match(before: Side, after: Side, matches: fn(Line, Line) -> Bool) -> Bool {
+  if after.lines.size != before.lines.size { return false }
+  for index, line in before.lines {
+    if not matches(line, after.lines[index]) { return false }
+  }
+
+  true
 }

@@ -78,10 +78,11 @@ pub State is saved_state.Stored {
         and side_rules.keeps_farmers_parts(inside(was), inside(now))
     })
 
-    tx.guard_rule(
+    kept_farmers_parts = tx.keeps_rule(
       "only a farmer opens, edits, locks or removes a side",
       is_customers_change or is_farmer,
     )
+    proved require kept_farmers_parts
 
     events_are_fixed = events.all_old_rows(before.events, row => not sides.has(row.owner))
     tx.guard_rule("a conversation is never edited, and lasts as long as its side", events_are_fixed)
@@ -107,7 +108,8 @@ fn ranking_rules(before: State, after: State, edit tx: saved_state.Tx) {
 
   own_rankings =
     all_edits(before, after, (was, now) => side_rules.rankings_are_own(was, now, tx.user_id))
-  tx.guard_rule("nobody ranks for someone else", own_rankings)
+  kept_rankings = tx.keeps_rule("nobody ranks for someone else", own_rankings)
+  proved require kept_rankings
 }
 
 fn approval_rules(before: State, after: State, edit tx: saved_state.Tx) {

@@ -11,6 +11,8 @@ const rib = Section {
   cuts: [Cut { id: 1, name: "Steaks" }, Cut { id: 2, name: "Roast" }],
 }
 
+const rib_without_steaks = Section { ..rib, cuts: [Cut { id: 2, name: "Roast" }] }
+
 // Returns the rule that `user_id` would break by making this edit. Fay is the farmer.
 fn broken_rule(before: State, user_id: Str, make_edit: fn(edit State)) -> Text? {
   role = if user_id == "fay" { Role.farmer } else { Role.customer }
@@ -70,13 +72,17 @@ fn broken_by_edit(saved: Side, user_id: Str, make_edit: fn(edit Side)) -> Text? 
   broken_rule(state_with(saved), user_id, db => db.sides.put("1", Private("1", edited)))
 }
 
-fn ann_accepts_roast(edit saved: Side) {
-  saved.lines[0] = Line {
-    ..saved.lines[0],
-    rankings: Pair { first: ["Steaks", "Roast"], second: ["Steaks"] },
-  }
+fn rib_line(first: List<Text>, second: List<Text>, section: Section = rib) -> Line {
+  Line { section_id: "rib", section, rankings: Pair { first, second } }
+}
 
+fn set_line(edit saved: Side, line: Line) {
+  saved.lines[0] = line
   saved.revision += 1
+}
+
+fn ann_accepts_roast(edit saved: Side) {
+  set_line(edit saved, rib_line(["Steaks", "Roast"], ["Steaks"]))
 }
 
 test "only a farmer opens, edits, locks or removes a side" {
@@ -85,6 +91,13 @@ test "only a farmer opens, edits, locks or removes a side" {
   expect broken_by_opening(blank_side(), "ann") == rule
   expect broken_by_edit(blank_side(), "ann", it => { it.details.title = "Mine" }) == rule
   expect broken_by_edit(blank_side(), "ann", it => it.lines.clear()) == rule
+  for line in [
+    Line { section_id: "loin", section: rib },
+    Line { section_id: "rib", section: rib_without_steaks },
+  ] {
+    expect broken_by_edit(blank_side(), "ann", it => set_line(edit it, line)) == rule
+  }
+
   expect broken_by_edit(approved_side(), "ann", it => { it.locked_at = noon }) == rule
   expect broken_rule(state_with(blank_side()), "ann", db => db.sides.remove("1")) == rule
 }
@@ -99,6 +112,23 @@ test "nobody ranks for someone else" {
   expect broken_by_edit(agreed_side(), "ann", ann_accepts_roast) is none
   expect broken_by_edit(agreed_side(), each("bo", "fay"), ann_accepts_roast)
     == "nobody ranks for someone else"
+}
+
+test "a farmer can stop offering a cut, but can't drop, reorder or invent a customer's choices" {
+  both: List<Text> = ["Steaks", "Roast"]
+  ranked = Side { ..blank_side(), lines: [rib_line(both, both)] }
+  narrowed = rib_line(["Roast"], ["Roast"], rib_without_steaks)
+  expect broken_by_edit(ranked, "fay", it => set_line(edit it, narrowed)) is none
+
+  for line in [
+    rib_line(["Roast"], both),
+    rib_line(both, ["Roast", "Steaks"]),
+    rib_line(["Roast"], [], rib_without_steaks),
+    Line { ..rib_line(both, both), section_id: "loin" },
+  ] {
+    expect broken_by_edit(ranked, "fay", it => set_line(edit it, line))
+      == "nobody ranks for someone else"
+  }
 }
 
 test "any change to a sheet clears both approvals, and takes a new revision" {
