@@ -22,6 +22,7 @@ claim never uses private_rows.read_as except [
   access.read_side,
   access.latest_events,
   state.State.rules,
+  state.State.invariants,
 ]
 
 fn main() {

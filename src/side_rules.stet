@@ -40,6 +40,15 @@ fn gains_approval(before: Side, after: Side, seat: Seat) -> Bool {
   after.approvals.at(seat) is not none and after.approvals.at(seat) != before.approvals.at(seat)
 }
 
+// Each approval that stands was given for just the orders that the butcher would get now.
+pub fn approvals_are_current(saved: Side) -> Bool {
+  if saved.approvals == no_approvals { return true }
+  orders = saved.orders()
+  saved.is_complete()
+    and (saved.approvals.first is none or saved.last_approved.first == orders)
+    and (saved.approvals.second is none or saved.last_approved.second == orders)
+}
+
 // All that anyone else can do to a customer's ranking is stop offering some of its cuts.
 pub fn rankings_are_own(before: Side, after: Side, user_id: Str) -> Bool {
   (after.customer_ids.first == user_id or rankings_stand(before, after, :first))

@@ -91,6 +91,17 @@ pub State is saved_state.Stored {
     approval_rules(before, after, edit tx)
     locking_rules(before, after, edit tx)
   }
+
+  // A sheet is worked out afresh from its rankings, so a new way of matching could change one
+  // that's been approved, or even locked. A release that would do that doesn't start.
+  fn invariants(before: State, after: State, edit checks: saved_state.Checks) {
+    are_current = after.sides.all_changes(before.sides, (_, _, new_row) => {
+      row = new_row else return true
+      side_rules.approvals_are_current(inside(row))
+    })
+
+    checks.guard_rule("an approved sheet has the orders that were approved", are_current)
+  }
 }
 
 fn ranking_rules(before: State, after: State, edit tx: saved_state.Tx) {
@@ -130,6 +141,14 @@ fn approval_rules(before: State, after: State, edit tx: saved_state.Tx) {
   are_complete = all_edits(before, after, side_rules.approved_only_if_complete)
   kept_complete = tx.keeps_rule("only a complete sheet is approved", are_complete)
   proved require kept_complete
+
+  // A new side has no approvals, and `invariants` tests the sides that are already saved.
+  stay_current = all_edits(before, after, (was, now) => {
+    side_rules.approvals_are_current(now) or not side_rules.approvals_are_current(was)
+  })
+
+  kept_current = tx.keeps_rule("an approval records the orders that it's for", stay_current)
+  proved require kept_current
 }
 
 fn locking_rules(before: State, after: State, edit tx: saved_state.Tx) {
@@ -153,7 +172,7 @@ fn all_edits(before: State, after: State, holds: fn(Side, Side) -> Bool) -> Bool
 // The side that's saved under this id, for claims.
 pub spec fn State.side(self, id: Str) -> Side? { inside(try @sides.row(id)) }
 
-// The claim in main.stet lets only the rules call this.
+// The claim in main.stet lets only the rules and the invariants call this.
 fn inside(stored: Private<Side>) -> read Side {
   stored.read(private_rows.read_as(stored.owner)) else never
 }

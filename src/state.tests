@@ -3,7 +3,7 @@
 import time
 import ../share/cuts { Cut }
 import ../share/seats { Pair, Seat }
-import ./side { Details, Line }
+import ./side { Details, Line, Order }
 
 const rib = Section {
   name: "Rib",
@@ -52,8 +52,17 @@ fn agreed_side() -> Side {
   Side { ..blank_side(), lines: [Line { section_id: "rib", section: rib, rankings }] }
 }
 
+const steaks_order = Order { section: "Rib", cut: "Steaks", instructions: "" }
+
 fn approved_side() -> Side {
-  Side { ..agreed_side(), approvals: Pair { first: noon, second: noon } }
+  var saved = agreed_side()
+  for seat in Seat.all { approve(edit saved, seat) }
+  saved
+}
+
+fn approve(edit saved: Side, seat: Seat, order: Order = steaks_order) {
+  saved.approvals.set(seat, noon)
+  saved.last_approved.set(seat, [order])
 }
 
 fn state_with(saved: Side) -> State {
@@ -145,11 +154,30 @@ test "any change to a sheet clears both approvals, and takes a new revision" {
 }
 
 test "a customer approves only for themselves, and only a complete sheet" {
-  expect broken_by_edit(agreed_side(), "bo", it => { it.approvals.second = noon }) is none
+  expect broken_by_edit(agreed_side(), "bo", it => approve(edit it, :second)) is none
   expect broken_by_edit(agreed_side(), each("ann", "fay"), it => { it.approvals.second = noon })
     == "nobody approves for someone else"
   expect broken_by_edit(blank_side(), "ann", it => { it.approvals.first = noon })
     == "only a complete sheet is approved"
+}
+
+test "an approval records the orders that it's for" {
+  rule = "an approval records the orders that it's for"
+  (seat, owner) = each((Seat.first, "ann"), (Seat.second, "bo"))
+  expect broken_by_edit(agreed_side(), owner, it => it.approvals.set(seat, noon)) == rule
+  for wrong in [
+    Order { ..steaks_order, cut: "Roast" },
+    Order { ..steaks_order, instructions: "Thin" },
+  ] {
+    expect broken_by_edit(agreed_side(), owner, it => approve(edit it, seat, wrong)) == rule
+  }
+}
+
+test "a saved side is refused if its rankings no longer give the orders that were approved" {
+  var outdated = approved_side()
+  approve(edit outdated, each(Seat.first, Seat.second), Order { ..steaks_order, cut: "Roast" })
+  expect broken_by_edit(outdated, "fay", it => { it.details.title = "Ox" })
+    == "an approved sheet has the orders that were approved"
 }
 
 test "nobody takes away someone else's approval, except by changing the sheet" {
