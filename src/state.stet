@@ -62,7 +62,7 @@ pub State is saved_state.Stored {
   // This runs after every change, whichever mutation, job or sign-up made it. If a rule is broken,
   // nothing is saved. Each `proved require` has `stet prove` show that no change can break it.
   fn rules(before: State, after: State, edit tx: saved_state.Tx) {
-    State { names, cut_list, sides, events } = after
+    State { names, cut_list, sides, events: _ } = after
     is_farmer = tx.role >= Role.farmer.rank()
 
     only_own_name = names.all_changes(before.names, (member_id, _, _) => member_id == tx.user_id)
@@ -84,12 +84,10 @@ pub State is saved_state.Stored {
     )
     proved require kept_farmers_parts
 
-    events_are_fixed = events.all_old_rows(before.events, row => not sides.has(row.owner))
-    tx.guard_rule("a conversation is never edited, and lasts as long as its side", events_are_fixed)
-
     ranking_rules(before, after, edit tx)
     approval_rules(before, after, edit tx)
     locking_rules(before, after, edit tx)
+    conversation_rules(before, after, edit tx)
   }
 
   // A sheet is worked out afresh from its rankings, so a new way of matching could change one
@@ -159,6 +157,31 @@ fn locking_rules(before: State, after: State, edit tx: saved_state.Tx) {
   stay_locked = after.sides.all_old_rows(before.sides, row => inside(row).locked_at is none)
   kept_locked = tx.keeps_rule("a locked side is never changed or removed", stay_locked)
   proved require kept_locked
+}
+
+fn conversation_rules(before: State, after: State, edit tx: saved_state.Tx) {
+  are_fixed = after.events.all_changes(before.events, (key, old_row, _) => {
+    old_row is none or not after.sides.has(key.0)
+  })
+
+  kept_fixed =
+    tx.keeps_rule("a conversation is never edited, and lasts as long as its side", are_fixed)
+  proved require kept_fixed
+
+  are_own = after.events.all_changes(before.events, (key, _, new_row) => {
+    row = new_row else return true
+    row.read(private_rows.read_as(key.0))?.author_id == tx.user_id
+  })
+
+  kept_own = tx.keeps_rule("nobody writes in someone else's name", are_own)
+  proved require kept_own
+
+  none_are_left = after.sides.all_changes(before.sides, (id, _, new_row) => {
+    new_row is not none or after.events.count_under(id) == 0
+  })
+
+  kept_erased = tx.keeps_rule("a removed side's conversation goes with it", none_are_left)
+  proved require kept_erased
 }
 
 // Whether `holds` is true of each side that a change edits, as it was and as it is now.

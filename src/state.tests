@@ -209,14 +209,37 @@ test "a locked side is never changed or removed" {
   expect broken_rule(state_with(locked), "fay", db => db.sides.remove("1")) == rule
 }
 
-test "a conversation is never edited, and lasts as long as its side" {
-  var before = state_with(blank_side())
-  before.events.insert(("1", "a"), Private("1", Event {
-    author_id: "ann",
-    at: noon,
-    happening: :approved,
-  }))
+// ## Conversations
 
-  expect broken_rule(before, "fay", db => db.events.remove(("1", "a")))
-    == "a conversation is never edited, and lasts as long as its side"
+fn message_from(author_id: Str) -> Private<Event> {
+  Private("1", Event { author_id, at: noon, happening: :wrote("Hi") })
+}
+
+fn state_with_a_message() -> State {
+  var db = state_with(blank_side())
+  db.events.insert(("1", "a"), message_from("ann"))
+  db
+}
+
+test "a conversation is never edited, and lasts as long as its side" {
+  (before, rule) =
+    (state_with_a_message(), "a conversation is never edited, and lasts as long as its side")
+  expect broken_rule(before, "fay", db => db.events.remove(("1", "a"))) == rule
+  expect broken_rule(before, "bo", db => db.events.put(("1", "a"), message_from("bo"))) == rule
+}
+
+test "nobody writes in someone else's name" {
+  (before, from_bo) = (state_with_a_message(), message_from("bo"))
+  expect broken_rule(before, "bo", db => db.events.put(("1", "b"), from_bo)) is none
+  expect broken_rule(before, each("ann", "fay"), db => db.events.put(("1", "b"), from_bo))
+    == "nobody writes in someone else's name"
+}
+
+test "a removed side's conversation goes with it" {
+  expect broken_rule(state_with_a_message(), "fay", db => db.sides.remove("1"))
+    == "a removed side's conversation goes with it"
+  expect broken_rule(state_with_a_message(), "fay", db => {
+    db.sides.remove("1")
+    db.events.remove(("1", "a"))
+  }) is none
 }
