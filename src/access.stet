@@ -25,6 +25,9 @@ pub fn read_side(user: User, stored: Private<Side>) -> Side? {
 
 // A stranger gets the same answer whether or not the side exists.
 pub fn visible_side(db: State, user: User, id: Str) -> Side {
+  claim succeeds == (db.side(id) is some(found) and not is_stranger(user, found))
+  claim if succeeds { db.side(id) is some(found) and identical(found, result) }
+
   if db.sides.get(id) is some(stored) and read_side(user, stored) is some(saved) { return saved }
   fail calls.not_found("That side has been removed, or isn't yours.")
 }
@@ -51,8 +54,28 @@ pub fn latest_events(db: State, user: User, side_id: Str, limit: Size) -> List<(
     db.sides.row(side_id) is some(stored) and read_side(user, stored) is not none
   }
 
+  // None of them is from another side.
+  claim if succeeds {
+    every entry in result {
+      db.events.row((side_id, entry.0)) is some(row)
+        and row.read(private_rows.read_as(side_id)) == entry.1
+    }
+  }
+
   _ = visible_side(db, user, side_id)
   reader = private_rows.read_as(side_id)
   rows = db.events.all().under(side_id).reversed().limit(limit).to_list()
+  prove every row in rows {
+    row.0.0 == side_id
+      and db.events.row((side_id, row.0.1)) is some(found)
+      and identical(found, row.1)
+  }
+
   rows.filter_map(((key, stored)) => (key.1, try stored.read(reader)))
+}
+
+spec fn is_stranger(user: User, saved: Side) -> Bool {
+  user.role < Role.farmer.rank()
+    and user.id != saved.customer_ids.first
+    and user.id != saved.customer_ids.second
 }

@@ -25,13 +25,17 @@ test "each route keeps users apart" with scenarios {
 test "only farmers can tell what a customer's email address is" with scenarios {
   set_time_limit(5m)
   two_worlds.run(play, worlds => {
-    (admin, (bo, _)) = (signed_in("admin"), invited("bo"))
+    (admin, (bo, bo_id)) = (signed_in("admin"), invited("bo"))
     _ = worlds.secretly_either(
       owner: admin,
       outsiders: [bo, anonymous()],
       () => admin.post_call(Server.people.invite("Ann", "ann@example.com", :customer)),
       () => admin.post_call(Server.people.invite("Ann", "amy@example.com", :customer)),
     )
+
+    // The test can't make up this call's arguments.
+    guess = Server.farm.open_side(details("Steer 1"), bo_id, "ann@example.com")
+    for outsider in [bo, anonymous()] { _ = outsider.post_call(guess) }
   })
 }
 

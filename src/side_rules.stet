@@ -56,6 +56,8 @@ pub fn rankings_are_own(before: Side, after: Side, user_id: Str) -> Bool {
 }
 
 fn rankings_stand(before: Side, after: Side, seat: Seat) -> Bool {
+  claim if after.lines == before.lines { result }
+
   // A proof doesn't know that the lines' ids differ, so untouched ones are matched by position.
   are_untouched = lines_match(before, after, (was, now) => {
     now.section_id == was.section_id and now.rankings.at(seat) == was.rankings.at(seat)
