@@ -1,4 +1,5 @@
 import calls { Seen }
+import sim
 import tasks
 import test_tabs { css, wait }
 import server/scenarios
@@ -83,7 +84,8 @@ test "a customer can read a locked sheet, but can't change it" with test_tabs {
   })
 }
 
-test "when a lock races a change of ranking, exactly one of them wins" {
+// Each seed runs the tasks in another order.
+test "when a lock races a change of ranking, exactly one of them wins" (_seed: sim.Seed) {
   play(() => {
     here = Scene()
     here.reach_agreement()

@@ -1,4 +1,5 @@
 // These call the server directly, as anyone could.
+import sim
 import tasks
 import server/scenarios { anonymous, kill, start }
 import ./account { joined }
@@ -107,8 +108,9 @@ test "only a side's customers approve, and each withdraws just their own approva
 }
 
 // ## At the same time, and through failures
+// By itself, `simulate` tries only a few orders of a scene this long. Each seed adds another.
 
-test "an approval that races a change of ranking never survives it" {
+test "an approval that races a change of ranking never survives it" (_seed: sim.Seed) {
   play(() => {
     here = Scene()
     here.rank_everything()
@@ -123,7 +125,7 @@ test "an approval that races a change of ranking never survives it" {
   })
 }
 
-test "two customers can rank one section at once, and then approve at once" {
+test "two customers can rank one section at once, and then approve at once" (_seed: sim.Seed) {
   play(() => {
     here = Scene()
     here.rank_everything()
