@@ -1,3 +1,4 @@
+import calls { Edit, Seen }
 import server/access_test { Customer }
 import server/request_search
 import server/scenarios { TestClient, anonymous }
@@ -5,9 +6,10 @@ import server/two_worlds
 import ../share/cuts { Name }
 import ./account { joined, signed_in }
 import ./conversation
+import ./cut_list { ListedSection, section_with }
 import ./farm
 import ./main { play }
-import ./people { invited }
+import ./people { invited, pending }
 import ./scene { Scene, details }
 
 // This fails if a user can see or change what's another's, or use what's only for farmers. It finds
@@ -33,9 +35,12 @@ test "only farmers can tell what a customer's email address is" with scenarios {
       () => admin.post_call(Server.people.invite("Ann", "amy@example.com", :customer)),
     )
 
-    // The test can't make up this call's arguments.
+    // The test doesn't find these calls by itself.
     guess = Server.farm.open_side(details("Steer 1"), bo_id, "ann@example.com")
-    for outsider in [bo, anonymous()] { _ = outsider.post_call(guess) }
+    for outsider in [bo, anonymous()] {
+      _ = outsider.post_call(guess)
+      _ = outsider.post_call(Server.cut_list.load_standard())
+    }
   })
 }
 
@@ -89,14 +94,19 @@ fn play_with_cut_list(steps: fn()) {
 }
 
 // This is called for each of two users, on one server. If the test can't make an export work, it
-// prints a line to add here, and a release waits for that.
+// prints a line to add here, and a release waits for that. The search seldom makes up a Seen or an
+// Edit that fits, so it gets those routes to save by replaying the calls that are made here.
 fn set_up_users(name: Str) -> Customer {
   (signed_out, admin) = (joined("old-{name}"), signed_in("admin"))
   expect signed_out.post("/_calls/sign_out", "").status() == 204
   ((clerk, _), (leaver, leaver_id)) =
     (invited("clerk-{name}", :farmer), invited("left-{name}", :farmer))
+  ((late_id, _), (gone_id, _)) = (pending("late-{name}", :farmer), pending("gone-{name}"))
+  admin.send(Server.people.set_role(late_id, :customer))
+  pair = pair_with_a_side(admin, name)
+  admin.send(Server.people.withdraw(gone_id))
   Customer {
-    people: pair_with_a_side(admin, name),
+    people: pair,
     staff: [copy admin, copy clerk],  // They may see every user's data.
     staff_only: ["/_calls/people/*", "/_calls/cut_list/*", "/_calls/farm/*"],
     refused: [(signed_out, "/_calls/account/my_name"), (clerk, only_for_admins)],
@@ -110,6 +120,8 @@ fn pair_with_a_side(farmer: TestClient, name: Str) -> List<TestClient> {
   side_id = farmer.send(Server.farm.open_side(details(title), ann_id, bo_id))
   here = Scene { farmer, ann, bo, ann_id, bo_id, side_id }
 
+  _ = ann.send(Server.account.rename(Edit.of(ann.send(Server.account.my_name()), "Ms {name}")))
+
   // The test's own requests may have changed the cut list by now.
   for line in here.sheet().lines {
     offered = line.section.cuts.map(cut => Text(cut.name))
@@ -120,5 +132,19 @@ fn pair_with_a_side(farmer: TestClient, name: Str) -> List<TestClient> {
   first = copy here.sheet().lines[0]
   here.rank(ann, first.section.name, first.rankings.first.reversed())
   here.approve(ann)
+  change_as_farmer(here, title)
   [ann, bo]
+}
+
+// Adds a section and a side, changes each, and removes them again.
+fn change_as_farmer(here: Scene, title: Name) {
+  farmer = here.farmer
+  opening = Server.farm.open_side(details(title), here.ann_id, here.bo_id)
+  spare = Scene { ..here, side_id: farmer.send(opening) }
+  (stew, jerky) = (section_with("Neck", ["Stew"]), section_with("Neck", ["Jerky"]))
+  id = farmer.send(Server.cut_list.add(stew))
+  _ = farmer.send(Server.cut_list.update(id, Edit.of(stew, jerky)))
+  farmer.send(Server.farm.use_current_cut_list(Seen.of(spare.sheet().side)))
+  farmer.send(Server.farm.remove_side(Seen.of(spare.sheet().side)))
+  farmer.send(Server.cut_list.remove(Seen.of(ListedSection { id, section: jerky })))
 }

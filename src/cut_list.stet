@@ -17,7 +17,8 @@ pub fn in_order(db: State) -> List<ListedSection> {
 
 export query sections(_farmer: Staff, db: State) -> List<ListedSection> { in_order(db) }
 
-export mutation add(_farmer: Staff, edit db: State, edit tx: Tx, section: Section) {
+// Returns the new section's id.
+export mutation add(_farmer: Staff, edit db: State, edit tx: Tx, section: Section) -> Text {
   if db.cut_list.size() >= max_sections {
     fail calls.invalid("A cut list can have up to {max_sections} sections.")
   }
@@ -26,6 +27,7 @@ export mutation add(_farmer: Staff, edit db: State, edit tx: Tx, section: Sectio
   check_names(db, id, section)
   last_position = db.cut_list.all().values().map(entry => entry.position).max() else 0
   db.cut_list.insert(id, CutListEntry { position: last_position + 1, section })
+  id
 }
 
 export mutation update(_farmer: Staff, edit db: State, id: Text, change: Edit<Section>) -> Section {

@@ -48,7 +48,7 @@ test "a farmer adds, edits and removes a section" with test_tabs {
 test "two sections can't share a name, and nor can two cuts of a section" {
   play(() => {
     farmer = signed_in("admin")
-    farmer.send(Server.cut_list.add(section_with("Rib", ["Steaks"])))
+    _ = farmer.send(Server.cut_list.add(section_with("Rib", ["Steaks"])))
     expect farmer.send(Server.cut_list.add(section_with(" RIB", ["Ground"]))) fails e
       and e.message == "You already have a section with that name."
     expect farmer.send(Server.cut_list.add(section_with("Loin", ["Ground", "ground"]))) fails e
@@ -59,7 +59,7 @@ test "two sections can't share a name, and nor can two cuts of a section" {
 test "a section isn't edited or removed from a screen that's out of date" {
   play(() => {
     farmer = signed_in("admin")
-    farmer.send(Server.cut_list.add(section_with("Rib", ["Steaks"])))
+    _ = farmer.send(Server.cut_list.add(section_with("Rib", ["Steaks"])))
     seen = copy farmer.send(Server.cut_list.sections())[0]
     change = Server.cut_list.update(seen.id, Edit.of(seen.section, section_with("Rib", ["Roast"])))
     _ = farmer.send(change)
@@ -91,7 +91,7 @@ test "a new section goes last, until the list is full" {
   play(() => {
     farmer = signed_in("admin")
     for number in 1..=30 {
-      farmer.send(Server.cut_list.add(section_with("{number}", ["Ground"])))
+      _ = farmer.send(Server.cut_list.add(section_with("{number}", ["Ground"])))
     }
 
     expect farmer.send(Server.cut_list.sections()).last()?.section.name == "30"

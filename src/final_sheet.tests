@@ -106,7 +106,7 @@ test "the longest sheet is shown whole, to its customers and to the butcher" wit
   play(() => {
     here = Scene()
     for number in 4..=30 {
-      here.farmer.send(Server.cut_list.add(section_with("Part {number}", ["Roast"])))
+      _ = here.farmer.send(Server.cut_list.add(section_with("Part {number}", ["Roast"])))
     }
 
     here.farmer.send(Server.farm.use_current_cut_list(Seen.of(here.sheet().side)))

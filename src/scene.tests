@@ -39,7 +39,7 @@ pub fn Scene.new() -> Scene {
 }
 
 pub fn add_sections(farmer: TestClient) {
-  for section in sections { farmer.send(Server.cut_list.add(section)) }
+  for section in sections { _ = farmer.send(Server.cut_list.add(section)) }
 }
 
 // A scene starts on 2027-03-01.

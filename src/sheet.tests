@@ -169,7 +169,7 @@ test "a part of the chart with two sections waits for both, and then shows the h
   play(() => {
     here = Scene()
     flat_iron = Section { ..section_with("Flat iron", ["Steaks"]), region: :chuck }
-    here.farmer.send(Server.cut_list.add(flat_iron))
+    _ = here.farmer.send(Server.cut_list.add(flat_iron))
     here.farmer.send(Server.farm.use_current_cut_list(Seen.of(here.sheet().side)))
     here.rank_everything()
     tab = here.ann.open_tab(here.address())

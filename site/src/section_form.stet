@@ -14,7 +14,7 @@ pub view NewSectionDialog(on.close) {
       edits={edit @draft}
       key={1}
       on.submit={
-        await Server.cut_list.add(form)
+        _ = await Server.cut_list.add(form)
         on.close()
       }
     >
