@@ -3,6 +3,7 @@ import calls
 import ../share/seats { Pair, Seat }
 import ./matching { Ranking }
 import ./side { Line, Side, no_approvals }
+import ./side_rules
 
 // Replaces one customer's ranking of one section, and returns that section's name. `was` is the
 // ranking that their screen showed.
@@ -58,6 +59,10 @@ pub fn replace_sections(edit saved: Side, blank_lines: [Line]) {
       and line.rankings.first == carried_over((old saved).lines, line, :first)
       and line.rankings.second == carried_over((old saved).lines, line, :second)
   }
+
+  // Without this, the proof of State.rules only just passes.
+  claim side_rules.rankings_stand(old saved, saved, :first)
+    and side_rules.rankings_stand(old saved, saved, :second)
 
   lines = blank_lines.map(blank => with_earlier_rankings(blank, saved.lines))
   revise(edit saved, lines)

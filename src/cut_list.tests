@@ -53,6 +53,12 @@ test "two sections can't share a name, and nor can two cuts of a section" {
       and e.message == "You already have a section with that name."
     expect farmer.send(Server.cut_list.add(section_with("Loin", ["Ground", "ground"]))) fails e
       and e.message.contains("“ground” is listed twice")
+
+    loin = section_with("Loin", ["Ground"])
+    loin_id = farmer.send(Server.cut_list.add(loin))
+    renaming = Server.cut_list.update(loin_id, Edit.of(loin, Section { ..loin, name: "rib" }))
+    expect farmer.send(renaming) fails e
+      and e.message == "You already have a section with that name."
   })
 }
 

@@ -29,18 +29,30 @@ Notices is jobs.Queue {
 // Tells the side's customers what the caller did, in a `phrase` that follows the caller's name.
 // Farmers are told too while the sheet is waiting to be locked.
 pub fn announce(db: State, edit tx: Tx, side_id: Str, saved: Side, phrase: Str) {
-  var member_ids: List<Text> = [saved.customer_ids.first, saved.customer_ids.second]
+  is_ready = db.sides.has(side_id) and saved.stage() is :approved
   var news: Text = "{account.name_of(db, tx.user_id)} {phrase}."
-  if saved.stage() is :approved {
-    member_ids += farmer_ids(tx)
-    news += " This side is ready for the butcher."
-  }
+  if is_ready { news += " This side is ready for the butcher." }
 
-  for member_id in member_ids {
+  customer_ids: List<Text> = [saved.customer_ids.first, saved.customer_ids.second]
+  for member_id in customer_ids {
     owner: Text = "{member_id} {side_id}"
     Notices {}.remove_for(edit tx, owner)
     if member_id == tx.user_id { continue }
     Notices {}.add(edit tx, owner, Notice { member_id, side_id, title: saved.details.title, news })
+  }
+
+  // Any change takes back the farmers' unsent emails, since the side may no longer be ready.
+  farmers: Text = "farmers {side_id}"
+  Notices {}.remove_for(edit tx, farmers)
+  if not is_ready { return }
+  for member_id in farmer_ids(tx) {
+    if member_id == tx.user_id or customer_ids.has(member_id) { continue }
+    Notices {}.add(edit tx, farmers, Notice {
+      member_id,
+      side_id,
+      title: saved.details.title,
+      news,
+    })
   }
 }
 

@@ -5,6 +5,7 @@ import ./farm
 import ./main { play }
 import ./people
 import ./scene { Scene }
+import ./sides
 
 with scenarios
 
@@ -70,5 +71,40 @@ test "customers hear that their side was removed, unless their account is disabl
     wait(5m)
     expect news_for("ann", since) == ["Admin removed this side."]
       and news_for("bo", since).is_empty()
+  })
+}
+
+type Undoing = withdrawn | reranked | locked | removed
+
+test "a farmer isn't told that a side is ready once it no longer is" {
+  play(() => {
+    (here, _) = (quiet_scene(), people.invited("fay", :farmer))
+    since = checkpoint()
+    here.reach_agreement()
+    wait(30s)
+    undoing = each(Undoing.all)
+    match undoing {
+      :withdrawn => here.bo.send(Server.sides.withdraw_approval(here.side_id))
+      :reranked => here.rank(here.bo, "Round", ["Roast"])
+      :locked => here.farmer.send(Server.farm.lock(here.seen()))
+      :removed => here.farmer.send(Server.farm.remove_side(Seen.of(here.sheet().side)))
+    }
+
+    wait(5m)
+    expect news_for("ann", since).size == 1
+    expect not since.outgoing_calls("MAIL").any(email => email.contains("ready for the butcher"))
+  })
+}
+
+test "each farmer hears once that a side is ready, even one who shares it" {
+  play(() => {
+    (here, _) = (quiet_scene(), people.invited("fay", :farmer))
+    here.farmer.send(Server.people.set_role(here.ann_id, :farmer))
+    since = checkpoint()
+    here.reach_agreement()
+    wait(5m)
+    for name in ["ann", "fay", "admin"] {
+      expect news_for(name, since) == ["bo approved the sheet. This side is ready for the butcher."]
+    }
   })
 }

@@ -55,7 +55,7 @@ pub fn rankings_are_own(before: Side, after: Side, user_id: Str) -> Bool {
     and (after.customer_ids.second == user_id or rankings_stand(before, after, :second))
 }
 
-fn rankings_stand(before: Side, after: Side, seat: Seat) -> Bool {
+pub fn rankings_stand(before: Side, after: Side, seat: Seat) -> Bool {
   claim if after.lines == before.lines { result }
 
   // A proof doesn't know that the lines' ids differ, so untouched ones are matched by position.

@@ -1,10 +1,11 @@
 // What the server saves, and the rules that it follows. Rows are held in memory, and each change is
 // synced to a log on disk before the reply is sent.
+import unicode
 import server/members
 import server/private_rows { Private }
 import server/saved_state
 import server/store
-import ../share/cuts { Section }
+import ../share/cuts { Name, Section }
 import ./event { Event }
 import ./roles { Role }
 import ./side { Side }
@@ -71,6 +72,10 @@ pub State is saved_state.Stored {
     is_same_list = cut_list.all_changes(before.cut_list, (_, _, _) => false)
     kept_cut_list = tx.keeps_rule("only a farmer changes the cut list", is_same_list or is_farmer)
     proved require kept_cut_list
+    tx.guard_rule(
+      "each name on the cut list means one thing",
+      is_same_list or has_distinct_names(after),
+    )
 
     is_customers_change = sides.all_changes(before.sides, (_, old_row, new_row) => {
       old_row is some(was)
@@ -100,6 +105,16 @@ pub State is saved_state.Stored {
 
     checks.guard_rule("an approved sheet has the orders that were approved", are_current)
   }
+}
+
+fn has_distinct_names(db: State) -> Bool {
+  sections = db.cut_list.all().values().map(entry => entry.section)
+  are_distinct(sections.map(section => section.name))
+    and sections.all(section => are_distinct(section.cuts.map(cut => cut.name)))
+}
+
+fn are_distinct(names: [Name]) -> Bool {
+  Set.of(names.map(name => unicode.name_key(name))).size == names.size
 }
 
 fn ranking_rules(before: State, after: State, edit tx: saved_state.Tx) {

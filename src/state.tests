@@ -35,6 +35,24 @@ test "only a farmer changes the cut list" {
     == "only a farmer changes the cut list"
 }
 
+test "each name on the cut list means one thing" {
+  var before = State {}
+  before.cut_list.put("rib", CutListEntry { position: 0, section: rib })
+  loin = Section { ..rib, name: "Loin" }
+  expect broken_rule(before, "fay", db => add_section(edit db, loin)) is none
+  for section in [
+    Section { ..rib, name: " RIB" },
+    Section { ..loin, cuts: [Cut { id: 1, name: "Roast" }, Cut { id: 2, name: "roast" }] },
+  ] {
+    expect broken_rule(before, "fay", db => add_section(edit db, section))
+      == "each name on the cut list means one thing"
+  }
+}
+
+fn add_section(edit db: State, section: Section) {
+  db.cut_list.put("new", CutListEntry { position: 1, section })
+}
+
 // ## Sides
 
 const noon = Moment.epoch() + 12h
