@@ -14,7 +14,7 @@ Who may see and do what:
 - A customer sees only the sides that they share. There they rank cuts, approve the sheet and write messages.
 - A farmer sees every side. Only a farmer changes the cut list, or opens, edits, locks or removes a side.
 - An admin is a farmer who also gives out roles.
-- Nobody ranks or approves for someone else, not even a farmer.
+- Nobody ranks, approves, withdraws an approval or writes for someone else, not even a farmer.
 - Only farmers see email addresses.
 
 The cutting sheet:
@@ -29,7 +29,7 @@ Approving:
 - Any change of ranking clears both approvals. So does any change to the side's sections.
 - An approval of an outdated sheet is refused, even if the rankings have since been changed back.
 - Nobody approves a sheet until every section has a cut.
-- The butcher gets only a sheet that both customers have approved.
+- The butcher gets only a sheet that both customers have approved, with the cuts and instructions that they were shown.
 - A locked side is never changed or removed.
 
 ## Other rules
@@ -40,7 +40,7 @@ Approving:
 - Changing a side's name, butcher or date leaves its approvals alone. A new date can't be in the past.
 - A customer can withdraw their own approval until the sheet is locked.
 - A cut list has up to 30 sections, each with 1 to 8 cuts. No two sections share a name, and nor do two cuts of one section.
-- Messages can't be edited or deleted, and can still be written once a side is locked. The latest 200 entries are shown.
+- Messages can't be edited or deleted, and can still be written once a side is locked. They go when their side is removed. The latest 200 entries are shown.
 - A customer is emailed when someone else opens or removes their side, or adds to its conversation. Farmers are emailed too while both approvals stand and the sheet isn't locked. Changes less than two minutes apart get one email, about the last, and a farmer gets none if the side is no longer ready by then.
 - A person who shares a side can't have their invitation deleted.
 - A butcher date that has passed locks nothing. The side is shown as overdue.
