@@ -1,7 +1,7 @@
-import calls { Seen }
+import calls { Edit, Seen }
 import sim
 import tasks
-import test_tabs { css, wait }
+import test_tabs { browser_only, css, wait }
 import server/scenarios
 import ./cut_list { section_with }
 import ./farm
@@ -137,4 +137,31 @@ test "the screens say who approved, and when" with test_tabs {
     facts = tab.texts(css(".facts dd"))
     expect facts[3].starts_with("Mar 1, 2027, 12:00") and facts[4].starts_with("Mar 1, 2027, 9:00")
   })
+}
+
+// ## On paper
+// Only a real browser lays a page out, so slow/paper.sh runs these.
+
+test "on paper, a link in one cut's instructions doesn't push the table off the page"
+    with test_tabs {
+  browser_only()
+  play(() => {
+    here = Scene()
+    chuck = copy here.farmer.send(Server.cut_list.sections())[0]
+    var linked = copy chuck.section
+    linked.cuts[1].instructions =
+      "See https://www.example.com/butchery/guides/beef/rib_section_cutting_instructions_2027.pdf"
+    _ = here.farmer.send(Server.cut_list.update(chuck.id, Edit.of(chuck.section, linked)))
+    here.farmer.send(Server.farm.use_current_cut_list(Seen.of(here.sheet().side)))
+    here.reach_agreement()
+    expect_to_fit_on_paper(here)
+  })
+}
+
+fn expect_to_fit_on_paper(here: Scene) {
+  tab = here.farmer.open_tab("{here.address()}/butcher")
+  tab.resize(718, 1_047)  // A4, inside its margins
+  tab.set_printing(true)
+  expect tab.count(css("td")) == 3 * here.sheet().lines.size
+  expect not tab.overflows_horizontally(css("html, .paper, .paper div, td"))
 }
