@@ -3,6 +3,8 @@ import sim
 import tasks
 import test_tabs { browser_only, css, wait }
 import server/scenarios
+import ../share/cuts { Name, Note }
+import ./account { UserName }
 import ./cut_list { section_with }
 import ./farm
 import ./main { play }
@@ -156,6 +158,45 @@ test "on paper, a link in one cut's instructions doesn't push the table off the 
     here.reach_agreement()
     expect_to_fit_on_paper(here)
   })
+}
+
+type Printed = title | butcher | customer | section | cut | instructions
+
+test "on paper, each text fits at its longest, and so do all of them at once" with test_tabs {
+  browser_only()
+  play(() => {
+    here = Scene()
+    widened = each(Printed.all.map(one => List.filled(1, one)) + [Printed.all.map(it => it)])
+    for printed in widened { widen(here, printed) }
+    here.farmer.send(Server.farm.use_current_cut_list(Seen.of(here.sheet().side)))
+    for customer in [here.ann, here.bo] {
+      for line in here.sheet().lines {
+        here.rank(customer, line.section.name, [line.section.cuts[0].name])
+      }
+    }
+
+    here.approve(here.ann)
+    here.approve(here.bo)
+    expect_to_fit_on_paper(here)
+  })
+}
+
+// Makes a text one word, which is as wide as its type allows.
+fn widen(here: Scene, printed: Printed) {
+  (name, note) = (Name("W".repeat(60)), Note("W".repeat(200)))
+  (was, chuck) = (here.sheet().side.details, here.farmer.send(Server.cut_list.sections())[0])
+  var details = copy was, section = copy chuck.section
+  match printed {
+    :title => details.title = name
+    :butcher => details.butcher = note
+    :customer => _ = here.bo.send(Server.account.rename(Edit.of("bo", UserName("W".repeat(100)))))
+    :section => section.name = name
+    :cut => section.cuts[0].name = name
+    :instructions => section.cuts[0].instructions = note
+  }
+
+  _ = here.farmer.send(Server.farm.update_details(here.side_id, Edit.of(was, details)))
+  _ = here.farmer.send(Server.cut_list.update(chuck.id, Edit.of(chuck.section, section)))
 }
 
 fn expect_to_fit_on_paper(here: Scene) {
