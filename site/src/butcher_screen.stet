@@ -85,7 +85,13 @@ view OrderTable(orders: List<Order>) {
 
   <data_table.Table table={@table} label="Cuts">
     view cell(order, field) {
-      if field == "cut" { <strong>{order.cut}</strong> } else { "{@table.cell_text(order, field)}" }
+      <div class="order">
+        if field == "cut" {
+          <strong>{order.cut}</strong>
+        } else {
+          "{@table.cell_text(order, field)}"
+        }
+      </div>
     }
   </data_table.Table>
 }
