@@ -9,6 +9,7 @@ import ./cut_list { section_with }
 import ./farm
 import ./main { play }
 import ./scene { Scene }
+import ./side { Details }
 import ./sides
 
 with scenarios
@@ -141,6 +142,40 @@ test "the screens say who approved, and when" with test_tabs {
   })
 }
 
+// ## What's locked is what was read
+
+fn change_details(here: Scene, details: Details) -> Int {
+  change = Edit.of(here.sheet().side.details, details)
+  here.farmer.post_call(Server.farm.update_details(here.side_id, change)).status()
+}
+
+fn rename_bo(here: Scene, name: UserName) {
+  _ = here.bo.send(Server.account.rename(Edit.of("bo", name)))
+}
+
+test "a lock is refused if the side's name and date have changed under the farmer" with test_tabs {
+  play(() => {
+    here = Scene()
+    here.reach_agreement()
+    tab = here.farmer.open_tab("{here.address()}/butcher")
+    tab.click("Lock for the butcher")
+    expect change_details(here, scene.details("Heifer 9", "2027-09-01")) == 200
+    tab.click("Lock it")
+    expect here.sheet().side.stage is :approved and tab.has_text(css("body"), "has changed since")
+  })
+}
+
+test "a customer can't write on a locked sheet by changing their name" {
+  play(() => {
+    here = Scene()
+    here.reach_agreement()
+    here.farmer.send(Server.farm.lock(here.seen()))
+    rename_bo(here, "bo, but all the steaks go to bo")
+    expect here.farmer.send(Server.farm.butcher_sheet(here.side_id)).side.customers.second.name
+      == "bo"
+  })
+}
+
 // ## On paper
 // Only a real browser lays a page out, so slow/paper.sh runs these.
 
@@ -189,7 +224,7 @@ fn widen(here: Scene, printed: Printed) {
   match printed {
     :title => details.title = name
     :butcher => details.butcher = note
-    :customer => _ = here.bo.send(Server.account.rename(Edit.of("bo", UserName("W".repeat(100)))))
+    :customer => rename_bo(here, UserName("W".repeat(100)))
     :section => section.name = name
     :cut => section.cuts[0].name = name
     :instructions => section.cuts[0].instructions = note
