@@ -11,6 +11,7 @@ import ./main { play }
 import ./scene { Scene }
 import ./side { Details }
 import ./sides
+import ./conversation
 
 with scenarios
 
@@ -173,6 +174,56 @@ test "a customer can't write on a locked sheet by changing their name" {
     rename_bo(here, "bo, but all the steaks go to bo")
     expect here.farmer.send(Server.farm.butcher_sheet(here.side_id)).side.customers.second.name
       == "bo"
+  })
+}
+
+type Meddling = title | butcher | date | name | approval | ranking | sections | message
+
+// Tries to change what the butcher's sheet says, and to leave it approved by both.
+fn meddle(here: Scene, meddling: Meddling) {
+  was = here.sheet().side.details
+  match meddling {
+    :title => _ = change_details(here, Details { ..was, title: "Heifer 9" })
+    :butcher => _ = change_details(here, Details { ..was, butcher: "Dale Meats" })
+    :date => _ = change_details(here, scene.details(was.title, "2027-09-01"))
+    :name => rename_bo(here, "Bo Lee")
+    :approval => _ = here.bo.post_call(Server.sides.withdraw_approval(here.side_id))
+    :ranking => _ = here.bo.post_call(here.ranking_call(here.bo, "Round", ["Roast"]))
+    :sections => {
+      here.farmer.send(Server.cut_list.move(here.sheet().lines[0].section_id, none))
+      _ = here.farmer.post_call(Server.farm.use_current_cut_list(Seen.of(here.sheet().side)))
+    }
+    :message => here.bo.send(Server.conversation.write(here.side_id, "Thanks!"))
+  }
+
+  for customer in [here.ann, here.bo] { _ = customer.post_call(Server.sides.approve(here.seen())) }
+}
+
+type When = while_confirming | while_sending | once_locked
+
+test "whatever anyone does, a locked sheet reads just as it did when the farmer chose to lock it"
+    with test_tabs {
+  set_time_limit(2m)
+  play(() => {
+    (here, meddling, when) = (Scene(), each(Meddling.all), each(When.all))
+    here.reach_agreement()
+    wait(5m)  // An approval that's given again then shows another time.
+    tab = here.farmer.open_tab("{here.address()}/butcher")
+    printed = css(".paper h1, .paper dt, .paper dd, .paper td")
+    as_read = tab.texts(printed)
+
+    tab.click("Lock for the butcher")
+    if when is :while_sending { tab.set_network(:late_request(3s)) }
+    if when != :while_confirming { tab.click("Lock it") }
+    meddle(here, meddling)
+    wait(10s)
+    if when is :while_confirming { tab.click("Lock it") }
+
+    is_locked = here.sheet().side.stage is :locked
+    expect is_locked == (when is :once_locked or meddling is :message)
+    if is_locked {
+      expect here.farmer.open_tab(tab.address()).texts(printed) == as_read
+    }
   })
 }
 

@@ -126,6 +126,7 @@ fn Model.apply(edit self, step: Step, offered: [ListedSection], round: Int) -> I
     }
     :lock => {
       if seen.revision != @revision or @approved_in_round.has(none) { return 400 }
+      if not @has_same_summary(seen) { return 400 }
       @is_locked = true
     }
     :remove => {
