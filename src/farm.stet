@@ -8,9 +8,8 @@ import ./access
 import ./agreement
 import ./conversation
 import ./cut_list { ListedSection }
-import ./final_sheet { FinalSheet }
+import ./final_sheet { FinalSheet, Printout }
 import ./notices
-import ./sheet { Version }
 import ./side { Details, Line, Side }
 import ./sides
 import ./state { State }
@@ -106,17 +105,22 @@ export query butcher_sheet(farmer: Staff, db: State, id: Text) -> FinalSheet {
   }
 }
 
-export mutation lock(farmer: Staff, edit db: State, edit tx: Tx, seen: Seen<Version>) {
-  claim db.sides.differs_only_at(old db.sides, seen.value.side_id)
+export mutation lock(farmer: Staff, edit db: State, edit tx: Tx, seen: Seen<Printout>) {
+  claim db.sides.differs_only_at(old db.sides, seen.value.side.id)
   claim if succeeds {
-    (old db).side(seen.value.side_id) is some(before)
+    (old db).side(seen.value.side.id) is some(before)
       and before.revision == seen.value.revision
-      and db.side(seen.value.side_id) == Side { ..before, locked_at: old tx.now }
+      and before.details == seen.value.side.details
+      and db.side(seen.value.side.id) == Side { ..before, locked_at: old tx.now }
   }
 
-  id = seen.value.side_id
-  var saved = access.visible_side(db, User.of_staff(farmer), id)
+  (user, id) = (User.of_staff(farmer), seen.value.side.id)
+  var saved = access.visible_side(db, user, id)
+  current = Printout { side: Summary(db, user, id, saved), revision: saved.revision }
+
+  // This comes first, since its refusals say more.
   agreement.lock(edit saved, seen.value.revision, tx.now)
+  seen.check_unchanged(current)
   sides.save(edit db, edit tx, id, saved, :locked)
 }
 

@@ -146,7 +146,7 @@ test "a farmer can't change or remove a locked side" {
   play(() => {
     here = Scene()
     here.reach_agreement()
-    here.farmer.send(Server.farm.lock(here.seen()))
+    here.farmer.send(Server.farm.lock(here.printout()))
     seen = Seen.of(here.sheet().side)
     for call in [Server.farm.use_current_cut_list(seen), Server.farm.remove_side(seen)] {
       expect here.farmer.send(call) fails e and e.message.contains("locked for the butcher")
@@ -165,7 +165,7 @@ test "open sides are listed soonest first, and then locked ones, latest first" {
       other = Scene { ..here, side_id: here.farmer.send(opening) }
       if day == "2027-03-10" { continue }
       other.reach_agreement()
-      other.farmer.send(Server.farm.lock(other.seen()))
+      other.farmer.send(Server.farm.lock(other.printout()))
     }
 
     listed = here.ann.send(Server.sides.list())

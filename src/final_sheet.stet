@@ -6,6 +6,9 @@ import ./summary { Summary }
 
 pub data FinalSheet { side: Summary, revision: Int, orders: List<Order> }
 
+// All that a farmer reads before they lock a sheet. The revision stands for its orders.
+pub data Printout { side: Summary, revision: Int }
+
 pub fn orders(saved: Side) -> List<Order> {
   claim succeeds == (saved.approvals.first is not none and saved.approvals.second is not none)
 

@@ -40,7 +40,7 @@ test "there's no final sheet, and no locking, with only one approval" {
     here.approve(if each(true, false) { here.ann } else { here.bo })
     expect here.farmer.send(Server.farm.butcher_sheet(here.side_id)) fails e
       and e.message == "There's no final sheet until both customers approve."
-    expect here.farmer.send(Server.farm.lock(here.seen())) fails e
+    expect here.farmer.send(Server.farm.lock(here.printout())) fails e
       and e.message == "Both customers have to approve the sheet first."
   })
 }
@@ -61,7 +61,7 @@ test "only a farmer locks a sheet, and only the one that they saw" {
   play(() => {
     here = Scene()
     here.reach_agreement()
-    locking = Server.farm.lock(here.seen())
+    locking = Server.farm.lock(here.printout())
     expect here.ann.send(locking) fails e and e.kind is :forbidden
     here.rank(here.bo, "Round", ["Roast"])
     here.approve(here.ann)
@@ -74,7 +74,7 @@ test "a customer can read a locked sheet, but can't change it" with test_tabs {
   play(() => {
     here = Scene()
     here.reach_agreement()
-    here.farmer.send(Server.farm.lock(here.seen()))
+    here.farmer.send(Server.farm.lock(here.printout()))
     tab = here.bo.open_tab("{here.address()}?show=ranking")
     expect tab.texts(css(".cut")) == ["Roast", "Steaks", "Ground"]
     expect not tab.is_visible("Rank your cuts") and not tab.is_visible("Withdraw approval")
@@ -94,7 +94,7 @@ test "when a lock races a change of ranking, exactly one of them wins" (_seed: s
     here = Scene()
     here.reach_agreement()
     racers = [
-      (copy here.farmer, Server.farm.lock(here.seen())),
+      (copy here.farmer, Server.farm.lock(here.printout())),
       (copy here.bo, here.ranking_call(here.bo, "Round", ["Roast"])),
     ]
     simulate(only: [], () => {
@@ -170,7 +170,7 @@ test "a customer can't write on a locked sheet by changing their name" {
   play(() => {
     here = Scene()
     here.reach_agreement()
-    here.farmer.send(Server.farm.lock(here.seen()))
+    here.farmer.send(Server.farm.lock(here.printout()))
     rename_bo(here, "bo, but all the steaks go to bo")
     expect here.farmer.send(Server.farm.butcher_sheet(here.side_id)).side.customers.second.name
       == "bo"

@@ -11,6 +11,7 @@ import ../share/stage { Stage }
 import ./account { joined }
 import ./cut_list { ListedSection }
 import ./farm
+import ./final_sheet { Printout }
 import ./main { play }
 import ./scene { Scene }
 import ./sheet { Sheet, Version }
@@ -257,7 +258,7 @@ fn call_for(step: Step, client: scenarios.TestClient, screen: Sheet) -> Call {
       return client.new_call(Server.farm.update_details(id, change))
     }
     :update_sections => Server.farm.use_current_cut_list(Seen.of(screen.side))
-    :lock => Server.farm.lock(version)
+    :lock => Server.farm.lock(Seen.of(Printout { side: screen.side, revision: screen.revision }))
     :remove => Server.farm.remove_side(Seen.of(screen.side))
   })
 }

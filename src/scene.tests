@@ -6,6 +6,7 @@ import ../share/cuts { Cut, Name, Section }
 import ./account { signed_in }
 import ./cut_list
 import ./farm
+import ./final_sheet { Printout }
 import ./matching { Ranking }
 import ./people { invited }
 import ./sheet { Sheet, Version }
@@ -85,6 +86,11 @@ pub fn Scene.rank_everything(self) {
 
 pub fn Scene.seen(self) -> Seen<Version> {
   Seen.of(Version { side_id: @side_id, revision: @sheet().revision })
+}
+
+pub fn Scene.printout(self) -> Seen<Printout> {
+  shown = @sheet()
+  Seen.of(Printout { side: shown.side, revision: shown.revision })
 }
 
 pub fn Scene.approve(self, customer: TestClient) { customer.send(Server.sides.approve(@seen())) }

@@ -6,8 +6,7 @@ import extra/data_table
 import widgets/dialog
 import ../../share/seats { Seat }
 import ../../src/farm
-import ../../src/final_sheet { FinalSheet }
-import ../../src/sheet { Version }
+import ../../src/final_sheet { FinalSheet, Printout }
 import ../../src/side { Order }
 import ./layout { Shell }
 import ./sheet_table { whole_sheet }
@@ -15,7 +14,7 @@ import ./status
 
 view ButcherScreen(id: Text) at "/sides/{id}/butcher" in Shell {
   live agreed = await Server.farm.butcher_sheet(id)
-  live decision = calls.deciding_on(Version { side_id: id, revision: @agreed.revision })
+  live decision = calls.deciding_on(Printout { side: @agreed.side, revision: @agreed.revision })
 
   fn lock() {
     detail = "After that nobody can change it, not even you."
