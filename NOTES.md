@@ -30,11 +30,12 @@ Approving:
 - An approval of an outdated sheet is refused, even if the rankings have since been changed back.
 - Nobody approves a sheet until every section has a cut.
 - The butcher gets only a sheet that both customers have approved, with the cuts and instructions that they were shown.
-- A locked side is never changed or removed.
+- A lock is refused if anything on the butcher's sheet has changed since the farmer read it.
+- A locked side is never changed or removed, and its sheet keeps the names that it was locked with.
 
 ## Other rules
 - Anyone can join, and has nothing to see until a farmer gives them a side.
-- Anyone can change their own name, and the new one shows everywhere, even on a locked sheet.
+- Anyone can change their own name, and the new one shows everywhere but on a locked sheet.
 - A farmer can also be one of a side's customers.
 - A side keeps the cut list that it was opened with, until a farmer brings it up to date. Rankings then keep only the cuts whose names are unchanged.
 - Changing a side's name, butcher or date leaves its approvals alone. A new date can't be in the past.

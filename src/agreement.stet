@@ -115,15 +115,15 @@ pub fn withdraw_approval(edit saved: Side, seat: Seat) {
   saved.last_approved.set(seat, none)
 }
 
-// `revision` is that of the sheet which the farmer read.
-pub fn lock(edit saved: Side, revision: Int, now: Moment) {
+// `revision` and `names` are those of the sheet which the farmer read.
+pub fn lock(edit saved: Side, revision: Int, names: Pair<Text>, now: Moment) {
   claim succeeds
     == (old saved.locked_at is none
       and revision == old saved.revision
       and old saved.approvals.first is not none
       and old saved.approvals.second is not none)
 
-  claim saved == if succeeds { Side { ..old saved, locked_at: now } } else { old saved }
+  claim saved == if succeeds { Side { ..old saved, locked_at: now, locked_names: names } } else { old saved }
 
   check_unlocked(saved)
   check_current(saved, revision)
@@ -132,6 +132,7 @@ pub fn lock(edit saved: Side, revision: Int, now: Moment) {
   }
 
   saved.locked_at = now
+  saved.locked_names = names
 }
 
 fn check_current(saved: Side, revision: Int) {

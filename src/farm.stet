@@ -94,6 +94,8 @@ export query butcher_sheet(farmer: Staff, db: State, id: Text) -> FinalSheet {
     db.side(id) is some(stored)
       and result.orders == final_sheet.orders(stored)
       and result.revision == stored.revision
+      and result.side.details == stored.details
+      and (stored.locked_names is none or stored.locked_names == result.side.names())
   }
 
   user = User.of_staff(farmer)
@@ -111,7 +113,7 @@ export mutation lock(farmer: Staff, edit db: State, edit tx: Tx, seen: Seen<Prin
     (old db).side(seen.value.side.id) is some(before)
       and before.revision == seen.value.revision
       and before.details == seen.value.side.details
-      and db.side(seen.value.side.id) == Side { ..before, locked_at: old tx.now }
+      and db.side(seen.value.side.id) == Side { ..before, locked_at: old tx.now, locked_names: seen.value.side.names() }
   }
 
   (user, id) = (User.of_staff(farmer), seen.value.side.id)
@@ -119,7 +121,7 @@ export mutation lock(farmer: Staff, edit db: State, edit tx: Tx, seen: Seen<Prin
   current = Printout { side: Summary(db, user, id, saved), revision: saved.revision }
 
   // This comes first, since its refusals say more.
-  agreement.lock(edit saved, seen.value.revision, tx.now)
+  agreement.lock(edit saved, seen.value.revision, current.side.names(), tx.now)
   seen.check_unchanged(current)
   sides.save(edit db, edit tx, id, saved, :locked)
 }

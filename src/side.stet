@@ -31,6 +31,9 @@ pub data Side {
 
   // This outlasts an approval that's cleared, so that the customer can be shown what's new.
   last_approved: Pair<List<Order>?> = Pair { first: none, second: none },
+
+  // The customers' names when the side was locked. One that an early release locked has none.
+  locked_names: Pair<Text>? = none,
 } where customer_ids.first != customer_ids.second
 
 pub const no_approvals: Pair<Moment?> = Pair { first: none, second: none }

@@ -74,6 +74,7 @@ pub fn rankings_stand(before: Side, after: Side, seat: Seat) -> Bool {
 pub fn keeps_farmers_parts(before: Side, after: Side) -> Bool {
   after.details == before.details
     and after.locked_at == before.locked_at
+    and after.locked_names == before.locked_names
     and lines_match(before, after, (was, now) => {
       now.section_id == was.section_id and now.section == was.section
     })

@@ -42,9 +42,19 @@ pub fn Summary.new(db: State, user: User, id: Str, saved: Side) -> Summary {
   }
 }
 
+pub fn Summary.names(self) -> Pair<Text> {
+  Pair { first: @customers.first.name, second: @customers.second.name }
+}
+
 fn customer_at(db: State, saved: Side, seat: Seat) -> Customer {
+  name = if saved.locked_names is some(names) {
+    copy names.at(seat)
+  } else {
+    account.name_of(db, saved.customer_ids.at(seat))
+  }
+
   Customer {
-    name: account.name_of(db, saved.customer_ids.at(seat)),
+    name,
     unranked_count: saved.lines.count(line => line.rankings.at(seat).is_empty()),
     approved_at: saved.approvals.at(seat),
   }
