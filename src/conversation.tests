@@ -4,6 +4,7 @@ import ./account { joined }
 import ./main { play }
 import ./scene { Scene }
 import ./sides
+import ./farm
 
 with scenarios
 
@@ -57,5 +58,22 @@ test "a long conversation gives its latest 200 entries, and says that there are 
     for _ in 0..200 { here.ann.send(Server.conversation.write(here.side_id, "Hi")) }
     talk = here.bo.send(Server.conversation.latest(here.side_id))
     expect talk.has_older and talk.entries.map(it => it.message) == List.filled(200, some("Hi"))
+  })
+}
+
+// ## The limit on each person's entries
+
+test "a customer who has written 500 messages is refused another, and the others aren't" {
+  set_time_limit(2m)
+  play(() => {
+    here = Scene()
+    longest = Server.conversation.write(here.side_id, Message("🐄".repeat(1_000)))
+    for _ in 0..500 { here.bo.send(longest) }
+    expect here.bo.send(longest) fails e and e.message.contains("500 entries")
+    here.ann.send(longest)
+    here.farmer.send(longest)
+
+    other_id = here.farmer.send(Server.farm.open_side(scene.details("Ox"), here.ann_id, here.bo_id))
+    here.bo.send(Server.conversation.write(other_id, "Hi"))
   })
 }
