@@ -14,6 +14,9 @@ pub type Happening =
   | updated_details
   | locked
 
+// The most that one person can add to one side's conversation, so that nobody can fill the server.
+pub const max_entries_each = 500
+
 pub data Event { author_id: Text, at: Moment, happening: Happening }
 
 // This follows the author's name in a sentence.

@@ -28,6 +28,15 @@ pub SideIndexes is store.Indexes<Text, Private<Side>> {
   }
 }
 
+// By the side's id, and then the author's.
+pub data EventIndexes { author: store.Index<(Text, Text)> }
+
+pub EventIndexes is store.Indexes<(Text, Text), Private<Event>> {
+  fn add_keys(edit self, key: (Text, Text), stored: Private<Event>) {
+    @author.add((key.0, stored.read_for_index(@author).author_id))
+  }
+}
+
 pub type State {
   // By user id. Show these to others, and not email addresses.
   pub names: store.Table<Text, UserName> = store.Table(),
@@ -37,7 +46,8 @@ pub type State {
   pub sides: store.Table<Text, Private<Side>, store.InMemory, SideIndexes> = store.Table(),
 
   // By the side's id, which is the row's owner, and then their own.
-  pub events: store.Table<(Text, Text), Private<Event>> = store.Table(),
+  pub events: store.Table<(Text, Text), Private<Event>, store.InMemory, EventIndexes> =
+    store.Table(),
 }
 
 pub State is store.Tables
@@ -190,6 +200,14 @@ fn conversation_rules(before: State, after: State, edit tx: saved_state.Tx) {
 
   kept_own = tx.keeps_rule("nobody writes in someone else's name", are_own)
   proved require kept_own
+
+  are_few = after.events.all_changes(before.events, (key, _, new_row) => {
+    new_row is none
+      or after.events.count_by(it => it.author, (key.0, tx.user_id)) <= event.max_entries_each
+  })
+
+  kept_few = tx.keeps_rule("nobody goes over their share of a conversation", are_few)
+  proved require kept_few
 
   none_are_left = after.sides.all_changes(before.sides, (id, _, new_row) => {
     new_row is not none or after.events.count_under(id) == 0

@@ -261,3 +261,13 @@ test "a removed side's conversation goes with it" {
     db.events.remove(("1", "a"))
   }) is none
 }
+
+test "nobody goes over their share of a conversation" {
+  var before = state_with(blank_side())
+  for number in 1..500 { before.events.insert(("1", "{number}"), message_from("ann")) }
+  expect broken_rule(before, "ann", db => db.events.put(("1", "a"), message_from("ann"))) is none
+  before.events.insert(("1", "500"), message_from("ann"))
+  expect broken_rule(before, "bo", db => db.events.put(("1", "a"), message_from("bo"))) is none
+  expect broken_rule(before, "ann", db => db.events.put(("1", "a"), message_from("ann")))
+    == "nobody goes over their share of a conversation"
+}
