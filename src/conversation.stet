@@ -1,10 +1,11 @@
 // A side's messages, mixed with a record of what's been decided. Its two customers and the farmers
 // can read and write them.
+import calls
 import server/backend { Tx, User }
 import server/private_rows { Private }
 import ./access
 import ./account
-import ./event { Event, Happening, Message }
+import ./event { Event, Happening, Message, max_entries_each }
 import ./notices
 import ./side { Side }
 import ./state { State }
@@ -33,12 +34,26 @@ export query latest(user: User, db: State, id: Text) -> Conversation {
 
 export mutation write(user: User, edit db: State, edit tx: Tx, id: Text, message: Message) {
   saved = access.visible_side(db, user, id)
+  if not has_room(db, id, tx.user_id) {
+    fail calls.invalid(
+      "You've added {max_entries_each} entries here, which is the most that one person can."
+    )
+  }
+
   record(edit db, edit tx, id, saved, :wrote(message))
 }
 
-// Adds what the caller did to the conversation, and tells the others.
+// Adds what the caller did to the conversation, and tells the others. A decision is never refused
+// for lack of room, so once the caller has none left, the others are only told.
 pub fn record(edit db: State, edit tx: Tx, side_id: Str, saved: Side, happening: Happening) {
-  happened = Event { author_id: tx.user_id, at: tx.now, happening }
-  db.events.insert((side_id, tx.new_id()), Private(side_id, happened))
+  if has_room(db, side_id, tx.user_id) {
+    happened = Event { author_id: tx.user_id, at: tx.now, happening }
+    db.events.insert((side_id, tx.new_id()), Private(side_id, happened))
+  }
+
   notices.announce(db, edit tx, side_id, saved, happening.phrase())
+}
+
+fn has_room(db: State, side_id: Str, author_id: Str) -> Bool {
+  db.events.count_by(it => it.author, (side_id, author_id)) < max_entries_each
 }

@@ -1,5 +1,6 @@
+import tasks
 import test_tabs { css, wait }
-import server/scenarios
+import server/scenarios { checkpoint, stored_rows }
 import ./account { joined }
 import ./main { play }
 import ./scene { Scene }
@@ -75,5 +76,29 @@ test "a customer who has written 500 messages is refused another, and the others
 
     other_id = here.farmer.send(Server.farm.open_side(scene.details("Ox"), here.ann_id, here.bo_id))
     here.bo.send(Server.conversation.write(other_id, "Hi"))
+  })
+}
+
+test "racing messages stop at the limit, and their author's decisions still count" with test_tabs {
+  set_time_limit(2m)
+  play(() => {
+    here = Scene()
+    here.reach_agreement()
+    hello = Server.conversation.write(here.side_id, "Hi")
+    for _ in 0..497 { here.bo.send(hello) }
+    statuses = tasks.map_index(4, _ => here.bo.post_call(hello).status())
+    expect statuses.sorted() == [200, 200, 400, 400]
+
+    since = checkpoint()
+    here.bo.send(Server.sides.withdraw_approval(here.side_id))
+    expect here.approvers() == ["ann"]
+    here.rank(here.bo, "Round", ["Roast"])
+    here.approve(here.bo)
+    expect here.approvers() == ["bo"]
+
+    // The other two are the opening, and Ann's approval.
+    expect stored_rows("events").size == 502
+    wait(5m)
+    expect since.outgoing_calls("MAIL ann@example.com").any(it => it.contains("bo approved"))
   })
 }
