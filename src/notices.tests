@@ -108,3 +108,14 @@ test "each farmer hears once that a side is ready, even one who shares it" {
     }
   })
 }
+
+test "a farmer who's demoted while their email waits isn't sent it" {
+  play(() => {
+    (here, (_, fay_id)) = (quiet_scene(), people.invited("fay", :farmer))
+    since = checkpoint()
+    here.reach_agreement()
+    here.farmer.send(Server.people.set_role(fay_id, :customer))
+    wait(5m)
+    expect news_for("fay", since).is_empty()
+  })
+}
