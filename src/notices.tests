@@ -1,5 +1,5 @@
 import calls { Seen }
-import server/scenarios { Checkpoint, checkpoint, kill, start, wait }
+import server/scenarios { Checkpoint, checkpoint, kill, set_peer, start, wait }
 import ./conversation
 import ./farm
 import ./main { play }
@@ -117,5 +117,35 @@ test "a farmer who's demoted while their email waits isn't sent it" {
     here.farmer.send(Server.people.set_role(fay_id, :customer))
     wait(5m)
     expect news_for("fay", since).is_empty()
+  })
+}
+
+type AccountChange = demoted | promoted | disabled
+
+test "a waiting email is sent just if its reader can still open the side" {
+  set_time_limit(2m)
+  play(() => {
+    (here, (fay, fay_id)) = (quiet_scene(), people.invited("fay", :farmer))
+    here.farmer.send(Server.people.set_role(here.ann_id, :farmer))
+    (name, reader, id) = if each(true, false) {
+      ("fay", fay, fay_id)
+    } else {
+      ("ann", here.ann, here.ann_id)
+    }
+
+    (since, is_relay_down) = (checkpoint(), each(false, true))
+    if is_relay_down { set_peer("smtp", :down) }
+    here.reach_agreement()
+    wait(if is_relay_down { 1h } else { 1m })
+    here.farmer.send(match each(AccountChange.all) {
+      :demoted => Server.people.set_role(id, :customer)
+      :promoted => Server.people.set_role(id, :admin)
+      :disabled => Server.people.set_disabled(id, true)
+    })
+
+    set_peer("smtp", :ok)
+    wait(30m)
+    can_open = reader.post_call(Server.sides.get(here.side_id)).status() == 200
+    expect news_for(name, since).size == if can_open { 1 } else { 0 }
   })
 }
