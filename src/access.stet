@@ -2,6 +2,7 @@
 // can look inside one.
 import calls
 import server/backend { User }
+import server/members { Member }
 import server/private_rows { Private }
 import ../share/seats { Seat }
 import ./event { Event }
@@ -72,6 +73,15 @@ pub fn latest_events(db: State, user: User, side_id: Str, limit: Size) -> List<(
   }
 
   rows.filter_map(((key, stored)) => (key.1, try stored.read(reader)))
+}
+
+// Whether an email about a side may still go to this member. Once a side is removed, the only ones
+// waiting are those that tell its customers so.
+pub fn may_be_emailed(db: State, member: Member, side_id: Str) -> Bool {
+  if member.disabled { return false }
+  member.role >= Role.farmer.rank()
+    or db.sides.all_with_key(it => it.customer, member.id).keys().has(side_id)
+    or not db.sides.has(side_id)
 }
 
 spec fn is_stranger(user: User, saved: Side) -> Bool {

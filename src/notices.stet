@@ -5,6 +5,7 @@ import smtp
 import server/backend { Tx }
 import server/jobs
 import server/mail
+import ./access
 import ./account
 import ./account_mail
 import ./mail_settings { Mailer }
@@ -74,7 +75,7 @@ pub fn send_all() {
 
 fn send(mailer: Mailer, site_url: Href, notice: Notice, key: Str) {
   member = database.members().get(notice.member_id) else return
-  if member.disabled { return }
+  if not access.may_be_emailed(database.state(), member, notice.side_id) { return }
 
   address =
     smtp.Address.parse_international(member.name) else fail jobs.give_up(error.other("bad address"))
