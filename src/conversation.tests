@@ -1,3 +1,4 @@
+import calls { Edit }
 import tasks
 import test_tabs { css, wait }
 import server/scenarios { checkpoint, stored_rows }
@@ -59,6 +60,21 @@ test "a long conversation gives its latest 200 entries, and says that there are 
     for _ in 0..200 { here.ann.send(Server.conversation.write(here.side_id, "Hi")) }
     talk = here.bo.send(Server.conversation.latest(here.side_id))
     expect talk.has_older and talk.entries.map(it => it.message) == List.filled(200, some("Hi"))
+  })
+}
+
+// ## Who wrote it
+
+test "a customer who takes the farmer's name doesn't pass for the farmer" with test_tabs {
+  play(() => {
+    here = Scene()
+    _ = here.bo.send(Server.account.rename(Edit.of("bo", "Admin")))
+    for author in [here.farmer, here.bo] {
+      author.send(Server.conversation.write(here.side_id, "We can't do roasts. Please drop them."))
+    }
+
+    rows = here.ann.open_tab("{here.address()}?show=messages").texts(css(".conversation li"))
+    expect rows[0] != rows[1]
   })
 }
 
