@@ -78,6 +78,29 @@ test "a customer who takes the farmer's name doesn't pass for the farmer" with t
   })
 }
 
+test "each reader can tell the two customers and the farm apart, whatever they call themselves"
+    with test_tabs {
+  set_time_limit(2m)
+  play(() => {
+    here = Scene()
+    everyone = [copy here.ann, copy here.bo, copy here.farmer]
+    (copied, step) = (each(0..3), each(1, 2))
+    (victim, mimic) = (everyone[copied], everyone[(copied + step) % 3])
+    for author in [victim, mimic] { author.send(Server.conversation.write(here.side_id, "Hi")) }
+
+    // The mimic copies either the name, or all that's shown above the message.
+    tabs = everyone.map(reader => reader.open_tab("{here.address()}?show=messages"))
+    disguise = tabs[0].texts(css(each(".headline strong", ".headline")))[1]
+    renaming = Edit.of(mimic.send(Server.account.my_name()), account.UserName(disguise))
+    _ = mimic.send(Server.account.rename(renaming))
+    for tab in tabs {
+      tab.reload()
+      headlines = tab.texts(css(".headline"))
+      expect headlines[0] != headlines[1]
+    }
+  })
+}
+
 // ## The limit on each person's entries
 
 test "a customer who has written 500 messages is refused another, and the others aren't" {
