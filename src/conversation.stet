@@ -3,6 +3,7 @@
 import calls
 import server/backend { Tx, User }
 import server/private_rows { Private }
+import ../share/seats { Seat }
 import ./access
 import ./account
 import ./event { Event, Happening, Message, max_entries_each }
@@ -10,7 +11,15 @@ import ./notices
 import ./side { Side }
 import ./state { State }
 
-pub data Entry { key id: Text, author: Text, at: Moment, phrase: Text, message: Text? }
+// Anyone can choose any name, so `author_seat` says who wrote it. That's none for the farm.
+pub data Entry {
+  key id: Text,
+  author: Text,
+  author_seat: Seat?,
+  at: Moment,
+  phrase: Text,
+  message: Text?,
+}
 
 // `has_older` says that there are entries before the last one here.
 pub data Conversation { entries: List<Entry>, has_older: Bool }
@@ -19,9 +28,11 @@ const max_shown = 200
 
 // Gives the newest entries first.
 export query latest(user: User, db: State, id: Text) -> Conversation {
+  discussed = access.visible_side(db, user, id)
   var entries = access.latest_events(db, user, id, max_shown + 1).map(((event_id, saved)) => Entry {
     id: event_id,
     author: account.name_of(db, saved.author_id),
+    author_seat: discussed.seat_of(saved.author_id),
     at: saved.at,
     phrase: saved.happening.phrase(),
     message: if saved.happening is :wrote(text) { text } else { none },

@@ -20,8 +20,11 @@ test "a message reaches the other customer once, even if its reply is lost" with
     ann.click("Send")
     wait(45s)
     bo.click("Messages (1)")
-    expect bo.texts(css(".conversation p"))
-      == ["ann", "Your rib for my round?", "Admin opened this side for ranking."]
+    expect bo.texts(css(".conversation p")) == [
+      "First customer ann",
+      "Your rib for my round?",
+      "Farm Admin opened this side for ranking.",
+    ]
     expect ann.value("Message") == ""
   })
 }
@@ -74,7 +77,7 @@ test "a customer who takes the farmer's name doesn't pass for the farmer" with t
     }
 
     rows = here.ann.open_tab("{here.address()}?show=messages").texts(css(".conversation li"))
-    expect rows[0] != rows[1]
+    expect rows[0].contains("Second customer Admin") and rows[1].contains("Farm Admin")
   })
 }
 

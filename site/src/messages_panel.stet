@@ -1,6 +1,7 @@
 // Where a side's customers and the farm talk things over.
 import avatar { Avatar }
 import widgets/relative_time { RelativeTime }
+import ../../share/seats { Seat }
 import ../../src/conversation { Conversation, Entry }
 
 pub view MessagesPanel(side_id: Text, talk: Conversation) {
@@ -41,12 +42,20 @@ view EntryRow(entry: Entry) {
     <Avatar name={entry.author}/>
     <div>
       if entry.message is some(text) {
-        <p class="headline"><strong>{entry.author}</strong></p>
+        <p class="headline"><AuthorBadge seat={entry.author_seat}/>" "<strong>{entry.author}</strong></p>
         <p class="message">{text}</p>
       } else {
-        <p class="headline muted">"{entry.author} {entry.phrase}."</p>
+        <p class="headline muted"><AuthorBadge seat={entry.author_seat}/>" {entry.author} {entry.phrase}."</p>
       }
     </div>
     <small class="muted"><RelativeTime at={entry.at} is_past={true}/></small>
   </li>
+}
+
+view AuthorBadge(seat: Seat?) {
+  match seat {
+    some(:first) => <span class="badge neutral">"First customer"</span>
+    some(:second) => <span class="badge neutral">"Second customer"</span>
+    none => <span class="badge hue-1">"Farm"</span>
+  }
 }
