@@ -123,7 +123,8 @@ pub fn lock(edit saved: Side, revision: Int, names: Pair<Text>, now: Moment) {
       and old saved.approvals.first is not none
       and old saved.approvals.second is not none)
 
-  claim saved == if succeeds { Side { ..old saved, locked_at: now, locked_names: names } } else { old saved }
+  claim saved
+    == if succeeds { Side { ..old saved, locked_at: now, locked_names: names } } else { old saved }
 
   check_unlocked(saved)
   check_current(saved, revision)

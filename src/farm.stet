@@ -113,7 +113,8 @@ export mutation lock(farmer: Staff, edit db: State, edit tx: Tx, seen: Seen<Prin
     (old db).side(seen.value.side.id) is some(before)
       and before.revision == seen.value.revision
       and before.details == seen.value.side.details
-      and db.side(seen.value.side.id) == Side { ..before, locked_at: old tx.now, locked_names: seen.value.side.names() }
+      and db.side(seen.value.side.id)
+        == Side { ..before, locked_at: old tx.now, locked_names: seen.value.side.names() }
   }
 
   (user, id) = (User.of_staff(farmer), seen.value.side.id)

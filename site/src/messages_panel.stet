@@ -42,10 +42,14 @@ view EntryRow(entry: Entry) {
     <Avatar name={entry.author}/>
     <div>
       if entry.message is some(text) {
-        <p class="headline"><AuthorBadge seat={entry.author_seat}/>" "<strong>{entry.author}</strong></p>
+        <p class="headline">
+          <AuthorBadge seat={entry.author_seat}/>" "<strong>{entry.author}</strong>
+        </p>
         <p class="message">{text}</p>
       } else {
-        <p class="headline muted"><AuthorBadge seat={entry.author_seat}/>" {entry.author} {entry.phrase}."</p>
+        <p class="headline muted">
+          <AuthorBadge seat={entry.author_seat}/>" {entry.author} {entry.phrase}."
+        </p>
       }
     </div>
     <small class="muted"><RelativeTime at={entry.at} is_past={true}/></small>
