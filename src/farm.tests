@@ -34,6 +34,16 @@ test "a farmer opens a side, and only its two customers get it" with test_tabs {
   })
 }
 
+test "typing Di's address doesn't choose Heidi" with test_tabs {
+  play(() => {
+    (here, _, _) = (Scene(), joined("heidi"), joined("di"))
+    tab = here.farmer.open_tab("/sides/new")
+    tab.type("First customer", "di@example.com")
+    tab.press("enter")
+    expect not tab.value("First customer").contains("heidi")
+  })
+}
+
 test "a side needs a cut list, and two different people who can sign in" {
   play(() => {
     (farmer, (_, ann_id), (_, bo_id)) = (signed_in("admin"), invited("ann"), invited("bo"))
