@@ -44,6 +44,42 @@ test "typing Di's address doesn't choose Heidi" with test_tabs {
   })
 }
 
+test "a side goes to the person whose address was typed, whoever else resembles them"
+    with test_tabs {
+  set_time_limit(2m)
+  play(() => {
+    here = Scene()
+    (rival, rival_name) = each(
+      ("heidi", "Heidi"),
+      ("a.di", "di"),
+      ("mal", "di@example.com"),
+      ("mal", "di (di@example.com) {"_".repeat(70)}"),
+    )
+
+    order = each([rival, "di"], ["di", rival])
+    clients = Map.of(order, name => (Text(name), joined(name)))
+    renaming = Edit.of(account.UserName(rival), account.UserName(rival_name))
+    _ = clients[rival].send(Server.account.rename(renaming))
+
+    for wanted in order {
+      tab = here.farmer.open_tab("/sides/new")
+      tab.type("Name of the side", "For {wanted}")
+      tab.type("Butcher date", "2027-03-15")
+      for (field, name) in [("First customer", wanted), ("Second customer", "bo")] {
+        tab.type(field, "{name}@Example.com")
+        tab.press("enter")
+
+        // However narrow the field is, it shows the address before anything that they chose.
+        expect tab.value(field).starts_with("{name}@example.com ")
+      }
+
+      tab.click("Open this side")
+      expect clients[wanted].send(Server.sides.list()).map(it => it.details.title)
+        == ["For {wanted}"]
+    }
+  })
+}
+
 test "a side needs a cut list, and two different people who can sign in" {
   play(() => {
     (farmer, (_, ann_id), (_, bo_id)) = (signed_in("admin"), invited("ann"), invited("bo"))
