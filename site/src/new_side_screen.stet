@@ -2,6 +2,7 @@
 import router
 import text_search
 import time
+import unicode
 import widgets/combobox { Option, SearchableSelect }
 import ../../share/cuts { Name, Note }
 import ../../src/cut_list
@@ -47,11 +48,14 @@ view NewSideScreen() at "/sides/new" in Shell {
   </form>
 }
 
+// An address is its owner's, but anyone can choose any name. So each label starts with the address,
+// and whoever has just the one that's typed comes first.
 view CustomerField(label: Str, name: HtmlName, everyone: List<Person>) {
   var search = ""
   live options = everyone
     .filter(person => not person.is_disabled)
-    .map(person => Option { value: person.id, label: "{person.name} ({person.email})" })
+    .sorted_by(person => not unicode.equals_no_case(person.email, @search))
+    .map(person => Option { value: person.id, label: "{person.email} ({person.name})" })
     .filter(option => text_search.contains(option.label, @search))
 
   <div>
