@@ -1,7 +1,7 @@
 import calls { Edit, Seen }
 import sim
 import tasks
-import test_tabs { browser_only, css, wait }
+import test_tabs { css, wait }
 import server/scenarios
 import ../share/cuts { Name, Note }
 import ./account { UserName }
@@ -228,11 +228,9 @@ test "whatever anyone does, a locked sheet reads just as it did when the farmer 
 }
 
 // ## On paper
-// Only a real browser lays a page out, so slow/paper.sh runs these.
 
 test "on paper, a link in one cut's instructions doesn't push the table off the page"
     with test_tabs {
-  browser_only()
   play(() => {
     here = Scene()
     chuck = copy here.farmer.send(Server.cut_list.sections())[0]
@@ -249,7 +247,7 @@ test "on paper, a link in one cut's instructions doesn't push the table off the 
 type Printed = title | butcher | customer | section | cut | instructions
 
 test "on paper, each text fits at its longest, and so do all of them at once" with test_tabs {
-  browser_only()
+  set_time_limit(2m)
   play(() => {
     here = Scene()
     widened = each(Printed.all.map(one => List.filled(1, one)) + [Printed.all.map(it => it)])
