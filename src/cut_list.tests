@@ -62,6 +62,14 @@ test "two sections can't share a name, and nor can two cuts of a section" {
   })
 }
 
+test "a second space doesn't make a new cut" {
+  play(() => {
+    twice = section_with("Round", ["Ground beef", "Ground  beef"])
+    expect signed_in("admin").send(Server.cut_list.add(twice)) fails e
+      and e.message.contains("is listed twice")
+  })
+}
+
 test "a section isn't edited or removed from a screen that's out of date" {
   play(() => {
     farmer = signed_in("admin")
