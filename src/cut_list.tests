@@ -70,6 +70,34 @@ test "a second space doesn't make a new cut" {
   })
 }
 
+// Ways to write two words that a reader can't tell apart, or only by their capitals.
+fn spellings(first: Str, second: Str) -> List<Name> {
+  gaps: [Str] = [" ", "  ", "\t", "\n", "\u{a0}", " \u{200b} "]
+  unseen_marks: [Str] = ["", "\u{ad}", "\u{200b}", "\u{200e}", "\u{feff}"]
+  gaps.flat_map(
+    gap => unseen_marks.map(mark => Name("{first}{gap}{second[..1]}{mark}{second[1..]}"))
+  ) + [Name(" {first.upper_ascii()} {second} ")]
+}
+
+test "a name is taken just if it reads like another, for sections and for cuts" {
+  play(() => {
+    farmer = signed_in("admin")
+    _ = farmer.send(Server.cut_list.add(section_with("Short loin", ["Steaks"])))
+    for name in spellings("Short", "loin") {
+      expect farmer.send(Server.cut_list.add(section_with(name, ["Steaks"]))) fails e
+        and e.message == "You already have a section with that name."
+      expect farmer.send(Server.cut_list.add(section_with("Rib", ["Short loin", name]))) fails e
+        and e.message.contains("is listed twice")
+    }
+
+    for name in spellings("Short", "ribs") + spellings("Shor", "tloin") {
+      section = section_with(name, ["Short loin", name])
+      id = farmer.send(Server.cut_list.add(section))
+      farmer.send(Server.cut_list.remove(Seen.of(ListedSection { id, section })))
+    }
+  })
+}
+
 test "a section isn't edited or removed from a screen that's out of date" {
   play(() => {
     farmer = signed_in("admin")
