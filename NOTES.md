@@ -40,7 +40,7 @@ Approving:
 - A side keeps the cut list that it was opened with, until a farmer brings it up to date. Rankings then keep only the cuts whose names are unchanged.
 - Changing a side's name, butcher or date leaves its approvals alone. A new date can't be in the past.
 - A customer can withdraw their own approval until the sheet is locked.
-- A cut list has up to 30 sections, each with 1 to 8 cuts. No two sections share a name, and nor do two cuts of one section.
+- A cut list has up to 30 sections, each with 1 to 8 cuts. No two sections share a name, and nor do two cuts of one section. Capitals, spacing and unseen characters don't make a name different.
 - Messages can't be edited or deleted, and can still be written once a side is locked. They go when their side is removed. The latest 200 entries are shown.
 - Each entry in a conversation is marked as the first customer's, the second's or the farm's. A farmer who shares the side is marked as its customer.
 - Each person can add 500 entries to a side's conversation. After that their messages are refused, and their decisions still count and are emailed, but aren't listed.

@@ -53,7 +53,11 @@ pub fn Section.allows(self, ranking: [Text]) -> Bool {
   ranking.all(name => @offers(name) and ranking.count(other => other == name) == 1)
 }
 
-// People would take two names for the same thing if they differ only in capitals or spaces.
-pub fn is_same_name(one: Str, another: Str) -> Bool {
-  unicode.name_key(one) == unicode.name_key(another)
+// People would take two names for the same thing if they differ only in capitals, in spacing or in
+// characters that aren't drawn.
+pub fn is_same_name(one: Str, another: Str) -> Bool { as_read(one) == as_read(another) }
+
+fn as_read(name: Str) -> Text {
+  drawn = unicode.split_where(name, unicode.is_default_ignorable).join("")
+  unicode.name_key(unicode.words(drawn).join(" "))
 }

@@ -1,11 +1,10 @@
 // What the server saves, and the rules that it follows. Rows are held in memory, and each change is
 // synced to a log on disk before the reply is sent.
-import unicode
 import server/members
 import server/private_rows { Private }
 import server/saved_state
 import server/store
-import ../share/cuts { Name, Section }
+import ../share/cuts { Section, is_same_name }
 import ./event { Event }
 import ./roles { Role }
 import ./side { Side }
@@ -82,10 +81,14 @@ pub State is saved_state.Stored {
     is_same_list = cut_list.all_changes(before.cut_list, (_, _, _) => false)
     kept_cut_list = tx.keeps_rule("only a farmer changes the cut list", is_same_list or is_farmer)
     proved require kept_cut_list
-    tx.guard_rule(
-      "each name on the cut list means one thing",
-      is_same_list or has_distinct_names(after),
+
+    // An earlier release may have saved names that look alike, and those can be mended one by one.
+    are_distinct = cut_list.all_new_values(
+      before.cut_list,
+      entry => entry.section,
+      section => has_distinct_names(after, section),
     )
+    tx.guard_rule("each name on the cut list means one thing", are_distinct)
 
     is_customers_change = sides.all_changes(before.sides, (_, old_row, new_row) => {
       old_row is some(was)
@@ -117,14 +120,9 @@ pub State is saved_state.Stored {
   }
 }
 
-fn has_distinct_names(db: State) -> Bool {
-  sections = db.cut_list.all().values().map(entry => entry.section)
-  are_distinct(sections.map(section => section.name))
-    and sections.all(section => are_distinct(section.cuts.map(cut => cut.name)))
-}
-
-fn are_distinct(names: [Name]) -> Bool {
-  Set.of(names.map(name => unicode.name_key(name))).size == names.size
+fn has_distinct_names(db: State, section: Section) -> Bool {
+  db.cut_list.all().values().count(entry => is_same_name(entry.section.name, section.name)) == 1
+    and section.cuts.all(cut => section.cuts.count(it => is_same_name(it.name, cut.name)) == 1)
 }
 
 fn ranking_rules(before: State, after: State, edit tx: saved_state.Tx) {

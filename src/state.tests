@@ -42,11 +42,23 @@ test "each name on the cut list means one thing" {
   expect broken_rule(before, "fay", db => add_section(edit db, loin)) is none
   for section in [
     Section { ..rib, name: " RIB" },
+    Section { ..rib, name: "R\u{200b}ib" },
     Section { ..loin, cuts: [Cut { id: 1, name: "Roast" }, Cut { id: 2, name: "roast" }] },
   ] {
     expect broken_rule(before, "fay", db => add_section(edit db, section))
       == "each name on the cut list means one thing"
   }
+}
+
+test "names that were already alike don't stop other changes to the cut list" {
+  var before = State {}
+  for id in ["a", "b", "c"] {
+    before.cut_list.put(id, CutListEntry { position: 0, section: rib })
+  }
+
+  expect broken_rule(before, "fay", db => db.cut_list.remove("a")) is none
+  moved = CutListEntry { position: 1, section: rib }
+  expect broken_rule(before, "fay", db => db.cut_list.put("a", moved)) is none
 }
 
 fn add_section(edit db: State, section: Section) {
