@@ -141,3 +141,14 @@ test "a new section goes last, until the list is full" {
       and e.message == "A cut list can have up to 30 sections."
   })
 }
+
+test "a section that's dragged to the top doesn't go last if the top one has just been removed" {
+  play(() => {
+    farmer = signed_in("admin")
+    farmer.send(Server.cut_list.load_standard())
+    listed = farmer.send(Server.cut_list.sections())
+    farmer.send(Server.cut_list.remove(Seen.of(listed[0])))
+    _ = farmer.post_call(Server.cut_list.move(listed[1].id, listed[0].id))
+    expect farmer.send(Server.cut_list.sections())[0].section.name == "Rib"
+  })
+}
