@@ -152,3 +152,22 @@ test "a section that's dragged to the top doesn't go last if the top one has jus
     expect farmer.send(Server.cut_list.sections())[0].section.name == "Rib"
   })
 }
+
+test "a move puts a section just where it was dropped, or else is refused and changes nothing" {
+  play(() => {
+    farmer = signed_in("admin")
+    ids = ["A", "B", "C"].map(name => farmer.send(Server.cut_list.add(section_with(name, ["X"]))))
+    id = each(ids + [Text("gone")])
+    next_id = (ids + [Text("gone")]).get(each(0..=4)).map(it => copy it)
+    status = farmer.post_call(Server.cut_list.move(id, next_id)).status()
+    now = farmer.send(Server.cut_list.sections()).map(listed => listed.id)
+
+    is_there = if next_id is some(next) { next != id and ids.has(next) } else { true }
+    if ids.has(id) and is_there {
+      expect status == 200 and now.find(id) is some(at) and now.get(at + 1) == next_id
+      expect now.filter(other => other != id) == ids.filter(other => other != id)
+    } else {
+      expect status == 404 and now == ids
+    }
+  })
+}
