@@ -48,7 +48,13 @@ export mutation remove(_farmer: Staff, edit db: State, seen: Seen<ListedSection>
 // going down the sheet.
 export mutation move(_farmer: Staff, edit db: State, id: Text, before_id: Text?) {
   var ids = in_order(db).map(listed => listed.id).filter(other => other != id)
-  ids.insert(ids.find_where(other => other == before_id) else ids.size, id)
+  place = if before_id is some(next_id) {
+    ids.find(next_id) else fail calls.not_found("The section after it has been removed. Try again.")
+  } else {
+    ids.size
+  }
+
+  ids.insert(place, id)
   for position, section_id in ids {
     db.cut_list.put(section_id, CutListEntry { ..find(db, section_id), position })
   }
