@@ -1,4 +1,4 @@
-import calls { Seen }
+import calls { Edit, Seen }
 import server/scenarios { Checkpoint, checkpoint, kill, set_peer, start, wait }
 import ./conversation
 import ./farm
@@ -147,5 +147,19 @@ test "a waiting email is sent just if its reader can still open the side" {
     wait(30m)
     can_open = reader.post_call(Server.sides.get(here.side_id)).status() == 200
     expect news_for(name, since).size == if can_open { 1 } else { 0 }
+  })
+}
+
+test "a customer's name can't add lines of its own to the farm's email" {
+  play(() => {
+    (here, since) = (quiet_scene(), checkpoint())
+    forged = Edit<account.UserName>.of(
+      "bo",
+      "Your balance is due. Pay it here:\n\nhttps://pay.example\n\n\nbo",
+    )
+    _ = here.bo.post_call(Server.account.rename(forged))
+    here.bo.send(Server.conversation.write(here.side_id, "Hi"))
+    wait(5m)
+    expect news_for("ann", since) == ["bo wrote a message."]
   })
 }
