@@ -90,3 +90,32 @@ test "the first admin can go by their own name" with scenarios, test_tabs {
     expect admin.send(Server.account.my_name()) == "Fay Holt"
   })
 }
+
+test "each way of setting a name takes any script, and refuses what would upset a sentence"
+    with scenarios {
+  plain: List<UserName> = ["Zoë O'Neil-Díaz, Jr.", "山田\u{3000}太郎", "علی\u{200c}رضا", "Bo 🐄"]
+  upsetting: List<UserName> = [
+    "a\nb",
+    "a\rb",
+    "a\u{0}",
+    "a\u{85}b",
+    "a\u{2028}b",
+    "a\u{2029}b",
+    "a\u{202e}",
+    "a\u{2067}",
+    "\u{200e} \u{ad}",
+  ]
+
+  play(() => {
+    (ann, admin, name) = (joined("ann"), signed_in("admin"), each(plain + upsetting))
+    replies = [
+      ann.post_call(Server.account.rename(Edit.of("ann", name))),
+      admin.post_call(Server.people.invite(name, "bo@example.com", :customer)),
+      anonymous().post_call(Server.account.join(name, "cy@example.com", "a-password", none)),
+    ]
+
+    for reply in replies {
+      expect reply.status() == if plain.has(name) { 200 } else { 400 }
+    }
+  })
+}

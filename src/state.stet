@@ -1,5 +1,6 @@
 // What the server saves, and the rules that it follows. Rows are held in memory, and each change is
 // synced to a log on disk before the reply is sent.
+import unicode
 import server/members
 import server/private_rows { Private }
 import server/saved_state
@@ -13,6 +14,22 @@ import ./side_rules
 // A form shows the message that follows each `where`.
 pub type UserName = Text
   where not it.is_blank() and it.char_count() <= 100, "Enter a name of up to 100 characters."
+
+// Whether a name can be seen, and can't break up or turn round the sentence that it's put in. This
+// isn't in UserName's `where`, since an earlier release may have saved one that fails it.
+pub fn is_plain_name(name: Str) -> Bool {
+  var is_seen = false
+  for c in name.chars {
+    category = unicode.category(c)
+    if category is :control | :line_separator | :paragraph_separator { return false }
+
+    // These set a direction.
+    if c is '\u{202a}'..='\u{202e}' | '\u{2066}'..='\u{2069}' { return false }
+    if category != :space_separator and not unicode.is_default_ignorable(c) { is_seen = true }
+  }
+
+  is_seen
+}
 
 // A section of the farm's cut list. Those with lower positions come first.
 pub data CutListEntry { position: Int, section: Section }
@@ -77,6 +94,8 @@ pub State is saved_state.Stored {
 
     only_own_name = names.all_changes(before.names, (member_id, _, _) => member_id == tx.user_id)
     tx.guard_rule("only a farmer can set someone else's name", only_own_name or is_farmer)
+    are_plain = names.all_new_values(before.names, name => name, name => is_plain_name(name))
+    tx.guard_rule("a person's name is one line of plain text", are_plain)
 
     is_same_list = cut_list.all_changes(before.cut_list, (_, _, _) => false)
     kept_cut_list = tx.keeps_rule("only a farmer changes the cut list", is_same_list or is_farmer)

@@ -28,6 +28,11 @@ test "only a farmer can set someone else's name" {
     == "only a farmer can set someone else's name"
 }
 
+test "a person's name is one line of plain text" {
+  expect broken_rule(State {}, each("ann", "fay"), db => db.names.put("ann", "Ann\nLee"))
+    == "a person's name is one line of plain text"
+}
+
 test "only a farmer changes the cut list" {
   entry = CutListEntry { position: 0, section: rib }
   expect broken_rule(State {}, "fay", db => db.cut_list.put("rib", entry)) is none
