@@ -35,7 +35,7 @@ Approving:
 
 ## Other rules
 - Anyone can join, and has nothing to see until a farmer gives them a side.
-- Anyone can change their own name, and the new one shows everywhere but on a locked sheet.
+- Anyone can change their own name, and the new one shows everywhere but on a locked sheet. A name is one line, with no control characters.
 - A farmer can also be one of a side's customers.
 - A side keeps the cut list that it was opened with, until a farmer brings it up to date. Rankings then keep only the cuts whose names are unchanged.
 - Changing a side's name, butcher or date leaves its approvals alone. A new date can't be in the past.

@@ -15,10 +15,17 @@ fn own_name(db: State, user: User) -> UserName {
   db.names.get(user.id) else panic("every account has a name")
 }
 
+pub fn check_name(name: UserName) {
+  if not state.is_plain_name(name) {
+    fail calls.invalid("Enter the name on one line, with no hidden characters.")
+  }
+}
+
 export query my_name(user: User, db: State) -> UserName { own_name(db, user) }
 
 export mutation rename(user: User, edit db: State, change: Edit<UserName>) -> UserName {
   name = change.over(own_name(db, user))
+  check_name(name)
   db.names.put(user.id, name)
   name
 }
@@ -40,6 +47,7 @@ export mutation join(
   safe to repeat
 
   if not anyone_may_join { fail calls.forbidden("You need an invitation to join.") }
+  check_name(name)
   account_mail.check_can_send()
   backend.sign_up_with_code(edit session, email, password, code, database, (draft, user) => {
     draft.state.names.insert(user.id, name)
