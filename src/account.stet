@@ -9,10 +9,8 @@ import ./state { database, State }
 
 pub type UserName = state.UserName
 
-pub fn name_of(db: State, user_id: Str) -> Text { db.names.get(user_id) else "" }
-
-fn own_name(db: State, user: User) -> UserName {
-  db.names.get(user.id) else panic("every account has a name")
+pub fn name_of(db: State, user_id: Str) -> UserName {
+  db.names.get(user_id) else panic("every account has a name")
 }
 
 pub fn check_name(name: UserName) {
@@ -21,10 +19,10 @@ pub fn check_name(name: UserName) {
   }
 }
 
-export query my_name(user: User, db: State) -> UserName { own_name(db, user) }
+export query my_name(user: User, db: State) -> UserName { name_of(db, user.id) }
 
 export mutation rename(user: User, edit db: State, change: Edit<UserName>) -> UserName {
-  name = change.over(own_name(db, user))
+  name = change.over(name_of(db, user.id))
   check_name(name)
   db.names.put(user.id, name)
   name

@@ -37,10 +37,12 @@ pub data Person {
   may_change: Bool,
 }
 
+// The members and their names are read apart, so this skips an invitation that's deleted in
+// between.
 export query list(staff: Staff) -> List<Person> {
-  database.members().list().items.map(member => Person {
+  database.members().list().items.filter_map(member => Person {
     id: member.id,
-    name: account.name_of(database.state(), member.id),
+    name: try database.state().names.get(member.id),
     email: member.name,
     role: roles.with_rank(member.role),
     is_invited: member.invited,
