@@ -18,7 +18,7 @@ Who may see and do what:
 - Only farmers see email addresses.
 
 The cutting sheet:
-- A side is shared by two different customers, who stay the same.
+- A side is shared by two different customers, who stay the same. It has at least one section.
 - A section is cut only one way, and never in a way that either customer didn't accept.
 - Each section gets the cut that both accept with the best combined rank.
 - Ties favor the two customers in turn, going down the sheet. A section with no tie doesn't use up a turn.

@@ -121,6 +121,12 @@ pub State is saved_state.Stored {
     )
     proved require kept_farmers_parts
 
+    // The claims about a sheet are each about every section, so an empty one would meet them all.
+    have_sections =
+      sides.all_new_values(before.sides, row => inside(row).lines.size, count => count > 0)
+    kept_sections = tx.keeps_rule("a side has at least one section", have_sections)
+    proved require kept_sections
+
     ranking_rules(before, after, edit tx)
     approval_rules(before, after, edit tx)
     locking_rules(before, after, edit tx)

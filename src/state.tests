@@ -152,6 +152,12 @@ test "a side starts blank, and keeps its two customers" {
     == "a side keeps its two customers"
 }
 
+test "a side has at least one section" {
+  rule = "a side has at least one section"
+  expect broken_by_opening(Side { ..blank_side(), lines: [] }, "fay") == rule
+  expect broken_by_edit(blank_side(), "fay", it => it.lines.clear()) == rule
+}
+
 test "nobody ranks for someone else" {
   expect broken_by_edit(agreed_side(), "ann", ann_accepts_roast) is none
   expect broken_by_edit(agreed_side(), each("bo", "fay"), ann_accepts_roast)
