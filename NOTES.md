@@ -3,10 +3,15 @@
 ## Open questions about the spec
 - **Who gets the first tie?** The brief doesn't say. The farmer chooses when opening a side, by naming that customer first.
 - **Should a tie stay won?** Turns are counted afresh down the sheet, so a change that makes or ends one tie flips every later tie. That keeps them even, but can surprise. A customer whose approval was cleared is shown each cut that changed.
-- **What is a "combined rank"?** We add the cut's places in the two rankings, and the lowest sum wins. So 1st + 3rd ties with 2nd + 2nd, and the tie can go against the compromise.
+- **What is a "combined rank"?** We add the cut's places in the two rankings, and the lowest sum wins. So 1st + 3rd ties with 2nd + 2nd, and the tie can go against the compromise. Settle this, and how ties are shared, before real use, since a release that would alter an approved or locked sheet doesn't start.
 - **When is a sheet beyond change?** The brief lets any change of ranking clear both approvals, but a butcher can't uncut a side. So a customer can change their mind even after both have approved, until the farmer locks the sheet.
 - **What becomes of a section with no common choice?** Nobody overrules a customer, so the sheet can't be approved until one of them accepts another cut. The farmer can help by offering a new one.
-- **Are rankings secret?** Not from the other customer, who needs them to settle a disagreement. A customer who accepts only one cut therefore gets it or blocks the sheet.
+- **Are rankings secret?** Not from the other customer, who needs them to settle a disagreement. A customer who accepts only one cut therefore gets it or blocks the sheet. Whoever ranks last can also invent a tie that they're glad to lose, and so win the next one. The alternative is to hide a ranking until both have finished.
+- **Should the farm vet people's names?** Today anyone can take any name. A conversation marks who is a customer, but an email from the farm doesn't, so a customer can appear there as the farmer, or put a link in their name. The alternative is that only a farmer renames someone who has a side.
+- **Should a delayed approval be refused after a withdrawal?** If Approve is held up on one device while its customer approves and withdraws on another, it still counts when it arrives, since the sheet is the same. A delayed withdrawal likewise takes away a newer approval. Refusing them needs a saved count of each customer's decisions.
+- **Do customers approve the animal and the date too?** We assume not, so a farmer can change a side's name, butcher or date and lock it under the old approvals. A disabled customer's approval stands too. The alternative is to clear them.
+- **Can anything be mended after a lock?** Not even the date, and no farmer is emailed if a customer then writes to say that something is wrong. The alternative is to let a farmer unlock a side, and to email them such messages.
+- **Should a farmer see what a newer cut list will do to a side?** Today they aren't shown, and the side gets the list as it is when they confirm, even if another farmer has just changed it. Rankings that drop out can't be brought back.
 
 ## Rules that always hold
 Who may see and do what:
@@ -38,12 +43,12 @@ Approving:
 - Anyone can change their own name, and the new one shows everywhere but on a locked sheet. A name is one line, with no control characters.
 - A farmer can also be one of a side's customers.
 - A side keeps the cut list that it was opened with, until a farmer brings it up to date. Rankings then keep only the cuts whose names are unchanged.
-- Changing a side's name, butcher or date leaves its approvals alone. A new date can't be in the past.
+- A side's new butcher date can't be in the past.
 - A customer can withdraw their own approval until the sheet is locked.
 - A cut list has up to 30 sections, each with 1 to 8 cuts. No two sections share a name, and nor do two cuts of one section. Capitals, spacing and unseen characters don't make a name different.
 - Messages can't be edited or deleted, and can still be written once a side is locked. They go when their side is removed. The latest 200 entries are shown.
 - Each entry in a conversation is marked as the first customer's, the second's or the farm's. A farmer who shares the side is marked as its customer.
 - Each person can add 500 entries to a side's conversation. After that their messages are refused, and their decisions still count and are emailed, but aren't listed.
-- A customer is emailed when someone else opens or removes their side, or adds to its conversation. Farmers are emailed too while both approvals stand and the sheet isn't locked. Changes less than two minutes apart get one email, about the last, and a farmer gets none if the side is no longer ready by then. Nor does anyone who has lost access to the side by then.
+- A customer is emailed when someone else opens or removes their side, or adds to its conversation. Farmers are emailed too while both approvals stand and the sheet isn't locked. Changes less than two minutes apart get one email, about the last, and a farmer gets none if the side is no longer ready by then. Nor does anyone who has lost access to the side by then, or who made the last change themselves.
 - A person who shares a side can't have their invitation deleted.
 - A butcher date that has passed locks nothing. The side is shown as overdue.
