@@ -143,6 +143,8 @@ test "only a farmer opens, edits, locks or removes a side" {
   }
 
   expect broken_by_edit(approved_side(), "ann", it => { it.locked_at = noon }) == rule
+  names: Pair<Text> = Pair { first: "Ann", second: "Ann" }
+  expect broken_by_edit(blank_side(), "ann", it => { it.locked_names = names }) == rule
   expect broken_rule(state_with(blank_side()), "ann", db => db.sides.remove("1")) == rule
 }
 

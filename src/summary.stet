@@ -43,6 +43,8 @@ pub fn Summary.new(db: State, user: User, id: Str, saved: Side) -> Summary {
 }
 
 pub fn Summary.names(self) -> Pair<Text> {
+  claim every seat: Seat { result.at(seat) == @customers.at(seat).name }
+
   Pair { first: @customers.first.name, second: @customers.second.name }
 }
 
