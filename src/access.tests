@@ -122,7 +122,7 @@ fn pair_with_a_side(farmer: TestClient, name: Str) -> List<TestClient> {
 
   _ = ann.send(Server.account.rename(Edit.of(ann.send(Server.account.my_name()), "Ms {name}")))
 
-  accept_every_cut(here)
+  here.accept_every_cut()  // The test's own requests may have changed the cut list by now.
   first = copy here.sheet().lines[0]
   here.rank(ann, first.section.name, first.rankings.first.reversed())
   here.approve(ann)
@@ -131,19 +131,10 @@ fn pair_with_a_side(farmer: TestClient, name: Str) -> List<TestClient> {
   [ann, bo]
 }
 
-// The test's own requests may have changed the cut list by now.
-fn accept_every_cut(here: Scene) {
-  for line in here.sheet().lines {
-    offered = line.section.cuts.map(cut => Text(cut.name))
-    here.rank(here.ann, line.section.name, offered)
-    here.rank(here.bo, line.section.name, offered)
-  }
-}
-
 fn lock_another_side(here: Scene, title: Name) {
   opening = Server.farm.open_side(details(title), here.ann_id, here.bo_id)
   other = Scene { ..here, side_id: here.farmer.send(opening) }
-  accept_every_cut(other)
+  other.accept_every_cut()
   for customer in [here.ann, here.bo] { other.approve(customer) }
   here.farmer.send(Server.farm.lock(other.printout()))
 }
@@ -157,7 +148,7 @@ fn change_as_farmer(here: Scene, title: Name) {
   id = farmer.send(Server.cut_list.add(stew))
   _ = farmer.send(Server.cut_list.update(id, Edit.of(stew, jerky)))
   farmer.send(Server.cut_list.move(id, farmer.send(Server.cut_list.sections())[0].id))
-  farmer.send(Server.farm.use_current_cut_list(Seen.of(spare.sheet().side)))
+  spare.update_sections()
   farmer.send(Server.farm.remove_side(Seen.of(spare.sheet().side)))
   farmer.send(Server.cut_list.remove(Seen.of(ListedSection { id, section: jerky })))
 }

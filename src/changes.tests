@@ -49,7 +49,7 @@ test "withdrawing an approval that's just been cleared doesn't hide what changed
     here = Scene()
     here.reach_agreement()
     here.rank(here.bo, "Round", ["Roast"])
-    here.ann.send(Server.sides.withdraw_approval(here.side_id))
+    here.withdraw(here.ann)
     changed = here.ann.send(Server.sides.get(here.side_id)).since_my_approval else []
     expect changed.map(change => change.section) == ["Round"]
   })

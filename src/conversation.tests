@@ -5,7 +5,6 @@ import server/scenarios { checkpoint, stored_rows }
 import ./account { joined }
 import ./main { play }
 import ./scene { Scene }
-import ./sides
 import ./farm
 
 with scenarios
@@ -34,7 +33,7 @@ test "each decision is recorded once, and a ranking only if it clears an approva
     here = Scene()
     here.reach_agreement()
     here.approve(here.bo)
-    for _ in 0..2 { here.bo.send(Server.sides.withdraw_approval(here.side_id)) }
+    for _ in 0..2 { here.withdraw(here.bo) }
     here.rank(here.bo, "Round", ["Roast"])
     here.rank(here.bo, "Round", ["Steaks"])
     entries = here.ann.send(Server.conversation.latest(here.side_id)).entries
@@ -132,7 +131,7 @@ test "racing messages stop at the limit, and their author's decisions still coun
     expect statuses.sorted() == [200, 200, 400, 400]
 
     since = checkpoint()
-    here.bo.send(Server.sides.withdraw_approval(here.side_id))
+    here.withdraw(here.bo)
     expect here.approvers() == ["ann"]
     here.rank(here.bo, "Round", ["Roast"])
     here.approve(here.bo)

@@ -194,7 +194,7 @@ test "a farmer can't change or remove a locked side" {
     here.reach_agreement()
     here.farmer.send(Server.farm.lock(here.printout()))
     seen = Seen.of(here.sheet().side)
-    for call in [Server.farm.use_current_cut_list(seen), Server.farm.remove_side(seen)] {
+    for call in [here.update_call(), Server.farm.remove_side(seen)] {
       expect here.farmer.send(call) fails e and e.message.contains("locked for the butcher")
     }
 

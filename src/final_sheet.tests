@@ -10,7 +10,6 @@ import ./farm
 import ./main { play }
 import ./scene { Scene }
 import ./side { Details }
-import ./sides
 import ./conversation
 
 with scenarios
@@ -79,10 +78,7 @@ test "a customer can read a locked sheet, but can't change it" with test_tabs {
     expect tab.texts(css(".cut")) == ["Roast", "Steaks", "Ground"]
     expect not tab.is_visible("Rank your cuts") and not tab.is_visible("Withdraw approval")
 
-    for call in [
-      here.ranking_call(here.bo, "Round", ["Roast"]),
-      Server.sides.withdraw_approval(here.side_id),
-    ] {
+    for call in [here.ranking_call(here.bo, "Round", ["Roast"]), here.withdrawal_call(here.bo)] {
       expect here.bo.send(call) fails e and e.message.contains("locked for the butcher")
     }
   })
@@ -113,7 +109,7 @@ test "the longest sheet is shown whole, to its customers and to the butcher" wit
       _ = here.farmer.send(Server.cut_list.add(section_with("Part {number}", ["Roast"])))
     }
 
-    here.farmer.send(Server.farm.use_current_cut_list(Seen.of(here.sheet().side)))
+    here.update_sections()
     for line in here.sheet().lines {
       here.rank(here.ann, line.section.name, ["Roast"])
       here.rank(here.bo, line.section.name, ["Roast"])
@@ -187,16 +183,16 @@ fn meddle(here: Scene, meddling: Meddling) {
     :butcher => _ = change_details(here, Details { ..was, butcher: "Dale Meats" })
     :date => _ = change_details(here, scene.details(was.title, "2027-09-01"))
     :name => rename_bo(here, "Bo Lee")
-    :approval => _ = here.bo.post_call(Server.sides.withdraw_approval(here.side_id))
+    :approval => _ = here.bo.post_call(here.withdrawal_call(here.bo))
     :ranking => _ = here.bo.post_call(here.ranking_call(here.bo, "Round", ["Roast"]))
     :sections => {
       here.farmer.send(Server.cut_list.move(here.sheet().lines[0].section_id, none))
-      _ = here.farmer.post_call(Server.farm.use_current_cut_list(Seen.of(here.sheet().side)))
+      _ = here.farmer.post_call(here.update_call())
     }
     :message => here.bo.send(Server.conversation.write(here.side_id, "Thanks!"))
   }
 
-  for customer in [here.ann, here.bo] { _ = customer.post_call(Server.sides.approve(here.seen())) }
+  for customer in [here.ann, here.bo] { _ = customer.post_call(here.approval_call(customer)) }
 }
 
 type When = while_confirming | while_sending | once_locked
@@ -238,7 +234,7 @@ test "on paper, a link in one cut's instructions doesn't push the table off the 
     linked.cuts[1].instructions =
       "See https://www.example.com/butchery/guides/beef/rib_section_cutting_instructions_2027.pdf"
     _ = here.farmer.send(Server.cut_list.update(chuck.id, Edit.of(chuck.section, linked)))
-    here.farmer.send(Server.farm.use_current_cut_list(Seen.of(here.sheet().side)))
+    here.update_sections()
     here.reach_agreement()
     expect_to_fit_on_paper(here)
   })
@@ -252,7 +248,7 @@ test "on paper, each text fits at its longest, and so do all of them at once" wi
     here = Scene()
     widened = each(Printed.all.map(one => List.filled(1, one)) + [Printed.all.map(it => it)])
     for printed in widened { widen(here, printed) }
-    here.farmer.send(Server.farm.use_current_cut_list(Seen.of(here.sheet().side)))
+    here.update_sections()
     for customer in [here.ann, here.bo] {
       for line in here.sheet().lines {
         here.rank(customer, line.section.name, [line.section.cuts[0].name])

@@ -84,7 +84,7 @@ test "a farmer isn't told that a side is ready once it no longer is" {
     wait(30s)
     undoing = each(Undoing.all)
     match undoing {
-      :withdrawn => here.bo.send(Server.sides.withdraw_approval(here.side_id))
+      :withdrawn => here.withdraw(here.bo)
       :reranked => here.rank(here.bo, "Round", ["Roast"])
       :locked => here.farmer.send(Server.farm.lock(here.printout()))
       :removed => here.farmer.send(Server.farm.remove_side(Seen.of(here.sheet().side)))

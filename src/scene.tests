@@ -39,6 +39,18 @@ pub fn Scene.new() -> Scene {
   Scene { farmer, ann, bo, ann_id, bo_id, side_id }
 }
 
+// Fay is the farmer here. The side has the standard cut list, and Ann and Bo have each ranked every
+// cut in the list's order.
+pub fn Scene.standard() -> Scene {
+  ((farmer, _), (ann, ann_id), (bo, bo_id)) =
+    (invited("fay", :farmer), invited("ann"), invited("bo"))
+  farmer.send(Server.cut_list.load_standard())
+  side_id = farmer.send(Server.farm.open_side(details("Steer 1"), ann_id, bo_id))
+  here = Scene { farmer, ann, bo, ann_id, bo_id, side_id }
+  here.accept_every_cut()
+  here
+}
+
 pub fn add_sections(farmer: TestClient) {
   for section in sections { _ = farmer.send(Server.cut_list.add(section)) }
 }
@@ -84,6 +96,14 @@ pub fn Scene.rank_everything(self) {
   @rank(@bo, "Round", ["Ground"])
 }
 
+pub fn Scene.accept_every_cut(self) {
+  for line in @sheet().lines {
+    offered = line.section.cuts.map(cut => Text(cut.name))
+    @rank(@ann, line.section.name, offered)
+    @rank(@bo, line.section.name, offered)
+  }
+}
+
 pub fn Scene.seen(self) -> Seen<Version> {
   Seen.of(Version { side_id: @side_id, revision: @sheet().revision })
 }
@@ -93,7 +113,25 @@ pub fn Scene.printout(self) -> Seen<Printout> {
   Seen.of(Printout { side: shown.side, revision: shown.revision })
 }
 
-pub fn Scene.approve(self, customer: TestClient) { customer.send(Server.sides.approve(@seen())) }
+// The calls that a customer's page would make now to approve, and to withdraw.
+pub fn Scene.approval_call(self, _customer: TestClient) -> ExportCall<()> {
+  Server.sides.approve(@seen())
+}
+
+pub fn Scene.withdrawal_call(self, _customer: TestClient) -> ExportCall<()> {
+  Server.sides.withdraw_approval(@side_id)
+}
+
+pub fn Scene.approve(self, customer: TestClient) { customer.send(@approval_call(customer)) }
+
+pub fn Scene.withdraw(self, customer: TestClient) { customer.send(@withdrawal_call(customer)) }
+
+// The call that a farmer's page would make now to give the side the current cut list.
+pub fn Scene.update_call(self) -> ExportCall<()> {
+  Server.farm.use_current_cut_list(Seen.of(@sheet().side))
+}
+
+pub fn Scene.update_sections(self) { @farmer.send(@update_call()) }
 
 pub fn Scene.reach_agreement(self) {
   @rank_everything()

@@ -3,7 +3,6 @@ import calls { Seen }
 import test_tabs { css, wait }
 import server/scenarios
 import ./cut_list { section_with }
-import ./farm
 import ./main { play }
 import ./scene { Scene }
 
@@ -170,7 +169,7 @@ test "a part of the chart with two sections waits for both, and then shows the h
     here = Scene()
     flat_iron = Section { ..section_with("Flat iron", ["Steaks"]), region: :chuck }
     _ = here.farmer.send(Server.cut_list.add(flat_iron))
-    here.farmer.send(Server.farm.use_current_cut_list(Seen.of(here.sheet().side)))
+    here.update_sections()
     here.rank_everything()
     tab = here.ann.open_tab(here.address())
     expect tab.texts(css(".steer .open")) == ["Chuck"]

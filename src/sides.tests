@@ -73,7 +73,7 @@ test "an approval of an outdated sheet is refused, even if the ranking was chang
   play(() => {
     here = Scene()
     here.rank_everything()
-    outdated = Server.sides.approve(here.seen())
+    outdated = here.approval_call(here.ann)
     here.rank(here.bo, "Round", ["Roast"])
     expect here.ann.send(outdated) fails e and e.message.contains("has changed since you saw it")
     here.rank(here.bo, "Round", ["Ground"])
@@ -97,12 +97,12 @@ test "only a side's customers approve, and each withdraws just their own approva
   play(() => {
     (here, stranger) = (Scene(), joined("mal"))
     here.reach_agreement()
-    for call in [Server.sides.approve(here.seen()), Server.sides.withdraw_approval(here.side_id)] {
+    for call in [here.approval_call(here.ann), here.withdrawal_call(here.ann)] {
       expect stranger.send(call) fails e and e.kind is :not_found
       expect here.farmer.send(call) fails e and e.kind is :forbidden
     }
 
-    here.bo.send(Server.sides.withdraw_approval(here.side_id))
+    here.withdraw(here.bo)
     expect here.approvers() == ["ann"]
   })
 }
@@ -115,7 +115,7 @@ test "an approval that races a change of ranking never survives it" (_seed: sim.
     here = Scene()
     here.rank_everything()
     racers = [
-      (copy here.ann, Server.sides.approve(here.seen())),
+      (copy here.ann, here.approval_call(here.ann)),
       (copy here.bo, here.ranking_call(here.bo, "Round", ["Roast"])),
     ]
     simulate(only: [], () => {
@@ -135,8 +135,8 @@ test "two customers can rank one section at once, and then approve at once" (_se
       rankings = here.sheet().lines[1].rankings
       expect rankings.first == ["Roast"] and rankings.second == ["Roast"]
 
-      approval = Server.sides.approve(here.seen())
-      _ = tasks.map_index(2, i => both[i].post_call(approval))
+      approvals = both.map(customer => here.approval_call(customer))
+      _ = tasks.map_index(2, i => both[i].post_call(approvals[i]))
       expect here.approvers() == ["ann", "bo"]
     })
   })
