@@ -1,6 +1,7 @@
 // A customer's approvals and withdrawals, which can reach the server out of order.
+import calls { ExportCall }
 import test_tabs { css, wait }
-import server/scenarios
+import server/scenarios { TestClient }
 import ./farm
 import ./main { play }
 import ./scene { Scene }
@@ -45,5 +46,54 @@ test "a Withdraw that's held up doesn't undo a later approval" with test_tabs {
     wait(20s)
     expect here.approvers() == ["ann", "bo"]
     expect phone.has_text(css("body"), decided_since)
+  })
+}
+
+data Decision { is_mine: Bool, is_approval: Bool }
+
+const decisions: List<Decision> = [
+  Decision { is_mine: true, is_approval: true },
+  Decision { is_mine: true, is_approval: false },
+  Decision { is_mine: false, is_approval: true },
+  Decision { is_mine: false, is_approval: false },
+]
+
+fn call_to_decide(here: Scene, customer: TestClient, is_approval: Bool) -> ExportCall<()> {
+  if is_approval { here.approval_call(customer) } else { here.withdrawal_call(customer) }
+}
+
+test "whatever overtakes a decision, it's refused just if it would overturn its customer's own" {
+  set_time_limit(2m)
+  play(() => {
+    here = Scene()
+    here.rank_everything()
+    (name, me, partner) = if each(true, false) {
+      ("ann", here.ann, here.bo)
+    } else {
+      ("bo", here.bo, here.ann)
+    }
+
+    (had_approved, is_approval) = (each(false, true), each(false, true))
+    for story in 0..64 {
+      me.send(call_to_decide(here, me, had_approved))
+      late = call_to_decide(here, me, is_approval)
+      var stands = had_approved, has_changed_mind = false
+      for next in [story % 4, story / 4 % 4, story / 16].map(i => decisions[i]) {
+        customer = if next.is_mine { me } else { partner }
+        customer.send(call_to_decide(here, customer, next.is_approval))
+        if next.is_mine and next.is_approval != stands {
+          (stands, has_changed_mind) = (next.is_approval, true)
+        }
+      }
+
+      before = here.sheet()
+      reply = me.post_call(late)
+      expect reply.status() == if has_changed_mind and is_approval != stands { 400 } else { 200 }
+      if has_changed_mind or is_approval == stands {
+        expect here.sheet() == before
+      } else {
+        expect here.approvers().has(name) == is_approval
+      }
+    }
   })
 }

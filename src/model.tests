@@ -30,6 +30,7 @@ data Model {
   title: Text = "Steer 1",
   revision: Int = 1,
   approved_in_round: List<Int?> = [none, none],
+  decisions: List<Int> = [0, 0],  // How often each customer has approved or withdrawn.
   is_locked: Bool = false,
   is_removed: Bool = false,
 }
@@ -108,11 +109,14 @@ fn Model.apply(edit self, step: Step, offered: [ListedSection], round: Int) -> I
       if not ranking.all(cut => cut_names(rows[at].listed).has(cut)) { return 400 }
       rows[at].rankings[seat] = ranking
     }
-    :approve => {
-      if seen.revision != @revision or @cuts().has(none) { return 400 }
-      @approved_in_round[seat] = @approved_in_round[seat] else round
+    :approve | :withdraw => {
+      is_approval = step.action is :approve
+      if is_approval and (seen.revision != @revision or @cuts().has(none)) { return 400 }
+      if is_approval == (@approved_in_round[seat] is not none) { return 200 }
+      if seen.decisions[seat] != @decisions[seat] { return 400 }
+      @approved_in_round[seat] = if is_approval { round } else { none }
+      @decisions[seat] += 1
     }
-    :withdraw => @approved_in_round[seat] = none
     :retitle(title) => {
       if seen.title != @title { return 400 }
       @title = title
