@@ -8,7 +8,6 @@
 - **What becomes of a section with no common choice?** Nobody overrules a customer, so the sheet can't be approved until one of them accepts another cut. The farmer can help by offering a new one.
 - **Are rankings secret?** Not from the other customer, who needs them to settle a disagreement. A customer who accepts only one cut therefore gets it or blocks the sheet. Whoever ranks last can also invent a tie that they're glad to lose, and so win the next one. The alternative is to hide a ranking until both have finished.
 - **Should the farm vet people's names?** Today anyone can take any name. A conversation marks who is a customer, but an email from the farm doesn't, so a customer can appear there as the farmer, or put a link in their name. The alternative is that only a farmer renames someone who has a side.
-- **Should a delayed approval be refused after a withdrawal?** If Approve is held up on one device while its customer approves and withdraws on another, it still counts when it arrives, since the sheet is the same. A delayed withdrawal likewise takes away a newer approval. Refusing them needs a saved count of each customer's decisions.
 - **Do customers approve the animal and the date too?** We assume not, so a farmer can change a side's name, butcher or date and lock it under the old approvals. A disabled customer's approval stands too. The alternative is to clear them.
 - **Can anything be mended after a lock?** Not even the date, and no farmer is emailed if a customer then writes to say that something is wrong. The alternative is to let a farmer unlock a side, and to email them such messages.
 - **Should a farmer see what a newer cut list will do to a side?** Today they aren't shown, and the side gets the list as it is when they confirm, even if another farmer has just changed it. Rankings that drop out can't be brought back.
@@ -33,6 +32,7 @@ The cutting sheet:
 Approving:
 - Any change of ranking clears both approvals. So does any change to the side's sections.
 - An approval of an outdated sheet is refused, even if the rankings have since been changed back.
+- A request that arrives late never overturns a customer's newer approval or withdrawal. An approval or a withdrawal is refused if that customer has made one since the screen that they acted on. The other customer's never cause that.
 - Nobody approves a sheet until every section has a cut.
 - The butcher gets only a sheet that both customers have approved, with the cuts and instructions that they were shown.
 - A lock is refused if anything on the butcher's sheet has changed since the farmer read it.
@@ -45,6 +45,7 @@ Approving:
 - A side keeps the cut list that it was opened with, until a farmer brings it up to date. Rankings then keep only the cuts whose names are unchanged.
 - A side's new butcher date can't be in the past.
 - A customer can withdraw their own approval until the sheet is locked.
+- An approval or a withdrawal that would change nothing succeeds, however late it is, and doesn't count as a new one.
 - A cut list has up to 30 sections, each with 1 to 8 cuts. No two sections share a name, and nor do two cuts of one section. Capitals, spacing and unseen characters don't make a name different.
 - Messages can't be edited or deleted, and can still be written once a side is locked. They go when their side is removed. The latest 200 entries are shown.
 - Each entry in a conversation is marked as the first customer's, the second's or the farm's. A farmer who shares the side is marked as its customer.

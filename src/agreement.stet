@@ -75,10 +75,15 @@ fn with_earlier_rankings(blank: Line, earlier_lines: [Line]) -> Line {
   Line { ..blank, rankings: Pair { first, second } }
 }
 
-// `revision` is that of the sheet which the customer read.
-pub fn approve(edit saved: Side, seat: Seat, revision: Int, now: Moment) {
+// `revision` and `decision_count` are those of the sheet which the customer read.
+pub fn approve(edit saved: Side, seat: Seat, revision: Int, decision_count: Int, now: Moment) {
   claim succeeds
-    == (saved.locked_at is none and revision == old saved.revision and saved.is_complete())
+    == (saved.locked_at is none
+      and revision == old saved.revision
+      and saved.is_complete()
+      and ((old saved).approvals.at(seat) is not none
+        or decision_count == (old saved).decision_counts.at(seat)))
+
   claim if succeeds { saved.approvals.at(seat) is not none } else { saved == old saved }
   claim changes_only_approval(old saved, saved, seat)
 
@@ -96,12 +101,17 @@ pub fn approve(edit saved: Side, seat: Seat, revision: Int, now: Moment) {
   }
 
   if saved.approvals.at(seat) is not none { return }
+  count_decision(edit saved, seat, decision_count)
   saved.approvals.set(seat, now)
   saved.last_approved.set(seat, saved.orders())
 }
 
-pub fn withdraw_approval(edit saved: Side, seat: Seat) {
-  claim succeeds == (old saved.locked_at is none)
+pub fn withdraw_approval(edit saved: Side, seat: Seat, decision_count: Int) {
+  claim succeeds
+    == (old saved.locked_at is none
+      and ((old saved).approvals.at(seat) is none
+        or decision_count == (old saved).decision_counts.at(seat)))
+
   claim changes_only_approval(old saved, saved, seat)
   claim if succeeds and (old saved).approvals.at(seat) is not none {
     saved.approvals.at(seat) is none and saved.last_approved.at(seat) is none
@@ -111,8 +121,19 @@ pub fn withdraw_approval(edit saved: Side, seat: Seat) {
 
   check_unlocked(saved)
   if saved.approvals.at(seat) is none { return }
+  count_decision(edit saved, seat, decision_count)
   saved.approvals.set(seat, none)
   saved.last_approved.set(seat, none)
+}
+
+fn count_decision(edit saved: Side, seat: Seat, seen_count: Int) {
+  if seen_count != saved.decision_counts.at(seat) {
+    fail calls.invalid(
+      "You've approved or withdrawn since you saw this sheet. Read it again before you decide."
+    )
+  }
+
+  saved.decision_counts.set(seat, seen_count + 1)
 }
 
 // `revision` and `names` are those of the sheet which the farmer read.
@@ -213,7 +234,13 @@ spec fn carried_over(earlier_lines: [Line], line: Line, seat: Seat) -> [Text] {
 }
 
 pub spec fn changes_only_approval(before: Side, after: Side, seat: Seat) -> Bool {
-  after == Side { ..before, approvals: after.approvals, last_approved: after.last_approved }
+  after == Side {
+    ..before,
+    approvals: after.approvals,
+    last_approved: after.last_approved,
+    decision_counts: after.decision_counts,
+  }
     and after.approvals.at(seat.other()) == before.approvals.at(seat.other())
     and after.last_approved.at(seat.other()) == before.last_approved.at(seat.other())
+    and after.decision_counts.at(seat.other()) == before.decision_counts.at(seat.other())
 }

@@ -250,13 +250,14 @@ fn draw_step(edit rng: Rng, seen: Model, round: Int) -> Step {
 fn call_for(step: Step, client: scenarios.TestClient, screen: Sheet) -> Call {
   (id, details) = (screen.side.id, screen.side.details)
   version = Seen.of(Version { side_id: id, revision: screen.revision })
+  count = screen.decision_counts.at(if step.person is :ann { :first } else { :second })
   client.new_call(match step.action {
     :rank(row, ranking) => {
       was = step.seen.rows[row]
       Server.sides.rank(id, was.listed.id, was.rankings[Int(step.person) % 2], ranking)
     }
-    :approve => Server.sides.approve(version)
-    :withdraw => Server.sides.withdraw_approval(id)
+    :approve => Server.sides.approve(version, count)
+    :withdraw => Server.sides.withdraw_approval(id, count)
     :retitle(title) => {
       change = Edit.of(details, Details { ..details, title })
       return client.new_call(Server.farm.update_details(id, change))

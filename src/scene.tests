@@ -104,7 +104,7 @@ pub fn Scene.accept_every_cut(self) {
   }
 }
 
-pub fn Scene.seen(self) -> Seen<Version> {
+fn Scene.seen(self) -> Seen<Version> {
   Seen.of(Version { side_id: @side_id, revision: @sheet().revision })
 }
 
@@ -114,12 +114,17 @@ pub fn Scene.printout(self) -> Seen<Printout> {
 }
 
 // The calls that a customer's page would make now to approve, and to withdraw.
-pub fn Scene.approval_call(self, _customer: TestClient) -> ExportCall<()> {
-  Server.sides.approve(@seen())
+pub fn Scene.approval_call(self, customer: TestClient) -> ExportCall<()> {
+  Server.sides.approve(@seen(), @decision_count(customer))
 }
 
-pub fn Scene.withdrawal_call(self, _customer: TestClient) -> ExportCall<()> {
-  Server.sides.withdraw_approval(@side_id)
+pub fn Scene.withdrawal_call(self, customer: TestClient) -> ExportCall<()> {
+  Server.sides.withdraw_approval(@side_id, @decision_count(customer))
+}
+
+fn Scene.decision_count(self, customer: TestClient) -> Int {
+  shown = customer.send(Server.sides.get(@side_id))
+  shown.decision_counts.at(shown.side.my_seat else panic("not a customer"))
 }
 
 pub fn Scene.approve(self, customer: TestClient) { customer.send(@approval_call(customer)) }

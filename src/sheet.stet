@@ -19,6 +19,7 @@ pub data Version { side_id: Text, revision: Int }
 pub data Sheet {
   side: Summary,
   revision: Int,
+  decision_counts: Pair<Int>,
   lines: List<SheetLine>,
   since_my_approval: List<Change>?,
 }
@@ -43,12 +44,19 @@ pub fn Sheet.new(saved: Side, take overview: Summary) -> Sheet {
     none
   }
 
-  Sheet { side: overview, revision: saved.revision, lines, since_my_approval }
+  Sheet {
+    side: overview,
+    revision: saved.revision,
+    decision_counts: saved.decision_counts,
+    lines,
+    since_my_approval,
+  }
 }
 
-// It has the side's revision, and each of its sections in order, with both rankings and the
-// outcome.
+// It has the side's revision and counts of decisions, and each of its sections in order, with both
+// rankings and the outcome.
 pub spec fn Sheet.shows(self, saved: Side) -> Bool {
+  if @decision_counts != saved.decision_counts { return false }
   @revision == saved.revision and @lines.size == saved.lines.size and every i, line in saved.lines {
     @lines[i].section_id == line.section_id
       and @lines[i].section == line.section

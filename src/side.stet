@@ -34,6 +34,9 @@ pub data Side {
 
   // The customers' names when the side was locked. One that an early release locked has none.
   locked_names: Pair<Text>? = none,
+
+  // This goes up when a customer approves or withdraws, so that a late request can be told apart.
+  decision_counts: Pair<Int> = Pair { first: 0, second: 0 },
 } where customer_ids.first != customer_ids.second
 
 pub const no_approvals: Pair<Moment?> = Pair { first: none, second: none }

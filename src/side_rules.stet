@@ -31,6 +31,20 @@ fn approval_stands(before: Side, after: Side, seat: Seat) -> Bool {
     and after.last_approved.at(seat) == before.last_approved.at(seat)
 }
 
+// A customer's count goes up just when they approve or withdraw, and is never used twice. So it
+// tells whether they've done either since a screen was drawn.
+pub fn decisions_are_counted(before: Side, after: Side) -> Bool {
+  is_counted(before, after, :first) and is_counted(before, after, :second)
+}
+
+fn is_counted(before: Side, after: Side, seat: Seat) -> Bool {
+  if after.lines == before.lines and after.approvals.at(seat) != before.approvals.at(seat) {
+    after.decision_counts.at(seat) > before.decision_counts.at(seat)
+  } else {
+    after.decision_counts.at(seat) == before.decision_counts.at(seat)
+  }
+}
+
 pub fn approved_only_if_complete(before: Side, after: Side) -> Bool {
   after.is_complete()
     or not (gains_approval(before, after, :first) or gains_approval(before, after, :second))

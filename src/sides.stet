@@ -55,35 +55,50 @@ export mutation rank(
   }
 }
 
-export mutation approve(user: User, edit db: State, edit tx: Tx, seen: Seen<Version>) {
+// Here and in `withdraw_approval`, `decision_count` is the caller's own, as their screen had it.
+export mutation approve(
+  user: User,
+  edit db: State,
+  edit tx: Tx,
+  seen: Seen<Version>,
+  decision_count: Int,
+) {
   claim db.sides.differs_only_at(old db.sides, seen.value.side_id)
   claim if succeeds {
     ((old db).side(seen.value.side_id), db.side(seen.value.side_id)) is (some(before), some(after))
       and before.revision == seen.value.revision
       and before.seat_of(user.id) is some(own)
       and after.approvals.at(own) is not none
+      and (decision_count == before.decision_counts.at(own) or after == before)
       and agreement.changes_only_approval(before, after, own)
   }
 
   id = seen.value.side_id
   var saved = access.visible_side(db, user, id)
   seat = access.own_seat(user, saved)
-  agreement.approve(edit saved, seat, seen.value.revision, tx.now)
+  agreement.approve(edit saved, seat, seen.value.revision, decision_count, tx.now)
   save(edit db, edit tx, id, saved, :approved)
 }
 
-export mutation withdraw_approval(user: User, edit db: State, edit tx: Tx, id: Text) {
+export mutation withdraw_approval(
+  user: User,
+  edit db: State,
+  edit tx: Tx,
+  id: Text,
+  decision_count: Int,
+) {
   claim db.sides.differs_only_at(old db.sides, id)
   claim if succeeds {
     ((old db).side(id), db.side(id)) is (some(before), some(after))
       and before.seat_of(user.id) is some(own)
       and after.approvals.at(own) is none
+      and (decision_count == before.decision_counts.at(own) or after == before)
       and agreement.changes_only_approval(before, after, own)
   }
 
   var saved = access.visible_side(db, user, id)
   seat = access.own_seat(user, saved)
-  agreement.withdraw_approval(edit saved, seat)
+  agreement.withdraw_approval(edit saved, seat, decision_count)
   save(edit db, edit tx, id, saved, :withdrew)
 }
 

@@ -195,6 +195,10 @@ fn approval_rules(before: State, after: State, edit tx: saved_state.Tx) {
 
   kept_current = tx.keeps_rule("an approval records the orders that it's for", stay_current)
   proved require kept_current
+
+  are_counted = all_edits(before, after, side_rules.decisions_are_counted)
+  kept_counted = tx.keeps_rule("each approval and withdrawal is counted", are_counted)
+  proved require kept_counted
 }
 
 fn locking_rules(before: State, after: State, edit tx: saved_state.Tx) {

@@ -98,6 +98,12 @@ fn approved_side() -> Side {
 fn approve(edit saved: Side, seat: Seat, order: Order = steaks_order) {
   saved.approvals.set(seat, noon)
   saved.last_approved.set(seat, [order])
+  saved.decision_counts.set(seat, saved.decision_counts.at(seat) + 1)
+}
+
+fn withdraw(edit saved: Side, seat: Seat) {
+  saved.approvals.set(seat, none)
+  saved.decision_counts.set(seat, saved.decision_counts.at(seat) + 1)
 }
 
 fn state_with(saved: Side) -> State {
@@ -226,7 +232,7 @@ test "a saved side is refused if its rankings no longer give the orders that wer
 test "nobody takes away someone else's approval, except by changing the sheet" {
   rule = "nobody withdraws someone else's approval"
   (seat, owner, partner) = each((Seat.first, "ann", "bo"), (Seat.second, "bo", "ann"))
-  expect broken_by_edit(approved_side(), owner, it => it.approvals.set(seat, none)) is none
+  expect broken_by_edit(approved_side(), owner, it => withdraw(edit it, seat)) is none
   for other in [partner, "fay", "mal"] {
     expect broken_by_edit(approved_side(), other, it => it.approvals.set(seat, none)) == rule
     expect broken_by_edit(agreed_side(), other, it => it.last_approved.set(seat, [])) == rule
@@ -236,6 +242,21 @@ test "nobody takes away someone else's approval, except by changing the sheet" {
     ann_accepts_roast(edit it)
     it.approvals = side.no_approvals
   }) is none
+}
+
+test "each approval and withdrawal is counted, and nothing else is" {
+  rule = "each approval and withdrawal is counted"
+  (seat, owner) = each((Seat.first, "ann"), (Seat.second, "bo"))
+  expect broken_by_edit(approved_side(), owner, it => it.approvals.set(seat, none)) == rule
+  expect broken_by_edit(agreed_side(), owner, it => {
+    approve(edit it, seat)
+    it.decision_counts.set(seat, 0)
+  }) == rule
+
+  for user_id in ["ann", "bo", "fay"] {
+    expect broken_by_edit(approved_side(), user_id, it => it.decision_counts.set(seat, each(0, 2)))
+      == rule
+  }
 }
 
 test "only a sheet that both approve is locked" {
