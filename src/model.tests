@@ -26,6 +26,7 @@ type Person = ann | bo | farmer | stranger
 data Row { listed: ListedSection, rankings: List<List<Text>> = [[], []] }
 
 data Model {
+  offered: List<ListedSection>,  // The farm's cut list.
   rows: List<Row>,
   title: Text = "Steer 1",
   revision: Int = 1,
@@ -92,7 +93,7 @@ fn Model.has_same_summary(self, other: Model) -> Bool {
 }
 
 // Returns the reply's status.
-fn Model.apply(edit self, step: Step, offered: [ListedSection], round: Int) -> Int {
+fn Model.apply(edit self, step: Step, round: Int) -> Int {
   is_for_customers = step.action is :rank(_, _) | :approve | :withdraw
   if not is_for_customers and step.person != :farmer { return 403 }
   if @is_removed or step.person is :stranger { return 404 }
@@ -123,7 +124,8 @@ fn Model.apply(edit self, step: Step, offered: [ListedSection], round: Int) -> I
     }
     :update_sections => {
       if not @has_same_summary(seen) { return 400 }
-      rows = offered.map(listed => {
+      if seen.offered != @offered or seen.rows != @rows { return 400 }
+      rows = @offered.map(listed => {
         earlier = @rows.first_where(it => it.listed.id == listed.id) else return Row { listed }
         names = cut_names(listed)
         Row { listed, rankings: earlier.rankings.map(it => it.filter(cut => names.has(cut))) }
@@ -198,21 +200,15 @@ fn Model.explains(self, shown: Shown) -> Bool {
 }
 
 // Tries each order of the steps, and returns the model after one that fits their statuses.
-fn after_some_order(
-  model: Model,
-  steps: [(Step, Int)],
-  offered: [ListedSection],
-  round: Int,
-  shown: Shown,
-) -> Model? {
+fn after_some_order(model: Model, steps: [(Step, Int)], round: Int, shown: Shown) -> Model? {
   if steps.is_empty() {
     return if model.explains(shown) { model } else { none }
   }
 
   for i, (step, status) in steps {
     var next = copy model
-    if next.apply(step, offered, round) != status { continue }
-    if after_some_order(next, steps[..i] + steps[i + 1..], offered, round, shown) is some(last) {
+    if next.apply(step, round) != status { continue }
+    if after_some_order(next, steps[..i] + steps[i + 1..], round, shown) is some(last) {
       return last
     }
   }
@@ -294,11 +290,12 @@ test "the server agrees with a plain model, whoever calls and in whatever order"
     here = Scene()
     clients = [copy here.ann, copy here.bo, copy here.farmer, joined("mal")]
     original = here.farmer.send(Server.cut_list.sections())
-    var rng = random.new(seed), model = Model { rows: original.map(listed => Row { listed }) }
+    var rng = random.new(seed)
+    var model = Model { offered: original, rows: original.map(listed => Row { listed }) }
     var screens: List<(Model, Sheet)> = [(model, here.sheet())]
     for round in 0..rounds {
       if rng.chance(0.15) { change_cut_list(edit rng, here, original) }
-      offered = here.farmer.send(Server.cut_list.sections())
+      model.offered = here.farmer.send(Server.cut_list.sections())
       var racers = List<(Step, Call)>()
       for _ in 0..=rng.below(3) {
         age = if rng.chance(0.2) { rng.below(min(screens.size, 4)) } else { 0 }
@@ -309,7 +306,7 @@ test "the server agrees with a plain model, whoever calls and in whatever order"
 
       results = tasks.map_index(racers.size, i => (racers[i].0, racers[i].1.send().status()))
       shown = look(here)
-      explained = after_some_order(model, results, offered, round, shown)
+      explained = after_some_order(model, results, round, shown)
       expect explained is not none
       model = explained else return
       screens.push((model, shown.sheet else return))
