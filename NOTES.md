@@ -10,7 +10,6 @@
 - **Should the farm vet people's names?** Today anyone can take any name. A conversation marks who is a customer, but an email from the farm doesn't, so a customer can appear there as the farmer, or put a link in their name. The alternative is that only a farmer renames someone who has a side.
 - **Do customers approve the animal and the date too?** We assume not, so a farmer can change a side's name, butcher or date and lock it under the old approvals. A disabled customer's approval stands too. The alternative is to clear them.
 - **Can anything be mended after a lock?** Not even the date, and no farmer is emailed if a customer then writes to say that something is wrong. The alternative is to let a farmer unlock a side, and to email them such messages.
-- **Should a farmer see what a newer cut list will do to a side?** Today they aren't shown, and the side gets the list as it is when they confirm, even if another farmer has just changed it. Rankings that drop out can't be brought back.
 
 ## Rules that always hold
 Who may see and do what:
@@ -28,6 +27,7 @@ The cutting sheet:
 - Ties favor the two customers in turn, going down the sheet. A section with no tie doesn't use up a turn.
 - A section with no common choice is pointed out, and gets no cut.
 - A ranking has only cuts that its section offers, each once.
+- Updating a side's sections does just what the farmer was shown, or nothing. It's refused if the cut list, or the side's rankings or approvals, differ from what the preview was made from.
 
 Approving:
 - Any change of ranking clears both approvals. So does any change to the side's sections.
@@ -43,6 +43,7 @@ Approving:
 - Anyone can change their own name, and the new one shows everywhere but on a locked sheet. A name is one line, with no control characters.
 - A farmer can also be one of a side's customers.
 - A side keeps the cut list that it was opened with, until a farmer brings it up to date. Rankings then keep only the cuts whose names are unchanged.
+- An update is also refused if the side's details or a customer's name have changed since the preview.
 - A side's new butcher date can't be in the past.
 - A customer can withdraw their own approval until the sheet is locked.
 - An approval or a withdrawal that would change nothing succeeds, however late it is, and doesn't count as a new one.

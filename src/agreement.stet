@@ -216,7 +216,7 @@ pub spec fn is_reranked(
 }
 
 // New lines take the next revision and clear both approvals. Nothing else changes.
-spec fn is_revised(before: Side, after: Side) -> Bool {
+pub spec fn is_revised(before: Side, after: Side) -> Bool {
   if after.lines == before.lines { return after == before }
   after.revision == before.revision + 1
     and after == Side {

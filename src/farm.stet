@@ -69,21 +69,50 @@ export query has_newer_cut_list(farmer: Staff, db: State, id: Text) -> Bool {
   offered != cut_list.in_order(db)
 }
 
+// A side's lines as they are, and as the current cut list would leave them. So `after` has the
+// whole cut list, and `side` has the approvals.
+pub data Preview { side: Summary, before: List<Line>, after: List<Line> }
+
+export query preview_cut_list(farmer: Staff, db: State, id: Text) -> Preview {
+  user = User.of_staff(farmer)
+  saved = access.visible_side(db, user, id)
+  updated = with_current_cut_list(db, saved)
+  Preview { side: Summary(db, user, id, saved), before: saved.lines, after: updated.lines }
+}
+
 export mutation use_current_cut_list(
   farmer: Staff,
   edit db: State,
   edit tx: Tx,
-  seen: Seen<Summary>,
+  seen: Seen<Preview>,
 ) {
-  id = seen.value.id
-  var saved = side_to_change(db, farmer, seen)
-  agreement.replace_sections(edit saved, blank_lines(db))
-  sides.save(edit db, edit tx, id, saved, :updated_sections)
+  claim db.sides.differs_only_at(old db.sides, seen.value.side.id)
+  claim if succeeds {
+    ((old db).side(seen.value.side.id), db.side(seen.value.side.id)) is (some(before), some(after))
+      and before.lines == seen.value.before
+      and before.approvals.first == seen.value.side.customers.first.approved_at
+      and before.approvals.second == seen.value.side.customers.second.approved_at
+      and after.lines == seen.value.after
+      and agreement.is_revised(before, after)
+  }
+
+  (user, id) = (User.of_staff(farmer), seen.value.side.id)
+  saved = access.visible_side(db, user, id)
+  agreement.check_unlocked(saved)
+  updated = with_current_cut_list(db, saved)
+  seen.check_unchanged(
+    Preview { side: Summary(db, user, id, saved), before: saved.lines, after: updated.lines },
+    message: "The cut list or this side has changed since your preview, so nothing was updated. Look again.",
+  )
+  sides.save(edit db, edit tx, id, updated, :updated_sections)
 }
 
+// `seen` keeps a farmer from throwing away an approval that they haven't seen.
 export mutation remove_side(farmer: Staff, edit db: State, edit tx: Tx, seen: Seen<Summary>) {
-  id = seen.value.id
-  removed = side_to_change(db, farmer, seen)
+  (user, id) = (User.of_staff(farmer), seen.value.id)
+  removed = access.visible_side(db, user, id)
+  agreement.check_unlocked(removed)
+  seen.check_unchanged(Summary(db, user, id, removed))
   db.sides.remove(id)
   _ = db.events.remove_range(:under(id))
   notices.announce(db, edit tx, id, removed, "removed this side")
@@ -127,13 +156,10 @@ export mutation lock(farmer: Staff, edit db: State, edit tx: Tx, seen: Seen<Prin
   sides.save(edit db, edit tx, id, saved, :locked)
 }
 
-// This keeps a farmer from throwing away an approval that they haven't seen.
-fn side_to_change(db: State, farmer: Staff, seen: Seen<Summary>) -> Side {
-  (user, id) = (User.of_staff(farmer), seen.value.id)
-  saved = access.visible_side(db, user, id)
-  agreement.check_unlocked(saved)
-  seen.check_unchanged(Summary(db, user, id, saved))
-  saved
+fn with_current_cut_list(db: State, saved: Side) -> Side {
+  var updated = copy saved
+  agreement.replace_sections(edit updated, blank_lines(db))
+  updated
 }
 
 fn blank_lines(db: State) -> List<Line> {

@@ -10,7 +10,7 @@ import ../share/cuts { Name, Section }
 import ../share/stage { Stage }
 import ./account { joined }
 import ./cut_list { ListedSection }
-import ./farm
+import ./farm { Preview }
 import ./final_sheet { Printout }
 import ./main { play }
 import ./scene { Scene }
@@ -242,8 +242,8 @@ fn draw_step(edit rng: Rng, seen: Model, round: Int) -> Step {
   Step { person: if rng.chance(0.1) { Person.all[rng.below(4)] } else { person }, action, seen }
 }
 
-// The call that a page makes for this step, while it shows `screen`.
-fn call_for(step: Step, client: scenarios.TestClient, screen: Sheet) -> Call {
+// The call that a page makes for this step, while it shows `screen`, or `preview` to a farmer.
+fn call_for(step: Step, client: scenarios.TestClient, screen: Sheet, preview: Preview) -> Call {
   (id, details) = (screen.side.id, screen.side.details)
   version = Seen.of(Version { side_id: id, revision: screen.revision })
   count = screen.decision_counts.at(if step.person is :ann { :first } else { :second })
@@ -258,7 +258,7 @@ fn call_for(step: Step, client: scenarios.TestClient, screen: Sheet) -> Call {
       change = Edit.of(details, Details { ..details, title })
       return client.new_call(Server.farm.update_details(id, change))
     }
-    :update_sections => Server.farm.use_current_cut_list(Seen.of(screen.side))
+    :update_sections => Server.farm.use_current_cut_list(Seen.of(preview))
     :lock => Server.farm.lock(Seen.of(Printout { side: screen.side, revision: screen.revision }))
     :remove => Server.farm.remove_side(Seen.of(screen.side))
   })
@@ -292,16 +292,16 @@ test "the server agrees with a plain model, whoever calls and in whatever order"
     original = here.farmer.send(Server.cut_list.sections())
     var rng = random.new(seed)
     var model = Model { offered: original, rows: original.map(listed => Row { listed }) }
-    var screens: List<(Model, Sheet)> = [(model, here.sheet())]
+    var screens: List<(Model, Sheet, Preview)> = [(model, here.sheet(), here.preview())]
     for round in 0..rounds {
       if rng.chance(0.15) { change_cut_list(edit rng, here, original) }
       model.offered = here.farmer.send(Server.cut_list.sections())
       var racers = List<(Step, Call)>()
       for _ in 0..=rng.below(3) {
         age = if rng.chance(0.2) { rng.below(min(screens.size, 4)) } else { 0 }
-        (seen, screen) = screens[screens.size - 1 - age]
+        (seen, screen, preview) = screens[screens.size - 1 - age]
         step = draw_step(edit rng, seen, round)
-        racers.push((step, call_for(step, clients[Int(step.person)], screen)))
+        racers.push((step, call_for(step, clients[Int(step.person)], screen, preview)))
       }
 
       results = tasks.map_index(racers.size, i => (racers[i].0, racers[i].1.send().status()))
@@ -309,7 +309,7 @@ test "the server agrees with a plain model, whoever calls and in whatever order"
       explained = after_some_order(model, results, round, shown)
       expect explained is not none
       model = explained else return
-      screens.push((model, shown.sheet else return))
+      screens.push((model, shown.sheet else return, here.preview()))
       wait(1s)  // This gives each round's approvals a time of their own.
     }
   })

@@ -5,7 +5,7 @@ import server/scenarios { TestClient }
 import ../share/cuts { Cut, Name, Section }
 import ./account { signed_in }
 import ./cut_list
-import ./farm
+import ./farm { Preview }
 import ./final_sheet { Printout }
 import ./matching { Ranking }
 import ./people { invited }
@@ -131,9 +131,11 @@ pub fn Scene.approve(self, customer: TestClient) { customer.send(@approval_call(
 
 pub fn Scene.withdraw(self, customer: TestClient) { customer.send(@withdrawal_call(customer)) }
 
+pub fn Scene.preview(self) -> Preview { @farmer.send(Server.farm.preview_cut_list(@side_id)) }
+
 // The call that a farmer's page would make now to give the side the current cut list.
 pub fn Scene.update_call(self) -> ExportCall<()> {
-  Server.farm.use_current_cut_list(Seen.of(@sheet().side))
+  Server.farm.use_current_cut_list(Seen.of(@preview()))
 }
 
 pub fn Scene.update_sections(self) { @farmer.send(@update_call()) }

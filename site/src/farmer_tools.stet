@@ -26,9 +26,10 @@ view ChangeButtons(side: Summary) {
   var is_editing = false
 
   fn update_sections() {
+    preview = await Server.farm.preview_cut_list(side.id)
     detail = "Any approvals will be cleared, and cuts that you've removed or renamed will drop out of the rankings."
     if await dialog.confirm("Update this side's sections?", detail: detail, accept: "Update") {
-      await Server.farm.use_current_cut_list(@decision.seen)
+      await Server.farm.use_current_cut_list(calls.Seen.of(preview))
     }
   }
 
