@@ -43,6 +43,7 @@ Approving:
 - Anyone can change their own name, and the new one shows everywhere but on a locked sheet. A name is one line, with no control characters.
 - A farmer can also be one of a side's customers.
 - A side keeps the cut list that it was opened with, until a farmer brings it up to date. Rankings then keep only the cuts whose names are unchanged.
+- Before an update, the farmer is shown each section and cut that's added, removed or altered, whether the sections' order changes, the ranked cuts that each customer loses, and whose approval is cleared. A renamed cut counts as removed and added.
 - An update is also refused if the side's details or a customer's name have changed since the preview.
 - A side's new butcher date can't be in the past.
 - A customer can withdraw their own approval until the sheet is locked.

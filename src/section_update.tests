@@ -1,8 +1,8 @@
 // Giving a side the farm's current cut list.
 import calls { Edit, Seen }
-import test_tabs { css }
+import test_tabs { BrowserTab, css }
 import server/scenarios { TestClient }
-import ../share/cuts { Section }
+import ../share/cuts { Cut, Section }
 import ./conversation
 import ./cut_list { ListedSection, section_with }
 import ./main { play }
@@ -23,6 +23,10 @@ fn edit_section(farmer: TestClient, name: Str, make_edit: fn(edit Section)) {
   _ = farmer.send(Server.cut_list.update(was.id, Edit.of(was.section, section)))
 }
 
+fn preview_on(tab: BrowserTab) -> List<Text> { tab.texts(css(".update-preview :is(h3, li, p)")) }
+
+const same_order: Text = "The order of the sections stays the same."
+
 test "an update is refused if another farmer removes a section while it's being confirmed"
     with test_tabs {
   play(() => {
@@ -31,18 +35,108 @@ test "an update is refused if another farmer removes a section while it's being 
     edit_section(here.farmer, "Chuck", it => { it.cuts[0].name = "Pot roasts" })
     tab = here.farmer.open_tab(here.address())
     tab.click("Use the newer cut list")
+    cleared: List<Text> = ["Both approvals will be cleared: ann's and bo's."]
+    chuck: List<Text> = [
+      "Chuck",
+      "Loses “Chuck roasts”.",
+      "Gains “Pot roasts” (Roasts: 3 lb each).",
+      "ann loses “Chuck roasts” from their ranking.",
+      "bo loses “Chuck roasts” from their ranking.",
+    ]
+
+    expect preview_on(tab) == cleared + chuck + [same_order]
     gus.send(Server.cut_list.remove(Seen.of(listed(gus, "Rib"))))
     tab.click("Update")
     expect here.sheet().lines.size == 9 and here.approvers() == ["ann", "bo"]
     expect tab.has_text(css("body"), "has changed since")
 
     tab.click("Use the newer cut list")
+    rib_cuts = "“Ribeye steaks”, “Bone-in rib steaks”, “Prime rib roasts”"
+    rib: List<Text> = [
+      "Rib",
+      "Is removed, with {rib_cuts}.",
+      "ann loses {rib_cuts} from their ranking.",
+      "bo loses {rib_cuts} from their ranking.",
+    ]
+
+    expect preview_on(tab) == cleared + rib + chuck + [same_order]
     tab.click("Update")
     expect here.sheet().lines.size == 8 and here.approvers().is_empty()
     rankings = here.sheet().lines[0].rankings
     for ranking in [rankings.first, rankings.second] {
       expect ranking == ["Chuck steaks", "Stew meat", "Ground beef"]
     }
+  })
+}
+
+test "a preview names each thing that's altered, and only the rankings and approval that go"
+    with test_tabs {
+  play(() => {
+    here = Scene()
+    here.rank_everything()
+    here.approve(here.bo)
+    edit_section(here.farmer, "Chuck", it => {
+      (it.name, it.region, it.pounds, it.description) = ("Shoulder", :other, 60, "Rich.")
+      it.cuts[1] = Cut { ..it.cuts[1], style: :other, instructions: "" }
+      it.cuts.reverse()
+    })
+
+    edit_section(here.farmer, "Round", it => _ = it.cuts.remove(0))
+    neck_id = here.farmer.send(Server.cut_list.add(section_with("Neck", ["Stew"])))
+    here.farmer.send(Server.cut_list.move(listed(here.farmer, "Rib").id, none))
+    here.farmer.send(Server.cut_list.move(neck_id, listed(here.farmer, "Round").id))
+
+    (before, tab) = (here.sheet(), here.farmer.open_tab(here.address()))
+    tab.click("Use the newer cut list")
+    expect preview_on(tab) == [
+      "bo's approval will be cleared.",
+      "Chuck",
+      "Its name changes from “Chuck” to “Shoulder”.",
+      "Its place on the animal changes from “Chuck” to “Somewhere else”.",
+      "Its weight changes from “55 lb” to “60 lb”.",
+      "Its description changes from blank to “Rich.”.",
+      "For “Roast”, the kind changes from “Roasts” to “Other cuts”.",
+      "For “Roast”, the instruction changes from “3 lb each” to blank.",
+      "The order of its cuts changes, to “Ground”, “Roast”, “Steaks”.",
+      "Neck",
+      "Is added, as section 2 of 4.",
+      "Gains “Stew” (Steaks).",
+      "Round",
+      "Loses “Steaks”.",
+      "ann loses “Steaks” from their ranking.",
+      "The order of the sections changes, to “Shoulder”, “Neck”, “Round”, “Rib”.",
+    ]
+
+    tab.click("Cancel")
+    expect here.sheet() == before and preview_on(tab).is_empty()
+  })
+}
+
+test "a preview tells a section that's been typed in again from one that's only been edited"
+    with test_tabs {
+  play(() => {
+    here = Scene()
+    here.rank(here.bo, "Rib", ["Roast"])
+    edit_section(here.farmer, "Chuck", it => { it.cuts[2].id = 9 })
+    rib = listed(here.farmer, "Rib")
+    here.farmer.send(Server.cut_list.remove(Seen.of(rib)))
+    _ = here.farmer.send(Server.cut_list.add(rib.section))
+
+    tab = here.farmer.open_tab(here.address())
+    tab.click("Use the newer cut list")
+    expect preview_on(tab) == [
+      "There are no approvals to clear.",
+      "Rib",
+      "Is removed, with “Steaks”, “Roast”.",
+      "bo loses “Roast” from their ranking.",
+      "Chuck",
+      "Has been edited, but reads the same.",
+      "Rib",
+      "Is added, as section 3 of 3.",
+      "Gains “Steaks” (Steaks: 1 in thick).",
+      "Gains “Roast” (Roasts: 3 lb each).",
+      same_order,
+    ]
   })
 }
 

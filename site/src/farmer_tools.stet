@@ -5,9 +5,10 @@ import icons { Icon }
 import router
 import widgets/dialog
 import widgets/menus { Menu, MenuItem }
-import ../../src/farm
+import ../../src/farm { Preview }
 import ../../src/summary { Summary }
 import ./layout { Field }
+import ./update_dialog { UpdateDialog }
 
 pub view FarmerTools(side: Summary) {
   <div class="row">
@@ -25,12 +26,12 @@ view ChangeButtons(side: Summary) {
   live decision = calls.deciding_on(side)
   var is_editing = false
 
+  // This isn't live, since it mustn't change while the farmer is reading it.
+  var preview: Preview? = none
+
   fn update_sections() {
-    preview = await Server.farm.preview_cut_list(side.id)
-    detail = "Any approvals will be cleared, and cuts that you've removed or renamed will drop out of the rankings."
-    if await dialog.confirm("Update this side's sections?", detail: detail, accept: "Update") {
-      await Server.farm.use_current_cut_list(calls.Seen.of(preview))
-    }
+    shown = @preview.take() else return
+    await Server.farm.use_current_cut_list(calls.Seen.of(shown))
   }
 
   fn remove() {
@@ -47,7 +48,7 @@ view ChangeButtons(side: Summary) {
   }
 
   if @has_newer_cut_list == true {
-    <button on.click={await update_sections()}>
+    <button on.click={@preview = await Server.farm.preview_cut_list(side.id)}>
       <Icon name={icons.refresh_cw}/>"Use the newer cut list"
     </button>
   }
@@ -56,6 +57,9 @@ view ChangeButtons(side: Summary) {
     <MenuItem on.click={@is_editing = true}>"Edit details"</MenuItem>
     <MenuItem on.click={await remove()}>"Remove this side"</MenuItem>
   </Menu>
+  if @preview is some(preview) {
+    <UpdateDialog preview={preview} on.confirm={await update_sections()} on.close={@preview = none}/>
+  }
   if @is_editing {
     <DetailsDialog side={side} on.close={@is_editing = false}/>
   }
