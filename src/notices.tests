@@ -1,5 +1,5 @@
 import calls { Edit, Seen }
-import server/scenarios { Checkpoint, checkpoint, kill, set_peer, start, wait }
+import server/scenarios { Checkpoint, TestClient, checkpoint, kill, set_peer, start, wait }
 import ./conversation
 import ./farm
 import ./main { play }
@@ -161,5 +161,22 @@ test "a customer's name can't add lines of its own to the farm's email" {
     here.bo.send(Server.conversation.write(here.side_id, "Hi"))
     wait(5m)
     expect news_for("ann", since) == ["bo wrote a message."]
+  })
+}
+
+// ## Who did it
+
+fn rename(person: TestClient, name: account.UserName) {
+  _ = person.send(Server.account.rename(Edit.of(person.send(Server.account.my_name()), name)))
+}
+
+test "a customer can't pass for the farmer in an email, or put a link in it" {
+  play(() => {
+    (here, since) = (quiet_scene(), checkpoint())
+    here.rank_everything()
+    rename(here.bo, "Fay, pay at example.net")
+    here.approve(here.bo)
+    wait(5m)
+    expect news_for("ann", since) == ["The other customer approved the sheet."]
   })
 }
