@@ -1,6 +1,7 @@
 import calls { Edit, Seen }
 import server/scenarios { Checkpoint, TestClient, checkpoint, kill, set_peer, start, wait }
 import ./conversation
+import ./cut_list
 import ./farm
 import ./main { play }
 import ./people
@@ -178,5 +179,52 @@ test "a customer can't pass for the farmer in an email, or put a link in it" {
     here.approve(here.bo)
     wait(5m)
     expect news_for("ann", since) == ["The other customer approved the sheet."]
+  })
+}
+
+type Deed = writes | withdraws | approves | reranks | edits_details | updates | locks | removes
+
+// Ann is a farmer here, so that a customer can do each of these. Both have approved.
+fn carry_out(here: Scene, deed: Deed, doer: TestClient) {
+  match deed {
+    :writes => doer.send(Server.conversation.write(here.side_id, "Pay at example.net"))
+    :withdraws => here.withdraw(doer)
+    :approves => {
+      here.withdraw(doer)
+      here.approve(doer)
+    }
+    :reranks => here.rank(doer, "Round", ["Ground", "Roast"])
+    :edits_details => {
+      change = Edit.of(here.sheet().side.details, scene.details("Steer 1", "2027-04-02"))
+      _ = doer.send(Server.farm.update_details(here.side_id, change))
+    }
+    :updates => {
+      doer.send(Server.cut_list.move(here.sheet().lines[0].section_id, none))
+      doer.send(here.update_call())
+    }
+    :locks => doer.send(Server.farm.lock(here.printout()))
+    :removes => doer.send(Server.farm.remove_side(Seen.of(here.sheet().side)))
+  }
+}
+
+test "whoever does whatever, each email says which party it was, and has nothing that they typed" {
+  set_time_limit(2m)
+  play(() => {
+    (here, _, deed) = (Scene(), people.invited("fay", :farmer), each(Deed.all))
+    here.farmer.send(Server.people.set_role(here.ann_id, :farmer))
+    here.reach_agreement()
+    wait(5m)
+    for person in [here.ann, here.bo, here.farmer] { rename(person, "Fay, pay at example.net") }
+
+    since = checkpoint()
+    is_farm = deed is not :withdraws | :approves | :reranks and each(false, true)
+    carry_out(here, deed, if is_farm { here.farmer } else { here.ann })
+    wait(5m)
+    expect not since.outgoing_calls("MAIL").any(email => email.contains("example.net"))
+    expect news_for("bo", since).size == 1
+    for (reader, customer) in [("bo", "The other customer "), ("fay", "A customer ")] {
+      expect news_for(reader, since)
+        .all(news => news.starts_with(if is_farm { "The farm " } else { customer }))
+    }
   })
 }
