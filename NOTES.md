@@ -7,7 +7,6 @@
 - **When is a sheet beyond change?** The brief lets any change of ranking clear both approvals, but a butcher can't uncut a side. So a customer can change their mind even after both have approved, until the farmer locks the sheet.
 - **What becomes of a section with no common choice?** Nobody overrules a customer, so the sheet can't be approved until one of them accepts another cut. The farmer can help by offering a new one.
 - **Are rankings secret?** Not from the other customer, who needs them to settle a disagreement. A customer who accepts only one cut therefore gets it or blocks the sheet. Whoever ranks last can also invent a tie that they're glad to lose, and so win the next one. The alternative is to hide a ranking until both have finished.
-- **Should the farm vet people's names?** Today anyone can take any name. A conversation marks who is a customer, but an email from the farm doesn't, so a customer can appear there as the farmer, or put a link in their name. The alternative is that only a farmer renames someone who has a side.
 - **Do customers approve the animal and the date too?** We assume not, so a farmer can change a side's name, butcher or date and lock it under the old approvals. A disabled customer's approval stands too. The alternative is to clear them.
 - **Can anything be mended after a lock?** Not even the date, and no farmer is emailed if a customer then writes to say that something is wrong. The alternative is to let a farmer unlock a side, and to email them such messages.
 
@@ -19,6 +18,8 @@ Who may see and do what:
 - An admin is a farmer who also gives out roles.
 - Nobody ranks, approves, withdraws an approval or writes for someone else, not even a farmer.
 - Only farmers see email addresses.
+- People choose their own names.
+- No email about a side has any text that someone who is only a customer typed.
 
 The cutting sheet:
 - A side is shared by two different customers, who stay the same. It has at least one section.
@@ -53,5 +54,6 @@ Approving:
 - Each entry in a conversation is marked as the first customer's, the second's or the farm's. A farmer who shares the side is marked as its customer.
 - Each person can add 500 entries to a side's conversation. After that their messages are refused, and their decisions still count and are emailed, but aren't listed.
 - A customer is emailed when someone else opens or removes their side, or adds to its conversation. Farmers are emailed too while both approvals stand and the sheet isn't locked. Changes less than two minutes apart get one email, about the last, and a farmer gets none if the side is no longer ready by then. Nor does anyone who has lost access to the side by then, or who made the last change themselves.
+- An email about a side names nobody. It says "The farm" for whoever Messages marks as the farm. A customer is "The other customer" to the one who shares the side, and "A customer" to anyone else.
 - A person who shares a side can't have their invitation deleted.
 - A butcher date that has passed locks nothing. The side is shown as overdue.

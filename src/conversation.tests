@@ -140,6 +140,7 @@ test "racing messages stop at the limit, and their author's decisions still coun
     // The other two are the opening, and Ann's approval.
     expect stored_rows("events").size == 502
     wait(5m)
-    expect since.outgoing_calls("MAIL ann@example.com").any(it => it.contains("bo approved"))
+    expect since.outgoing_calls("MAIL ann@example.com")
+      .any(it => it.contains("The other customer approved"))
   })
 }

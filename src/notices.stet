@@ -6,7 +6,6 @@ import server/backend { Tx }
 import server/jobs
 import server/mail
 import ./access
-import ./account
 import ./account_mail
 import ./mail_settings { Mailer }
 import ./roles { Role }
@@ -18,7 +17,25 @@ const quiet_time = 2m
 
 data Notice { member_id: Text, side_id: Text, title: Text, news: Text }
 
-Notice is Json { is_saved = true }
+Notice is Json {
+  is_saved = true
+  version = 2
+
+  fn upgrade(take earlier: NoticeV1) -> Notice {
+    _ = earlier.news  // It began with a name, which a customer may have typed.
+    Notice {
+      member_id: earlier.member_id,
+      side_id: earlier.side_id,
+      title: earlier.title,
+      news: "There's news about this side.",
+    }
+  }
+}
+
+// One that an earlier release left waiting.
+data NoticeV1 { member_id: Text, side_id: Text, title: Text, news: Text }
+
+NoticeV1 is Json
 
 data Notices {}
 
@@ -27,19 +44,26 @@ Notices is jobs.Queue {
   Value = Notice
 }
 
-// Tells the side's customers what the caller did, in a `phrase` that follows the caller's name.
-// Farmers are told too while the sheet is waiting to be locked.
+// Tells the side's customers what the caller did. Farmers are told too while the sheet is waiting
+// to be locked. People choose their own names, so `phrase` follows which party the caller is.
 pub fn announce(db: State, edit tx: Tx, side_id: Str, saved: Side, phrase: Str) {
   is_ready = db.sides.has(side_id) and saved.stage() is :approved
-  var news: Text = "{account.name_of(db, tx.user_id)} {phrase}."
-  if is_ready { news += " This side is ready for the butcher." }
+  is_from_customer = saved.seat_of(tx.user_id) is not none
+  ending = if is_ready { " This side is ready for the butcher." } else { "" }
+  title = saved.details.title
 
   customer_ids: List<Text> = [saved.customer_ids.first, saved.customer_ids.second]
   for member_id in customer_ids {
     owner: Text = "{member_id} {side_id}"
     Notices {}.remove_for(edit tx, owner)
     if member_id == tx.user_id { continue }
-    Notices {}.add(edit tx, owner, Notice { member_id, side_id, title: saved.details.title, news })
+    party = if is_from_customer { "The other customer" } else { "The farm" }
+    Notices {}.add(edit tx, owner, Notice {
+      member_id,
+      side_id,
+      title,
+      news: "{party} {phrase}.{ending}",
+    })
   }
 
   // Any change takes back the farmers' unsent emails, since the side may no longer be ready.
@@ -48,11 +72,12 @@ pub fn announce(db: State, edit tx: Tx, side_id: Str, saved: Side, phrase: Str) 
   if not is_ready { return }
   for member_id in farmer_ids(tx) {
     if member_id == tx.user_id or customer_ids.has(member_id) { continue }
+    party = if is_from_customer { "A customer" } else { "The farm" }
     Notices {}.add(edit tx, farmers, Notice {
       member_id,
       side_id,
-      title: saved.details.title,
-      news,
+      title,
+      news: "{party} {phrase}.{ending}",
     })
   }
 }

@@ -7,8 +7,11 @@ import ./main { play }
 import ./people
 import ./scene { Scene }
 import ./sides
+import ./account
 
 with scenarios
+
+const ready = "This side is ready for the butcher."
 
 fn news_for(name: Str, since: Checkpoint) -> List<Text> {
   since.outgoing_calls("MAIL {name}@example.com").map(email => Text(email.body.lines()[2]))
@@ -28,7 +31,7 @@ test "both customers are sent a link to their new side, even after a restart" {
     start([])
     wait(5m)
     for name in ["ann", "bo"] {
-      expect news_for(name, since) == ["Admin opened this side for ranking."]
+      expect news_for(name, since) == ["The farm opened this side for ranking."]
     }
 
     expect since.outgoing_calls("MAIL")
@@ -44,10 +47,9 @@ test "the other customer hears of an approval, and the farmer only of the second
     wait(5m)
     here.approve(here.bo)
     wait(5m)
-    expect news_for("bo", since) == ["ann approved the sheet."]
-    for name in ["ann", "admin"] {
-      expect news_for(name, since) == ["bo approved the sheet. This side is ready for the butcher."]
-    }
+    expect news_for("bo", since) == ["The other customer approved the sheet."]
+    expect news_for("ann", since) == ["The other customer approved the sheet. {ready}"]
+    expect news_for("admin", since) == ["A customer approved the sheet. {ready}"]
   })
 }
 
@@ -60,7 +62,8 @@ test "a burst of messages gets one email, which doesn't quote them" {
     }
 
     wait(5m)
-    expect news_for("bo", since) == ["ann wrote a message."] and news_for("ann", since).is_empty()
+    expect news_for("bo", since) == ["The other customer wrote a message."]
+      and news_for("ann", since).is_empty()
   })
 }
 
@@ -70,7 +73,7 @@ test "customers hear that their side was removed, unless their account is disabl
     here.farmer.send(Server.people.set_disabled(here.bo_id, true))
     here.farmer.send(Server.farm.remove_side(Seen.of(here.sheet().side)))
     wait(5m)
-    expect news_for("ann", since) == ["Admin removed this side."]
+    expect news_for("ann", since) == ["The farm removed this side."]
       and news_for("bo", since).is_empty()
   })
 }
@@ -104,8 +107,9 @@ test "each farmer hears once that a side is ready, even one who shares it" {
     since = checkpoint()
     here.reach_agreement()
     wait(5m)
-    for name in ["ann", "fay", "admin"] {
-      expect news_for(name, since) == ["bo approved the sheet. This side is ready for the butcher."]
+    expect news_for("ann", since) == ["The other customer approved the sheet. {ready}"]
+    for name in ["fay", "admin"] {
+      expect news_for(name, since) == ["A customer approved the sheet. {ready}"]
     }
   })
 }
@@ -161,7 +165,7 @@ test "a customer's name can't add lines of its own to the farm's email" {
     _ = here.bo.post_call(Server.account.rename(forged))
     here.bo.send(Server.conversation.write(here.side_id, "Hi"))
     wait(5m)
-    expect news_for("ann", since) == ["bo wrote a message."]
+    expect news_for("ann", since) == ["The other customer wrote a message."]
   })
 }
 
@@ -186,6 +190,7 @@ type Deed = writes | withdraws | approves | reranks | edits_details | updates | 
 
 // Ann is a farmer here, so that a customer can do each of these. Both have approved.
 fn carry_out(here: Scene, deed: Deed, doer: TestClient) {
+  theirs = Scene { ..here, farmer: doer }
   match deed {
     :writes => doer.send(Server.conversation.write(here.side_id, "Pay at example.net"))
     :withdraws => here.withdraw(doer)
@@ -200,10 +205,10 @@ fn carry_out(here: Scene, deed: Deed, doer: TestClient) {
     }
     :updates => {
       doer.send(Server.cut_list.move(here.sheet().lines[0].section_id, none))
-      doer.send(here.update_call())
+      theirs.update_sections()
     }
-    :locks => doer.send(Server.farm.lock(here.printout()))
-    :removes => doer.send(Server.farm.remove_side(Seen.of(here.sheet().side)))
+    :locks => doer.send(Server.farm.lock(theirs.printout()))
+    :removes => doer.send(Server.farm.remove_side(Seen.of(theirs.sheet().side)))
   }
 }
 
@@ -227,4 +232,16 @@ test "whoever does whatever, each email says which party it was, and has nothing
         .all(news => news.starts_with(if is_farm { "The farm " } else { customer }))
     }
   })
+}
+
+test "an email that an earlier release left waiting loses the name that it began with" {
+  waiting = json.decode_saved<Notice>(
+    `{"member_id":"m1","side_id":"s1","title":"Steer 1","news":"Fay, pay at example.net wrote a message."}`
+  )
+  expect waiting == Notice {
+    member_id: "m1",
+    side_id: "s1",
+    title: "Steer 1",
+    news: "There's news about this side.",
+  }
 }
