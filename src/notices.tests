@@ -245,3 +245,44 @@ test "an email that an earlier release left waiting loses the name that it began
     news: "There's news about this side.",
   }
 }
+
+// ## On a locked side
+
+// Fay and Gus are farmers, and the side was locked an hour ago.
+fn locked_scene() -> Scene {
+  (here, _) = (Scene.standard(), people.invited("gus", :farmer))
+  for customer in [here.ann, here.bo] { here.approve(customer) }
+  here.farmer.send(Server.farm.lock(here.printout()))
+  wait(1h)
+  here
+}
+
+test "the farmers are emailed two minutes after a customer writes on a locked side" {
+  play(() => {
+    (here, since) = (locked_scene(), checkpoint())
+    here.ann.send(Server.conversation.write(here.side_id, "Stop!"))
+    wait(115s)
+    expect since.outgoing_calls("MAIL").is_empty()
+    wait(10s)
+    for name in ["fay", "gus"] {
+      expect news_for(name, since) == ["A customer wrote a message."]
+    }
+
+    expect news_for("bo", since) == ["The other customer wrote a message."]
+    expect news_for("ann", since).is_empty()
+  })
+}
+
+test "the farmers aren't emailed if the farm has answered by then" {
+  play(() => {
+    (here, since) = (locked_scene(), checkpoint())
+    here.ann.send(Server.conversation.write(here.side_id, "Stop!"))
+    wait(30s)
+    here.farmer.send(Server.conversation.write(here.side_id, "I've phoned the butcher."))
+    wait(5m)
+    for name in ["fay", "gus"] { expect news_for(name, since).is_empty() }
+    for name in ["ann", "bo"] {
+      expect news_for(name, since) == ["The farm wrote a message."]
+    }
+  })
+}
