@@ -286,3 +286,39 @@ test "the farmers aren't emailed if the farm has answered by then" {
     }
   })
 }
+
+test "whoever writes on a locked side, the farm hears once just if a customer had the last word" {
+  set_time_limit(2m)
+  play(() => {
+    (here, _) = (Scene(), people.invited("fay", :farmer))
+    here.farmer.send(Server.people.set_role(here.ann_id, :farmer))
+    here.reach_agreement()
+
+    // Ann is marked as a customer, and locking the side isn't writing on it.
+    before_lock = checkpoint()
+    here.ann.send(Server.farm.lock(Scene { ..here, farmer: here.ann }.printout()))
+    wait(5m)
+    expect news_for("fay", before_lock).is_empty()
+
+    writers = [("ann", copy here.ann), ("bo", copy here.bo), ("admin", copy here.farmer)]
+    for story in 0..27 {
+      (turns, since) = ([story % 3, story / 3 % 3, story / 9], checkpoint())
+      for turn in turns {
+        writers[turn].1.send(Server.conversation.write(here.side_id, "Stop!"))
+        wait(50s)
+      }
+
+      wait(5m)
+      is_answered = writers[turns[2]].0 == "admin"
+      for name in ["fay", "admin"] {
+        expect news_for(name, since)
+          == if is_answered { List<Text>() } else { ["A customer wrote a message."] }
+      }
+
+      for seat, name in ["ann", "bo"] {
+        expect news_for(name, since).size <= if turns.all(turn => turn == seat) { 0 } else { 1 }
+        expect not news_for(name, since).has("A customer wrote a message.")
+      }
+    }
+  })
+}
