@@ -4,11 +4,9 @@
 - **Who gets the first tie?** The brief doesn't say. The farmer chooses when opening a side, by naming that customer first.
 - **Should a tie stay won?** Turns are counted afresh down the sheet, so a change that makes or ends one tie flips every later tie. That keeps them even, but can surprise. A customer whose approval was cleared is shown each cut that changed.
 - **What is a "combined rank"?** We add the cut's places in the two rankings, and the lowest sum wins. So 1st + 3rd ties with 2nd + 2nd, and the tie can go against the compromise. Settle this, and how ties are shared, before real use, since a release that would alter an approved or locked sheet doesn't start.
-- **When is a sheet beyond change?** The brief lets any change of ranking clear both approvals, but a butcher can't uncut a side. So a customer can change their mind even after both have approved, until the farmer locks the sheet.
 - **What becomes of a section with no common choice?** Nobody overrules a customer, so the sheet can't be approved until one of them accepts another cut. The farmer can help by offering a new one.
 - **Are rankings secret?** Not from the other customer, who needs them to settle a disagreement. A customer who accepts only one cut therefore gets it or blocks the sheet. Whoever ranks last can also invent a tie that they're glad to lose, and so win the next one. The alternative is to hide a ranking until both have finished.
 - **Do customers approve the animal and the date too?** We assume not, so a farmer can change a side's name, butcher or date and lock it under the old approvals. A disabled customer's approval stands too. The alternative is to clear them.
-- **Can anything be mended after a lock?** Not even the date, and no farmer is emailed if a customer then writes to say that something is wrong. The alternative is to let a farmer unlock a side, and to email them such messages.
 
 ## Rules that always hold
 Who may see and do what:
@@ -38,6 +36,7 @@ Approving:
 - The butcher gets only a sheet that both customers have approved, with the cuts and instructions that they were shown.
 - A lock is refused if anything on the butcher's sheet has changed since the farmer read it.
 - A locked side is never changed or removed, and its sheet keeps the names that it was locked with.
+- A customer can change their mind until the lock. There's no unlocking.
 
 ## Other rules
 - Anyone can join, and has nothing to see until a farmer gives them a side.
@@ -54,6 +53,7 @@ Approving:
 - Each entry in a conversation is marked as the first customer's, the second's or the farm's. A farmer who shares the side is marked as its customer.
 - Each person can add 500 entries to a side's conversation. After that their messages are refused, and their decisions still count and are emailed, but aren't listed.
 - A customer is emailed when someone else opens or removes their side, or adds to its conversation. Farmers are emailed too while both approvals stand and the sheet isn't locked. Changes less than two minutes apart get one email, about the last, and a farmer gets none if the side is no longer ready by then. Nor does anyone who has lost access to the side by then, or who made the last change themselves.
+- When a customer writes on a locked side, the farmers are emailed too, after the same two quiet minutes, unless the farm has answered by then. A farmer who shares the side writes and is emailed as its customer. Nobody gets an email twice, or about their own news.
 - An email about a side names nobody. It says "The farm" for whoever Messages marks as the farm. A customer is "The other customer" to the one who shares the side, and "A customer" to anyone else.
 - A person who shares a side can't have their invitation deleted.
 - A butcher date that has passed locks nothing. The side is shown as overdue.

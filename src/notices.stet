@@ -45,8 +45,16 @@ Notices is jobs.Queue {
 }
 
 // Tells the side's customers what the caller did. Farmers are told too while the sheet is waiting
-// to be locked. People choose their own names, so `phrase` follows which party the caller is.
-pub fn announce(db: State, edit tx: Tx, side_id: Str, saved: Side, phrase: Str) {
+// to be locked, and of a customer's message once it is. People choose their own names, so `phrase`
+// follows which party the caller is.
+pub fn announce(
+  db: State,
+  edit tx: Tx,
+  side_id: Str,
+  saved: Side,
+  phrase: Str,
+  is_message: Bool = false,
+) {
   is_ready = db.sides.has(side_id) and saved.stage() is :approved
   is_from_customer = saved.seat_of(tx.user_id) is not none
   ending = if is_ready { " This side is ready for the butcher." } else { "" }
@@ -66,10 +74,12 @@ pub fn announce(db: State, edit tx: Tx, side_id: Str, saved: Side, phrase: Str) 
     })
   }
 
-  // Any change takes back the farmers' unsent emails, since the side may no longer be ready.
+  // Any change takes back the farmers' unsent emails, since the side may no longer be ready, or the
+  // farm may have answered.
   farmers: Text = "farmers {side_id}"
   Notices {}.remove_for(edit tx, farmers)
-  if not is_ready { return }
+  awaits_answer = is_message and is_from_customer and saved.locked_at is not none
+  if not is_ready and not awaits_answer { return }
   for member_id in farmer_ids(tx) {
     if member_id == tx.user_id or customer_ids.has(member_id) { continue }
     party = if is_from_customer { "A customer" } else { "The farm" }
