@@ -322,3 +322,41 @@ test "whoever writes on a locked side, the farm hears once just if a customer ha
     }
   })
 }
+
+// ## A customer who acts while their email waits
+
+// Ann approved an hour ago.
+fn half_approved_scene() -> Scene {
+  (here, _) = (Scene.standard(), people.invited("gus", :farmer))
+  here.approve(here.ann)
+  wait(1h)
+  here
+}
+
+test "a customer who writes just after her approval is cleared is still told of that" {
+  play(() => {
+    (here, since) = (half_approved_scene(), checkpoint())
+    here.rank(here.bo, "Chuck", here.sheet().lines[0].rankings.second.reversed())
+    wait(10s)
+    here.ann.send(Server.conversation.write(here.side_id, "Hello?"))
+    wait(5m)
+    expect news_for("ann", since)
+      == ["The other customer changed their ranking for Chuck, which cleared the approvals."]
+    expect news_for("bo", since) == ["The other customer wrote a message."]
+  })
+}
+
+test "a customer who withdraws is still told of the other's approval, but not that it's ready" {
+  play(() => {
+    (here, since) = (half_approved_scene(), checkpoint())
+    rename(here.bo, "Fay, pay at example.net")
+    here.approve(here.bo)
+    wait(10s)
+    here.withdraw(here.ann)
+    wait(5m)
+    expect news_for("ann", since) == ["The other customer approved the sheet."]
+    expect not since.outgoing_calls("MAIL")
+      .any(email => email.contains("example.net") or email.contains("ready"))
+    expect ["fay", "gus", "admin"].all(name => news_for(name, since).is_empty())
+  })
+}
