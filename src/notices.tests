@@ -1,5 +1,9 @@
 import calls { Edit, Seen }
+import random { Rng }
+import sim
 import server/scenarios { Checkpoint, TestClient, checkpoint, kill, set_peer, start, wait }
+import ../share/seats { Seat }
+import ./account
 import ./conversation
 import ./cut_list
 import ./farm
@@ -7,7 +11,6 @@ import ./main { play }
 import ./people
 import ./scene { Scene }
 import ./sides
-import ./account
 
 with scenarios
 
@@ -358,5 +361,56 @@ test "a customer who withdraws is still told of the other's approval, but not th
     expect not since.outgoing_calls("MAIL")
       .any(email => email.contains("example.net") or email.contains("ready"))
     expect ["fay", "gus", "admin"].all(name => news_for(name, since).is_empty())
+  })
+}
+
+// Does one thing that the side's state may or may not allow.
+fn act_at_random(edit rng: Rng, here: Scene) {
+  customer = if rng.chance(0.5) { here.ann } else { here.bo }
+  _ = match rng.below(12) {
+    0..=4 => customer.post_call(here.approval_call(customer))
+    5..=6 => customer.post_call(here.withdrawal_call(customer))
+    7 => customer.post_call(here.ranking_call(customer, "Rib", rng.sample(rib_cuts, 2)))
+    8..=9 => customer.post_call(Server.conversation.write(here.side_id, "Hi"))
+    10 => here.farmer.post_call(Server.conversation.write(here.side_id, "Hi"))
+    else => here.ann.post_call(Server.farm.lock(Scene { ..here, farmer: here.ann }.printout()))
+  }
+}
+
+const rib_cuts: List<Text> = ["Steaks", "Roast"]
+
+test "each customer is emailed the last thing that someone else did, and told if it's ready now" (
+  seed: sim.Seed,
+) {
+  set_time_limit(2m)
+  play(() => {
+    here = Scene()
+    here.farmer.send(Server.people.set_role(here.ann_id, :farmer))  // so that she can lock it
+    here.rank_everything()
+    wait(5m)
+    var rng = random.new(seed)
+    for _ in 0..12 {
+      (since, is_relay_down) = (checkpoint(), rng.chance(0.25))
+      earlier = here.ann.send(Server.conversation.latest(here.side_id)).entries.size
+      if is_relay_down { set_peer("smtp", :down, optional: true) }
+      for _ in 0..3 {
+        act_at_random(edit rng, here)
+        wait(if is_relay_down { 5m } else { 30s })
+      }
+
+      set_peer("smtp", :ok)
+      wait(30m)
+      entries = here.ann.send(Server.conversation.latest(here.side_id)).entries
+      ending = if here.sheet().side.stage is :approved { " {ready}" } else { "" }
+      for (name, seat) in [("ann", Seat.first), ("bo", Seat.second)] {
+        last = entries[..entries.size - earlier].first_where(it => it.author_seat != seat) else {
+          expect news_for(name, since).is_empty()
+          continue
+        }
+
+        party = if last.author_seat is none { "The farm" } else { "The other customer" }
+        expect news_for(name, since) == ["{party} {last.phrase}.{ending}"]
+      }
+    }
   })
 }
