@@ -76,7 +76,7 @@ pub fn latest_events(db: State, user: User, side_id: Str, limit: Size) -> List<(
 }
 
 // Whether an email about a side may still go to this member. Once a side is removed, the only ones
-// waiting are those that tell its customers so.
+// waiting are for its customers.
 pub fn may_be_emailed(db: State, member: Member, side_id: Str) -> Bool {
   if member.disabled { return false }
   member.role >= Role.farmer.rank()

@@ -62,7 +62,14 @@ pub fn record(edit db: State, edit tx: Tx, side_id: Str, saved: Side, happening:
     db.events.insert((side_id, tx.new_id()), Private(side_id, happened))
   }
 
-  notices.announce(db, edit tx, side_id, saved, happening.phrase(), is_message: happening is :wrote(_))
+  notices.announce(
+    db,
+    edit tx,
+    side_id,
+    saved,
+    happening.phrase(),
+    is_message: happening is :wrote(_),
+  )
 }
 
 fn has_room(db: State, side_id: Str, author_id: Str) -> Bool {

@@ -12,7 +12,7 @@ import ./roles { Role }
 import ./side { Side }
 import ./state { database, State }
 
-// Several changes in a row get one email, about the last of them.
+// Several changes in a row get one email, about the last that wasn't the reader's own.
 const quiet_time = 2m
 
 data Notice { member_id: Text, side_id: Text, title: Text, news: Text }
@@ -55,23 +55,17 @@ pub fn announce(
   phrase: Str,
   is_message: Bool = false,
 ) {
-  is_ready = db.sides.has(side_id) and saved.stage() is :approved
   is_from_customer = saved.seat_of(tx.user_id) is not none
-  ending = if is_ready { " This side is ready for the butcher." } else { "" }
   title = saved.details.title
 
+  // The caller's own waiting email stays, since it's about what someone else did.
   customer_ids: List<Text> = [saved.customer_ids.first, saved.customer_ids.second]
   for member_id in customer_ids {
-    owner: Text = "{member_id} {side_id}"
-    Notices {}.remove_for(edit tx, owner)
     if member_id == tx.user_id { continue }
+    owner: Text = "{member_id} {side_id}"
     party = if is_from_customer { "The other customer" } else { "The farm" }
-    Notices {}.add(edit tx, owner, Notice {
-      member_id,
-      side_id,
-      title,
-      news: "{party} {phrase}.{ending}",
-    })
+    Notices {}.remove_for(edit tx, owner)
+    Notices {}.add(edit tx, owner, Notice { member_id, side_id, title, news: "{party} {phrase}." })
   }
 
   // Any change takes back the farmers' unsent emails, since the side may no longer be ready, or the
@@ -79,7 +73,7 @@ pub fn announce(
   farmers: Text = "farmers {side_id}"
   Notices {}.remove_for(edit tx, farmers)
   awaits_answer = is_message and is_from_customer and saved.locked_at is not none
-  if not is_ready and not awaits_answer { return }
+  if not is_ready(db, side_id) and not awaits_answer { return }
   for member_id in farmer_ids(tx) {
     if member_id == tx.user_id or customer_ids.has(member_id) { continue }
     party = if is_from_customer { "A customer" } else { "The farm" }
@@ -87,10 +81,12 @@ pub fn announce(
       member_id,
       side_id,
       title,
-      news: "{party} {phrase}.{ending}",
+      news: "{party} {phrase}.",
     })
   }
 }
+
+fn is_ready(db: State, side_id: Str) -> Bool { db.sides.count_by(it => it.ready, side_id) > 0 }
 
 fn farmer_ids(tx: Tx) -> List<Text> {
   tx.members.list().items
@@ -112,6 +108,13 @@ fn send(mailer: Mailer, site_url: Href, notice: Notice, key: Str) {
   member = database.members().get(notice.member_id) else return
   if not access.may_be_emailed(database.state(), member, notice.side_id) { return }
 
+  // This is asked now, since the reader may have withdrawn while their email waited.
+  ending = if is_ready(database.state(), notice.side_id) {
+    " This side is ready for the butcher."
+  } else {
+    ""
+  }
+
   address =
     smtp.Address.parse_international(member.name) else fail jobs.give_up(error.other("bad address"))
   link: Href = "{site_url}/sides/{notice.side_id}"
@@ -119,7 +122,7 @@ fn send(mailer: Mailer, site_url: Href, notice: Notice, key: Str) {
     sender: smtp.Mailbox { name: "", address: mailer.sender },
     to: [smtp.Mailbox { name: "", address }],
     subject: "News about a side of beef",
-    text: "{notice.title}\n\n{notice.news}\n\n{link}\n",
+    text: "{notice.title}\n\n{notice.news}{ending}\n\n{link}\n",
   }
 
   jobs.require_sent(mail.try_send_smtp(mailer.relay, key, message))

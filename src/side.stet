@@ -99,6 +99,12 @@ pub fn Side.is_approved(self) -> Bool {
   @approvals.first is not none and @approvals.second is not none
 }
 
+pub fn Side.is_ready(self) -> Bool {
+  claim result == (@stage() is :approved)
+
+  @is_approved() and @locked_at is none
+}
+
 pub fn Side.stage(self) -> Stage {
   if @locked_at is not none { return :locked }
   if @is_approved() { return :approved }

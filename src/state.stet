@@ -34,13 +34,15 @@ pub fn is_plain_name(name: Str) -> Bool {
 // A section of the farm's cut list. Those with lower positions come first.
 pub data CutListEntry { position: Int, section: Section }
 
-pub data SideIndexes { customer: store.Index<Text> }
+// `ready` has the id of each side that's waiting to be locked.
+pub data SideIndexes { customer: store.Index<Text>, ready: store.Index<Text> }
 
 pub SideIndexes is store.Indexes<Text, Private<Side>> {
-  fn add_keys(edit self, _id: Text, stored: Private<Side>) {
+  fn add_keys(edit self, id: Text, stored: Private<Side>) {
     customer_ids = stored.read_for_index(@customer).customer_ids
     @customer.add(customer_ids.first)
     @customer.add(customer_ids.second)
+    if stored.read_for_index(@ready).is_ready() { @ready.add(id) }
   }
 }
 
