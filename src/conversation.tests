@@ -65,6 +65,26 @@ test "a long conversation gives its latest 200 entries, and says that there are 
   })
 }
 
+// ## An unsent message
+
+fn messages(here: Scene) -> List<Text> {
+  here.bo.send(Server.conversation.latest(here.side_id)).entries.filter_map(it => it.message)
+}
+
+test "an unsent message is still in its box after a look at the cutting sheet" with test_tabs {
+  play(() => {
+    here = Scene.standard()
+    tab = here.ann.open_tab(here.address())
+    tab.click("Messages")
+    tab.type("Message", "Trade you the rib?")
+    tab.click("Cutting sheet")
+    tab.click("Messages")
+    expect tab.value("Message") == "Trade you the rib?"
+    tab.click("Send")
+    expect messages(here) == ["Trade you the rib?"] and tab.value("Message") == ""
+  })
+}
+
 // ## Who wrote it
 
 test "a customer who takes the farmer's name doesn't pass for the farmer" with test_tabs {
