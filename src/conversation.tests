@@ -1,6 +1,6 @@
 import calls { Edit }
 import tasks
-import test_tabs { css, wait }
+import test_tabs { BrowserTab, css, wait }
 import server/scenarios { checkpoint, stored_rows }
 import ./account { joined }
 import ./main { play }
@@ -82,6 +82,58 @@ test "an unsent message is still in its box after a look at the cutting sheet" w
     expect tab.value("Message") == "Trade you the rib?"
     tab.click("Send")
     expect messages(here) == ["Trade you the rib?"] and tab.value("Message") == ""
+  })
+}
+
+type Errand = ranks | follows_link | approves | waits_for_bo | waits_for_lock | reloads
+
+fn run_errand(here: Scene, tab: BrowserTab, errand: Errand) {
+  tab.click(if errand is :ranks | :follows_link { "Rank your cuts" } else { "Cutting sheet" })
+  match errand {
+    :ranks => tab.click("Accept Steaks for Chuck")
+    :follows_link => tab.click("Review the sheet")
+    :approves => tab.click("Approve this sheet")
+    :waits_for_bo => here.rank(here.bo, "Round", [])
+    :waits_for_lock => {
+      for customer in [here.ann, here.bo] { here.approve(customer) }
+      here.farmer.send(Server.farm.lock(here.printout()))
+    }
+    :reloads => tab.reload()
+  }
+
+  wait(10s)
+}
+
+test "whatever happens on another tab, a message is either in its box or has been posted once"
+    with test_tabs {
+  set_time_limit(2m)
+  play(() => {
+    (here, errand, is_sent) = (Scene(), each(Errand.all), each(false, true))
+    here.rank_everything()
+    tab = here.ann.open_tab("{here.address()}?show=messages")
+    tab.type("Message", "Hi")
+    if is_sent {
+      tab.set_network(:late_reply(2s))
+      tab.click("Send")
+    }
+
+    run_errand(here, tab, errand)
+    expect not tab.is_visible("Send")
+    tab.click(if is_sent { "Messages (1)" } else { "Messages" })
+    expect tab.value("Message") == if is_sent { "" } else { "Hi" }
+    if not is_sent { tab.click("Send") }
+    expect messages(here) == ["Hi"]
+  })
+}
+
+test "an unsent message doesn't follow its writer to another side" with test_tabs {
+  play(() => {
+    here = Scene()
+    _ = here.farmer.send(Server.farm.open_side(scene.details("Ox"), here.ann_id, here.bo_id))
+    tab = here.farmer.open_tab("{here.address()}?show=messages")
+    tab.type("Message", "Hi")
+    for target in ["Sides", "Ox", "Messages"] { tab.click(target) }
+    expect tab.value("Message") == ""
   })
 }
 
