@@ -51,6 +51,7 @@ Approving:
 - An approval or a withdrawal that would change nothing succeeds, however late it is, and doesn't count as a new one.
 - A cut list has up to 30 sections, each with 1 to 8 cuts. No two sections share a name, and nor do two cuts of one section. Capitals, spacing and unseen characters don't make a name different.
 - Messages can't be edited or deleted, and can still be written once a side is locked. They go when their side is removed. The latest 200 entries are shown.
+- An unsent message stays in its box while its writer looks at the side's other tabs, unless they reload the page there.
 - Each entry in a conversation is marked as the first customer's, the second's or the farm's. A farmer who shares the side is marked as its customer.
 - Each person can add 500 entries to a side's conversation. After that their messages are refused, and their decisions still count and are emailed, but aren't listed.
 - A customer is emailed when someone else opens or removes their side, or adds to its conversation. Farmers are emailed too while both approvals stand and the sheet isn't locked. Changes less than two minutes apart get one email, about the last. A farmer gets none if the side is no longer ready by then, or if they made the last change themselves. Nor does anyone who has lost access to the side by then.

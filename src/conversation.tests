@@ -98,7 +98,11 @@ fn run_errand(here: Scene, tab: BrowserTab, errand: Errand) {
       for customer in [here.ann, here.bo] { here.approve(customer) }
       here.farmer.send(Server.farm.lock(here.printout()))
     }
-    :reloads => tab.reload()
+    :reloads => {
+      tab.click(css("[role=tab]:last-child"))
+      tab.reload()
+      tab.click("Cutting sheet")
+    }
   }
 
   wait(10s)
@@ -119,6 +123,9 @@ test "whatever happens on another tab, a message is either in its box or has bee
 
     run_errand(here, tab, errand)
     expect not tab.is_visible("Send")
+
+    // A page that's reloaded before Send is answered can't know if it was saved, and says so.
+    expect tab.has_text(css("body"), "You had typed") == (is_sent and errand is :reloads)
     tab.click(if is_sent { "Messages (1)" } else { "Messages" })
     expect tab.value("Message") == if is_sent { "" } else { "Hi" }
     if not is_sent { tab.click("Send") }

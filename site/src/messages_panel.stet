@@ -4,8 +4,7 @@ import widgets/relative_time { RelativeTime }
 import ../../share/seats { Seat }
 import ../../src/conversation { Conversation, Entry }
 
-pub view MessagesPanel(side_id: Text, talk: Conversation) {
-  <MessageForm side_id={side_id}/>
+pub view EntryList(talk: Conversation) {
   <ul class="list conversation">
     for entry in talk.entries { <EntryRow entry={entry}/> }
   </ul>
@@ -14,9 +13,10 @@ pub view MessagesPanel(side_id: Text, talk: Conversation) {
   }
 }
 
-view MessageForm(side_id: Text) {
+pub view MessageForm(side_id: Text, is_hidden: Bool) {
   <form
     key={side_id}
+    hidden={is_hidden}
     on.submit={
       await Server.conversation.write(side_id, form)
       form.reset()

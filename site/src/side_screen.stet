@@ -11,7 +11,7 @@ import ./change_notice { ChangeNotice }
 import ./farmer_tools { FarmerTools }
 import ./freezer { Freezer }
 import ./layout { Shell }
-import ./messages_panel { MessagesPanel }
+import ./messages_panel { EntryList, MessageForm }
 import ./ranking_card { RankingCard }
 import ./sheet_table { SheetTable }
 import ./status { ButcherDate, StageBadge }
@@ -59,10 +59,12 @@ view SideScreen(id: Text, edit show: Tab? = none) at "/sides/{id}" in Shell {
         }
       </tabs.Tabs>
       <tabs.Panel id="side" class="stack">
+        // This is drawn on every tab, so that it keeps an unsent message.
+        <MessageForm side_id={id} is_hidden={@current != :messages}/>
         match @current {
           :ranking => if @active_seat is some(seat) { <Rankings proposal={@proposal} seat={seat}/> }
           :sheet => <ProposedSheet proposal={@proposal} seat={@active_seat}/>
-          :messages => <MessagesPanel side_id={id} talk={@talk}/>
+          :messages => <EntryList talk={@talk}/>
         }
       </tabs.Panel>
     </div>
