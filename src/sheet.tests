@@ -1,7 +1,7 @@
 // What the page shows of a sheet as its customers rank.
 import calls { Seen }
-import test_tabs { css, wait }
-import server/scenarios
+import test_tabs { BrowserTab, css, role, wait }
+import server/scenarios { TestClient }
 import ./cut_list { section_with }
 import ./main { play }
 import ./scene { Scene }
@@ -178,5 +178,41 @@ test "a part of the chart with two sections waits for both, and then shows the h
     here.rank(here.bo, "Flat iron", ["Steaks"])
     wait(2s)
     expect tab.texts(css(".steer .style-roasts")) == ["Chuck"]
+  })
+}
+
+// ## On a phone
+
+fn open_on_phone(reader: TestClient, here: Scene) -> BrowserTab {
+  tab = reader.open_tab("{here.address()}?show=sheet")
+  tab.resize(390, 800)
+  tab
+}
+
+// A farmer's links are in a bar along the bottom, which hides what's under it.
+fn is_on_first_screen(tab: BrowserTab, target: Str) -> Bool {
+  bar = css(".shell nav")
+  bottom = if tab.count(bar) > 0 { tab.bounding_box(bar).y } else { 800.0 }
+  tab.bounding_boxes(target)
+    .all(it => it.y >= 0.0 and it.y + it.height <= bottom and it.x + it.width <= 390.0)
+}
+
+const stage_badge = css("aside .badge")
+const first_section = css("tbody tr:first-child")
+
+test "on a phone, the stage, the tabs and the first section show without scrolling" {
+  play(() => {
+    here = Scene.standard()
+    tab = open_on_phone(here.ann, here)
+    expect tab.texts(stage_badge) == ["Awaiting approval"] and tab.count(role(:tab)) == 3
+    expect tab.texts(css("tbody tr:first-child td"))[0] == "Chuck"
+    expect tab.texts(css(".cut"))[0] == "Chuck roasts"
+    for target in [stage_badge, role(:tab), first_section] {
+      expect is_on_first_screen(tab, target)
+    }
+
+    for part in [".steer", ".freezer", ".approvals"] {
+      expect tab.bounding_box(css(part)).y > tab.bounding_box(first_section).y
+    }
   })
 }
