@@ -1,8 +1,11 @@
 // What the page shows of a sheet as its customers rank.
-import calls { Seen }
+import calls { Edit }
 import test_tabs { BrowserTab, css, role, wait }
 import server/scenarios { TestClient }
+import ./account
+import ./conversation
 import ./cut_list { section_with }
+import ./farm
 import ./main { play }
 import ./scene { Scene }
 
@@ -213,6 +216,48 @@ test "on a phone, the stage, the tabs and the first section show without scrolli
 
     for part in [".steer", ".freezer", ".approvals"] {
       expect tab.bounding_box(css(part)).y > tab.bounding_box(first_section).y
+    }
+  })
+}
+
+type Situation = unranked | all_disputed | approving | all_changed | approved | locked
+
+// Leaves a newer cut list too, which gives the farmer one more button.
+fn bring_about(here: Scene, situation: Situation) {
+  if situation is :all_changed | :approved | :locked {
+    for customer in [here.ann, here.bo] { here.approve(customer) }
+  }
+
+  for line in here.sheet().lines {
+    (name, offered) = (line.section.name, line.rankings.first)
+    if situation is :unranked { here.rank(here.bo, name, []) }
+    if situation is :all_disputed { here.rank(here.ann, name, [offered[0]]) }
+    if situation is :all_disputed | :all_changed { here.rank(here.bo, name, [offered[1]]) }
+  }
+
+  if situation is :locked { here.farmer.send(Server.farm.lock(here.printout())) }
+  _ = here.farmer.send(Server.cut_list.add(section_with("Neck", ["Stew"])))
+}
+
+test "on a phone, the first section shows for each reader, however the side stands" {
+  set_time_limit(2m)
+  play(() => {
+    here = Scene.standard()
+    longer = scene.details("Red Angus steer 114, from the north pasture")
+    _ = here.farmer.send(
+      Server.farm.update_details(here.side_id, Edit.of(here.sheet().side.details, longer))
+    )
+    _ = here.ann.send(Server.account.rename(Edit.of("ann", "Annabel Fitzgerald-Moreno")))
+    _ = here.bo.send(Server.account.rename(Edit.of("bo", "Bo and Margaret Vanderheyden")))
+    here.bo.send(Server.conversation.write(here.side_id, "Hi"))
+    bring_about(here, each(Situation.all))
+    for reader in [here.ann, here.farmer] {
+      tab = open_on_phone(reader, here)
+      for target in [stage_badge, role(:tab), first_section] {
+        expect is_on_first_screen(tab, target)
+      }
+
+      tab.close()
     }
   })
 }
