@@ -58,5 +58,6 @@ Approving:
 - What a customer does never cancels or delays their own waiting email, which is about the last thing that someone else did.
 - When a customer writes on a locked side, the farmers are emailed too, after the same two quiet minutes, unless the farm has answered by then. A farmer who shares the side writes and is emailed as its customer. Nobody gets an email twice, or about their own news.
 - An email about a side names nobody. It says "The farm" for whoever Messages marks as the farm. A customer is "The other customer" to the one who shares the side, and "A customer" to anyone else.
+- At 390 by 800, a side's stage, its tabs and the sheet's first section show without scrolling. The notice of what changed comes after the sheet there, above Approve, and then the chart, the freezer totals and the approvals.
 - A person who shares a side can't have their invitation deleted.
 - A butcher date that has passed locks nothing. The side is shown as overdue.

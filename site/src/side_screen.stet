@@ -73,11 +73,15 @@ view SideScreen(id: Text, edit show: Tab? = none) at "/sides/{id}" in Shell {
 
 view Standing(proposal: Sheet) {
   <aside class="card stack" aria-label="Where this side stands">
-    <div><StageBadge stage={proposal.side.stage}/></div>
-    <p class="next-step" role="status">{status.next_step(proposal.side)}</p>
-    <BeefChart lines={proposal.lines}/>
-    <Freezer lines={proposal.lines}/>
-    <ApprovalList side={proposal.side}/>
+    <div class="stack stage">
+      <div><StageBadge stage={proposal.side.stage}/></div>
+      <p class="next-step" role="status">{status.next_step(proposal.side)}</p>
+    </div>
+    <div class="stack figures">
+      <BeefChart lines={proposal.lines}/>
+      <Freezer lines={proposal.lines}/>
+      <ApprovalList side={proposal.side}/>
+    </div>
   </aside>
 }
 
@@ -99,6 +103,6 @@ view ProposedSheet(proposal: Sheet, seat: Seat?) {
   <p class="muted">
     "Each section gets the cut that both accept with the best combined rank. Ties go to each customer in turn, starting with {proposal.side.customers.first.name}."
   </p>
-  <SheetTable proposal={proposal}/>
+  <div class="cuts"><SheetTable proposal={proposal}/></div>
   if seat is some(mine) { <ApprovalBar proposal={proposal} seat={mine}/> }
 }
