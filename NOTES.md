@@ -1,12 +1,8 @@
 # Notes
 
 ## Open questions about the spec
-- **Who gets the first tie?** The brief doesn't say. The farmer chooses when opening a side, by naming that customer first.
-- **Should a tie stay won?** Turns are counted afresh down the sheet, so a change that makes or ends one tie flips every later tie. That keeps them even, but can surprise. A customer whose approval was cleared is shown each cut that changed.
-- **What is a "combined rank"?** We add the cut's places in the two rankings, and the lowest sum wins. So 1st + 3rd ties with 2nd + 2nd, and the tie can go against the compromise. Settle this, and how ties are shared, before real use, since a release that would alter an approved or locked sheet doesn't start.
-- **What becomes of a section with no common choice?** Nobody overrules a customer, so the sheet can't be approved until one of them accepts another cut. The farmer can help by offering a new one.
-- **Are rankings secret?** Not from the other customer, who needs them to settle a disagreement. A customer who accepts only one cut therefore gets it or blocks the sheet. Whoever ranks last can also invent a tie that they're glad to lose, and so win the next one. The alternative is to hide a ranking until both have finished.
-- **Do customers approve the animal and the date too?** We assume not, so a farmer can change a side's name, butcher or date and lock it under the old approvals. A disabled customer's approval stands too. The alternative is to clear them.
+- **Should a customer's late ranking clear their newer approval?** Today it does, since any change of ranking clears both approvals, and it never makes one count. So only approvals and withdrawals are refused for being overtaken by a decision. The alternative is to refuse such a ranking too.
+- **Should an email list every change in its two minutes?** Today it's about the last. So if Bo clears Ann's approval and then writes to her, her email only mentions the message.
 
 ## Rules that always hold
 Who may see and do what:
@@ -15,6 +11,7 @@ Who may see and do what:
 - A farmer sees every side. Only a farmer changes the cut list, or opens, edits, locks or removes a side.
 - An admin is a farmer who also gives out roles.
 - Nobody ranks, approves, withdraws an approval or writes for someone else, not even a farmer.
+- The two customers see each other's rankings, though that lets one of them play the ties.
 - Only farmers see email addresses.
 - People choose their own names.
 - No email calls a side ready for the butcher unless it is when the email is sent.
@@ -23,21 +20,22 @@ Who may see and do what:
 The cutting sheet:
 - A side is shared by two different customers, who stay the same. It has at least one section.
 - A section is cut only one way, and never in a way that either customer didn't accept.
-- Each section gets the cut that both accept with the best combined rank.
-- Ties favor the two customers in turn, going down the sheet. A section with no tie doesn't use up a turn.
-- A section with no common choice is pointed out, and gets no cut.
+- Each section gets the cut that both accept with the best combined rank, which is the lowest sum of its two places.
+- Ties favor the two customers in turn, going down the sheet. The farmer chooses who gets the first tie, and turns are counted afresh down the sheet. A section with no tie doesn't use up a turn.
+- A section with no common choice is pointed out, and gets no cut. Nobody overrules a customer.
 - A ranking has only cuts that its section offers, each once.
 - Updating a side's sections does just what the farmer was shown, or nothing. It's refused if the cut list, or the side's rankings or approvals, differ from what the preview was made from.
 
 Approving:
 - Any change of ranking clears both approvals. So does any change to the side's sections.
+- Customers approve the cuts alone. A change of the side's name, butcher or date leaves approvals standing, and so does disabling an account.
 - An approval of an outdated sheet is refused, even if the rankings have since been changed back.
-- A request that arrives late never overturns a customer's newer approval or withdrawal. An approval or a withdrawal is refused if that customer has made one since the screen that they acted on. The other customer's never cause that.
+- A request that arrives late never overturns a customer's newer approval or withdrawal, though a change of ranking always clears approvals. An approval or a withdrawal is refused if that customer has made one since the screen that they acted on. The other customer's never cause that.
 - Nobody approves a sheet until every section has a cut.
 - The butcher gets only a sheet that both customers have approved, with the cuts and instructions that they were shown.
 - A lock is refused if anything on the butcher's sheet has changed since the farmer read it.
 - A locked side is never changed or removed, and its sheet keeps the names that it was locked with.
-- A customer can change their mind until the lock. There's no unlocking.
+- A customer can change their mind, or withdraw their approval, until the lock. There's no unlocking.
 
 ## Other rules
 - Anyone can join, and has nothing to see until a farmer gives them a side.
@@ -47,7 +45,6 @@ Approving:
 - Before an update, the farmer is shown each section and cut that's added, removed or altered, whether the sections' order changes, the ranked cuts that each customer loses, and whose approval is cleared. A renamed cut counts as removed and added.
 - An update is also refused if the side's details or a customer's name have changed since the preview.
 - A side's new butcher date can't be in the past.
-- A customer can withdraw their own approval until the sheet is locked.
 - An approval or a withdrawal that would change nothing succeeds, however late it is, and doesn't count as a new one.
 - A cut list has up to 30 sections, each with 1 to 8 cuts. No two sections share a name, and nor do two cuts of one section. Capitals, spacing and unseen characters don't make a name different.
 - Messages can't be edited or deleted, and can still be written once a side is locked. They go when their side is removed. The latest 200 entries are shown.

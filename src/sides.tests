@@ -3,7 +3,9 @@ import sim
 import tasks
 import server/scenarios { anonymous, kill, start }
 import ./account { joined }
+import ./farm
 import ./main { play }
+import ./people
 import ./scene { Scene }
 
 with scenarios
@@ -65,6 +67,16 @@ test "sending the same ranking again isn't a change" {
     here = Scene()
     here.reach_agreement()
     here.rank(here.bo, "Round", ["Ground"])
+    expect here.approvers() == ["ann", "bo"]
+  })
+}
+
+test "disabling a customer's account leaves their approval standing" {
+  play(() => {
+    here = Scene()
+    here.reach_agreement()
+    here.farmer.send(Server.people.set_disabled(here.bo_id, true))
+    here.farmer.send(Server.farm.lock(here.printout()))
     expect here.approvers() == ["ann", "bo"]
   })
 }
