@@ -89,7 +89,9 @@ pub fn approve(edit saved: Side, seat: Seat, revision: Int, decision_count: Int,
 
   // Approving a second time changes nothing.
   claim if succeeds and (old saved).approvals.at(seat) is none {
-    saved.approvals.at(seat) == now and saved.last_approved.at(seat) == (old saved).orders()
+    saved.approvals.at(seat) == now
+      and saved.last_approved.at(seat) == (old saved).orders()
+      and saved.decision_counts.at(seat) == decision_count + 1
   } else {
     saved == old saved
   }
@@ -114,10 +116,15 @@ pub fn withdraw_approval(edit saved: Side, seat: Seat, decision_count: Int) {
 
   claim changes_only_approval(old saved, saved, seat)
   claim if succeeds and (old saved).approvals.at(seat) is not none {
-    saved.approvals.at(seat) is none and saved.last_approved.at(seat) is none
+    saved.approvals.at(seat) is none
+      and saved.last_approved.at(seat) is none
+      and saved.decision_counts.at(seat) == decision_count + 1
   } else {
     saved == old saved
   }
+
+  // The proof of State.rules needs this.
+  claim side_rules.decisions_are_counted(old saved, saved)
 
   check_unlocked(saved)
   if saved.approvals.at(seat) is none { return }

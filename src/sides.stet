@@ -9,6 +9,7 @@ import ./event { Happening }
 import ./matching { Ranking }
 import ./sheet { Sheet, Version }
 import ./side { Side }
+import ./side_rules
 import ./state { State }
 import ./summary { Summary }
 
@@ -71,6 +72,13 @@ export mutation approve(
       and after.approvals.at(own) is not none
       and (decision_count == before.decision_counts.at(own) or after == before)
       and agreement.changes_only_approval(before, after, own)
+  }
+
+  // The proof of State.rules needs this.
+  claim if succeeds {
+    ((old db).side(seen.value.side_id), db.side(seen.value.side_id)) is (some(before), some(after))
+      and side_rules.decisions_are_counted(before, after)
+      and (side_rules.approvals_are_current(after) or not side_rules.approvals_are_current(before))
   }
 
   id = seen.value.side_id

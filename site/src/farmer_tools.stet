@@ -31,6 +31,7 @@ view ChangeButtons(side: Summary) {
 
   fn update_sections() {
     shown = @preview.take() else return
+    // allow(unchecked-edit): no refresh changes a preview, so this is just what was read.
     await Server.farm.use_current_cut_list(calls.Seen.of(shown))
   }
 

@@ -53,7 +53,7 @@ fn find_line(lines: [Line], section_id: Str) -> Line? {
 }
 
 // `now` is none if the section is removed.
-fn lost_rankings(preview: Preview, was: Line, now: Line?) -> List<Text> {
+fn lost_rankings(preview: Preview, was: Line, now: read Line?) -> List<Text> {
   Seat.all.filter_map(seat => {
     lost = was.rankings.at(seat).filter(cut => not (now is some(it) and it.rankings.at(seat).has(cut)))
     if lost.is_empty() { return none }
