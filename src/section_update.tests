@@ -2,12 +2,13 @@
 import calls { Edit, Seen }
 import test_tabs { BrowserTab, css }
 import server/scenarios { TestClient }
-import ../share/cuts { Cut, Section }
+import ../share/cuts { Cut, Name, Note, Section }
 import ./conversation
 import ./cut_list { ListedSection, section_with }
 import ./main { play }
 import ./people { invited }
 import ./scene { Scene }
+import ./sides
 
 with scenarios
 
@@ -183,5 +184,46 @@ test "whatever happens meanwhile, an update does what it would have done at once
     } else {
       expect status == 400 and here.sheet() == before
     }
+  })
+}
+
+// Every text is at its longest, and of a character that JSON writes in six bytes.
+fn largest_section(number: Int) -> Section {
+  note = Note("\u{1}".repeat(200))
+  offered = List.filled_by(8, id => Cut { id, name: longest_name(id), instructions: note })
+  Section { name: longest_name(number), pounds: 1, description: note, cuts: offered }
+}
+
+fn longest_name(number: Int) -> Name { Name(number.zero_pad(2) + "\u{1}".repeat(58)) }
+
+test "the largest preview fits in the request that confirms it" with test_tabs {
+  set_time_limit(2m)
+  play(() => {
+    here = Scene()
+    for section in here.farmer.send(Server.cut_list.sections()) {
+      here.farmer.send(Server.cut_list.remove(Seen.of(section)))
+    }
+
+    for number in 0..30 {
+      _ = here.farmer.send(Server.cut_list.add(largest_section(number)))
+    }
+
+    here.update_sections()
+    for line in here.sheet().lines {
+      ranking = line.section.cuts.map(cut => Text(cut.name))
+      for customer in [here.ann, here.bo] {
+        customer.send(Server.sides.rank(here.side_id, line.section_id, [], ranking))
+      }
+
+      change = Edit.of(line.section, Section { ..line.section, pounds: 2 })
+      _ = here.farmer.send(Server.cut_list.update(line.section_id, change))
+    }
+
+    tab = here.farmer.open_tab(here.address())
+    tab.click("Use the newer cut list")
+    expect tab.texts(css(".update-preview li"))
+      == List.filled(30, "Its weight changes from “1 lb” to “2 lb”.")
+    tab.click("Update")
+    expect here.sheet().lines.all(line => line.section.pounds == 2 and line.outcome is :chosen(_))
   })
 }
