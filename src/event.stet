@@ -19,7 +19,8 @@ pub const max_entries_each = 500
 
 pub data Event { author_id: Text, at: Moment, happening: Happening }
 
-// This follows the author in a sentence. It goes in emails, so it has nothing that a customer typed.
+// This follows the author in a sentence. It goes in emails, so it has nothing that a customer
+// typed.
 pub fn Happening.phrase(self) -> Text {
   match self {
     :opened => "opened this side for ranking"

@@ -40,10 +40,15 @@ pub view ApprovalBar(proposal: Sheet, seat: Seat) {
   <div class="action-bar">
     if @side.customers.at(seat).approved_at is not none {
       <p>"You've approved this sheet. You can take that back until the farm locks it."</p>
-      <button on.click={await Server.sides.withdraw_approval(@side.id, @decision_count)}>"Withdraw approval"</button>
+      <button on.click={await Server.sides.withdraw_approval(@side.id, @decision_count)}>
+        "Withdraw approval"
+      </button>
     } else if @side.stage is :approving {
       <p>"Happy with every cut? If either of you changes a ranking, you'll both approve again."</p>
-      <button class="primary" on.click={await Server.sides.approve(@decision.seen, @decision_count)}>
+      <button
+        class="primary"
+        on.click={await Server.sides.approve(@decision.seen, @decision_count)}
+      >
         <Icon name={icons.check}/>"Approve this sheet"
       </button>
     } else {

@@ -31,6 +31,7 @@ view ChangeButtons(side: Summary) {
 
   fn update_sections() {
     shown = @preview.take() else return
+
     // allow(unchecked-edit): no refresh changes a preview, so this is just what was read.
     await Server.farm.use_current_cut_list(calls.Seen.of(shown))
   }
@@ -59,7 +60,11 @@ view ChangeButtons(side: Summary) {
     <MenuItem on.click={await remove()}>"Remove this side"</MenuItem>
   </Menu>
   if @preview is some(preview) {
-    <UpdateDialog preview={preview} on.confirm={await update_sections()} on.close={@preview = none}/>
+    <UpdateDialog
+      preview={preview}
+      on.confirm={await update_sections()}
+      on.close={@preview = none}
+    />
   }
   if @is_editing {
     <DetailsDialog side={side} on.close={@is_editing = false}/>

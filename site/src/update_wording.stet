@@ -55,7 +55,8 @@ fn find_line(lines: [Line], section_id: Str) -> Line? {
 // `now` is none if the section is removed.
 fn lost_rankings(preview: Preview, was: Line, now: read Line?) -> List<Text> {
   Seat.all.filter_map(seat => {
-    lost = was.rankings.at(seat).filter(cut => not (now is some(it) and it.rankings.at(seat).has(cut)))
+    lost =
+      was.rankings.at(seat).filter(cut => not (now is some(it) and it.rankings.at(seat).has(cut)))
     if lost.is_empty() { return none }
     "{preview.side.customers.at(seat).name} loses {quoted(lost)} from their ranking."
   })
@@ -75,7 +76,9 @@ fn alterations(was: Section, now: Section) -> List<Text> {
   for cut in offered {
     if was.cut_named(cut.name) is some(earlier) {
       points.append(change("For “{cut.name}”, the kind", earlier.style.label, cut.style.label))
-      points.append(change("For “{cut.name}”, the instruction", earlier.instructions, cut.instructions))
+      points.append(
+        change("For “{cut.name}”, the instruction", earlier.instructions, cut.instructions)
+      )
     } else {
       points.push(gain(cut))
     }
@@ -109,4 +112,6 @@ fn cut_names(section: Section) -> List<Text> { section.cuts.map(cut => Text(cut.
 
 fn quoted(names: [Text]) -> Text { names.map(name => "“{name}”").join(", ") }
 
-fn quoted_or_blank(text: Str) -> Text { if text.is_empty() { "blank" } else { "“{text}”" } }
+fn quoted_or_blank(text: Str) -> Text {
+  if text.is_empty() { "blank" } else { "“{text}”" }
+}
