@@ -1,7 +1,7 @@
 # Notes
 
 ## Open questions about the spec
-- **Should a customer's late ranking clear their newer approval?** Today it does, since any change of ranking clears both approvals, and it never makes one count. So only approvals and withdrawals are refused for being overtaken by a decision. The alternative is to refuse such a ranking too.
+- **Should a customer's late ranking clear their newer approval?** Today it does, since any change of ranking clears both approvals. Only a late approval or withdrawal is refused for that. The alternative is to refuse such a ranking too.
 - **Should an email list every change in its two minutes?** Today it's about the last. So if Bo clears Ann's approval and then writes to her, her email only mentions the message.
 
 ## Rules that always hold
