@@ -126,6 +126,8 @@ fn pair_with_a_side(farmer: TestClient, name: Str) -> List<TestClient> {
   first = copy here.sheet().lines[0]
   here.rank(ann, first.section.name, first.rankings.first.reversed())
   here.approve(ann)
+  here.approve(bo)
+  here.withdraw(bo)
   change_as_farmer(here, title)
   lock_another_side(here, title)
   [ann, bo]
@@ -149,6 +151,8 @@ fn change_as_farmer(here: Scene, title: Name) {
   _ = farmer.send(Server.cut_list.update(id, Edit.of(stew, jerky)))
   farmer.send(Server.cut_list.move(id, farmer.send(Server.cut_list.sections())[0].id))
   spare.update_sections()
+  later = Edit.of(details(title), details(title, "2027-04-02"))
+  _ = farmer.send(Server.farm.update_details(spare.side_id, later))
   farmer.send(Server.farm.remove_side(Seen.of(spare.sheet().side)))
   farmer.send(Server.cut_list.remove(Seen.of(ListedSection { id, section: jerky })))
 }
