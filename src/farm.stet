@@ -1,5 +1,8 @@
 // What only a farmer can do to a side.
 import calls { Edit, Seen }
+import codec
+import json { Json }
+import sha256
 import time
 import server/backend { Staff, Tx, User }
 import server/private_rows { Private }
@@ -11,6 +14,7 @@ import ./cut_list { ListedSection }
 import ./final_sheet { FinalSheet, Printout }
 import ./notices
 import ./side { Details, Line, Side }
+import ./side_rules
 import ./sides
 import ./state { State }
 import ./summary { Summary }
@@ -70,30 +74,49 @@ export query has_newer_cut_list(farmer: Staff, db: State, id: Text) -> Bool {
 }
 
 // A side's lines as they are, and as the current cut list would leave them. So `after` has the
-// whole cut list, and `side` has the approvals.
-pub data Preview { side: Summary, before: List<Line>, after: List<Line> }
+// whole cut list.
+pub data Preview { basis: Basis, before: List<Line>, after: List<Line> }
+
+// What a farmer confirms. `side` has the approvals, and the digest stands for the preview's lines,
+// which can come to a megabyte.
+pub data Basis { side: Summary, digest: Text }
 
 export query preview_cut_list(farmer: Staff, db: State, id: Text) -> Preview {
+  claim if succeeds {
+    result.basis.digest == digest_of(result.before, result.after)
+  }
+
   user = User.of_staff(farmer)
   saved = access.visible_side(db, user, id)
   updated = with_current_cut_list(db, saved)
-  Preview { side: Summary(db, user, id, saved), before: saved.lines, after: updated.lines }
+  basis = Basis {
+    side: Summary(db, user, id, saved),
+    digest: digest_of(saved.lines, updated.lines),
+  }
+
+  Preview { basis, before: saved.lines, after: updated.lines }
 }
 
 export mutation use_current_cut_list(
   farmer: Staff,
   edit db: State,
   edit tx: Tx,
-  seen: Seen<Preview>,
+  seen: Seen<Basis>,
 ) {
   claim db.sides.differs_only_at(old db.sides, seen.value.side.id)
   claim if succeeds {
     ((old db).side(seen.value.side.id), db.side(seen.value.side.id)) is (some(before), some(after))
-      and before.lines == seen.value.before
+      and digest_of(before.lines, after.lines) == seen.value.digest
       and before.approvals.first == seen.value.side.customers.first.approved_at
       and before.approvals.second == seen.value.side.customers.second.approved_at
-      and after.lines == seen.value.after
       and agreement.is_revised(before, after)
+  }
+
+  // The proof of State.rules needs this.
+  claim if succeeds {
+    ((old db).side(seen.value.side.id), db.side(seen.value.side.id)) is (some(before), some(after))
+      and side_rules.rankings_stand(before, after, :first)
+      and side_rules.rankings_stand(before, after, :second)
   }
 
   (user, id) = (User.of_staff(farmer), seen.value.side.id)
@@ -101,7 +124,7 @@ export mutation use_current_cut_list(
   agreement.check_unlocked(saved)
   updated = with_current_cut_list(db, saved)
   seen.check_unchanged(
-    Preview { side: Summary(db, user, id, saved), before: saved.lines, after: updated.lines },
+    Basis { side: Summary(db, user, id, saved), digest: digest_of(saved.lines, updated.lines) },
     message: "The cut list or this side has changed since your preview, so nothing was updated. Look again.",
   )
   sides.save(edit db, edit tx, id, updated, :updated_sections)
@@ -160,6 +183,14 @@ fn with_current_cut_list(db: State, saved: Side) -> Side {
   var updated = copy saved
   agreement.replace_sections(edit updated, blank_lines(db))
   updated
+}
+
+data Comparison { before: List<Line>, after: List<Line> }
+
+Comparison is Json
+
+fn digest_of(before: List<Line>, after: List<Line>) -> Text {
+  codec.hex(sha256.sha256(json.encode(Comparison { before, after })))
 }
 
 fn blank_lines(db: State) -> List<Line> {

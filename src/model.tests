@@ -258,7 +258,7 @@ fn call_for(step: Step, client: scenarios.TestClient, screen: Sheet, preview: Pr
       change = Edit.of(details, Details { ..details, title })
       return client.new_call(Server.farm.update_details(id, change))
     }
-    :update_sections => Server.farm.use_current_cut_list(Seen.of(preview))
+    :update_sections => Server.farm.use_current_cut_list(Seen.of(preview.basis))
     :lock => Server.farm.lock(Seen.of(Printout { side: screen.side, revision: screen.revision }))
     :remove => Server.farm.remove_side(Seen.of(screen.side))
   })

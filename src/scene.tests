@@ -135,7 +135,7 @@ pub fn Scene.preview(self) -> Preview { @farmer.send(Server.farm.preview_cut_lis
 
 // The call that a farmer's page would make now to give the side the current cut list.
 pub fn Scene.update_call(self) -> ExportCall<()> {
-  Server.farm.use_current_cut_list(Seen.of(@preview()))
+  Server.farm.use_current_cut_list(Seen.of(@preview().basis))
 }
 
 pub fn Scene.update_sections(self) { @farmer.send(@update_call()) }

@@ -196,7 +196,7 @@ fn largest_section(number: Int) -> Section {
 
 fn longest_name(number: Int) -> Name { Name(number.zero_pad(2) + "\u{1}".repeat(58)) }
 
-test "the largest preview fits in the request that confirms it" with test_tabs {
+test "the largest side can be previewed and updated" with test_tabs {
   set_time_limit(2m)
   play(() => {
     here = Scene()

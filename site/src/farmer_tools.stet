@@ -33,7 +33,7 @@ view ChangeButtons(side: Summary) {
     shown = @preview.take() else return
 
     // allow(unchecked-edit): no refresh changes a preview, so this is just what was read.
-    await Server.farm.use_current_cut_list(calls.Seen.of(shown))
+    await Server.farm.use_current_cut_list(calls.Seen.of(shown.basis))
   }
 
   fn remove() {

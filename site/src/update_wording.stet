@@ -40,7 +40,7 @@ pub fn order_note(preview: Preview) -> Text {
 
 pub fn approvals_note(preview: Preview) -> Text {
   if preview.after == preview.before { return "This side is up to date, so nothing will change." }
-  customers = Seat.all.map(seat => copy preview.side.customers.at(seat))
+  customers = Seat.all.map(seat => copy preview.basis.side.customers.at(seat))
   match customers.filter(it => it.approved_at is not none) {
     [] => "There are no approvals to clear."
     [only] => "{only.name}'s approval will be cleared."
@@ -58,7 +58,7 @@ fn lost_rankings(preview: Preview, was: Line, now: read Line?) -> List<Text> {
     lost =
       was.rankings.at(seat).filter(cut => not (now is some(it) and it.rankings.at(seat).has(cut)))
     if lost.is_empty() { return none }
-    "{preview.side.customers.at(seat).name} loses {quoted(lost)} from their ranking."
+    "{preview.basis.side.customers.at(seat).name} loses {quoted(lost)} from their ranking."
   })
 }
 
