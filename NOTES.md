@@ -1,14 +1,15 @@
 # Notes
 
 ## Open questions about the spec
-- **Should a customer's late ranking clear their newer approval?** Today it does, since any change of ranking clears both approvals. Only a late approval or withdrawal is refused for that. The alternative is to refuse such a ranking too.
-- **Should an email list every change in its two minutes?** Today it's about the last. So if Bo clears Ann's approval and then writes to her, her email only mentions the message.
+- **Should a farmer who shares a side be able to price it, weigh it and record their own payments?** Today they can, like any farmer, and each payment shows who recorded it. The alternative is to need a second farmer, which a small farm may not have.
 
 ## Rules that always hold
 Who may see and do what:
 - A visitor can only sign in, join or reset a password.
 - A customer sees only the sides that they share. There they rank cuts, approve the sheet and write messages.
 - A farmer sees every side. Only a farmer changes the cut list, or opens, edits, locks or removes a side.
+- Only a farmer sets prices or a weight, or records a payment or a refund.
+- Someone who is only a customer never learns another's payments or balance, on a screen, in an email or in a reply.
 - An admin is a farmer who also gives out roles.
 - Nobody ranks, approves, withdraws an approval or writes for someone else, not even a farmer.
 - The two customers see each other's rankings, though that lets one of them play the ties.
@@ -27,15 +28,29 @@ The cutting sheet:
 - Updating a side's sections does just what the farmer was shown, or nothing. It's refused if the cut list, or the side's rankings or approvals, differ from what the preview was made from.
 
 Approving:
-- Any change of ranking clears both approvals. So does any change to the side's sections.
-- Customers approve the cuts alone. A change of the side's name, butcher or date leaves approvals standing, and so does disabling an account.
-- An approval of an outdated sheet is refused, even if the rankings have since been changed back.
-- A request that arrives late never overturns a customer's newer approval or withdrawal, though a change of ranking always clears approvals. An approval or a withdrawal is refused if that customer has made one since the screen that they acted on. The other customer's never cause that.
+- Any change of ranking clears both approvals. So does any change to the side's sections, and setting or changing its prices.
+- Customers approve the cuts and the prices. A change of the side's name, butcher, date or weight never clears or outdates an approval, and nor does a payment or disabling an account.
+- An approval of an outdated sheet is refused, even if the rankings or prices have since been changed back.
+- A request that arrives late never overturns a customer's newer approval or withdrawal, though a change of ranking, however late, always clears approvals. An approval or a withdrawal is refused if that customer has made one since the screen that they acted on. The other customer's never cause that.
 - Nobody approves a sheet until every section has a cut.
 - The butcher gets only a sheet that both customers have approved, with the cuts and instructions that they were shown.
 - A lock is refused if anything on the butcher's sheet has changed since the farmer read it.
-- A locked side is never changed or removed, and its sheet keeps the names that it was locked with.
+- A locked side is never removed, and only its weight and payments change. Its sheet keeps the names that it was locked with.
+- The butcher's sheet shows no money.
 - A customer can change their mind, or withdraw their approval, until the lock. There's no unlocking.
+
+The bill:
+- Nobody is billed at prices that they didn't approve.
+- A side's prices are never removed. A side without prices has no weight, payments or bill.
+- Beef and cutting are each the weight times their price, to the nearest cent, with half a cent going up. The total is those two and the slaughter fee.
+- The two shares add up to the total exactly, and differ by a cent at most. The first customer pays any odd cent.
+- There's a bill once the side is both weighed and locked. Until then nothing is due, and a weighed side has only an estimate.
+- A balance is always that customer's share, less their payments, plus their refunds.
+- What's due and what's to be refunded are never set against each other.
+- A payment or a refund is never edited or deleted, except that it goes when its side is removed. It shows when it was recorded, and by whom.
+- A refund never exceeds what that customer has paid, less refunds. Overpaying is allowed.
+- A side isn't removed while the farm holds either customer's money for it.
+- A change of prices is refused if the prices have changed since the farmer's screen, and a change of weight if the weight has, even if they were changed back. A payment or a refund is refused if that customer's payments have. A retry counts once.
 
 ## Other rules
 - Anyone can join, and has nothing to see until a farmer gives them a side.
@@ -46,6 +61,14 @@ Approving:
 - An update is also refused if the side's details or a customer's name have changed since the preview.
 - A side's new butcher date can't be in the past.
 - An approval or a withdrawal that would change nothing succeeds, however late it is, and doesn't count as a new one.
+- Beef and cutting are each $0 to $50 a pound, and the slaughter fee is $0 to $1,000. A side gets all three at once, on opening or until the lock. Money is in whole cents.
+- A hanging weight is 50 to 1,000 lb, in tenths. A payment or a refund is $0.01 to $100,000, with an optional note of up to 200 characters, which that customer can read.
+- Saving the prices or the weight that a side already has changes nothing, and succeeds however late it is. Once the side is locked, any prices are refused.
+- A customer sees the prices beside Approve. If their approval is cleared, the notice gives the prices that they approved and the new ones.
+- A priced side has a Bill tab, with the prices, the weight, the charges, and the reader's share and payments. Once there's a bill, it gives their balance as "$12.50 due", "Paid in full" or "$12.50 to be refunded". A farmer sees both customers'.
+- A customer's list of sides gives their balance on each that has a bill. Once any side has one, the farmer's list gives what's due and what's to be refunded, for each side and in all.
+- A change of prices or weight is listed in Messages with the old and new figures, and emailed like any other. A payment or a refund is neither listed nor emailed.
+- Once there's a bill, each email to a customer about that side gives their own balance as of sending.
 - A cut list has up to 30 sections, each with 1 to 8 cuts. No two sections share a name, and nor do two cuts of one section. Capitals, spacing and unseen characters don't make a name different.
 - Messages can't be edited or deleted, and can still be written once a side is locked. They go when their side is removed. The latest 200 entries are shown.
 - An unsent message stays in its box while its writer looks at the side's other tabs, unless they reload the page there.
@@ -53,7 +76,7 @@ Approving:
 - Each person can add 500 entries to a side's conversation. After that their messages are refused, and their decisions still count and are emailed, but aren't listed.
 - A customer is emailed when someone else opens or removes their side, or adds to its conversation. Farmers are emailed too while both approvals stand and the sheet isn't locked. Changes less than two minutes apart get one email, about the last. A farmer gets none if the side is no longer ready by then, or if they made the last change themselves. Nor does anyone who has lost access to the side by then.
 - What a customer does never cancels or delays their own waiting email, which is about the last thing that someone else did.
-- When a customer writes on a locked side, the farmers are emailed too, after the same two quiet minutes, unless the farm has answered by then. A farmer who shares the side writes and is emailed as its customer. Nobody gets an email twice, or about their own news.
+- When a customer writes on a locked side, the farmers are emailed too, after the same two quiet minutes, unless the farm has answered by then. Entering a weight isn't an answer. A farmer who shares the side writes and is emailed as its customer. Nobody gets an email twice, or about their own news.
 - An email about a side names nobody. It says "The farm" for whoever Messages marks as the farm. A customer is "The other customer" to the one who shares the side, and "A customer" to anyone else.
 - At 390 by 800, a side's stage, its tabs and the sheet's first section show without scrolling. The notice of what changed comes after the sheet there, above Approve, and then the chart, the freezer totals and the approvals.
 - A person who shares a side can't have their invitation deleted.
