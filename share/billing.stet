@@ -1,0 +1,26 @@
+// The figures on a bill, and how they're written. A form shows the message that follows each
+// `where`.
+
+pub type Usd = Decimal(2)
+pub type Lb = Decimal(1)
+
+pub type PerPound = Usd where 0 <= it <= 50, "Enter a price from $0 to $50 a pound."
+pub type Fee = Usd where 0 <= it <= 1_000, "Enter a fee from $0 to $1,000."
+pub type Weight = Lb where 50 <= it <= 1_000, "Enter a weight from 50 to 1,000 lb."
+
+pub data Prices { beef: PerPound, cutting: PerPound, fee: Fee }
+
+pub fn dollars(amount: Usd) -> Text {
+  require amount >= 0
+
+  "${(amount.units / 100).with_commas()}.{(amount.units % 100).zero_pad(2)}"
+}
+
+expect [Usd(0), 0.05, 12.5, 1_574.01].map(dollars) == ["$0.00", "$0.05", "$12.50", "$1,574.01"]
+
+pub fn pounds(weight: Weight) -> Text {
+  (whole, tenths) = ((weight.units / 10).with_commas(), weight.units % 10)
+  if tenths == 0 { "{whole} lb" } else { "{whole}.{tenths} lb" }
+}
+
+expect pounds(372.5) == "372.5 lb" and pounds(1_000) == "1,000 lb"
