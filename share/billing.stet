@@ -24,3 +24,20 @@ pub fn pounds(weight: Weight) -> Text {
 }
 
 expect pounds(372.5) == "372.5 lb" and pounds(1_000) == "1,000 lb"
+
+pub fn Prices.in_words(self) -> Text {
+  "{dollars(@beef)} a pound for beef, {dollars(@cutting)} a pound for cutting and {dollars(@fee)} for slaughter"
+}
+
+// Gives the old and new figure of each price that differs. It follows "changed" in a sentence.
+pub fn price_changes(was: Prices, now: Prices) -> Text {
+  [
+    price_change("beef", was.beef, now.beef, " a pound"),
+    price_change("cutting", was.cutting, now.cutting, " a pound"),
+    price_change("the slaughter fee", was.fee, now.fee, ""),
+  ].filter_map(change => change).join(" and ")
+}
+
+fn price_change(name: Str, was: Usd, now: Usd, unit: Str) -> Text? {
+  if was == now { none } else { "{name} from {dollars(was)} to {dollars(now)}{unit}" }
+}

@@ -10,7 +10,7 @@ import ./cut_list { ListedSection, section_with }
 import ./farm
 import ./main { play }
 import ./people { invited, pending }
-import ./scene { Scene, details }
+import ./scene { Scene, details, usual_prices }
 
 // This fails if a user can see or change what's another's, or use what's only for farmers. It finds
 // each export by itself. What the app is meant to share is listed here.
@@ -151,6 +151,7 @@ fn change_as_farmer(here: Scene, title: Name) {
   _ = farmer.send(Server.cut_list.update(id, Edit.of(stew, jerky)))
   farmer.send(Server.cut_list.move(id, farmer.send(Server.cut_list.sections())[0].id))
   spare.update_sections()
+  spare.set_prices(usual_prices)
   later = Edit.of(details(title), details(title, "2027-04-02"))
   _ = farmer.send(Server.farm.update_details(spare.side_id, later))
   farmer.send(Server.farm.remove_side(Seen.of(spare.sheet().side)))

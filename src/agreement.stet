@@ -1,5 +1,6 @@
 // The steps by which a side gets to an agreed sheet. Each refuses in words that the page can show.
 import calls
+import ../share/billing { Prices }
 import ../share/seats { Pair, Seat }
 import ./matching { Ranking }
 import ./side { Line, Side, no_approvals }
@@ -75,6 +76,25 @@ fn with_earlier_rankings(blank: Line, earlier_lines: [Line]) -> Line {
   Line { ..blank, rankings: Pair { first, second } }
 }
 
+// `price_revision` is that of the prices which the farmer's screen showed.
+pub fn set_prices(edit saved: Side, price_revision: Int, prices: Prices) {
+  claim succeeds
+    == (old saved.locked_at is none
+      and (old saved.prices == prices or price_revision == old saved.price_revision))
+
+  claim if succeeds { is_repriced(old saved, saved, prices) } else { saved == old saved }
+
+  check_unlocked(saved)
+  if saved.prices == prices { return }
+  if price_revision != saved.price_revision {
+    fail calls.invalid("The prices have changed since you saw them. Check them and try again.")
+  }
+
+  saved.prices = prices
+  saved.price_revision += 1
+  outdate(edit saved)
+}
+
 // `revision` and `decision_count` are those of the sheet which the customer read.
 pub fn approve(edit saved: Side, seat: Seat, revision: Int, decision_count: Int, now: Moment) {
   claim succeeds
@@ -91,6 +111,7 @@ pub fn approve(edit saved: Side, seat: Seat, revision: Int, decision_count: Int,
   claim if succeeds and (old saved).approvals.at(seat) is none {
     saved.approvals.at(seat) == now
       and saved.last_approved.at(seat) == (old saved).orders()
+      and saved.last_approved_prices.at(seat) == old saved.prices
       and saved.decision_counts.at(seat) == decision_count + 1
   } else {
     saved == old saved
@@ -106,6 +127,7 @@ pub fn approve(edit saved: Side, seat: Seat, revision: Int, decision_count: Int,
   count_decision(edit saved, seat, decision_count)
   saved.approvals.set(seat, now)
   saved.last_approved.set(seat, saved.orders())
+  saved.last_approved_prices.set(seat, saved.prices)
 }
 
 pub fn withdraw_approval(edit saved: Side, seat: Seat, decision_count: Int) {
@@ -118,6 +140,7 @@ pub fn withdraw_approval(edit saved: Side, seat: Seat, decision_count: Int) {
   claim if succeeds and (old saved).approvals.at(seat) is not none {
     saved.approvals.at(seat) is none
       and saved.last_approved.at(seat) is none
+      and saved.last_approved_prices.at(seat) is none
       and saved.decision_counts.at(seat) == decision_count + 1
   } else {
     saved == old saved
@@ -131,6 +154,7 @@ pub fn withdraw_approval(edit saved: Side, seat: Seat, decision_count: Int) {
   count_decision(edit saved, seat, decision_count)
   saved.approvals.set(seat, none)
   saved.last_approved.set(seat, none)
+  saved.last_approved_prices.set(seat, none)
 }
 
 fn count_decision(edit saved: Side, seat: Seat, seen_count: Int) {
@@ -173,6 +197,10 @@ fn check_current(saved: Side, revision: Int) {
 fn revise(edit saved: Side, take lines: List<Line>) {
   if lines == saved.lines { return }
   saved.lines = lines
+  outdate(edit saved)
+}
+
+fn outdate(edit saved: Side) {
   saved.revision += 1
   saved.approvals = no_approvals
 }
@@ -234,6 +262,20 @@ pub spec fn is_revised(before: Side, after: Side) -> Bool {
     }
 }
 
+// New prices take the next revisions and clear both approvals. Nothing else changes.
+pub spec fn is_repriced(before: Side, after: Side, prices: Prices) -> Bool {
+  if before.prices == prices { return after == before }
+  after.revision == before.revision + 1
+    and after.price_revision == before.price_revision + 1
+    and after == Side {
+      ..before,
+      prices,
+      price_revision: after.price_revision,
+      revision: after.revision,
+      approvals: Pair { first: none, second: none },
+    }
+}
+
 // What's still offered of this customer's earlier ranking of the line's section, in the same order.
 spec fn carried_over(earlier_lines: [Line], line: Line, seat: Seat) -> [Text] {
   earlier = earlier_lines.first_where(it => it.section_id == line.section_id) else return []
@@ -245,9 +287,11 @@ pub spec fn changes_only_approval(before: Side, after: Side, seat: Seat) -> Bool
     ..before,
     approvals: after.approvals,
     last_approved: after.last_approved,
+    last_approved_prices: after.last_approved_prices,
     decision_counts: after.decision_counts,
   }
     and after.approvals.at(seat.other()) == before.approvals.at(seat.other())
     and after.last_approved.at(seat.other()) == before.last_approved.at(seat.other())
+    and after.last_approved_prices.at(seat.other()) == before.last_approved_prices.at(seat.other())
     and after.decision_counts.at(seat.other()) == before.decision_counts.at(seat.other())
 }

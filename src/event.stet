@@ -1,4 +1,5 @@
 // One entry in a side's conversation, as it's saved.
+import ../share/billing { Prices }
 
 pub type Message = Text
   where not it.is_blank() and it.char_count() <= 1_000, "Write a message of up to 1,000 characters."
@@ -13,6 +14,7 @@ pub type Happening =
   | updated_sections
   | updated_details
   | locked
+  | priced(was: Prices?, now: Prices)
 
 // The most that one person can add to one side's conversation, so that nobody can fill the server.
 pub const max_entries_each = 500
@@ -31,5 +33,7 @@ pub fn Happening.phrase(self) -> Text {
     :updated_sections => "updated the sections, so the sheet needs a fresh look"
     :updated_details => "changed this side's name, butcher or date"
     :locked => "locked the sheet for the butcher"
+    :priced(none, now) => "set the prices at {now.in_words()}, so the sheet needs a fresh look"
+    :priced(some(was), now) => "changed {billing.price_changes(was, now)}, so the sheet needs a fresh look"
   }
 }

@@ -6,6 +6,7 @@ import sha256
 import time
 import server/backend { Staff, Tx, User }
 import server/private_rows { Private }
+import ../share/billing { Prices }
 import ../share/seats { Pair }
 import ./access
 import ./agreement
@@ -27,6 +28,7 @@ export mutation open_side(
   details: Details,
   first_id: Text,
   second_id: Text,
+  prices: Prices? = none,
 ) -> Text {
   check_not_past(details.butcher_date, tx.now)
   check_can_share(tx, first_id, field: "first_id")
@@ -39,6 +41,7 @@ export mutation open_side(
     details,
     customer_ids: Pair { first: first_id, second: second_id },
     lines: blank_lines(db),
+    prices,
   }
 
   id = tx.new_id()
@@ -65,6 +68,30 @@ export mutation update_details(
   saved.details = details
   sides.save(edit db, edit tx, id, saved, :updated_details)
   details
+}
+
+// The prices that a farmer's screen showed.
+pub data PricesVersion { side_id: Text, price_revision: Int }
+
+export mutation set_prices(
+  farmer: Staff,
+  edit db: State,
+  edit tx: Tx,
+  seen: Seen<PricesVersion>,
+  prices: Prices,
+) {
+  claim db.sides.differs_only_at(old db.sides, seen.value.side_id)
+  claim if succeeds {
+    ((old db).side(seen.value.side_id), db.side(seen.value.side_id)) is (some(before), some(after))
+      and (seen.value.price_revision == before.price_revision or after == before)
+      and agreement.is_repriced(before, after, prices)
+  }
+
+  id = seen.value.side_id
+  var saved = access.visible_side(db, User.of_staff(farmer), id)
+  was = saved.prices
+  agreement.set_prices(edit saved, seen.value.price_revision, prices)
+  sides.save(edit db, edit tx, id, saved, :priced(was, prices))
 }
 
 export query has_newer_cut_list(farmer: Staff, db: State, id: Text) -> Bool {

@@ -2,10 +2,12 @@
 import calls { ExportCall, Seen }
 import time
 import server/scenarios { TestClient }
+import ../share/billing { Prices }
 import ../share/cuts { Cut, Name, Section }
 import ./account { signed_in }
+import ./conversation
 import ./cut_list
-import ./farm { Preview }
+import ./farm { Preview, PricesVersion }
 import ./final_sheet { Printout }
 import ./matching { Ranking }
 import ./people { invited }
@@ -41,15 +43,19 @@ pub fn Scene.new() -> Scene {
 
 // Fay is the farmer here. The side has the standard cut list, and Ann and Bo have each ranked every
 // cut in the list's order.
-pub fn Scene.standard() -> Scene {
+pub fn Scene.standard(prices: Prices? = none) -> Scene {
   ((farmer, _), (ann, ann_id), (bo, bo_id)) =
     (invited("fay", :farmer), invited("ann"), invited("bo"))
   farmer.send(Server.cut_list.load_standard())
-  side_id = farmer.send(Server.farm.open_side(details("Steer 1"), ann_id, bo_id))
+  side_id = farmer.send(Server.farm.open_side(details("Steer 1"), ann_id, bo_id, prices))
   here = Scene { farmer, ann, bo, ann_id, bo_id, side_id }
   here.accept_every_cut()
   here
 }
+
+pub const usual_prices = Prices { beef: 4.25, cutting: 1.15, fee: 62.50 }
+
+pub fn Scene.priced() -> Scene { Scene.standard(prices: usual_prices) }
 
 pub fn add_sections(farmer: TestClient) {
   for section in sections { _ = farmer.send(Server.cut_list.add(section)) }
@@ -151,3 +157,24 @@ pub fn Scene.approvers(self) -> List<Text> {
   customers = @sheet().side.customers
   [customers.first, customers.second].filter(it => it.approved_at is not none).map(it => it.name)
 }
+
+pub fn Scene.approve_both(self) {
+  @approve(@ann)
+  @approve(@bo)
+}
+
+pub fn Scene.lock(self) { @farmer.send(Server.farm.lock(@printout())) }
+
+// What Messages lists, oldest first.
+pub fn Scene.history(self) -> List<Text> {
+  entries = @farmer.send(Server.conversation.latest(@side_id)).entries
+  entries.reversed().map(it => "{it.author} {it.phrase}")
+}
+
+// The call that a farmer's page would make now to give the side these prices.
+pub fn Scene.pricing_call(self, prices: Prices) -> ExportCall<()> {
+  seen = PricesVersion { side_id: @side_id, price_revision: @sheet().price_revision }
+  Server.farm.set_prices(Seen.of(seen), prices)
+}
+
+pub fn Scene.set_prices(self, prices: Prices) { @farmer.send(@pricing_call(prices)) }

@@ -1,4 +1,5 @@
 // A side's proposed cutting sheet, as the page gets it.
+import ../share/billing { Prices }
 import ../share/cuts { Section }
 import ../share/seats { Pair }
 import ./changes { Change }
@@ -21,6 +22,8 @@ pub data Sheet {
   revision: Int,
   decision_counts: Pair<Int>,
   lines: List<SheetLine>,
+  prices: Prices?,
+  price_revision: Int,
   since_my_approval: List<Change>?,
 }
 
@@ -49,14 +52,17 @@ pub fn Sheet.new(saved: Side, take overview: Summary) -> Sheet {
     revision: saved.revision,
     decision_counts: saved.decision_counts,
     lines,
+    prices: saved.prices,
+    price_revision: saved.price_revision,
     since_my_approval,
   }
 }
 
-// It has the side's revision and counts of decisions, and each of its sections in order, with both
-// rankings and the outcome.
+// It has the side's revision, prices and counts of decisions, and each of its sections in order,
+// with both rankings and the outcome.
 pub spec fn Sheet.shows(self, saved: Side) -> Bool {
   if @decision_counts != saved.decision_counts { return false }
+  if @prices != saved.prices or @price_revision != saved.price_revision { return false }
   @revision == saved.revision and @lines.size == saved.lines.size and every i, line in saved.lines {
     @lines[i].section_id == line.section_id
       and @lines[i].section == line.section

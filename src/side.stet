@@ -1,6 +1,7 @@
 // One side of beef, as it's saved.
 import fields
 import time
+import ../share/billing { Prices }
 import ../share/cuts { Name, Note, Section }
 import ../share/seats { Pair, Seat }
 import ../share/stage { Stage }
@@ -25,7 +26,7 @@ pub data Side {
   details: Details,
   customer_ids: Pair<Text>,
   lines: List<Line>,
-  revision: Int = 1,  // This goes up whenever the lines change.
+  revision: Int = 1,  // This goes up whenever the lines or the prices change.
   approvals: Pair<Moment?> = no_approvals,
   locked_at: Moment? = none,
 
@@ -37,6 +38,12 @@ pub data Side {
 
   // This goes up when a customer approves or withdraws, so that a late request can be told apart.
   decision_counts: Pair<Int> = Pair { first: 0, second: 0 },
+
+  prices: Prices? = none,
+  price_revision: Int = 0,  // This goes up whenever the prices change.
+
+  // The prices that go with `last_approved`, if the side had any then.
+  last_approved_prices: Pair<Prices?> = Pair { first: none, second: none },
 } where customer_ids.first != customer_ids.second
 
 pub const no_approvals: Pair<Moment?> = Pair { first: none, second: none }

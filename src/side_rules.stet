@@ -8,9 +8,14 @@ pub fn starts_blank(opened: Side) -> Bool {
     and opened.lines.all(line => line.rankings.first.is_empty() and line.rankings.second.is_empty())
 }
 
+// Whether what the customers approve is as it was.
+fn is_same_sheet(before: Side, after: Side) -> Bool {
+  after.lines == before.lines and after.prices == before.prices
+}
+
 // A revision is never used twice, so it tells an outdated sheet from the current one.
 pub fn change_clears_approvals(before: Side, after: Side) -> Bool {
-  if after.lines == before.lines { return after.revision == before.revision }
+  if is_same_sheet(before, after) { return after.revision == before.revision }
   after.approvals == no_approvals and after.revision > before.revision
 }
 
@@ -27,8 +32,9 @@ pub fn others_approvals_stand(before: Side, after: Side, user_id: Str) -> Bool {
 }
 
 fn approval_stands(before: Side, after: Side, seat: Seat) -> Bool {
-  (after.approvals.at(seat) == before.approvals.at(seat) or after.lines != before.lines)
+  (after.approvals.at(seat) == before.approvals.at(seat) or not is_same_sheet(before, after))
     and after.last_approved.at(seat) == before.last_approved.at(seat)
+    and after.last_approved_prices.at(seat) == before.last_approved_prices.at(seat)
 }
 
 // A customer's count goes up just when they approve or withdraw, and is never used twice. So it
@@ -38,7 +44,7 @@ pub fn decisions_are_counted(before: Side, after: Side) -> Bool {
 }
 
 fn is_counted(before: Side, after: Side, seat: Seat) -> Bool {
-  if after.lines == before.lines and after.approvals.at(seat) != before.approvals.at(seat) {
+  if is_same_sheet(before, after) and after.approvals.at(seat) != before.approvals.at(seat) {
     after.decision_counts.at(seat) > before.decision_counts.at(seat)
   } else {
     after.decision_counts.at(seat) == before.decision_counts.at(seat)
@@ -61,6 +67,18 @@ pub fn approvals_are_current(saved: Side) -> Bool {
   saved.is_complete()
     and (saved.approvals.first is none or saved.last_approved.first == orders)
     and (saved.approvals.second is none or saved.last_approved.second == orders)
+}
+
+// Each approval that stands was given at just the prices that the side has now.
+pub fn prices_are_approved(saved: Side) -> Bool {
+  (saved.approvals.first is none or saved.last_approved_prices.first == saved.prices)
+    and (saved.approvals.second is none or saved.last_approved_prices.second == saved.prices)
+}
+
+// A revision is never used twice, so it tells even of prices that were changed and changed back.
+pub fn price_change_is_counted(before: Side, after: Side) -> Bool {
+  if after.prices == before.prices { return after.price_revision == before.price_revision }
+  after.price_revision > before.price_revision
 }
 
 // All that anyone else can do to a customer's ranking is stop offering some of its cuts.
@@ -89,6 +107,7 @@ pub fn keeps_farmers_parts(before: Side, after: Side) -> Bool {
   after.details == before.details
     and after.locked_at == before.locked_at
     and after.locked_names == before.locked_names
+    and after.prices == before.prices
     and lines_match(before, after, (was, now) => {
       now.section_id == was.section_id and now.section == was.section
     })

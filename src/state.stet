@@ -132,6 +132,7 @@ pub State is saved_state.Stored {
     ranking_rules(before, after, edit tx)
     approval_rules(before, after, edit tx)
     locking_rules(before, after, edit tx)
+    pricing_rules(before, after, edit tx)
     conversation_rules(before, after, edit tx)
   }
 
@@ -144,6 +145,13 @@ pub State is saved_state.Stored {
     })
 
     checks.guard_rule("an approved sheet has the orders that were approved", are_current)
+
+    have_prices = after.sides.all_changes(before.sides, (_, _, new_row) => {
+      row = new_row else return true
+      side_rules.prices_are_approved(inside(row))
+    })
+
+    checks.guard_rule("an approved sheet has the prices that were approved", have_prices)
   }
 }
 
@@ -211,6 +219,24 @@ fn locking_rules(before: State, after: State, edit tx: saved_state.Tx) {
   stay_locked = after.sides.all_old_rows(before.sides, row => inside(row).locked_at is none)
   kept_locked = tx.keeps_rule("a locked side is never changed or removed", stay_locked)
   proved require kept_locked
+}
+
+fn pricing_rules(before: State, after: State, edit tx: saved_state.Tx) {
+  stay_priced = all_edits(before, after, (was, now) => was.prices is none or now.prices is not none)
+  kept_priced = tx.keeps_rule("a side's prices are never removed", stay_priced)
+  proved require kept_priced
+
+  are_counted = all_edits(before, after, side_rules.price_change_is_counted)
+  kept_counted = tx.keeps_rule("each change of prices is counted", are_counted)
+  proved require kept_counted
+
+  // A new side has no approvals, and `invariants` tests the sides that are already saved.
+  stay_approved = all_edits(before, after, (was, now) => {
+    side_rules.prices_are_approved(now) or not side_rules.prices_are_approved(was)
+  })
+
+  kept_approved = tx.keeps_rule("an approval records the prices that it's for", stay_approved)
+  proved require kept_approved
 }
 
 fn conversation_rules(before: State, after: State, edit tx: saved_state.Tx) {

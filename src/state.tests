@@ -1,6 +1,7 @@
 // These tests break each rule in `State.rules` on purpose. The mutations never do, so nothing else
 // would notice if a rule were weakened or removed.
 import time
+import ../share/billing { Prices }
 import ../share/cuts { Cut }
 import ../share/seats { Pair, Seat }
 import ./side { Details, Line, Order }
@@ -98,6 +99,7 @@ fn approved_side() -> Side {
 fn approve(edit saved: Side, seat: Seat, order: Order = steaks_order) {
   saved.approvals.set(seat, noon)
   saved.last_approved.set(seat, [order])
+  saved.last_approved_prices.set(seat, saved.prices)
   saved.decision_counts.set(seat, saved.decision_counts.at(seat) + 1)
 }
 
@@ -271,6 +273,74 @@ test "a locked side is never changed or removed" {
   locked = Side { ..approved_side(), locked_at: noon }
   expect broken_by_edit(locked, "fay", it => { it.locked_at = none }) == rule
   expect broken_rule(state_with(locked), "fay", db => db.sides.remove("1")) == rule
+}
+
+// ## Prices
+
+const low = Prices { beef: 4.25, cutting: 1.15, fee: 62.50 }
+const high = Prices { ..low, beef: 4.50 }
+
+fn priced_side() -> Side { Side { ..agreed_side(), prices: low } }
+
+fn approved_priced_side() -> Side {
+  var saved = priced_side()
+  for seat in Seat.all { approve(edit saved, seat) }
+  saved
+}
+
+fn reprice(edit saved: Side, prices: Prices?) {
+  saved.prices = prices
+  saved.price_revision += 1
+  saved.revision += 1
+  saved.approvals = side.no_approvals
+}
+
+test "only a farmer sets prices, and nobody removes them" {
+  before = each(approved_side(), approved_priced_side())
+  expect broken_by_edit(before, "fay", it => reprice(edit it, high)) is none
+  expect broken_by_edit(before, "ann", it => reprice(edit it, high))
+    == "only a farmer opens, edits, locks or removes a side"
+  expect broken_by_edit(priced_side(), "fay", it => reprice(edit it, none))
+    == "a side's prices are never removed"
+}
+
+test "a change of prices clears both approvals, and takes new revisions" {
+  rule = "any change to a sheet clears both approvals"
+  expect broken_by_edit(approved_priced_side(), "fay", it => {
+    reprice(edit it, high)
+    it.approvals.set(each(Seat.first, Seat.second), noon)
+  }) == rule
+
+  expect broken_by_edit(priced_side(), "fay", it => {
+    reprice(edit it, high)
+    it.revision = 1
+  }) == rule
+
+  expect broken_by_edit(priced_side(), "fay", it => {
+    reprice(edit it, high)
+    it.price_revision = 0
+  }) == "each change of prices is counted"
+
+  expect broken_by_edit(priced_side(), "ann", it => { it.price_revision = 1 })
+    == "each change of prices is counted"
+}
+
+test "an approval records the prices that it's for, and nobody else changes that record" {
+  (seat, owner) = each((Seat.first, "ann"), (Seat.second, "bo"))
+  expect broken_by_edit(priced_side(), owner, it => approve(edit it, seat)) is none
+  expect broken_by_edit(priced_side(), owner, it => {
+    approve(edit it, seat)
+    it.last_approved_prices.set(seat, each(none, some(high)))
+  }) == "an approval records the prices that it's for"
+
+  expect broken_by_edit(priced_side(), "fay", it => it.last_approved_prices.set(seat, low))
+    == "nobody withdraws someone else's approval"
+}
+
+test "a saved side is refused if its prices aren't those that were approved" {
+  outdated = Side { ..approved_priced_side(), prices: high }
+  expect broken_by_edit(outdated, "fay", it => { it.details.title = "Ox" })
+    == "an approved sheet has the prices that were approved"
 }
 
 // ## Conversations
