@@ -35,7 +35,9 @@ pub fn price_changes(was: Prices, now: Prices) -> Text {
     price_change("beef", was.beef, now.beef, " a pound"),
     price_change("cutting", was.cutting, now.cutting, " a pound"),
     price_change("the slaughter fee", was.fee, now.fee, ""),
-  ].filter_map(change => change).join(" and ")
+  ]
+    .filter_map(change => change)
+    .join(" and ")
 }
 
 fn price_change(name: Str, was: Usd, now: Usd, unit: Str) -> Text? {

@@ -34,6 +34,7 @@ pub fn Happening.phrase(self) -> Text {
     :updated_details => "changed this side's name, butcher or date"
     :locked => "locked the sheet for the butcher"
     :priced(none, now) => "set the prices at {now.in_words()}, so the sheet needs a fresh look"
-    :priced(some(was), now) => "changed {billing.price_changes(was, now)}, so the sheet needs a fresh look"
+    :priced(some(was), now) =>
+      "changed {billing.price_changes(was, now)}, so the sheet needs a fresh look"
   }
 }

@@ -25,6 +25,7 @@ pub data Sheet {
   prices: Prices?,
   price_revision: Int,
   since_my_approval: List<Change>?,
+  last_approved_prices: Pair<Prices?>,
 }
 
 pub fn Sheet.new(saved: Side, take overview: Summary) -> Sheet {
@@ -55,6 +56,7 @@ pub fn Sheet.new(saved: Side, take overview: Summary) -> Sheet {
     prices: saved.prices,
     price_revision: saved.price_revision,
     since_my_approval,
+    last_approved_prices: saved.last_approved_prices,
   }
 }
 

@@ -38,13 +38,26 @@ pub view ApprovalBar(proposal: Sheet, seat: Seat) {
   live decision_count = proposal.decision_counts.at(seat)
 
   <div class="action-bar">
+    if proposal.prices is some(prices) {
+      <p class="prices">
+        <strong>"Prices: "</strong>"{prices.in_words()}. You each pay half, by hanging weight."
+      </p>
+    }
     if @side.customers.at(seat).approved_at is not none {
       <p>"You've approved this sheet. You can take that back until the farm locks it."</p>
       <button on.click={await Server.sides.withdraw_approval(@side.id, @decision_count)}>
         "Withdraw approval"
       </button>
     } else if @side.stage is :approving {
-      <p>"Happy with every cut? If either of you changes a ranking, you'll both approve again."</p>
+      if proposal.prices is none {
+        <p>
+          "Happy with every cut? If either of you changes a ranking, you'll both approve again."
+        </p>
+      } else {
+        <p>
+          "Happy with the cuts and the prices? If a ranking or a price changes, you'll both approve again."
+        </p>
+      }
       <button
         class="primary"
         on.click={await Server.sides.approve(@decision.seen, @decision_count)}

@@ -1,10 +1,12 @@
 // Tells a customer whose approval was cleared what to look at before they approve again.
+import ../../share/billing { Prices }
 import ../../src/changes { Change }
 
-pub view ChangeNotice(changed: List<Change>) {
+pub view ChangeNotice(changed: List<Change>, approved_prices: Prices?, prices: Prices?) {
   <div class="alert warning change-notice">
     <div>
       <strong>"Your approval was cleared by a change."</strong>
+      if prices is some(now) { <p>{describe_prices(approved_prices, now)}</p> }
       if changed.is_empty() { <p>"The cuts are the same as when you approved."</p> }
       for change in changed { <p>"{change.section}: {describe(change)}"</p> }
       if changed.size > 1 {
@@ -12,6 +14,12 @@ pub view ChangeNotice(changed: List<Change>) {
       }
     </div>
   </div>
+}
+
+fn describe_prices(approved: Prices?, now: Prices) -> Text {
+  was = approved else return "There were no prices when you approved. They're now {now.in_words()}."
+  if was == now { return "The prices are the same as when you approved." }
+  "The farm changed {billing.price_changes(was, now)}."
 }
 
 fn describe(change: Change) -> Text {

@@ -6,13 +6,17 @@ import router
 import widgets/dialog
 import widgets/menus { Menu, MenuItem }
 import ../../src/farm { Preview }
+import ../../src/sheet { Sheet }
 import ../../src/summary { Summary }
 import ./layout { Field }
+import ./prices_form { PricesDialog }
 import ./update_dialog { UpdateDialog }
 
-pub view FarmerTools(side: Summary) {
+pub view FarmerTools(proposal: Sheet) {
+  side = proposal.side
+
   <div class="row">
-    if side.stage != :locked { <ChangeButtons side={side}/> }
+    if side.stage != :locked { <ChangeButtons proposal={proposal}/> }
     if side.stage is :approved | :locked {
       <a class="button primary" href="/sides/{side.id}/butcher">
         <Icon name={icons.file_check}/>"Butcher's sheet"
@@ -21,10 +25,12 @@ pub view FarmerTools(side: Summary) {
   </div>
 }
 
-view ChangeButtons(side: Summary) {
-  live has_newer_cut_list = Server.farm.has_newer_cut_list(side.id)
-  live decision = calls.deciding_on(side)
+view ChangeButtons(proposal: Sheet) {
+  live side = proposal.side
+  live has_newer_cut_list = Server.farm.has_newer_cut_list(@side.id)
+  live decision = calls.deciding_on(@side)
   var is_editing = false
+  var is_pricing = false
 
   // This isn't live, since it mustn't change while the farmer is reading it.
   var preview: Preview? = none
@@ -39,7 +45,7 @@ view ChangeButtons(side: Summary) {
   fn remove() {
     detail = "Everything that its customers have entered goes with it."
     if await dialog.confirm(
-      "Remove {side.details.title}?",
+      "Remove {@side.details.title}?",
       detail: detail,
       accept: "Remove",
       is_destructive: true,
@@ -50,13 +56,16 @@ view ChangeButtons(side: Summary) {
   }
 
   if @has_newer_cut_list == true {
-    <button on.click={@preview = await Server.farm.preview_cut_list(side.id)}>
+    <button on.click={@preview = await Server.farm.preview_cut_list(@side.id)}>
       <Icon name={icons.refresh_cw}/>"Use the newer cut list"
     </button>
   }
   <Menu>
     view label() { "Manage" <Icon name={icons.chevron_down}/> }
     <MenuItem on.click={@is_editing = true}>"Edit details"</MenuItem>
+    <MenuItem on.click={@is_pricing = true}>
+      if proposal.prices is none { "Set prices" } else { "Change prices" }
+    </MenuItem>
     <MenuItem on.click={await remove()}>"Remove this side"</MenuItem>
   </Menu>
   if @preview is some(preview) {
@@ -67,7 +76,10 @@ view ChangeButtons(side: Summary) {
     />
   }
   if @is_editing {
-    <DetailsDialog side={side} on.close={@is_editing = false}/>
+    <DetailsDialog side={@side} on.close={@is_editing = false}/>
+  }
+  if @is_pricing {
+    <PricesDialog proposal={proposal} on.close={@is_pricing = false}/>
   }
 }
 

@@ -4,19 +4,33 @@ import text_search
 import time
 import unicode
 import widgets/combobox { Option, SearchableSelect }
+import ../../share/billing { Prices }
 import ../../share/cuts { Name, Note }
 import ../../src/cut_list
 import ../../src/farm
 import ../../src/people { Person }
 import ../../src/side { Details }
 import ./layout { Field, Shell }
+import ./prices_form { PriceFields }
 
 view NewSideScreen() at "/sides/new" in Shell {
   live everyone = await Server.people.list()
   live sections = await Server.cut_list.sections()
 
-  fn open(title: Name, butcher: Note, butcher_date: time.Date, first_id: Text, second_id: Text) {
-    id = await Server.farm.open_side(Details { title, butcher, butcher_date }, first_id, second_id)
+  fn open(
+    title: Name,
+    butcher: Note,
+    butcher_date: time.Date,
+    first_id: Text,
+    second_id: Text,
+    prices: Prices?,
+  ) {
+    id = await Server.farm.open_side(
+      Details { title, butcher, butcher_date },
+      first_id,
+      second_id,
+      prices,
+    )
     router.push("/sides/{id}")
   }
 
@@ -41,6 +55,8 @@ view NewSideScreen() at "/sides/new" in Shell {
     </small>
     <Field label="Butcher date" name="butcher_date" type="date" required/>
     <Field label="Butcher (optional)" name="butcher"/>
+    <PriceFields prices={none}/>
+    <small class="muted">"Give all three prices, or leave them blank and set them later."</small>
     <footer>
       <button type="button" on.click={router.push("/")}>"Cancel"</button>
       <button class="primary">"Open this side"</button>

@@ -41,7 +41,7 @@ view SideScreen(id: Text, edit show: Tab? = none) at "/sides/{id}" in Shell {
       <h1>{@side.details.title}</h1>
       <p>"{status.who_shares(@side)} · To be cut " <ButcherDate side={@side}/></p>
     </hgroup>
-    if @is_farmer { <FarmerTools side={@side}/> }
+    if @is_farmer { <FarmerTools proposal={@proposal}/> }
   </header>
   <div class="side">
     <Standing proposal={@proposal}/>
@@ -99,7 +99,13 @@ view Rankings(proposal: Sheet, seat: Seat) {
 }
 
 view ProposedSheet(proposal: Sheet, seat: Seat?) {
-  if proposal.since_my_approval is some(changed) { <ChangeNotice changed={changed}/> }
+  if proposal.since_my_approval is some(changed) and seat is some(mine) {
+    <ChangeNotice
+      changed={changed}
+      approved_prices={proposal.last_approved_prices.at(mine)}
+      prices={proposal.prices}
+    />
+  }
   <p class="muted">
     "Each section gets the cut that both accept with the best combined rank. Ties go to each customer in turn, starting with {proposal.side.customers.first.name}."
   </p>

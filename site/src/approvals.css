@@ -1,0 +1,1 @@
+.action-bar > .prices { flex-basis: 100%; max-width: none }
