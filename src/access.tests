@@ -152,6 +152,7 @@ fn change_as_farmer(here: Scene, title: Name) {
   farmer.send(Server.cut_list.move(id, farmer.send(Server.cut_list.sections())[0].id))
   spare.update_sections()
   spare.set_prices(usual_prices)
+  spare.weigh(372.5)
   later = Edit.of(details(title), details(title, "2027-04-02"))
   _ = farmer.send(Server.farm.update_details(spare.side_id, later))
   farmer.send(Server.farm.remove_side(Seen.of(spare.sheet().side)))

@@ -1,6 +1,6 @@
 // The steps by which a side gets to an agreed sheet. Each refuses in words that the page can show.
 import calls
-import ../share/billing { Prices }
+import ../share/billing { Prices, Weight }
 import ../share/seats { Pair, Seat }
 import ./matching { Ranking }
 import ./side { Line, Side, no_approvals }
@@ -93,6 +93,24 @@ pub fn set_prices(edit saved: Side, price_revision: Int, prices: Prices) {
   saved.prices = prices
   saved.price_revision += 1
   outdate(edit saved)
+}
+
+// `weight_revision` is that of the weight which the farmer's screen showed.
+pub fn set_weight(edit saved: Side, weight_revision: Int, weight: Weight) {
+  claim succeeds
+    == (old saved.prices is not none
+      and (old saved.weight == weight or weight_revision == old saved.weight_revision))
+
+  claim if succeeds { is_reweighed(old saved, saved, weight) } else { saved == old saved }
+
+  check_priced(saved)
+  if saved.weight == weight { return }
+  if weight_revision != saved.weight_revision {
+    fail calls.invalid("The weight has changed since you saw it. Check it and try again.")
+  }
+
+  saved.weight = weight
+  saved.weight_revision += 1
 }
 
 // `revision` and `decision_count` are those of the sheet which the customer read.
@@ -211,6 +229,12 @@ pub fn check_unlocked(saved: Side) {
   }
 }
 
+pub fn check_priced(saved: Side) {
+  if saved.prices is none {
+    fail calls.invalid("This side has no prices, so it can't have a weight or payments.")
+  }
+}
+
 // ## What the claims mean
 
 // The ranking has only cuts that are offered, each once, and doesn't replace one that's unseen.
@@ -274,6 +298,14 @@ pub spec fn is_repriced(before: Side, after: Side, prices: Prices) -> Bool {
       revision: after.revision,
       approvals: Pair { first: none, second: none },
     }
+}
+
+// A new weight takes the next revision of its own. Nothing else changes, so no approval is cleared
+// or outdated.
+pub spec fn is_reweighed(before: Side, after: Side, weight: Weight) -> Bool {
+  if before.weight == weight { return after == before }
+  after.weight_revision == before.weight_revision + 1
+    and after == Side { ..before, weight, weight_revision: after.weight_revision }
 }
 
 // What's still offered of this customer's earlier ranking of the line's section, in the same order.

@@ -69,6 +69,7 @@ pub fn record(edit db: State, edit tx: Tx, side_id: Str, saved: Side, happening:
     saved,
     happening.phrase(),
     is_message: happening is :wrote(_),
+    is_weighing: happening is :weighed(_, _),
   )
 }
 

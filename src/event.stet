@@ -1,5 +1,5 @@
 // One entry in a side's conversation, as it's saved.
-import ../share/billing { Prices }
+import ../share/billing { Prices, Weight, pounds }
 
 pub type Message = Text
   where not it.is_blank() and it.char_count() <= 1_000, "Write a message of up to 1,000 characters."
@@ -15,6 +15,7 @@ pub type Happening =
   | updated_details
   | locked
   | priced(was: Prices?, now: Prices)
+  | weighed(was: Weight?, now: Weight)
 
 // The most that one person can add to one side's conversation, so that nobody can fill the server.
 pub const max_entries_each = 500
@@ -36,5 +37,7 @@ pub fn Happening.phrase(self) -> Text {
     :priced(none, now) => "set the prices at {now.in_words()}, so the sheet needs a fresh look"
     :priced(some(was), now) =>
       "changed {billing.price_changes(was, now)}, so the sheet needs a fresh look"
+    :weighed(none, now) => "entered a hanging weight of {pounds(now)}"
+    :weighed(some(was), now) => "changed the hanging weight from {pounds(was)} to {pounds(now)}"
   }
 }

@@ -6,7 +6,7 @@ import sha256
 import time
 import server/backend { Staff, Tx, User }
 import server/private_rows { Private }
-import ../share/billing { Prices }
+import ../share/billing { Prices, Weight }
 import ../share/seats { Pair }
 import ./access
 import ./agreement
@@ -92,6 +92,30 @@ export mutation set_prices(
   was = saved.prices
   agreement.set_prices(edit saved, seen.value.price_revision, prices)
   sides.save(edit db, edit tx, id, saved, :priced(was, prices))
+}
+
+// The weight that a farmer's screen showed.
+pub data WeightVersion { side_id: Text, weight_revision: Int }
+
+export mutation set_weight(
+  farmer: Staff,
+  edit db: State,
+  edit tx: Tx,
+  seen: Seen<WeightVersion>,
+  weight: Weight,
+) {
+  claim db.sides.differs_only_at(old db.sides, seen.value.side_id)
+  claim if succeeds {
+    ((old db).side(seen.value.side_id), db.side(seen.value.side_id)) is (some(before), some(after))
+      and (seen.value.weight_revision == before.weight_revision or after == before)
+      and agreement.is_reweighed(before, after, weight)
+  }
+
+  id = seen.value.side_id
+  var saved = access.visible_side(db, User.of_staff(farmer), id)
+  was = saved.weight
+  agreement.set_weight(edit saved, seen.value.weight_revision, weight)
+  sides.save(edit db, edit tx, id, saved, :weighed(was, weight))
 }
 
 export query has_newer_cut_list(farmer: Staff, db: State, id: Text) -> Bool {

@@ -54,6 +54,7 @@ pub fn announce(
   saved: Side,
   phrase: Str,
   is_message: Bool = false,
+  is_weighing: Bool = false,
 ) {
   is_from_customer = saved.seat_of(tx.user_id) is not none
   title = saved.details.title
@@ -68,8 +69,11 @@ pub fn announce(
     Notices {}.add(edit tx, owner, Notice { member_id, side_id, title, news: "{party} {phrase}." })
   }
 
-  // Any change takes back the farmers' unsent emails, since the side may no longer be ready, or the
-  // farm may have answered.
+  // A weight is no answer to a customer who has written on a locked side.
+  if is_weighing and saved.locked_at is not none { return }
+
+  // Any other change takes back the farmers' unsent emails, since the side may no longer be ready,
+  // or the farm may have answered.
   farmers: Text = "farmers {side_id}"
   Notices {}.remove_for(edit tx, farmers)
   awaits_answer = is_message and is_from_customer and saved.locked_at is not none

@@ -2,6 +2,7 @@ import calls { Edit, Seen }
 import random { Rng }
 import sim
 import server/scenarios { Checkpoint, TestClient, checkpoint, kill, set_peer, start, wait }
+import ../share/billing { Prices }
 import ../share/seats { Seat }
 import ./account
 import ./conversation
@@ -9,7 +10,7 @@ import ./cut_list
 import ./farm
 import ./main { play }
 import ./people
-import ./scene { Scene }
+import ./scene { Scene, usual_prices }
 import ./sides
 
 with scenarios
@@ -252,8 +253,8 @@ test "an email that an earlier release left waiting loses the name that it began
 // ## On a locked side
 
 // Fay and Gus are farmers, and the side was locked an hour ago.
-fn locked_scene() -> Scene {
-  (here, _) = (Scene.standard(), people.invited("gus", :farmer))
+fn locked_scene(prices: Prices? = none) -> Scene {
+  (here, _) = (Scene.standard(prices: prices), people.invited("gus", :farmer))
   for customer in [here.ann, here.bo] { here.approve(customer) }
   here.farmer.send(Server.farm.lock(here.printout()))
   wait(1h)
@@ -286,6 +287,23 @@ test "the farmers aren't emailed if the farm has answered by then" {
     for name in ["fay", "gus"] { expect news_for(name, since).is_empty() }
     for name in ["ann", "bo"] {
       expect news_for(name, since) == ["The farm wrote a message."]
+    }
+  })
+}
+
+test "entering a weight doesn't answer a customer who wrote on a locked side" {
+  play(() => {
+    (here, since) = (locked_scene(prices: usual_prices), checkpoint())
+    here.ann.send(Server.conversation.write(here.side_id, "Stop!"))
+    wait(30s)
+    here.weigh(400)
+    wait(5m)
+    for name in ["fay", "gus"] {
+      expect news_for(name, since) == ["A customer wrote a message."]
+    }
+
+    for name in ["ann", "bo"] {
+      expect news_for(name, since) == ["The farm entered a hanging weight of 400 lb."]
     }
   })
 }

@@ -3,6 +3,7 @@ import server/backend
 import server/http
 import ./account
 import ./account_mail
+import ./bills
 import ./conversation
 import ./cut_list
 import ./farm
@@ -22,6 +23,7 @@ pub fn config() -> http.Config {
 // A file's add_routes serves its queries and mutations.
 pub fn add(edit router: backend.Router) {
   account.add_routes(edit router)
+  bills.add_routes(edit router)
   conversation.add_routes(edit router)
   cut_list.add_routes(edit router)
   farm.add_routes(edit router)

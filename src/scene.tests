@@ -2,12 +2,14 @@
 import calls { ExportCall, Seen }
 import time
 import server/scenarios { TestClient }
-import ../share/billing { Prices }
+import ../share/billing { Prices, Weight }
 import ../share/cuts { Cut, Name, Section }
 import ./account { signed_in }
+import ./bill { Bill }
+import ./bills
 import ./conversation
 import ./cut_list
-import ./farm { Preview, PricesVersion }
+import ./farm { Preview, PricesVersion, WeightVersion }
 import ./final_sheet { Printout }
 import ./matching { Ranking }
 import ./people { invited }
@@ -178,3 +180,15 @@ pub fn Scene.pricing_call(self, prices: Prices) -> ExportCall<()> {
 }
 
 pub fn Scene.set_prices(self, prices: Prices) { @farmer.send(@pricing_call(prices)) }
+
+pub fn Scene.bill(self) -> Bill {
+  @farmer.send(Server.bills.get(@side_id)) else panic("this side has no prices")
+}
+
+// The call that a farmer's page would make now to enter this weight.
+pub fn Scene.weighing_call(self, weight: Weight) -> ExportCall<()> {
+  weight_revision = @farmer.send(Server.bills.get(@side_id))?.weight_revision else 0
+  Server.farm.set_weight(Seen.of(WeightVersion { side_id: @side_id, weight_revision }), weight)
+}
+
+pub fn Scene.weigh(self, weight: Weight) { @farmer.send(@weighing_call(weight)) }

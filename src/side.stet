@@ -1,10 +1,11 @@
 // One side of beef, as it's saved.
 import fields
 import time
-import ../share/billing { Prices }
+import ../share/billing { Prices, Weight }
 import ../share/cuts { Name, Note, Section }
 import ../share/seats { Pair, Seat }
 import ../share/stage { Stage }
+import ./charges { Charges }
 import ./matching { Outcome, Ranking }
 
 pub data Details { title: Name, butcher: Note = "", butcher_date: time.Date }
@@ -44,6 +45,9 @@ pub data Side {
 
   // The prices that go with `last_approved`, if the side had any then.
   last_approved_prices: Pair<Prices?> = Pair { first: none, second: none },
+
+  weight: Weight? = none,
+  weight_revision: Int = 0,  // This goes up whenever the weight changes.
 } where customer_ids.first != customer_ids.second
 
 pub const no_approvals: Pair<Moment?> = Pair { first: none, second: none }
@@ -111,6 +115,11 @@ pub fn Side.is_ready(self) -> Bool {
 
   @is_approved() and @locked_at is none
 }
+
+// These are only an estimate until the side is billed.
+pub fn Side.charges(self) -> Charges? { Charges(try @prices, try @weight) }
+
+pub fn Side.is_billed(self) -> Bool { @weight is not none and @locked_at is not none }
 
 pub fn Side.stage(self) -> Stage {
   if @locked_at is not none { return :locked }

@@ -81,6 +81,15 @@ pub fn price_change_is_counted(before: Side, after: Side) -> Bool {
   after.price_revision > before.price_revision
 }
 
+pub fn weight_change_is_counted(before: Side, after: Side) -> Bool {
+  if after.weight == before.weight { return after.weight_revision == before.weight_revision }
+  after.weight_revision > before.weight_revision
+}
+
+pub fn changes_only_weight(before: Side, after: Side) -> Bool {
+  after == Side { ..before, weight: after.weight, weight_revision: after.weight_revision }
+}
+
 // All that anyone else can do to a customer's ranking is stop offering some of its cuts.
 pub fn rankings_are_own(before: Side, after: Side, user_id: Str) -> Bool {
   (after.customer_ids.first == user_id or rankings_stand(before, after, :first))
@@ -108,6 +117,7 @@ pub fn keeps_farmers_parts(before: Side, after: Side) -> Bool {
     and after.locked_at == before.locked_at
     and after.locked_names == before.locked_names
     and after.prices == before.prices
+    and after.weight == before.weight
     and lines_match(before, after, (was, now) => {
       now.section_id == was.section_id and now.section == was.section
     })

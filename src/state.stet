@@ -133,6 +133,7 @@ pub State is saved_state.Stored {
     approval_rules(before, after, edit tx)
     locking_rules(before, after, edit tx)
     pricing_rules(before, after, edit tx)
+    weight_rules(before, after, edit tx)
     conversation_rules(before, after, edit tx)
   }
 
@@ -212,12 +213,21 @@ fn approval_rules(before: State, after: State, edit tx: saved_state.Tx) {
 }
 
 fn locking_rules(before: State, after: State, edit tx: saved_state.Tx) {
-  are_approved = all_edits(before, after, (_, now) => now.locked_at is none or now.is_approved())
+  // Once it's locked, the next rule keeps its approvals as they are.
+  are_approved = all_edits(before, after, (was, now) => {
+    was.locked_at is not none or now.locked_at is none or now.is_approved()
+  })
+
   kept_approved = tx.keeps_rule("only a sheet that both approve is locked", are_approved)
   proved require kept_approved
 
-  stay_locked = after.sides.all_old_rows(before.sides, row => inside(row).locked_at is none)
-  kept_locked = tx.keeps_rule("a locked side is never changed or removed", stay_locked)
+  stay_locked = after.sides.all_changes(before.sides, (_, old_row, new_row) => {
+    was = old_row else return true
+    inside(was).locked_at is none
+      or (new_row is some(now) and side_rules.changes_only_weight(inside(was), inside(now)))
+  })
+
+  kept_locked = tx.keeps_rule("a locked side stays as it is, but for its weight", stay_locked)
   proved require kept_locked
 }
 
@@ -237,6 +247,22 @@ fn pricing_rules(before: State, after: State, edit tx: saved_state.Tx) {
 
   kept_approved = tx.keeps_rule("an approval records the prices that it's for", stay_approved)
   proved require kept_approved
+}
+
+fn weight_rules(before: State, after: State, edit tx: saved_state.Tx) {
+  are_priced = after.sides.all_changes(before.sides, (_, old_row, new_row) => {
+    now = new_row else return true
+    inside(now).prices is not none
+      or inside(now).weight is none
+      or (old_row is some(was) and inside(was).weight == inside(now).weight)
+  })
+
+  kept_priced = tx.keeps_rule("only a priced side is weighed", are_priced)
+  proved require kept_priced
+
+  are_counted = all_edits(before, after, side_rules.weight_change_is_counted)
+  kept_counted = tx.keeps_rule("each change of weight is counted", are_counted)
+  proved require kept_counted
 }
 
 fn conversation_rules(before: State, after: State, edit tx: saved_state.Tx) {

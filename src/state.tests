@@ -268,14 +268,23 @@ test "only a sheet that both approve is locked" {
     == "only a sheet that both approve is locked"
 }
 
-test "a locked side is never changed or removed" {
-  rule = "a locked side is never changed or removed"
+test "a locked side stays as it is, but for its weight" {
+  rule = "a locked side stays as it is, but for its weight"
   locked = Side { ..approved_side(), locked_at: noon }
   expect broken_by_edit(locked, "fay", it => { it.locked_at = none }) == rule
   expect broken_rule(state_with(locked), "fay", db => db.sides.remove("1")) == rule
+
+  priced = Side { ..approved_priced_side(), locked_at: noon }
+  expect broken_by_edit(priced, "fay", weigh) is none
+  expect broken_by_edit(each(locked, priced), "fay", it => reprice(edit it, high)) == rule
+  expect broken_by_edit(priced, "ann", it => withdraw(edit it, :first)) == rule
+  expect broken_by_edit(priced, "fay", it => {
+    weigh(edit it)
+    it.details.title = "Ox"
+  }) == rule
 }
 
-// ## Prices
+// ## Prices and weights
 
 const low = Prices { beef: 4.25, cutting: 1.15, fee: 62.50 }
 const high = Prices { ..low, beef: 4.50 }
@@ -341,6 +350,34 @@ test "a saved side is refused if its prices aren't those that were approved" {
   outdated = Side { ..approved_priced_side(), prices: high }
   expect broken_by_edit(outdated, "fay", it => { it.details.title = "Ox" })
     == "an approved sheet has the prices that were approved"
+}
+
+fn weigh(edit saved: Side) {
+  saved.weight = 372.5
+  saved.weight_revision += 1
+}
+
+test "only a farmer weighs a side, only once it's priced, and each change is counted" {
+  expect broken_by_edit(approved_priced_side(), "fay", weigh) is none
+  expect broken_by_edit(priced_side(), "ann", weigh)
+    == "only a farmer opens, edits, locks or removes a side"
+  expect broken_by_edit(agreed_side(), "fay", weigh) == "only a priced side is weighed"
+  expect broken_by_opening(Side { ..blank_side(), weight: 400 }, "fay")
+    == "only a priced side is weighed"
+  expect broken_by_edit(priced_side(), "fay", it => { it.weight = 400 })
+    == "each change of weight is counted"
+}
+
+test "a weight doesn't clear or outdate an approval" {
+  expect broken_by_edit(approved_priced_side(), "fay", it => {
+    weigh(edit it)
+    it.approvals = side.no_approvals
+  }) == "nobody withdraws someone else's approval"
+
+  expect broken_by_edit(priced_side(), "fay", it => {
+    weigh(edit it)
+    it.revision += 1
+  }) == "any change to a sheet clears both approvals"
 }
 
 // ## Conversations
