@@ -7,8 +7,14 @@ pub type Lb = Decimal(1)
 pub type PerPound = Usd where 0 <= it <= 50, "Enter a price from $0 to $50 a pound."
 pub type Fee = Usd where 0 <= it <= 1_000, "Enter a fee from $0 to $1,000."
 pub type Weight = Lb where 50 <= it <= 1_000, "Enter a weight from 50 to 1,000 lb."
+pub type Amount = Usd where 0.01 <= it <= 100_000, "Enter an amount from $0.01 to $100,000."
 
 pub data Prices { beef: PerPound, cutting: PerPound, fee: Fee }
+
+pub table PaymentKind | label: Str {
+  payment | "Payment"
+  refund | "Refund"
+}
 
 pub fn dollars(amount: Usd) -> Text {
   require amount >= 0

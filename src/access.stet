@@ -1,11 +1,12 @@
-// Who may see a side. Queries and mutations get their rows from these functions, since nothing else
-// can look inside one.
+// Who may see a side, and its payments. Queries and mutations get their rows from these functions,
+// since nothing else can look inside one.
 import calls
 import server/backend { User }
 import server/members { Member }
 import server/private_rows { Private }
 import ../share/seats { Seat }
 import ./event { Event }
+import ./ledger { Ledger }
 import ./roles { Role }
 import ./side { Side }
 import ./state { State }
@@ -73,6 +74,16 @@ pub fn latest_events(db: State, user: User, side_id: Str, limit: Size) -> List<(
   }
 
   rows.filter_map(((key, stored)) => (key.1, try stored.read(reader)))
+}
+
+// One customer's payments for a side. Returns none unless the user is that customer, or a farmer.
+pub fn read_ledger(db: State, user: User, side_id: Str, customer_id: Str) -> Ledger? {
+  claim (result is none) == (user.role < Role.farmer.rank() and user.id != customer_id)
+  claim if result is some(shown) { shown == db.ledger(side_id, customer_id) }
+
+  if not is_farmer(user) and user.id != customer_id { return none }
+  stored = db.ledgers.get((side_id, customer_id)) else return Ledger {}
+  stored.read(private_rows.read_as(stored.owner))
 }
 
 // Whether an email about a side may still go to this member. Once a side is removed, the only ones

@@ -75,6 +75,31 @@ test "another customer can't tell what Ann writes to Bo" with scenarios {
   })
 }
 
+test "Bo can't tell whether Ann has paid" with scenarios {
+  set_time_limit(5m)
+  two_worlds.run(play, worlds => {
+    (here, cy) = (Scene(), joined("cy"))
+    here.set_prices(usual_prices)
+    here.weigh(372.5)
+    here.pay(:second, 300)
+    here.reach_agreement()
+    update = here.update_call()
+    here.lock()
+    deposit = here.payment_call(:first, 200, note: "Check 1041")
+    _ = worlds.secretly(
+      owner: here.farmer,
+      outsiders: [here.bo, cy, anonymous()],
+      () => here.farmer.post_call(deposit),
+    )
+
+    // The test doesn't find these calls by itself.
+    for outsider in [here.bo, cy, anonymous()] {
+      _ = outsider.post_call(update)
+      _ = outsider.post_call(Server.cut_list.load_standard())
+    }
+  })
+}
+
 test "no request breaks a rule or panics" (seed: request_search.Seed) with scenarios {
   set_time_limit(5m)
   request_search.run(play_with_cut_list, seed, set_up_users)
@@ -134,11 +159,13 @@ fn pair_with_a_side(farmer: TestClient, name: Str) -> List<TestClient> {
 }
 
 fn lock_another_side(here: Scene, title: Name) {
-  opening = Server.farm.open_side(details(title), here.ann_id, here.bo_id)
+  opening = Server.farm.open_side(details(title), here.ann_id, here.bo_id, usual_prices)
   other = Scene { ..here, side_id: here.farmer.send(opening) }
   other.accept_every_cut()
   for customer in [here.ann, here.bo] { other.approve(customer) }
   here.farmer.send(Server.farm.lock(other.printout()))
+  other.weigh(400)
+  other.pay(:second, 300)
 }
 
 // Adds a section and a side, changes each, and removes them again.
@@ -153,6 +180,8 @@ fn change_as_farmer(here: Scene, title: Name) {
   spare.update_sections()
   spare.set_prices(usual_prices)
   spare.weigh(372.5)
+  spare.pay(:first, 200)
+  spare.refund(:first, 200)
   later = Edit.of(details(title), details(title, "2027-04-02"))
   _ = farmer.send(Server.farm.update_details(spare.side_id, later))
   farmer.send(Server.farm.remove_side(Seen.of(spare.sheet().side)))

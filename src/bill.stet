@@ -1,6 +1,14 @@
 // A priced side's bill, as the page gets it.
-import ../share/billing { Prices, Weight }
+import ../share/billing { Amount, PaymentKind, Prices, Usd, Weight }
+import ../share/seats { Pair }
 import ./charges { Charges }
+
+// `recorded_by` is a farmer's name.
+pub data ListedPayment { kind: PaymentKind, amount: Amount, note: Text, recorded_by: Text, at: Moment }
+
+// One customer's part of a bill, with their oldest payment first. `balance` is what they owe, so
+// it's below zero if they're to be refunded. It's none until the bill is final.
+pub data Statement { payments: List<ListedPayment>, paid: Usd, balance: Usd? }
 
 // Until it `is_final`, the charges are an estimate, and nothing is due.
 pub data Bill {
@@ -9,4 +17,5 @@ pub data Bill {
   weight_revision: Int,
   charges: Charges?,
   is_final: Bool,
+  statements: Pair<Statement?>,  // A customer gets only their own.
 }

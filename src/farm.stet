@@ -6,13 +6,15 @@ import sha256
 import time
 import server/backend { Staff, Tx, User }
 import server/private_rows { Private }
-import ../share/billing { Prices, Weight }
-import ../share/seats { Pair }
+import ../share/billing { Amount, PaymentKind, Prices, Weight }
+import ../share/cuts { Note }
+import ../share/seats { Pair, Seat }
 import ./access
 import ./agreement
 import ./conversation
 import ./cut_list { ListedSection }
 import ./final_sheet { FinalSheet, Printout }
+import ./ledger { Ledger, Payment }
 import ./notices
 import ./side { Details, Line, Side }
 import ./side_rules
@@ -118,6 +120,28 @@ export mutation set_weight(
   sides.save(edit db, edit tx, id, saved, :weighed(was, weight))
 }
 
+// One customer's payments, as a farmer's screen showed them.
+pub data PaymentsVersion { side_id: Text, seat: Seat, payment_count: Int }
+
+// This is neither listed in the conversation nor emailed, since the other customer would see it.
+export mutation record_payment(
+  farmer: Staff,
+  edit db: State,
+  edit tx: Tx,
+  seen: Seen<PaymentsVersion>,
+  kind: PaymentKind,
+  amount: Amount,
+  note: Note,
+) {
+  (user, id) = (User.of_staff(farmer), seen.value.side_id)
+  saved = access.visible_side(db, user, id)
+  agreement.check_priced(saved)
+  customer_id = saved.customer_ids.at(seen.value.seat)
+  var paid = ledger_for_farmer(db, user, id, customer_id)
+  paid.record(seen.value.payment_count, Payment { kind, amount, note, farmer_id: tx.user_id, at: tx.now })
+  db.ledgers.put((id, customer_id), Private(customer_id, paid))
+}
+
 export query has_newer_cut_list(farmer: Staff, db: State, id: Text) -> Bool {
   saved = access.visible_side(db, User.of_staff(farmer), id)
   offered = saved.lines.map(line => ListedSection { id: line.section_id, section: line.section })
@@ -187,7 +211,12 @@ export mutation remove_side(farmer: Staff, edit db: State, edit tx: Tx, seen: Se
   removed = access.visible_side(db, user, id)
   agreement.check_unlocked(removed)
   seen.check_unchanged(Summary(db, user, id, removed))
+  (first_id, second_id) = (removed.customer_ids.first, removed.customer_ids.second)
+  check_holds_nothing(db, user, id, first_id)
+  check_holds_nothing(db, user, id, second_id)
   db.sides.remove(id)
+  db.ledgers.remove((id, first_id))
+  db.ledgers.remove((id, second_id))
   _ = db.events.remove_range(:under(id))
   notices.announce(db, edit tx, id, removed, "removed this side")
 }
@@ -228,6 +257,16 @@ export mutation lock(farmer: Staff, edit db: State, edit tx: Tx, seen: Seen<Prin
   agreement.lock(edit saved, seen.value.revision, current.side.names(), tx.now)
   seen.check_unchanged(current)
   sides.save(edit db, edit tx, id, saved, :locked)
+}
+
+fn ledger_for_farmer(db: State, farmer: User, side_id: Str, customer_id: Str) -> Ledger {
+  access.read_ledger(db, farmer, side_id, customer_id) else panic("a farmer sees every ledger")
+}
+
+fn check_holds_nothing(db: State, farmer: User, side_id: Str, customer_id: Str) {
+  if ledger_for_farmer(db, farmer, side_id, customer_id).held() > 0 {
+    fail calls.invalid("The farm holds a customer's money for this side. Record its refund first.")
+  }
 }
 
 fn with_current_cut_list(db: State, saved: Side) -> Side {

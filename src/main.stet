@@ -18,10 +18,11 @@ import ./routes
 import ./secrecy  // so that it's proved
 import ./state { database }
 
-// Only these functions can look inside a saved side, or its conversation.
+// Only these functions can look inside a saved side, its conversation or its payments.
 claim never uses private_rows.read_as except [
   access.read_side,
   access.latest_events,
+  access.read_ledger,
   state.State.rules,
   state.State.invariants,
 ]

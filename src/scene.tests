@@ -2,14 +2,15 @@
 import calls { ExportCall, Seen }
 import time
 import server/scenarios { TestClient }
-import ../share/billing { Prices, Weight }
-import ../share/cuts { Cut, Name, Section }
+import ../share/billing { Amount, PaymentKind, Prices, Weight }
+import ../share/cuts { Cut, Name, Note, Section }
+import ../share/seats { Seat }
 import ./account { signed_in }
-import ./bill { Bill }
+import ./bill { Bill, Statement }
 import ./bills
 import ./conversation
 import ./cut_list
-import ./farm { Preview, PricesVersion, WeightVersion }
+import ./farm { PaymentsVersion, Preview, PricesVersion, WeightVersion }
 import ./final_sheet { Printout }
 import ./matching { Ranking }
 import ./people { invited }
@@ -192,3 +193,22 @@ pub fn Scene.weighing_call(self, weight: Weight) -> ExportCall<()> {
 }
 
 pub fn Scene.weigh(self, weight: Weight) { @farmer.send(@weighing_call(weight)) }
+
+pub fn Scene.statement(self, seat: Seat) -> Statement {
+  @bill().statements.at(seat) else panic("a farmer sees both")
+}
+
+// The call that a farmer's page would make now to record a payment or a refund.
+pub fn Scene.payment_call(self, seat: Seat, amount: Amount, kind: PaymentKind = :payment, note: Note = "") -> ExportCall<()> {
+  payment_count = if @sheet().prices is none { 0 } else { @statement(seat).payments.size }
+  seen = Seen.of(PaymentsVersion { side_id: @side_id, seat, payment_count })
+  Server.farm.record_payment(seen, kind, amount, note)
+}
+
+pub fn Scene.pay(self, seat: Seat, amount: Amount) { @farmer.send(@payment_call(seat, amount)) }
+
+pub fn Scene.refund(self, seat: Seat, amount: Amount) {
+  @farmer.send(@payment_call(seat, amount, kind: :refund))
+}
+
+pub fn Scene.remove(self) { @farmer.send(Server.farm.remove_side(Seen.of(@sheet().side))) }

@@ -1,11 +1,12 @@
 // One side of beef, as it's saved.
 import fields
 import time
-import ../share/billing { Prices, Weight }
+import ../share/billing { Prices, Usd, Weight }
 import ../share/cuts { Name, Note, Section }
 import ../share/seats { Pair, Seat }
 import ../share/stage { Stage }
 import ./charges { Charges }
+import ./ledger { Ledger }
 import ./matching { Outcome, Ranking }
 
 pub data Details { title: Name, butcher: Note = "", butcher_date: time.Date }
@@ -120,6 +121,12 @@ pub fn Side.is_ready(self) -> Bool {
 pub fn Side.charges(self) -> Charges? { Charges(try @prices, try @weight) }
 
 pub fn Side.is_billed(self) -> Bool { @weight is not none and @locked_at is not none }
+
+// What a customer with these payments owes. There's no balance until the side is billed.
+pub fn Side.balance(self, seat: Seat, paid: Ledger) -> Usd? {
+  if not @is_billed() { return none }
+  (try @charges()).shares.at(seat) - paid.held()
+}
 
 pub fn Side.stage(self) -> Stage {
   if @locked_at is not none { return :locked }

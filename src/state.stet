@@ -7,6 +7,7 @@ import server/saved_state
 import server/store
 import ../share/cuts { Section, is_same_name }
 import ./event { Event }
+import ./ledger { Ledger }
 import ./roles { Role }
 import ./side { Side }
 import ./side_rules
@@ -66,6 +67,9 @@ pub type State {
   // By the side's id, which is the row's owner, and then their own.
   pub events: store.Table<(Text, Text), Private<Event>, store.InMemory, EventIndexes> =
     store.Table(),
+
+  // By the side's id, and then the customer's, which is the row's owner.
+  pub ledgers: store.Table<(Text, Text), Private<Ledger>> = store.Table(),
 }
 
 pub State is store.Tables
@@ -91,7 +95,7 @@ pub State is saved_state.Stored {
   // This runs after every change, whichever mutation, job or sign-up made it. If a rule is broken,
   // nothing is saved. Each `proved require` has `stet prove` show that no change can break it.
   fn rules(before: State, after: State, edit tx: saved_state.Tx) {
-    State { names, cut_list, sides, events: _ } = after
+    State { names, cut_list, sides, events: _, ledgers } = after
     is_farmer = tx.role >= Role.farmer.rank()
 
     only_own_name = names.all_changes(before.names, (member_id, _, _) => member_id == tx.user_id)
@@ -123,6 +127,10 @@ pub State is saved_state.Stored {
     )
     proved require kept_farmers_parts
 
+    are_same_payments = ledgers.all_changes(before.ledgers, (_, _, _) => false)
+    kept_payments = tx.keeps_rule("only a farmer records a payment", are_same_payments or is_farmer)
+    proved require kept_payments
+
     // The claims about a sheet are each about every section, so an empty one would meet them all.
     have_sections =
       sides.all_new_values(before.sides, row => inside(row).lines.size, count => count > 0)
@@ -134,6 +142,7 @@ pub State is saved_state.Stored {
     locking_rules(before, after, edit tx)
     pricing_rules(before, after, edit tx)
     weight_rules(before, after, edit tx)
+    payment_rules(before, after, edit tx)
     conversation_rules(before, after, edit tx)
   }
 
@@ -265,6 +274,50 @@ fn weight_rules(before: State, after: State, edit tx: saved_state.Tx) {
   proved require kept_counted
 }
 
+fn payment_rules(before: State, after: State, edit tx: saved_state.Tx) {
+  are_fixed = after.ledgers.all_changes(before.ledgers, (key, old_row, new_row) => {
+    was = old_row else return true
+    now = new_row else return not after.sides.has(key.0)
+    inside(now).follows_from(inside(was))
+  })
+
+  kept_fixed = tx.keeps_rule("a payment is never edited, and lasts as long as its side", are_fixed)
+  proved require kept_fixed
+
+  are_signed = after.ledgers.all_changes(before.ledgers, (key, _, new_row) => {
+    now = new_row else return true
+    inside(now).is_signed_after(before.saved_ledger(key).payments.size, tx.user_id, tx.now)
+  })
+
+  kept_signed = tx.keeps_rule("a payment says who recorded it, and when", are_signed)
+  proved require kept_signed
+
+  are_covered = after.ledgers.all_changes(before.ledgers, (key, _, new_row) => {
+    now = new_row else return true
+    inside(now).held() >= 0 or before.saved_ledger(key).held() < 0
+  })
+
+  kept_covered = tx.keeps_rule("nobody is refunded more than they've paid", are_covered)
+  proved require kept_covered
+
+  belong = after.ledgers.all_changes(before.ledgers, (key, _, new_row) => {
+    if new_row is none { return true }
+    row = after.sides.get(key.0) else return false
+    inside(row).prices is not none and inside(row).seat_of(key.1) is not none
+  })
+
+  kept_belonging = tx.keeps_rule("only a priced side's customers have payments", belong)
+  proved require kept_belonging
+
+  are_settled = all_removals(before, after, key => before.saved_ledger(key).held() <= 0)
+  kept_settled = tx.keeps_rule("a side isn't removed while the farm holds its money", are_settled)
+  proved require kept_settled
+
+  none_are_left = all_removals(before, after, key => not after.ledgers.has(key))
+  kept_erased = tx.keeps_rule("a removed side's payments go with it", none_are_left)
+  proved require kept_erased
+}
+
 fn conversation_rules(before: State, after: State, edit tx: saved_state.Tx) {
   are_fixed = after.events.all_changes(before.events, (key, old_row, _) => {
     old_row is none or not after.sides.has(key.0)
@@ -306,10 +359,30 @@ fn all_edits(before: State, after: State, holds: fn(Side, Side) -> Bool) -> Bool
   })
 }
 
+// Whether `holds` is true of both customers' keys in `ledgers`, for each side that a change
+// removes.
+fn all_removals(before: State, after: State, holds: fn((Text, Text)) -> Bool) -> Bool {
+  after.sides.all_changes(before.sides, (id, old_row, new_row) => {
+    (some(was), none) = (old_row, new_row) else return true
+    holds((id, inside(was).customer_ids.first)) and holds((id, inside(was).customer_ids.second))
+  })
+}
+
+fn State.saved_ledger(self, key: (Text, Text)) -> Ledger {
+  row = @ledgers.get(key) else return Ledger {}
+  inside(row)
+}
+
 // The side that's saved under this id, for claims.
 pub spec fn State.side(self, id: Str) -> Side? { inside(try @sides.row(id)) }
 
+// A customer's payments for a side, for claims.
+pub spec fn State.ledger(self, side_id: Str, customer_id: Str) -> Ledger {
+  row = @ledgers.row((side_id, customer_id)) else return Ledger {}
+  inside(row)
+}
+
 // The claim in main.stet lets only the rules and the invariants call this.
-fn inside(stored: Private<Side>) -> read Side {
+fn inside<T>(stored: Private<T>) -> read T {
   stored.read(private_rows.read_as(stored.owner)) else never
 }

@@ -4,6 +4,7 @@ import time
 import ../share/billing { Prices }
 import ../share/cuts { Cut }
 import ../share/seats { Pair, Seat }
+import ./ledger { Payment }
 import ./side { Details, Line, Order }
 
 const rib = Section {
@@ -378,6 +379,88 @@ test "a weight doesn't clear or outdate an approval" {
     weigh(edit it)
     it.revision += 1
   }) == "any change to a sheet clears both approvals"
+}
+
+// ## Payments
+
+const deposit = Payment {
+  kind: :payment,
+  amount: 200,
+  note: "",
+  farmer_id: "fay",
+  at: Moment.epoch(),
+}
+
+const refund = Payment { ..deposit, kind: :refund }
+
+fn put_payments(edit db: State, customer_id: Str, payments: List<Payment>) {
+  db.ledgers.put(("1", customer_id), Private(customer_id, Ledger { payments }))
+}
+
+fn state_with_payments(customer_id: Str, payments: List<Payment>) -> State {
+  var db = state_with(priced_side())
+  put_payments(edit db, customer_id, payments)
+  db
+}
+
+// Ann has paid a deposit, and `user_id` changes her payments to these.
+fn broken_by_payments(user_id: Str, payments: List<Payment>) -> Text? {
+  broken_rule(
+    state_with_payments("ann", [deposit]),
+    user_id,
+    db => put_payments(edit db, "ann", payments),
+  )
+}
+
+test "only a farmer records a payment, in their own name and at that time" {
+  expect broken_by_payments("fay", [deposit, deposit]) is none
+  expect broken_by_payments("ann", [deposit, Payment { ..deposit, farmer_id: "ann" }])
+    == "only a farmer records a payment"
+  forged = each(Payment { ..deposit, farmer_id: "gus" }, Payment { ..deposit, at: noon })
+  expect broken_by_payments("fay", [deposit, forged]) == "a payment says who recorded it, and when"
+}
+
+test "a payment is never edited, and lasts as long as its side" {
+  rule = "a payment is never edited, and lasts as long as its side"
+  expect broken_by_payments("fay", []) == rule
+  expect broken_by_payments("fay", [Payment { ..deposit, amount: 20 }, deposit]) == rule
+  expect broken_rule(
+    state_with_payments("ann", [deposit]),
+    "fay",
+    db => db.ledgers.remove(("1", "ann")),
+  ) == rule
+}
+
+test "nobody is refunded more than they've paid" {
+  expect broken_by_payments("fay", [deposit, refund]) is none
+  expect broken_by_payments("fay", [deposit, Payment { ..refund, amount: 200.01 }])
+    == "nobody is refunded more than they've paid"
+}
+
+test "only a priced side's customers have payments" {
+  for (before, customer_id) in [
+    (State {}, "ann"),
+    (state_with(agreed_side()), "ann"),
+    (state_with(priced_side()), "cy"),
+  ] {
+    expect broken_rule(before, "fay", db => put_payments(edit db, customer_id, [deposit]))
+      == "only a priced side's customers have payments"
+  }
+}
+
+fn remove_with_payments(edit db: State) {
+  db.sides.remove("1")
+  _ = db.ledgers.remove_range(:under("1"))
+}
+
+test "a side is only removed once its money is refunded, and its payments go with it" {
+  customer_id = each("ann", "bo")
+  expect broken_rule(state_with_payments(customer_id, [deposit]), "fay", remove_with_payments)
+    == "a side isn't removed while the farm holds its money"
+  refunded = state_with_payments(customer_id, [deposit, refund])
+  expect broken_rule(refunded, "fay", remove_with_payments) is none
+  expect broken_rule(refunded, "fay", db => db.sides.remove("1"))
+    == "a removed side's payments go with it"
 }
 
 // ## Conversations
