@@ -12,8 +12,8 @@ pub type Amount = Usd where 0.01 <= it <= 100_000, "Enter an amount from $0.01 t
 pub data Prices { beef: PerPound, cutting: PerPound, fee: Fee }
 
 pub table PaymentKind | label: Str {
-  payment | "Payment"
-  refund | "Refund"
+  payment             | "Payment"
+  refund              | "Refund"
 }
 
 pub fn dollars(amount: Usd) -> Text {
@@ -23,6 +23,15 @@ pub fn dollars(amount: Usd) -> Text {
 }
 
 expect [Usd(0), 0.05, 12.5, 1_574.01].map(dollars) == ["$0.00", "$0.05", "$12.50", "$1,574.01"]
+
+// A balance is what the customer owes, so it's below zero if they've overpaid.
+pub fn balance_in_words(balance: Usd) -> Text {
+  if balance == 0 { return "Paid in full" }
+  if balance > 0 { "{dollars(balance)} due" } else { "{dollars(-balance)} to be refunded" }
+}
+
+expect [Usd(0.01), 0, -0.01].map(balance_in_words)
+  == ["$0.01 due", "Paid in full", "$0.01 to be refunded"]
 
 pub fn pounds(weight: Weight) -> Text {
   (whole, tenths) = ((weight.units / 10).with_commas(), weight.units % 10)

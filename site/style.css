@@ -33,6 +33,13 @@ h2 { font-family: var(--font-heading); margin-block: 0 }
 
 .action-bar > p { flex: 1 1 16rem; margin: 0 }
 
+/* The lines of a bill. */
+.amounts { display: grid; gap: .4rem; margin: 0 }
+.amounts > div { display: flex; justify-content: space-between; gap: 1rem }
+.amounts dt { color: inherit; font-size: inherit }
+.amounts dd { margin: 0; white-space: nowrap; font-variant-numeric: tabular-nums }
+.amounts > .sum { padding-top: .4rem; border-top: 1px solid var(--border); font-weight: 700 }
+
 .sign-in { width: 100%; max-width: 24rem; margin-inline: auto }
 .sign-in h2 { font-size: 1.5rem }
 .signed-out { visibility: hidden }

@@ -4,7 +4,13 @@ import ../share/seats { Pair }
 import ./charges { Charges }
 
 // `recorded_by` is a farmer's name.
-pub data ListedPayment { kind: PaymentKind, amount: Amount, note: Text, recorded_by: Text, at: Moment }
+pub data ListedPayment {
+  kind: PaymentKind,
+  amount: Amount,
+  note: Text,
+  recorded_by: Text,
+  at: Moment,
+}
 
 // One customer's part of a bill, with their oldest payment first. `balance` is what they owe, so
 // it's below zero if they're to be refunded. It's none until the bill is final.

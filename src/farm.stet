@@ -138,7 +138,14 @@ export mutation record_payment(
   agreement.check_priced(saved)
   customer_id = saved.customer_ids.at(seen.value.seat)
   var paid = ledger_for_farmer(db, user, id, customer_id)
-  paid.record(seen.value.payment_count, Payment { kind, amount, note, farmer_id: tx.user_id, at: tx.now })
+  paid.record(seen.value.payment_count, Payment {
+    kind,
+    amount,
+    note,
+    farmer_id: tx.user_id,
+    at: tx.now,
+  })
+
   db.ledgers.put((id, customer_id), Private(customer_id, paid))
 }
 

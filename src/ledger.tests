@@ -3,7 +3,6 @@ import sim
 import tasks
 import server/scenarios { checkpoint, stored_rows, wait }
 import ../share/seats { Seat }
-import ./bills
 import ./farm
 import ./main { play }
 import ./people { invited }

@@ -60,6 +60,14 @@ pub const usual_prices = Prices { beef: 4.25, cutting: 1.15, fee: 62.50 }
 
 pub fn Scene.priced() -> Scene { Scene.standard(prices: usual_prices) }
 
+// Opens a second side for Ann and Bo, who rank every cut of that too.
+pub fn Scene.with_another_side(self, title: Name, prices: Prices?) -> Scene {
+  opening = Server.farm.open_side(details(title), @ann_id, @bo_id, prices)
+  other = Scene { ..self, side_id: @farmer.send(opening) }
+  other.accept_every_cut()
+  other
+}
+
 pub fn add_sections(farmer: TestClient) {
   for section in sections { _ = farmer.send(Server.cut_list.add(section)) }
 }
@@ -199,7 +207,13 @@ pub fn Scene.statement(self, seat: Seat) -> Statement {
 }
 
 // The call that a farmer's page would make now to record a payment or a refund.
-pub fn Scene.payment_call(self, seat: Seat, amount: Amount, kind: PaymentKind = :payment, note: Note = "") -> ExportCall<()> {
+pub fn Scene.payment_call(
+  self,
+  seat: Seat,
+  amount: Amount,
+  kind: PaymentKind = :payment,
+  note: Note = "",
+) -> ExportCall<()> {
   payment_count = if @sheet().prices is none { 0 } else { @statement(seat).payments.size }
   seen = Seen.of(PaymentsVersion { side_id: @side_id, seat, payment_count })
   Server.farm.record_payment(seen, kind, amount, note)
@@ -211,4 +225,17 @@ pub fn Scene.refund(self, seat: Seat, amount: Amount) {
   @farmer.send(@payment_call(seat, amount, kind: :refund))
 }
 
-pub fn Scene.remove(self) { @farmer.send(Server.farm.remove_side(Seen.of(@sheet().side))) }
+pub fn Scene.remove(self) {
+  @farmer.send(Server.farm.remove_side(Seen.of(@sheet().side)))
+}
+
+// Ann has paid $200 and Bo $300 for a side of 372.5 lb, which is locked.
+pub fn Scene.billed() -> Scene {
+  here = Scene.priced()
+  here.pay(:first, 200)
+  here.pay(:second, 300)
+  here.approve_both()
+  here.weigh(372.5)
+  here.lock()
+  here
+}

@@ -242,7 +242,7 @@ fn bring_about(here: Scene, situation: Situation) {
 test "on a phone, the first section shows for each reader, however the side stands" {
   set_time_limit(2m)
   play(() => {
-    here = Scene.standard()
+    here = if each(false, true) { Scene.priced() } else { Scene.standard() }
     longer = scene.details("Red Angus steer 114, from the north pasture")
     _ = here.farmer.send(
       Server.farm.update_details(here.side_id, Edit.of(here.sheet().side.details, longer))

@@ -5,6 +5,9 @@ aside { grid-area: 1 / 2; position: sticky; top: 4.5rem; --gap: .6rem }
 .next-step { font-weight: 600 }
 .cuts { min-width: 0 }
 
+/* A name can be one long word. */
+hgroup, aside { overflow-wrap: anywhere }
+
 /* In one column, the stage goes above the tabs, and the figures below them. */
 @media (max-width: 60rem) {
   .side { grid-template-columns: minmax(0, 1fr); gap: 1rem }
@@ -16,4 +19,7 @@ aside { grid-area: 1 / 2; position: sticky; top: 4.5rem; --gap: .6rem }
 /* A phone has room for the first section only if the sheet's notes come after it. */
 @media (max-width: 40rem) {
   .cuts { order: -1 }
+
+  /* A priced side has a fourth tab. */
+  .work :global([role=tablist]:has(> :nth-child(4))) { flex-wrap: wrap; justify-content: space-between; gap: 0 .5rem }
 }

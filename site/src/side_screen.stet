@@ -2,11 +2,13 @@
 import widgets/tabs
 import ../../share/seats { Seat }
 import ../../src/account
+import ../../src/bills
 import ../../src/conversation
 import ../../src/sheet { Sheet }
 import ../../src/sides
 import ./approvals { ApprovalBar, ApprovalList }
 import ./beef_chart { BeefChart }
+import ./bill_panel { BillPanel }
 import ./change_notice { ChangeNotice }
 import ./farmer_tools { FarmerTools }
 import ./freezer { Freezer }
@@ -19,17 +21,23 @@ import ./status { ButcherDate, StageBadge }
 table Tab  | label: Str {
   ranking  | "Rank your cuts"
   sheet    | "Cutting sheet"
+  bill     | "Bill"
   messages | "Messages"
 }
 
 view SideScreen(id: Text, edit show: Tab? = none) at "/sides/{id}" in Shell {
   live proposal = await Server.sides.get(id)
   live talk = await Server.conversation.latest(id)
+  live bill = await Server.bills.get(id)
   live is_farmer = await Server.account.is_farmer()
   live side = @proposal.side
   live message_count = @talk.entries.count(entry => entry.message is not none)
   live active_seat = if @side.stage is :locked { none } else { @side.my_seat }
-  live offered = Tab.all.filter(it => it != :ranking or @active_seat is not none)
+  live offered = Tab.all.filter(it => match it {
+    :ranking => @active_seat is not none
+    :bill => @bill is not none
+    :sheet | :messages => true
+  })
 
   // This is a var so that ranking the last section doesn't switch tabs under the customer.
   var opening_tab = if @side.stage is :ranking | :disputed { Tab.ranking } else { Tab.sheet }
@@ -64,6 +72,7 @@ view SideScreen(id: Text, edit show: Tab? = none) at "/sides/{id}" in Shell {
         match @current {
           :ranking => if @active_seat is some(seat) { <Rankings proposal={@proposal} seat={seat}/> }
           :sheet => <ProposedSheet proposal={@proposal} seat={@active_seat}/>
+          :bill => if @bill is some(bill) { <BillPanel side={@side} bill={bill}/> }
           :messages => <EntryList talk={@talk}/>
         }
       </tabs.Panel>

@@ -1,0 +1,1 @@
+.charges { overflow-wrap: anywhere }
