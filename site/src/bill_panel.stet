@@ -3,17 +3,18 @@ import ../../share/billing { dollars, pounds }
 import ../../share/seats { Seat }
 import ../../src/bill { Bill }
 import ../../src/summary { Summary }
+import ./bill_forms { WeightForm }
 import ./statement_card { StatementCard }
 
-pub view BillPanel(side: Summary, bill: Bill) {
-  <ChargesCard side={side} bill={bill}/>
+pub view BillPanel(side: Summary, bill: Bill, is_farmer: Bool) {
+  <ChargesCard side={side} bill={bill} is_farmer={is_farmer}/>
   for seat in Seat.all {
     statement = bill.statements.at(seat) else continue
-    <StatementCard side={side} bill={bill} seat={seat} statement={statement}/>
+    <StatementCard side={side} bill={bill} seat={seat} statement={statement} is_farmer={is_farmer}/>
   }
 }
 
-view ChargesCard(side: Summary, bill: Bill) {
+view ChargesCard(side: Summary, bill: Bill, is_farmer: Bool) {
   <div class="card stack charges">
     if bill.is_final {
       <h2>"Charges"</h2>
@@ -48,5 +49,6 @@ view ChargesCard(side: Summary, bill: Bill) {
     <small class="muted">
       "The total is split equally, and {side.customers.first.name} pays any odd cent."
     </small>
+    if is_farmer { <WeightForm side_id={side.id} bill={bill}/> }
   </div>
 }

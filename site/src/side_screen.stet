@@ -72,7 +72,9 @@ view SideScreen(id: Text, edit show: Tab? = none) at "/sides/{id}" in Shell {
         match @current {
           :ranking => if @active_seat is some(seat) { <Rankings proposal={@proposal} seat={seat}/> }
           :sheet => <ProposedSheet proposal={@proposal} seat={@active_seat}/>
-          :bill => if @bill is some(bill) { <BillPanel side={@side} bill={bill}/> }
+          :bill => if @bill is some(bill) {
+            <BillPanel side={@side} bill={bill} is_farmer={@is_farmer}/>
+          }
           :messages => <EntryList talk={@talk}/>
         }
       </tabs.Panel>

@@ -6,8 +6,15 @@ import ../../share/billing { dollars }
 import ../../share/seats { Seat }
 import ../../src/bill { Bill, ListedPayment, Statement }
 import ../../src/summary { Summary }
+import ./bill_forms { PaymentForm }
 
-pub view StatementCard(side: Summary, bill: Bill, seat: Seat, statement: Statement) {
+pub view StatementCard(
+  side: Summary,
+  bill: Bill,
+  seat: Seat,
+  statement: Statement,
+  is_farmer: Bool,
+) {
   live heading = if side.my_seat == seat {
     "Your half"
   } else {
@@ -34,6 +41,9 @@ pub view StatementCard(side: Summary, bill: Bill, seat: Seat, statement: Stateme
       <p class="muted">"No payments yet."</p>
     } else {
       <PaymentTable payments={statement.payments}/>
+    }
+    if is_farmer {
+      <PaymentForm side_id={side.id} seat={seat} payment_count={statement.payments.size}/>
     }
   </div>
 }
