@@ -4,8 +4,6 @@
   align-items: start;
   gap: .5rem .75rem;
   max-width: none;
-  padding-top: 1rem;
-  border-top: 1px solid var(--border);
 }
 
 .entry :global(input), .entry select { width: 100%; min-width: 0 }
