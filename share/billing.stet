@@ -24,6 +24,21 @@ pub fn dollars(amount: Usd) -> Text {
 
 expect [Usd(0), 0.05, 12.5, 1_574.01].map(dollars) == ["$0.00", "$0.05", "$12.50", "$1,574.01"]
 
+// What several balances come to. One customer's refund is never set against what another owes.
+pub data Outstanding { due: Usd, to_refund: Usd }
+
+pub fn Outstanding.new(balances: [Usd]) -> Outstanding {
+  claim result.due.units == balances.sum(it => max(it.units, 0))
+  claim result.to_refund.units == balances.sum(it => max(-it.units, 0))
+
+  var due = Usd(0), to_refund = Usd(0)
+  for balance in balances {
+    if balance > 0 { due += balance } else { to_refund -= balance }
+  }
+
+  Outstanding { due, to_refund }
+}
+
 // A balance is what the customer owes, so it's below zero if they've overpaid.
 pub fn balance_in_words(balance: Usd) -> Text {
   if balance == 0 { return "Paid in full" }

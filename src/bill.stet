@@ -25,3 +25,6 @@ pub data Bill {
   is_final: Bool,
   statements: Pair<Statement?>,  // A customer gets only their own.
 }
+
+// The balances on a side that has a bill. A customer gets only their own.
+pub data SideBalances { key side_id: Text, balances: Pair<Usd?> }

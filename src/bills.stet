@@ -1,9 +1,10 @@
 // What a side's customers, and the farmers, can ask about its money.
 import server/backend { User }
+import ../share/billing { Usd }
 import ../share/seats { Pair, Seat }
 import ./access
 import ./account
-import ./bill { Bill, ListedPayment, Statement }
+import ./bill { Bill, ListedPayment, SideBalances, Statement }
 import ./side { Side }
 import ./state { State }
 
@@ -21,6 +22,22 @@ export query get(user: User, db: State, id: Text) -> Bill? {
       second: statement(db, user, id, saved, :second),
     },
   }
+}
+
+// Has each side that the user may see, and that has a bill.
+export query balances(user: User, db: State) -> List<SideBalances> {
+  billed = access.visible_sides(db, user).filter(((_, saved)) => saved.is_billed())
+  billed.map(((id, saved)) => SideBalances {
+    side_id: id,
+    balances: Pair {
+      first: balance(db, user, id, saved, :first),
+      second: balance(db, user, id, saved, :second),
+    },
+  })
+}
+
+fn balance(db: State, user: User, id: Str, saved: Side, seat: Seat) -> Usd? {
+  saved.balance(seat, try access.read_ledger(db, user, id, saved.customer_ids.at(seat)))
 }
 
 fn statement(db: State, user: User, id: Str, saved: Side, seat: Seat) -> Statement? {

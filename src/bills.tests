@@ -1,9 +1,9 @@
-// What the Bill tab shows.
+// What the Bill tab shows, and the lists of sides.
 import calls { Edit }
 import test_tabs { BrowserTab, css, role, wait }
 import server/scenarios { TestClient, kill, start }
-import ../share/billing { Prices }
-import ../share/cuts { Note }
+import ../share/billing { Amount, Prices }
+import ../share/cuts { Name, Note }
 import ./conversation
 import ./main { play }
 import ./scene { Scene, usual_prices }
@@ -110,6 +110,72 @@ test "sides without prices work as they did, and only an unlocked one can be giv
     unlocked.weigh(400)
     unlocked.pay(:first, 200)
     expect open_bill(unlocked.ann, unlocked).is_visible("Estimate")
+  })
+}
+
+// ## The lists
+
+const in_all = css(".in-all dd")
+const bill_cells = css(".bill-cell div")
+
+test "the lists have no balances until there's a bill, and then a customer's has just their own" {
+  play(() => {
+    here = Scene.priced()
+    here.pay(:first, 200)
+    here.approve_both()
+    is_weighed_first = each(true, false)
+    if is_weighed_first { here.weigh(400) } else { here.lock() }
+    tabs = [here.ann, here.bo, here.farmer].map(reader => reader.open_tab("/"))
+    expect not tabs.any(tab => tab.screen().contains("$") or tab.screen().contains("Bill"))
+
+    if is_weighed_first { here.lock() } else { here.weigh(400) }
+    wait(2s)
+    expect tabs[0].texts(css(".balance")) == ["$911.25 due"]
+    expect tabs[1].texts(css(".balance")) == ["$1,111.25 due"]
+    expect tabs[2].texts(bill_cells) == ["$2,022.50 due"]
+  })
+}
+
+test "the farmer's list never sets a refund against what's due, on one side or across them" {
+  play(() => {
+    here = Scene.billed()
+    tab = here.farmer.open_tab("/")
+    expect tab.texts(bill_cells) == ["$1,574.01 due"]
+      and tab.texts(in_all) == ["$1,574.01", "$0.00"]
+
+    here.pay(:first, 837.01)
+    here.weigh(327.5)
+    wait(2s)
+    expect tab.texts(bill_cells) == ["$615.50 due", "$121.50 to be refunded"]
+    expect tab.texts(in_all) == ["$615.50", "$121.50"] and not tab.screen().contains("494")
+
+    // Each share of these is $5.
+    for (title, first, second) in [("Ox", 5, 5), ("Heifer", 15, 1)] {
+      other = here.with_another_side(Name(title), Prices { beef: 0, cutting: 0, fee: 10 })
+      other.approve_both()
+      other.lock()
+      other.weigh(50)
+      other.pay(:first, Amount(first))
+      other.pay(:second, Amount(second))
+    }
+
+    estimated = here.with_another_side("Bull", usual_prices)
+    estimated.weigh(400)
+    estimated.pay(:first, 5_000)
+    wait(2s)
+    expect tab.texts(css("tbody td:first-child, .bill-cell div")) == [
+      "Bull", "No bill",
+      "Heifer", "$4.00 due", "$10.00 to be refunded",
+      "Ox", "Paid in full",
+      "Steer 1", "$615.50 due", "$121.50 to be refunded",
+    ]
+    expect tab.texts(in_all) == ["$619.50", "$131.50"]
+    expect here.ann.open_tab("/").texts(css(".side-card h2, .balance")) == [
+      "Bull",
+      "Heifer", "$10.00 to be refunded",
+      "Ox", "Paid in full",
+      "Steer 1", "$121.50 to be refunded",
+    ]
   })
 }
 
