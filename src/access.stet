@@ -4,6 +4,7 @@ import calls
 import server/backend { User }
 import server/members { Member }
 import server/private_rows { Private }
+import ../share/billing { Usd }
 import ../share/seats { Seat }
 import ./event { Event }
 import ./ledger { Ledger }
@@ -84,6 +85,15 @@ pub fn read_ledger(db: State, user: User, side_id: Str, customer_id: Str) -> Led
   if not is_farmer(user) and user.id != customer_id { return none }
   stored = db.ledgers.get((side_id, customer_id)) else return Ledger {}
   stored.read(private_rows.read_as(stored.owner))
+}
+
+// For an email to this member. Returns none unless they share the side, and it has a bill.
+pub fn own_balance(db: State, member: Member, side_id: Str) -> Usd? {
+  stored = try db.sides.get(side_id)
+  saved = try stored.read(private_rows.read_as(stored.owner))
+  seat = try saved.seat_of(member.id)
+  row = db.ledgers.get((side_id, member.id)) else return saved.balance(seat, Ledger {})
+  saved.balance(seat, try row.read(private_rows.read_as(row.owner)))
 }
 
 // Whether an email about a side may still go to this member. Once a side is removed, the only ones

@@ -13,6 +13,7 @@ import server/http
 import server/private_rows
 import server/saved_state
 import ./access
+import ./notices
 import ./people
 import ./routes
 import ./secrecy  // so that it's proved
@@ -23,9 +24,13 @@ claim never uses private_rows.read_as except [
   access.read_side,
   access.latest_events,
   access.read_ledger,
+  access.own_balance,
   state.State.rules,
   state.State.invariants,
 ]
+
+// No query or mutation can ask for a balance in someone else's name.
+claim never uses access.own_balance except [notices.send]
 
 fn main() {
   system.private_file_modes()  // so that this machine's other users can't read what it saves

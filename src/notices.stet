@@ -5,6 +5,7 @@ import smtp
 import server/backend { Tx }
 import server/jobs
 import server/mail
+import ../share/billing
 import ./access
 import ./account_mail
 import ./mail_settings { Mailer }
@@ -119,6 +120,13 @@ fn send(mailer: Mailer, site_url: Href, notice: Notice, key: Str) {
     ""
   }
 
+  // So is this, since a payment sends no email of its own.
+  balance = if access.own_balance(database.state(), member, notice.side_id) is some(owed) {
+    "Your balance: {billing.balance_in_words(owed)}\n\n"
+  } else {
+    ""
+  }
+
   address =
     smtp.Address.parse_international(member.name) else fail jobs.give_up(error.other("bad address"))
   link: Href = "{site_url}/sides/{notice.side_id}"
@@ -126,7 +134,7 @@ fn send(mailer: Mailer, site_url: Href, notice: Notice, key: Str) {
     sender: smtp.Mailbox { name: "", address: mailer.sender },
     to: [smtp.Mailbox { name: "", address }],
     subject: "News about a side of beef",
-    text: "{notice.title}\n\n{notice.news}{ending}\n\n{link}\n",
+    text: "{notice.title}\n\n{notice.news}{ending}\n\n{balance}{link}\n",
   }
 
   jobs.require_sent(mail.try_send_smtp(mailer.relay, key, message))

@@ -5,6 +5,7 @@ import server/scenarios { Checkpoint, TestClient, checkpoint, kill, set_peer, st
 import ../share/billing { Prices }
 import ../share/seats { Seat }
 import ./account
+import ./account { signed_in }
 import ./conversation
 import ./cut_list
 import ./farm
@@ -430,5 +431,71 @@ test "each customer is emailed the last thing that someone else did, and told if
         expect news_for(name, since) == ["{party} {last.phrase}.{ending}"]
       }
     }
+  })
+}
+
+// ## Prices, weights and balances
+
+// All that each email says between its title and its link.
+fn emails_to(name: Str, since: Checkpoint) -> List<Text> {
+  since.outgoing_calls("MAIL {name}@example.com").map(email => {
+    email.body.lines()[1..]
+      .filter(line => not line.is_blank() and not line.contains("https:"))
+      .join(" ")
+  })
+}
+
+test "prices and weights are emailed like other changes, and an estimate gives no balance" {
+  play(() => {
+    (here, _) = (Scene.priced(), people.invited("gus", :farmer))
+    here.pay(:first, 200)
+    wait(5m)
+    since = checkpoint()
+    here.set_prices(Prices { ..usual_prices, beef: 4.50 })
+    wait(5m)
+    expect emails_to("bo", since)
+      == ["The farm changed beef from $4.25 to $4.50 a pound, so the sheet needs a fresh look."]
+
+    here.approve_both()
+    wait(5m)
+    since_approved = checkpoint()
+    here.weigh(372.5)
+    wait(5m)
+    for name in ["ann", "bo", "gus"] {
+      expect emails_to(name, since_approved)
+        == ["The farm entered a hanging weight of 372.5 lb. {ready}"]
+    }
+  })
+}
+
+test "two minutes after the lock, each customer's one email has their own balance" {
+  play(() => {
+    (here, since) = (Scene.billed(), checkpoint())
+    wait(125s)
+    locked = "The farm locked the sheet for the butcher."
+    expect emails_to("ann", since) == ["{locked} Your balance: $837.01 due"]
+    expect emails_to("bo", since) == ["{locked} Your balance: $737.00 due"]
+    expect since.outgoing_calls("MAIL").size == 2
+  })
+}
+
+test "an email's balance is as of sending, and a farmer gets one only for a side that they share" {
+  play(() => {
+    here = Scene.billed()
+    signed_in("admin").send(Server.people.set_role(here.ann_id, :farmer))
+    wait(5m)
+    (since, is_relay_down) = (checkpoint(), each(false, true))
+    if is_relay_down { set_peer("smtp", :down) }
+    here.bo.send(Server.conversation.write(here.side_id, "Hi"))
+    here.ann.send(Server.conversation.write(here.side_id, "Hi"))
+    wait(if is_relay_down { 1h } else { 1m })
+    here.pay(:first, 837.01)
+    here.pay(:second, 749.50)
+    set_peer("smtp", :ok)
+    wait(30m)
+    wrote = "The other customer wrote a message."
+    expect emails_to("ann", since) == ["{wrote} Your balance: Paid in full"]
+    expect emails_to("bo", since) == ["{wrote} Your balance: $12.50 to be refunded"]
+    expect emails_to("fay", since) == ["A customer wrote a message."]
   })
 }
