@@ -1,19 +1,23 @@
 // Compares the server with a plain model of one side, which is written from NOTES.md and shares no
-// logic with the server. In each round up to three calls race, some from screens that are out of
+// logic with the server. In each round up to five calls race, some from screens that are out of
 // date. Some order of them has to explain which were accepted, and all that's shown afterward.
 import calls { Edit, Seen }
 import random { Rng }
 import sim
 import tasks
 import server/scenarios { Call, wait }
+import ../share/billing { Amount, Prices, Usd, Weight }
 import ../share/cuts { Name, Section }
+import ../share/seats { Seat }
 import ../share/stage { Stage }
 import ./account { joined }
+import ./bill { Bill }
+import ./bills
 import ./cut_list { ListedSection }
-import ./farm { Preview }
+import ./farm { PaymentsVersion, Preview, PricesVersion, WeightVersion }
 import ./final_sheet { Printout }
 import ./main { play }
-import ./scene { Scene }
+import ./scene { Scene, usual_prices }
 import ./sheet { Sheet, Version }
 import ./side { Details }
 import ./sides
@@ -34,6 +38,9 @@ data Model {
   decisions: List<Int> = [0, 0],  // How often each customer has approved or withdrawn.
   is_locked: Bool = false,
   is_removed: Bool = false,
+  prices: List<Prices> = [],             // All that the side has had, with the current ones last.
+  weights: List<Weight> = [],            // Likewise.
+  payments: List<List<Int>> = [[], []],  // In cents. A refund is below zero.
 }
 
 type Action =
@@ -44,6 +51,9 @@ type Action =
   | update_sections
   | lock
   | remove
+  | price(Prices)
+  | weigh(Weight)
+  | pay(customer: Int, cents: Int)
 
 // `seen` is the side as this person's screen shows it.
 data Step { person: Person, action: Action, seen: Model }
@@ -92,13 +102,34 @@ fn Model.has_same_summary(self, other: Model) -> Bool {
     and @disputed() == other.disputed()
 }
 
+// In cents. There are none until the side is weighed.
+fn Model.shares(self) -> List<Int>? {
+  (prices, weight) = (try @prices.last(), try @weights.last())
+  var total = prices.fee.units
+  for price in [prices.beef.units, prices.cutting.units] {
+    tenths_of_cents = price * weight.units
+    total += tenths_of_cents / 10 + if tenths_of_cents % 10 >= 5 { 1 } else { 0 }
+  }
+
+  [total / 2 + total % 2, total / 2]
+}
+
+fn Model.balance(self, seat: Int) -> Int? {
+  if not @is_locked { return none }
+  (try @shares())[seat] - @payments[seat].sum()
+}
+
 // Returns the reply's status.
 fn Model.apply(edit self, step: Step, round: Int) -> Int {
   is_for_customers = step.action is :rank(_, _) | :approve | :withdraw
   if not is_for_customers and step.person != :farmer { return 403 }
   if @is_removed or step.person is :stranger { return 404 }
   if is_for_customers and step.person is :farmer { return 403 }
-  if @is_locked { return 400 }
+  if step.action is :weigh(_) | :pay(_, _) {
+    if @prices.is_empty() { return 400 }
+  } else if @is_locked {
+    return 400
+  }
 
   (seat, seen) = (Int(step.person), step.seen)
   var rows = copy @rows
@@ -138,7 +169,24 @@ fn Model.apply(edit self, step: Step, round: Int) -> Int {
     }
     :remove => {
       if not @has_same_summary(seen) { return 400 }
+      if @payments.any(paid => paid.sum() > 0) { return 400 }
       @is_removed = true
+    }
+    :price(prices) => {
+      if @prices.last() == prices { return 200 }
+      if seen.prices != @prices { return 400 }
+      @prices.push(prices)
+      (@revision, @approved_in_round) = (@revision + 1, [none, none])
+    }
+    :weigh(weight) => {
+      if @weights.last() == weight { return 200 }
+      if seen.weights != @weights { return 400 }
+      @weights.push(weight)
+    }
+    :pay(customer, cents) => {
+      if seen.payments[customer] != @payments[customer] { return 400 }
+      if @payments[customer].sum() + cents < 0 { return 400 }
+      @payments[customer].push(cents)
     }
   }
 
@@ -154,21 +202,32 @@ fn cut_names(listed: ListedSection) -> List<Text> { listed.section.cuts.map(cut 
 // ## Comparing
 
 // What the farmer is shown. Each of the butcher's orders is one line of text.
-data Shown { sheet: Sheet?, orders: List<Text>? }
+data Shown { sheet: Sheet?, orders: List<Text>?, bill: Bill? }
 
 fn look(here: Scene) -> Shown {
   shown = here.farmer.send(Server.sides.get(here.side_id)) catch e {
     expect e.kind is :not_found
-    return Shown { sheet: none, orders: none }
+    return Shown { sheet: none, orders: none, bill: none }
   }
 
   expect here.ann.send(Server.sides.get(here.side_id)).lines == shown.lines
-  agreed = here.farmer.send(Server.farm.butcher_sheet(here.side_id)) catch e {
-    expect e.kind is :forbidden
-    return Shown { sheet: shown, orders: none }
+  bill = here.farmer.send(Server.bills.get(here.side_id))
+  if bill is some(whole) {
+    var bos_part = copy whole
+    bos_part.statements.first = none
+    expect here.bo.send(Server.bills.get(here.side_id)) == bos_part
   }
 
-  Shown { sheet: shown, orders: agreed.orders.map(it => "{it.section} {it.cut} {it.instructions}") }
+  agreed = here.farmer.send(Server.farm.butcher_sheet(here.side_id)) catch e {
+    expect e.kind is :forbidden
+    return Shown { sheet: shown, orders: none, bill }
+  }
+
+  Shown {
+    sheet: shown,
+    orders: agreed.orders.map(it => "{it.section} {it.cut} {it.instructions}"),
+    bill,
+  }
 }
 
 fn Model.orders(self) -> List<Text>? {
@@ -191,12 +250,27 @@ fn Model.explains(self, shown: Shown) -> Bool {
 
   chosen = proposal.lines.map(line => if line.outcome is :chosen(it) { some(it.cut) } else { none })
   not @is_removed
+    and proposal.prices == @prices.last()
+    and @explains_bill(shown.bill)
     and (rows, chosen, proposal.revision, shown.orders) == (@rows, @cuts(), @revision, @orders())
     and overview.details.title == @title
     and (overview.stage, overview.disputed_sections) == (@stage(), @disputed())
     and [overview.section_count, overview.settled_count] + customers.map(it => it.unranked_count)
       == @counts()
     and customers.map(it => it.approved_at is none) == @approved_in_round.map(it => it is none)
+}
+
+fn Model.explains_bill(self, shown: Bill?) -> Bool {
+  bill = shown else return @prices.is_empty()
+  for index, seat in Seat.all {
+    statement = bill.statements.at(seat) else return false
+    cents = statement.payments.map(it => it.amount.units * if it.kind is :refund { -1 } else { 1 })
+    if cents != @payments[index] or statement.balance?.units != @balance(index) { return false }
+  }
+
+  @prices.last() == bill.prices
+    and @weights.last() == bill.weight
+    and @shares() == bill.charges.map(it => List.filled_by(2, i => it.shares.at(Seat.all[i]).units))
 }
 
 // Tries each order of the steps, and returns the model after one that fits their statuses.
@@ -242,8 +316,26 @@ fn draw_step(edit rng: Rng, seen: Model, round: Int) -> Step {
   Step { person: if rng.chance(0.1) { Person.all[rng.below(4)] } else { person }, action, seen }
 }
 
-// The call that a page makes for this step, while it shows `screen`, or `preview` to a farmer.
-fn call_for(step: Step, client: scenarios.TestClient, screen: Sheet, preview: Preview) -> Call {
+// There are few prices and weights, so that they're often saved again or changed back.
+fn draw_money_step(edit rng: Rng, seen: Model) -> Step {
+  customer = rng.below(2)
+  held = seen.payments[customer].sum()
+  action: Action = match rng.below(if seen.prices.is_empty() { 5 } else { 16 }) {
+    0 => :price(Prices { ..usual_prices, beef: if rng.chance(0.5) { 4.25 } else { 4.49 } })
+    1..=3 => :weigh([Weight(372.5), 327.5, 400.1][rng.below(3)])
+    4..=7 => :pay(customer, 1 + rng.below(150_000))
+    else => :pay(customer, -max(1, held + [-1, 0, 0, 0, 1][rng.below(5)]))
+  }
+
+  Step { person: if rng.chance(0.1) { Person.all[rng.below(4)] } else { :farmer }, action, seen }
+}
+
+// What the pages showed after a round, when the side was as `seen` has it.
+data Screens { seen: Model, sheet: Sheet, preview: Preview, bill: Bill? }
+
+// The call that a page makes for this step.
+fn call_for(step: Step, client: scenarios.TestClient, screens: Screens) -> Call {
+  Screens { sheet: screen, preview, bill, .. } = screens
   (id, details) = (screen.side.id, screen.side.details)
   version = Seen.of(Version { side_id: id, revision: screen.revision })
   count = screen.decision_counts.at(if step.person is :ann { :first } else { :second })
@@ -261,6 +353,29 @@ fn call_for(step: Step, client: scenarios.TestClient, screen: Sheet, preview: Pr
     :update_sections => Server.farm.use_current_cut_list(Seen.of(preview.basis))
     :lock => Server.farm.lock(Seen.of(Printout { side: screen.side, revision: screen.revision }))
     :remove => Server.farm.remove_side(Seen.of(screen.side))
+    :price(prices) => Server.farm.set_prices(
+      Seen.of(PricesVersion { side_id: id, price_revision: screen.price_revision }),
+      prices,
+    )
+    :weigh(weight) => Server.farm.set_weight(
+      Seen.of(WeightVersion { side_id: id, weight_revision: bill?.weight_revision else 0 }),
+      weight,
+    )
+    :pay(customer, cents) => {
+      seat = Seat.all[customer]
+      payment_count = if bill is some(it) {
+        it.statements.at(seat)?.payments.size else 0
+      } else {
+        0
+      }
+
+      Server.farm.record_payment(
+        Seen.of(PaymentsVersion { side_id: id, seat, payment_count }),
+        if cents < 0 { :refund } else { :payment },
+        Amount.of(Usd.units(cents.abs())) else panic("that's in range"),
+        "",
+      )
+    }
   })
 }
 
@@ -292,16 +407,25 @@ test "the server agrees with a plain model, whoever calls and in whatever order"
     original = here.farmer.send(Server.cut_list.sections())
     var rng = random.new(seed)
     var model = Model { offered: original, rows: original.map(listed => Row { listed }) }
-    var screens: List<(Model, Sheet, Preview)> = [(model, here.sheet(), here.preview())]
+    var screens: List<Screens> = [
+      Screens { seen: model, sheet: here.sheet(), preview: here.preview(), bill: none },
+    ]
+    has_money = rng.chance(0.7)
     for round in 0..rounds {
       if rng.chance(0.15) { change_cut_list(edit rng, here, original) }
       model.offered = here.farmer.send(Server.cut_list.sections())
       var racers = List<(Step, Call)>()
-      for _ in 0..=rng.below(3) {
+      money_count = if has_money { rng.below(3) } else { 0 }
+      for index in 0..=money_count + rng.below(3) {
         age = if rng.chance(0.2) { rng.below(min(screens.size, 4)) } else { 0 }
-        (seen, screen, preview) = screens[screens.size - 1 - age]
-        step = draw_step(edit rng, seen, round)
-        racers.push((step, call_for(step, clients[Int(step.person)], screen, preview)))
+        drawn = screens[screens.size - 1 - age]
+        step = if index < money_count {
+          draw_money_step(edit rng, drawn.seen)
+        } else {
+          draw_step(edit rng, drawn.seen, round)
+        }
+
+        racers.push((step, call_for(step, clients[Int(step.person)], drawn)))
       }
 
       results = tasks.map_index(racers.size, i => (racers[i].0, racers[i].1.send().status()))
@@ -309,7 +433,13 @@ test "the server agrees with a plain model, whoever calls and in whatever order"
       explained = after_some_order(model, results, round, shown)
       expect explained is not none
       model = explained else return
-      screens.push((model, shown.sheet else return, here.preview()))
+      screens.push(Screens {
+        seen: model,
+        sheet: shown.sheet else return,
+        preview: here.preview(),
+        bill: shown.bill,
+      })
+
       wait(1s)  // This gives each round's approvals a time of their own.
     }
   })
