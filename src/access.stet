@@ -89,6 +89,12 @@ pub fn read_ledger(db: State, user: User, side_id: Str, customer_id: Str) -> Led
 
 // For an email to this member. Returns none unless they share the side, and it has a bill.
 pub fn own_balance(db: State, member: Member, side_id: Str) -> Usd? {
+  claim if db.side(side_id) is some(found) and found.seat_of(member.id) is some(own) {
+    found.has_balance(own, db.ledger(side_id, member.id), result)
+  } else {
+    result is none
+  }
+
   stored = try db.sides.get(side_id)
   saved = try stored.read(private_rows.read_as(stored.owner))
   seat = try saved.seat_of(member.id)

@@ -5,11 +5,26 @@ import ../share/seats { Pair, Seat }
 import ./access
 import ./account
 import ./bill { Bill, ListedPayment, SideBalances, Statement }
+import ./roles { Role }
 import ./side { Side }
 import ./state { State }
 
 // Gives none for a side without prices.
 export query get(user: User, db: State, id: Text) -> Bill? {
+  claim if succeeds {
+    db.side(id) is some(stored)
+      and if result is some(shown) {
+        shown.prices == stored.prices
+          and shown.weight == stored.weight
+          and shown.charges == stored.charges()
+          and shown.is_final == (stored.weight is not none and stored.locked_at is not none)
+          and is_statement(db, user, id, stored, :first, shown.statements.first)
+          and is_statement(db, user, id, stored, :second, shown.statements.second)
+      } else {
+        stored.prices is none
+      }
+  }
+
   saved = access.visible_side(db, user, id)
   Bill {
     prices: try saved.prices,
@@ -37,10 +52,18 @@ export query balances(user: User, db: State) -> List<SideBalances> {
 }
 
 fn balance(db: State, user: User, id: Str, saved: Side, seat: Seat) -> Usd? {
+  claim if may_see(user, saved, seat) {
+    saved.has_balance(seat, db.ledger(id, saved.customer_ids.at(seat)), result)
+  } else {
+    result is none
+  }
+
   saved.balance(seat, try access.read_ledger(db, user, id, saved.customer_ids.at(seat)))
 }
 
 fn statement(db: State, user: User, id: Str, saved: Side, seat: Seat) -> Statement? {
+  claim is_statement(db, user, id, saved, seat, result)
+
   paid = try access.read_ledger(db, user, id, saved.customer_ids.at(seat))
   payments = paid.payments.map(it => ListedPayment {
     kind: it.kind,
@@ -51,4 +74,29 @@ fn statement(db: State, user: User, id: Str, saved: Side, seat: Seat) -> Stateme
   })
 
   Statement { payments, paid: paid.held(), balance: saved.balance(seat, paid) }
+}
+
+// ## What the claims mean
+
+spec fn may_see(user: User, saved: Side, seat: Seat) -> Bool {
+  user.role >= Role.farmer.rank() or user.id == saved.customer_ids.at(seat)
+}
+
+// It's shown just to that customer and the farmers, with each of their payments and their balance.
+spec fn is_statement(
+  db: State,
+  user: User,
+  id: Str,
+  saved: Side,
+  seat: Seat,
+  shown: Statement?,
+) -> Bool {
+  listed = shown else return not may_see(user, saved, seat)
+  paid = db.ledger(id, saved.customer_ids.at(seat))
+  may_see(user, saved, seat)
+    and saved.has_balance(seat, paid, listed.balance)
+    and listed.payments.size == paid.payments.size
+    and every i, payment in paid.payments {
+      listed.payments[i].kind == payment.kind and listed.payments[i].amount == payment.amount
+    }
 }

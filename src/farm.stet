@@ -60,6 +60,13 @@ export mutation update_details(
   id: Text,
   change: Edit<Details>,
 ) -> Details {
+  claim db.sides.differs_only_at(old db.sides, id)
+  claim if succeeds {
+    (old db).side(id) is some(before)
+      and before.locked_at is none
+      and db.side(id) == Side { ..before, details: result }
+  }
+
   var saved = access.visible_side(db, User.of_staff(farmer), id)
   agreement.check_unlocked(saved)
   details = change.over(saved.details)
@@ -133,6 +140,21 @@ export mutation record_payment(
   amount: Amount,
   note: Note,
 ) {
+  claim identical(db.sides, old db.sides) and identical(db.events, old db.events)
+  claim if succeeds {
+    db.side(seen.value.side_id) is some(stored)
+      and db.ledgers.differs_only_at(
+        old db.ledgers,
+        (seen.value.side_id, stored.customer_ids.at(seen.value.seat)),
+      )
+      and is_recorded(
+        (old db).ledger(seen.value.side_id, stored.customer_ids.at(seen.value.seat)),
+        db.ledger(seen.value.side_id, stored.customer_ids.at(seen.value.seat)),
+        seen.value.payment_count,
+        Payment { kind, amount, note, farmer_id: old tx.user_id, at: old tx.now },
+      )
+  }
+
   (user, id) = (User.of_staff(farmer), seen.value.side_id)
   saved = access.visible_side(db, user, id)
   agreement.check_priced(saved)
@@ -197,6 +219,7 @@ export mutation use_current_cut_list(
   // The proof of State.rules needs this.
   claim if succeeds {
     ((old db).side(seen.value.side.id), db.side(seen.value.side.id)) is (some(before), some(after))
+      and after.lines.size > 0
       and side_rules.rankings_stand(before, after, :first)
       and side_rules.rankings_stand(before, after, :second)
   }
@@ -310,4 +333,10 @@ fn check_not_past(day: time.Date, now: Moment) {
   if day < time.date(now - 12h) {
     fail calls.invalid("That date has already passed.", field: "butcher_date")
   }
+}
+
+// ## What the claims mean
+
+spec fn is_recorded(before: Ledger, after: Ledger, seen_count: Int, payment: Payment) -> Bool {
+  before.payments.size == seen_count and after.payments == before.payments + [payment]
 }

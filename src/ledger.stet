@@ -10,13 +10,18 @@ pub data Payment { kind: PaymentKind, amount: Amount, note: Note, farmer_id: Tex
 pub data Ledger { payments: List<Payment> = [] }
 
 // How much of the customer's money the farm holds.
-pub fn Ledger.held(self) -> Usd { Usd.units(@payments.sum(cents_received)) }
+pub fn Ledger.held(self) -> Usd {
+  claim result.units == @cents_of(:payment) - @cents_of(:refund)
 
-fn cents_received(payment: Payment) -> Int {
-  match payment.kind {
-    :payment => payment.amount.units
-    :refund => -payment.amount.units
+  var held = Usd(0)
+  for payment in @payments {
+    match payment.kind {
+      :payment => held += payment.amount
+      :refund => held -= payment.amount
+    }
   }
+
+  held
 }
 
 // `seen_count` is how many payments the farmer's screen showed.
@@ -54,4 +59,10 @@ pub fn Ledger.follows_from(self, earlier: Ledger) -> Bool {
 pub fn Ledger.is_signed_after(self, count: Size, farmer_id: Str, now: Moment) -> Bool {
   count >= @payments.size
     or @payments[count..].all(it => it.farmer_id == farmer_id and it.at == now)
+}
+
+// ## What the claims mean
+
+pub spec fn Ledger.cents_of(self, kind: PaymentKind) -> Int {
+  @payments.sum(it => if it.kind == kind { it.amount.units } else { 0 })
 }

@@ -1,9 +1,12 @@
-// Proofs that a side is hidden from all but its customers and the farmers. Nothing calls these.
-// Each asks a query, removes a side that the user may not see, and asks again. The answers are the
-// same, even if they're refusals, so they don't tell what's in that side, or that it exists.
+// Proofs that a side is hidden from all but its customers and the farmers, and a customer's
+// payments from all but them and the farmers. Nothing calls these. Each asks a query, removes a row
+// that the user may not see, and asks again. The answers are the same, even if they're refusals, so
+// they don't tell what's in that row, or that it exists.
 import server/backend { User }
 import ./access
+import ./bills
 import ./conversation
+import ./roles { Role }
 import ./sides
 import ./state { State }
 
@@ -31,6 +34,51 @@ pub fn conversation_is_hidden(edit db: State, user: User, hidden_id: Text) -> Pr
   before = answer(() => conversation.latest(user, db, hidden_id))
   db.sides.remove(hidden_id)
   after = answer(() => conversation.latest(user, db, hidden_id))
+  proof_only(identical(before, after))
+}
+
+pub fn bill_is_hidden(
+  edit db: State,
+  user: User,
+  hidden_id: Text,
+  asked_id: Text,
+) -> ProofOnly<Bool> fails nothing {
+  claim result
+
+  if not is_hidden(db, user, hidden_id) { return proof_only(true) }
+  before = answer(() => bills.get(user, db, asked_id))
+  db.sides.remove(hidden_id)
+  after = answer(() => bills.get(user, db, asked_id))
+  proof_only(identical(before, after))
+}
+
+// `key` is a side's id, and then a customer's.
+pub fn payments_are_hidden_on_bills(
+  edit db: State,
+  user: User,
+  key: (Text, Text),
+  asked_id: Text,
+) -> ProofOnly<Bool> fails nothing {
+  claim result
+
+  if user.role >= Role.farmer.rank() or user.id == key.1 { return proof_only(true) }
+  before = answer(() => bills.get(user, db, asked_id))
+  db.ledgers.remove(key)
+  after = answer(() => bills.get(user, db, asked_id))
+  proof_only(identical(before, after))
+}
+
+pub fn payments_are_hidden_in_lists(
+  edit db: State,
+  user: User,
+  key: (Text, Text),
+) -> ProofOnly<Bool> fails nothing {
+  claim result
+
+  if user.role >= Role.farmer.rank() or user.id == key.1 { return proof_only(true) }
+  before = answer(() => bills.balances(user, db))
+  db.ledgers.remove(key)
+  after = answer(() => bills.balances(user, db))
   proof_only(identical(before, after))
 }
 

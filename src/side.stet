@@ -118,14 +118,32 @@ pub fn Side.is_ready(self) -> Bool {
 }
 
 // These are only an estimate until the side is billed.
-pub fn Side.charges(self) -> Charges? { Charges(try @prices, try @weight) }
+pub fn Side.charges(self) -> Charges? {
+  claim match (@prices, @weight) {
+    (some(prices), some(weight)) => result is some(charged) and charged.are_for(prices, weight)
+    else => result is none
+  }
+
+  Charges(try @prices, try @weight)
+}
 
 pub fn Side.is_billed(self) -> Bool { @weight is not none and @locked_at is not none }
 
 // What a customer with these payments owes. There's no balance until the side is billed.
 pub fn Side.balance(self, seat: Seat, paid: Ledger) -> Usd? {
+  claim @has_balance(seat, paid, result)
+
   if not @is_billed() { return none }
   (try @charges()).shares.at(seat) - paid.held()
+}
+
+// Once the side is weighed and locked, a balance is that customer's share, less their payments,
+// plus their refunds.
+pub spec fn Side.has_balance(self, seat: Seat, paid: Ledger, balance: Usd?) -> Bool {
+  (some(charged), some(_)) = (@charges(), @locked_at) else return balance is none
+  balance is some(owed)
+    and owed.units
+      == charged.shares.at(seat).units - paid.cents_of(:payment) + paid.cents_of(:refund)
 }
 
 pub fn Side.stage(self) -> Stage {

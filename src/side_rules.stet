@@ -75,6 +75,15 @@ pub fn prices_are_approved(saved: Side) -> Bool {
     and (saved.approvals.second is none or saved.last_approved_prices.second == saved.prices)
 }
 
+// Whoever gets a bill has approved its prices. This needs a side that was sound before the change.
+pub fn is_billed_as_approved(before: Side, after: Side) -> Bool {
+  was_sound = prices_are_approved(before) and (before.locked_at is none or before.is_approved())
+  not was_sound
+    or not after.is_billed()
+    or (after.last_approved_prices.first == after.prices
+      and after.last_approved_prices.second == after.prices)
+}
+
 // A revision is never used twice, so it tells even of prices that were changed and changed back.
 pub fn price_change_is_counted(before: Side, after: Side) -> Bool {
   if after.prices == before.prices { return after.price_revision == before.price_revision }

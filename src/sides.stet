@@ -104,6 +104,12 @@ export mutation withdraw_approval(
       and agreement.changes_only_approval(before, after, own)
   }
 
+  // The proof of State.rules needs this.
+  claim if succeeds {
+    ((old db).side(id), db.side(id)) is (some(before), some(after))
+      and side_rules.decisions_are_counted(before, after)
+  }
+
   var saved = access.visible_side(db, user, id)
   seat = access.own_seat(user, saved)
   agreement.withdraw_approval(edit saved, seat, decision_count)

@@ -139,8 +139,8 @@ pub State is saved_state.Stored {
 
     ranking_rules(before, after, edit tx)
     approval_rules(before, after, edit tx)
-    locking_rules(before, after, edit tx)
     pricing_rules(before, after, edit tx)
+    locking_rules(before, after, edit tx)
     weight_rules(before, after, edit tx)
     payment_rules(before, after, edit tx)
     conversation_rules(before, after, edit tx)
@@ -256,6 +256,10 @@ fn pricing_rules(before: State, after: State, edit tx: saved_state.Tx) {
 
   kept_approved = tx.keeps_rule("an approval records the prices that it's for", stay_approved)
   proved require kept_approved
+
+  are_fair = all_edits(before, after, side_rules.is_billed_as_approved)
+  kept_fair = tx.keeps_rule("nobody is billed at prices that they didn't approve", are_fair)
+  proved require kept_fair
 }
 
 fn weight_rules(before: State, after: State, edit tx: saved_state.Tx) {

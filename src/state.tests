@@ -358,6 +358,16 @@ fn weigh(edit saved: Side) {
   saved.weight_revision += 1
 }
 
+test "nobody is billed at prices that they didn't approve" {
+  rule = "nobody is billed at prices that they didn't approve"
+  var weighed = Side { ..priced_side(), weight: 400 }
+  approve(edit weighed, each(Seat.first, Seat.second))
+  expect broken_by_edit(weighed, "fay", it => { it.locked_at = noon }) == rule
+
+  billed = Side { ..approved_priced_side(), weight: 400, locked_at: noon }
+  expect broken_by_edit(billed, "fay", it => reprice(edit it, high)) == rule
+}
+
 test "only a farmer weighs a side, only once it's priced, and each change is counted" {
   expect broken_by_edit(approved_priced_side(), "fay", weigh) is none
   expect broken_by_edit(priced_side(), "ann", weigh)
