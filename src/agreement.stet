@@ -113,11 +113,19 @@ pub fn set_weight(edit saved: Side, weight_revision: Int, weight: Weight) {
   saved.weight_revision += 1
 }
 
-// `revision` and `decision_count` are those of the sheet which the customer read.
-pub fn approve(edit saved: Side, seat: Seat, revision: Int, decision_count: Int, now: Moment) {
+// `revision`, `prices` and `decision_count` are those of the sheet which the customer read.
+pub fn approve(
+  edit saved: Side,
+  seat: Seat,
+  revision: Int,
+  prices: Prices?,
+  decision_count: Int,
+  now: Moment,
+) {
   claim succeeds
     == (saved.locked_at is none
       and revision == old saved.revision
+      and prices == old saved.prices
       and saved.is_complete()
       and ((old saved).approvals.at(seat) is not none
         or decision_count == (old saved).decision_counts.at(seat)))
@@ -137,6 +145,12 @@ pub fn approve(edit saved: Side, seat: Seat, revision: Int, decision_count: Int,
 
   check_unlocked(saved)
   check_current(saved, revision)
+
+  // A page from before there were prices gets the current revision, but doesn't show them.
+  if prices != saved.prices {
+    fail calls.invalid("This page isn't showing the side's prices. Reload it before you approve.")
+  }
+
   if not saved.is_complete() {
     fail calls.invalid("Every section needs a cut that you both accept before you can approve.")
   }

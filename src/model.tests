@@ -344,7 +344,7 @@ fn call_for(step: Step, client: scenarios.TestClient, screens: Screens) -> Call 
       was = step.seen.rows[row]
       Server.sides.rank(id, was.listed.id, was.rankings[Int(step.person) % 2], ranking)
     }
-    :approve => Server.sides.approve(version, count)
+    :approve => Server.sides.approve(version, count, screen.prices)
     :withdraw => Server.sides.withdraw_approval(id, count)
     :retitle(title) => {
       change = Edit.of(details, Details { ..details, title })

@@ -1,9 +1,11 @@
 // A side's prices, which its customers approve along with the cuts.
+import calls { Seen }
 import test_tabs { BrowserTab, css, wait }
 import server/scenarios
 import ../share/billing { Prices }
 import ./main { play }
 import ./scene { Scene, usual_prices }
+import ./sheet { Version }
 import ./sides
 
 with scenarios
@@ -60,6 +62,20 @@ test "a ranking or an approval doesn't outdate a change of prices, but the lock 
     here.lock()
     expect here.set_prices(usual_prices) fails e and e.message.contains("locked for the butcher")
     expect here.sheet().prices == dearer
+  })
+}
+
+test "a tab that's still on a release without prices can only approve a side that has none" {
+  play(() => {
+    unpriced = Scene.standard()
+    priced = unpriced.with_another_side("Ox", usual_prices)
+    for here in [unpriced, priced] {
+      seen = Seen.of(Version { side_id: here.side_id, revision: here.sheet().revision })
+      reply = here.ann.post_call(Server.sides.approve(seen, 0))
+      expect reply.contains("Reload it before you approve.") == (here == priced)
+    }
+
+    expect unpriced.approvers() == ["ann"] and priced.approvers().is_empty()
   })
 }
 

@@ -132,7 +132,7 @@ pub fn Scene.printout(self) -> Seen<Printout> {
 
 // The calls that a customer's page would make now to approve, and to withdraw.
 pub fn Scene.approval_call(self, customer: TestClient) -> ExportCall<()> {
-  Server.sides.approve(@seen(), @decision_count(customer))
+  Server.sides.approve(@seen(), @decision_count(customer), @sheet().prices)
 }
 
 pub fn Scene.withdrawal_call(self, customer: TestClient) -> ExportCall<()> {

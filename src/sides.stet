@@ -2,6 +2,7 @@
 import calls { Seen }
 import server/backend { Tx, User }
 import server/private_rows { Private }
+import ../share/billing { Prices }
 import ./access
 import ./agreement
 import ./conversation
@@ -57,17 +58,20 @@ export mutation rank(
 }
 
 // Here and in `withdraw_approval`, `decision_count` is the caller's own, as their screen had it.
+// `prices` are those that it showed.
 export mutation approve(
   user: User,
   edit db: State,
   edit tx: Tx,
   seen: Seen<Version>,
   decision_count: Int,
+  prices: Prices? = none,
 ) {
   claim db.sides.differs_only_at(old db.sides, seen.value.side_id)
   claim if succeeds {
     ((old db).side(seen.value.side_id), db.side(seen.value.side_id)) is (some(before), some(after))
       and before.revision == seen.value.revision
+      and before.prices == prices
       and before.seat_of(user.id) is some(own)
       and after.approvals.at(own) is not none
       and (decision_count == before.decision_counts.at(own) or after == before)
@@ -84,7 +88,7 @@ export mutation approve(
   id = seen.value.side_id
   var saved = access.visible_side(db, user, id)
   seat = access.own_seat(user, saved)
-  agreement.approve(edit saved, seat, seen.value.revision, decision_count, tx.now)
+  agreement.approve(edit saved, seat, seen.value.revision, prices, decision_count, tx.now)
   save(edit db, edit tx, id, saved, :approved)
 }
 

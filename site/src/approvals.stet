@@ -60,7 +60,7 @@ pub view ApprovalBar(proposal: Sheet, seat: Seat) {
       }
       <button
         class="primary"
-        on.click={await Server.sides.approve(@decision.seen, @decision_count)}
+        on.click={await Server.sides.approve(@decision.seen, @decision_count, proposal.prices)}
       >
         <Icon name={icons.check}/>"Approve this sheet"
       </button>
