@@ -97,6 +97,22 @@ test "a payment whose reply is lost in a crash counts once" {
   })
 }
 
+test "a farmer is told why a side can't be removed yet, and that its payments go with it" {
+  play(() => {
+    here = Scene.priced()
+    tab = open_bill(here.farmer, here)
+    record(tab, :second, "200")
+    for target in ["Manage", "Remove this side", "Remove"] { tab.click(target) }
+    expect tab.has_text(css("body"), "The farm holds a customer's money for this side.")
+
+    record(tab, :second, "200", kind: :refund)
+    for target in ["Manage", "Remove this side"] { tab.click(target) }
+    expect tab.has_text(css("dialog"), "and so do its payments and refunds")
+    tab.click("Remove")
+    expect tab.is_visible("No sides yet")
+  })
+}
+
 test "what's typed for one customer doesn't move to the other after a reload" {
   play(() => {
     (here, seat) = (Scene.priced(), each(Seat.all))

@@ -43,7 +43,12 @@ view ChangeButtons(proposal: Sheet) {
   }
 
   fn remove() {
-    detail = "Everything that its customers have entered goes with it."
+    detail = if proposal.prices is none {
+      "Everything that its customers have entered goes with it."
+    } else {
+      "Everything that its customers have entered goes with it, and so do its payments and refunds."
+    }
+
     if await dialog.confirm(
       "Remove {@side.details.title}?",
       detail: detail,
