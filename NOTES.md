@@ -74,7 +74,7 @@ The bill:
 - Messages can't be edited or deleted, and can still be written once a side is locked. They go when their side is removed. The latest 200 entries are shown.
 - An unsent message stays in its box while its writer looks at the side's other tabs, unless they reload the page there.
 - Each entry in a conversation is marked as the first customer's, the second's or the farm's. A farmer who shares the side is marked as its customer.
-- Each person can add 500 entries to a side's conversation. After that their messages are refused, and their decisions still count and are emailed, but aren't listed.
+- Each person can add 500 entries to a side's conversation. After that their messages are refused, and their decisions, prices and weights still count and are emailed, but aren't listed.
 - A customer is emailed when someone else opens or removes their side, or adds to its conversation. Farmers are emailed too while both approvals stand and the sheet isn't locked. Changes less than two minutes apart get one email, about the last. A farmer gets none if the side is no longer ready by then, or if they made the last change themselves. Nor does anyone who has lost access to the side by then.
 - What a customer does never cancels or delays their own waiting email, which is about the last thing that someone else did.
 - When a customer writes on a locked side, the farmers are emailed too, after the same two quiet minutes, unless the farm has answered by then. Entering a weight isn't an answer. A farmer who shares the side writes and is emailed as its customer. Nobody gets an email twice, or about their own news.
