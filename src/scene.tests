@@ -116,13 +116,9 @@ pub fn Scene.rank_everything(self) {
 pub fn Scene.accept_every_cut(self) {
   for line in @sheet().lines {
     offered = line.section.cuts.map(cut => Text(cut.name))
-    @rank(@ann, line.section.name, offered)
-    @rank(@bo, line.section.name, offered)
+    @ann.send(Server.sides.rank(@side_id, line.section_id, line.rankings.first, offered))
+    @bo.send(Server.sides.rank(@side_id, line.section_id, line.rankings.second, offered))
   }
-}
-
-fn Scene.seen(self) -> Seen<Version> {
-  Seen.of(Version { side_id: @side_id, revision: @sheet().revision })
 }
 
 pub fn Scene.printout(self) -> Seen<Printout> {
@@ -132,15 +128,19 @@ pub fn Scene.printout(self) -> Seen<Printout> {
 
 // The calls that a customer's page would make now to approve, and to withdraw.
 pub fn Scene.approval_call(self, customer: TestClient) -> ExportCall<()> {
-  Server.sides.approve(@seen(), @decision_count(customer), @sheet().prices)
+  shown = customer.send(Server.sides.get(@side_id))
+  seen = Seen.of(Version { side_id: @side_id, revision: shown.revision })
+  Server.sides.approve(seen, own_decision_count(shown), shown.prices)
 }
 
 pub fn Scene.withdrawal_call(self, customer: TestClient) -> ExportCall<()> {
-  Server.sides.withdraw_approval(@side_id, @decision_count(customer))
+  Server.sides.withdraw_approval(
+    @side_id,
+    own_decision_count(customer.send(Server.sides.get(@side_id))),
+  )
 }
 
-fn Scene.decision_count(self, customer: TestClient) -> Int {
-  shown = customer.send(Server.sides.get(@side_id))
+fn own_decision_count(shown: Sheet) -> Int {
   shown.decision_counts.at(shown.side.my_seat else panic("not a customer"))
 }
 
@@ -214,7 +214,13 @@ pub fn Scene.payment_call(
   kind: PaymentKind = :payment,
   note: Note = "",
 ) -> ExportCall<()> {
-  payment_count = if @sheet().prices is none { 0 } else { @statement(seat).payments.size }
+  shown = @farmer.send(Server.bills.get(@side_id))
+  payment_count = if shown is some(bill) and bill.statements.at(seat) is some(own) {
+    own.payments.size
+  } else {
+    0
+  }
+
   seen = Seen.of(PaymentsVersion { side_id: @side_id, seat, payment_count })
   Server.farm.record_payment(seen, kind, amount, note)
 }
