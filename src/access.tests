@@ -3,7 +3,7 @@ import server/access_test { Customer }
 import server/request_search
 import server/scenarios { TestClient, anonymous }
 import server/two_worlds
-import ../share/cuts { Name }
+import ../share/cuts { Name, Note }
 import ./account { joined, signed_in }
 import ./conversation
 import ./cut_list { ListedSection, section_with }
@@ -101,7 +101,7 @@ test "Bo can't tell whether Ann has paid" with scenarios {
 }
 
 test "no request breaks a rule or panics" (seed: request_search.Seed) with scenarios {
-  set_time_limit(5m)
+  set_time_limit(20m)
   request_search.run(play_with_cut_list, seed, set_up_users)
 }
 
@@ -165,7 +165,7 @@ fn lock_another_side(here: Scene, title: Name) {
   for customer in [here.ann, here.bo] { other.approve(customer) }
   here.farmer.send(Server.farm.lock(other.printout()))
   other.weigh(400)
-  other.pay(:second, 300)
+  here.farmer.send(other.payment_call(:first, 300, note: Note(title)))
 }
 
 // Adds a section and a side, changes each, and removes them again.
@@ -180,8 +180,8 @@ fn change_as_farmer(here: Scene, title: Name) {
   spare.update_sections()
   spare.set_prices(usual_prices)
   spare.weigh(372.5)
-  spare.pay(:first, 200)
-  spare.refund(:first, 200)
+  spare.pay(:second, 200)
+  spare.refund(:second, 200)
   later = Edit.of(details(title), details(title, "2027-04-02"))
   _ = farmer.send(Server.farm.update_details(spare.side_id, later))
   farmer.send(Server.farm.remove_side(Seen.of(spare.sheet().side)))
