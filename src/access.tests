@@ -11,6 +11,8 @@ import ./farm
 import ./main { play }
 import ./people { invited, pending }
 import ./scene { Scene, details, usual_prices }
+import ./sheet { Version }
+import ./sides
 
 // This fails if a user can see or change what's another's, or use what's only for farmers. It finds
 // each export by itself. What the app is meant to share is listed here.
@@ -41,6 +43,8 @@ test "only farmers can tell what a customer's email address is" with scenarios {
       _ = outsider.post_call(guess)
       _ = outsider.post_call(Server.cut_list.load_standard())
     }
+
+    try_to_approve([bo, anonymous()], "ann@example.com")
   })
 }
 
@@ -59,6 +63,7 @@ test "another side's customer can't tell how Ann ranks her cuts" with scenarios 
       () => here.ann.post_call(steaks),
       () => here.ann.post_call(roast),
     )
+    try_to_approve([cy, anonymous()], here.side_id)
   })
 }
 
@@ -72,6 +77,7 @@ test "another customer can't tell what Ann writes to Bo" with scenarios {
       () => here.ann.post_call(Server.conversation.write(here.side_id, "Call me")),
       () => here.ann.post_call(Server.conversation.write(here.side_id, "Text me")),
     )
+    try_to_approve([cy, anonymous()], here.side_id)
   })
 }
 
@@ -98,6 +104,12 @@ test "Bo can't tell whether Ann has paid" with scenarios {
       _ = outsider.post_call(Server.cut_list.load_standard())
     }
   })
+}
+
+// two_worlds doesn't find this call by itself.
+fn try_to_approve(outsiders: [TestClient], side_id: Str) {
+  approval = Server.sides.approve(Seen.of(Version { side_id, revision: 2 }), 0)
+  for outsider in outsiders { _ = outsider.post_call(approval) }
 }
 
 test "no request breaks a rule or panics" (seed: request_search.Seed) with scenarios {
@@ -142,8 +154,9 @@ fn set_up_users(name: Str) -> Customer {
 fn pair_with_a_side(farmer: TestClient, name: Str) -> List<TestClient> {
   ((ann, ann_id), (bo, bo_id)) = (invited(name), invited("partner-{name}"))
   title = Name.of("Steer for {name}") else panic("that's short enough")
-  side_id = farmer.send(Server.farm.open_side(details(title), ann_id, bo_id))
+  side_id = farmer.send(Server.farm.open_side(details(title), ann_id, bo_id, usual_prices))
   here = Scene { farmer, ann, bo, ann_id, bo_id, side_id }
+  farmer.send(here.payment_call(:first, 300, note: Note(title)))
 
   _ = ann.send(Server.account.rename(Edit.of(ann.send(Server.account.my_name()), "Ms {name}")))
 
@@ -165,7 +178,6 @@ fn lock_another_side(here: Scene, title: Name) {
   for customer in [here.ann, here.bo] { other.approve(customer) }
   here.farmer.send(Server.farm.lock(other.printout()))
   other.weigh(400)
-  here.farmer.send(other.payment_call(:first, 300, note: Note(title)))
 }
 
 // Adds a section and a side, changes each, and removes them again.
