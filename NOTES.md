@@ -1,7 +1,7 @@
 # Notes
 
 ## Open questions about the spec
-- **Should a farmer who shares a side be able to price it, weigh it and record their own payments?** Today they can, like any farmer, and each payment shows who recorded it. The alternative is to need a second farmer, which a small farm may not have.
+- **Should a customer who has settled their half see "Paid up" while the other hasn't?** Today they do, and farmers see "With the butcher" until both have settled. The status was asked for once there's nothing left to pay on the side, but a customer who had paid could then tell whether the other has, and a customer never learns another's balance. To give everyone the same status, that rule would have to be relaxed.
 
 ## Rules that always hold
 Who may see and do what:
@@ -50,12 +50,14 @@ The bill:
 - A payment or a refund is never edited or deleted, except that it goes when its side is removed. It shows when it was recorded, and by whom.
 - A refund never exceeds what that customer has paid, less refunds. Overpaying is allowed.
 - A side isn't removed while the farm holds either customer's money for it.
+- A side is never shown as paid up to someone who still owes money on it, or is owed some. A side with no bill is never paid up, whatever has been paid.
+- A paid-up side is still a locked side, in all that can and can't be done with it.
 - A change of prices is refused if the prices have changed since the farmer's screen, and a change of weight if the weight has, even if they were changed back. A payment or a refund is refused if that customer's payments have. A retry counts once.
 
 ## Other rules
 - Anyone can join, and has nothing to see until a farmer gives them a side.
 - Anyone can change their own name, and the new one shows everywhere but on a locked sheet. A name is one line, with no control characters.
-- A farmer can also be one of a side's customers.
+- A farmer can also be one of a side's customers, and can still price it, weigh it and record their own payments.
 - A side keeps the cut list that it was opened with, until a farmer brings it up to date. Rankings then keep only the cuts whose names are unchanged.
 - Before an update, the farmer is shown each section and cut that's added, removed or altered, whether the sections' order changes, the ranked cuts that each customer loses, and whose approval is cleared. A renamed cut counts as removed and added.
 - An update is also refused if the side's details or a customer's name have changed since the preview.
@@ -68,6 +70,8 @@ The bill:
 - A tab that's still on a release from before prices can't approve a priced side until it's reloaded.
 - A priced side has a Bill tab, with the prices, the weight, the charges, and the reader's share and payments. Once there's a bill, it gives their balance as "$12.50 due", "Paid in full" or "$12.50 to be refunded". A farmer sees both customers'.
 - A customer's list of sides gives their balance on each that has a bill. Once any side has one, the farmer's list gives what's due and what's to be refunded, for each side and in all.
+- A side with a bill shows "Paid up" in place of "With the butcher" while every balance that the reader may see is zero. That's both for a farmer, even one who shares the side, and their own for a customer. Its badge has its own color, and its sentence is "There's nothing left to pay." Nobody sets it, and it's neither listed in Messages nor emailed.
+- Both lists of sides have the open ones first, soonest first, then those with the butcher, and then those that are paid up, each with the latest butcher date first. The farmer can filter by any status. The counts at the top are of open sides only.
 - A change of prices or weight is listed in Messages with the old and new figures, and emailed like any other. A payment or a refund is neither listed nor emailed.
 - Once there's a bill, each email to a customer about that side gives their own balance as of sending.
 - A cut list has up to 30 sections, each with 1 to 8 cuts. No two sections share a name, and nor do two cuts of one section. Capitals, spacing and unseen characters don't make a name different.
@@ -81,4 +85,4 @@ The bill:
 - An email about a side names nobody. It says "The farm" for whoever Messages marks as the farm. A customer is "The other customer" to the one who shares the side, and "A customer" to anyone else.
 - At 390 by 800, a side's stage, its tabs and the sheet's first section show without scrolling. The notice of what changed comes after the sheet there, above Approve, and then the chart, the freezer totals and the approvals.
 - A person who shares a side can't have their invitation deleted.
-- A butcher date that has passed locks nothing. The side is shown as overdue.
+- A butcher date that has passed locks nothing. The side is shown as overdue until it's locked.
