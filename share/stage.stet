@@ -1,8 +1,8 @@
 // How far along a side is. `tone` is the class that colors its badge.
-pub table Stage | label: Str          | tone: Literal {
-  ranking       | "Being ranked"      | "neutral"
-  disputed      | "No common choice"  | "danger"
-  approving     | "Awaiting approval" | "warning"
-  approved      | "Approved by both"  | "success"
-  locked        | "With the butcher"  | "hue-1"
+pub table Stage | label: Str          | tone: Literal | is_locked: Bool {
+  ranking       | "Being ranked"      | "neutral"     | false
+  disputed      | "No common choice"  | "danger"      | false
+  approving     | "Awaiting approval" | "warning"     | false
+  approved      | "Approved by both"  | "success"     | false
+  locked        | "With the butcher"  | "hue-1"       | true
 }

@@ -19,7 +19,7 @@ export query list(user: User, db: State) -> List<Summary> {
   by_date = access.visible_sides(db, user)
     .map(((id, saved)) => Summary(db, user, id, saved))
     .sorted_by(it => it.details.butcher_date)
-  by_date.filter(it => it.stage != :locked) + by_date.filter(it => it.stage == :locked).reversed()
+  by_date.filter(it => not it.stage.is_locked) + by_date.filter(it => it.stage.is_locked).reversed()
 }
 
 export query get(user: User, db: State, id: Text) -> Sheet {

@@ -27,7 +27,7 @@ view ButcherScreen(id: Text) at "/sides/{id}/butcher" in Shell {
   <div class="stack page">
     <div class="action-bar screen-only">
       <a class="button ghost" href="/sides/{id}"><Icon name={icons.arrow_left}/>"Back"</a>
-      if @agreed.side.stage is :locked {
+      if @agreed.side.stage.is_locked {
         <p>"This sheet is locked, and ready to hand over."</p>
         <button class="primary" on.click={Window.print()}>
           <Icon name={icons.printer}/>"Print"
@@ -50,7 +50,7 @@ view Paper(agreed: FinalSheet) {
     <header>
       <p class="kind">
         "Beef cutting sheet"
-        if agreed.side.stage != :locked {
+        if not agreed.side.stage.is_locked {
           <span class="danger">" · Not locked, so don't cut yet"</span>
         }
       </p>

@@ -28,7 +28,7 @@ pub view FarmHome(sides: List<Summary>, billed: List<SideBalances>) {
     </div>
   } else {
     <dl class="stats">
-      for counted in Stage.all if counted != :locked {
+      for counted in Stage.all if not counted.is_locked {
         <div><dt>{counted.label}</dt><dd>"{sides.count(side => side.stage == counted)}"</dd></div>
       }
     </dl>

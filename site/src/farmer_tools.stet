@@ -16,8 +16,8 @@ pub view FarmerTools(proposal: Sheet) {
   side = proposal.side
 
   <div class="row">
-    if side.stage != :locked { <ChangeButtons proposal={proposal}/> }
-    if side.stage is :approved | :locked {
+    if not side.stage.is_locked { <ChangeButtons proposal={proposal}/> }
+    if side.stage is :approved or side.stage.is_locked {
       <a class="button primary" href="/sides/{side.id}/butcher">
         <Icon name={icons.file_check}/>"Butcher's sheet"
       </a>

@@ -32,7 +32,7 @@ view SideScreen(id: Text, edit show: Tab? = none) at "/sides/{id}" in Shell {
   live is_farmer = await Server.account.is_farmer()
   live side = @proposal.side
   live message_count = @talk.entries.count(entry => entry.message is not none)
-  live active_seat = if @side.stage is :locked { none } else { @side.my_seat }
+  live active_seat = if @side.stage.is_locked { none } else { @side.my_seat }
   live offered = Tab.all.filter(it => match it {
     :ranking => @active_seat is not none
     :bill => @bill is not none

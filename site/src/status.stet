@@ -10,7 +10,7 @@ pub view ButcherDate(side: Summary) {
   var today = locale.local_date(Clock.now())
 
   <span>{locale.date(side.details.butcher_date)}</span>
-  if side.stage != :locked and @today is some(today) and side.details.butcher_date < today {
+  if not side.stage.is_locked and @today is some(today) and side.details.butcher_date < today {
     <strong class="danger">" (overdue)"</strong>
   }
 }
