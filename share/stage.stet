@@ -5,4 +5,5 @@ pub table Stage | label: Str          | tone: Literal | is_locked: Bool {
   approving     | "Awaiting approval" | "warning"     | false
   approved      | "Approved by both"  | "success"     | false
   locked        | "With the butcher"  | "hue-1"       | true
+  paid_up       | "Paid up"           | "hue-4"       | true
 }

@@ -51,6 +51,14 @@ export query balances(user: User, db: State) -> List<SideBalances> {
   })
 }
 
+// This goes by the balances that the user may see, so for a customer it's just their own. If it went
+// by both, one who had paid could tell whether the other has.
+pub fn is_paid_up(db: State, user: User, id: Str, saved: Side) -> Bool {
+  if not saved.is_billed() { return false }
+  shown = Seat.all.filter_map(seat => balance(db, user, id, saved, seat))
+  not shown.is_empty() and shown.all(owed => owed == 0)
+}
+
 fn balance(db: State, user: User, id: Str, saved: Side, seat: Seat) -> Usd? {
   claim if may_see(user, saved, seat) {
     saved.has_balance(seat, db.ledger(id, saved.customer_ids.at(seat)), result)

@@ -18,7 +18,7 @@ with scenarios
 
 const ready = "This side is ready for the butcher."
 
-fn news_for(name: Str, since: Checkpoint) -> List<Text> {
+pub fn news_for(name: Str, since: Checkpoint) -> List<Text> {
   since.outgoing_calls("MAIL {name}@example.com").map(email => Text(email.body.lines()[2]))
 }
 

@@ -146,6 +146,7 @@ pub spec fn Side.has_balance(self, seat: Seat, paid: Ledger, balance: Usd?) -> B
       == charged.shares.at(seat).units - paid.cents_of(:payment) + paid.cents_of(:refund)
 }
 
+// This is never `:paid_up`, which depends on the payments and on who is looking.
 pub fn Side.stage(self) -> Stage {
   if @locked_at is not none { return :locked }
   if @is_approved() { return :approved }

@@ -3,6 +3,7 @@ import server/backend { User }
 import ../share/seats { Pair, Seat }
 import ../share/stage { Stage }
 import ./account
+import ./bills
 import ./side { Details, Side }
 import ./state { State }
 
@@ -35,7 +36,7 @@ pub fn Summary.new(db: State, user: User, id: Str, saved: Side) -> Summary {
       second: customer_at(db, saved, :second),
     },
     my_seat: saved.seat_of(user.id),
-    stage: saved.stage(),
+    stage: if bills.is_paid_up(db, user, id, saved) { :paid_up } else { saved.stage() },
     section_count: outcomes.size,
     settled_count: outcomes.count(outcome => outcome is :chosen(_)),
     disputed_sections,

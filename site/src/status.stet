@@ -49,6 +49,7 @@ pub fn next_step(side: Summary) -> Text {
     :approved if me is none => "Both have approved. The sheet is ready for the butcher."
     :approved => "You've both approved. The farm will give the sheet to the butcher."
     :locked => "The sheet is locked for the butcher."
+    :paid_up => "There's nothing left to pay."
   }
 }
 
