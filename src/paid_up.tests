@@ -3,6 +3,7 @@ import test_tabs { BrowserTab, css, role, wait }
 import server/scenarios { checkpoint, kill, start }
 import ../share/billing { Amount, Prices }
 import ./account { signed_in }
+import ./bills { lines_of }
 import ./conversation
 import ./main { play }
 import ./notices { news_for }
@@ -159,6 +160,56 @@ test "a side that costs nothing is paid up with no payments" {
   play(() => {
     here = bill_for_400_lb(Scene.standard(prices: Prices { beef: 0, cutting: 0, fee: 0 }))
     expect statuses(open_screens(here)) == [paid, paid, paid]
+  })
+}
+
+// ## The lists
+
+const rows = css("tbody td:first-child")
+const cards = css(".side-card h2")
+
+// Returns B. A isn't locked, nobody has paid for B, and both have paid for C and D.
+fn four_sides() -> Scene {
+  first = Scene.standard()
+  first.remove()
+  _ = first.with_another_side("A", usual_prices, day: "2027-03-20")
+  b = bill_for_400_lb(first.with_another_side("B", usual_prices, day: "2027-03-10"))
+  pay_both_shares(bill_for_400_lb(first.with_another_side("C", usual_prices, day: "2027-03-15")))
+  pay_both_shares(bill_for_400_lb(first.with_another_side("D", usual_prices, day: "2027-03-18")))
+  b
+}
+
+test "paid-up sides come last in both lists, latest first, and aren't counted at the top" {
+  play(() => {
+    here = four_sides()
+    (fay, ann) = (here.farmer.open_tab("/"), here.ann.open_tab("/"))
+    expect fay.texts(rows) == ["A", "B", "D", "C"] and ann.texts(cards) == ["A", "B", "D", "C"]
+    expect lines_of(fay, ".stats") == [
+      "Being ranked: 0",
+      "No common choice: 0",
+      "Awaiting approval: 1",
+      "Approved by both: 0",
+      "Due in all: $2,222.50",
+      "To be refunded in all: $0.00",
+    ]
+
+    // Ann's payment moves B in her own list, and Bo's then moves it in the farmer's.
+    here.pay(:first, share)
+    wait(2s)
+    expect fay.texts(rows) == ["A", "B", "D", "C"] and ann.texts(cards) == ["A", "D", "C", "B"]
+    here.pay(:second, share)
+    wait(2s)
+    expect fay.texts(rows) == ["A", "D", "C", "B"] and ann.texts(cards) == ["A", "D", "C", "B"]
+  })
+}
+
+test "the farmer can filter by either locked status" {
+  play(() => {
+    tab = four_sides().farmer.open_tab("/")
+    (status, left): (Str, List<Text>) = each((paid, ["D", "C"]), (butcher, ["B"]))
+    tab.click("Filter by Status")
+    tab.click(status)
+    expect tab.texts(rows) == left
   })
 }
 

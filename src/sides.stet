@@ -14,12 +14,15 @@ import ./side_rules
 import ./state { State }
 import ./summary { Summary }
 
-// The open sides come first, starting with the soonest. Then come the locked ones, latest first.
+// The open sides come first, starting with the soonest. Then come those with the butcher, and then
+// those that are paid up, each with the latest first.
 export query list(user: User, db: State) -> List<Summary> {
   by_date = access.visible_sides(db, user)
     .map(((id, saved)) => Summary(db, user, id, saved))
     .sorted_by(it => it.details.butcher_date)
-  by_date.filter(it => not it.stage.is_locked) + by_date.filter(it => it.stage.is_locked).reversed()
+  by_date.filter(it => not it.stage.is_locked)
+    + by_date.filter(it => it.stage is :locked).reversed()
+    + by_date.filter(it => it.stage is :paid_up).reversed()
 }
 
 export query get(user: User, db: State, id: Text) -> Sheet {
