@@ -3,6 +3,7 @@ import server/access_test { Customer }
 import server/request_search
 import server/scenarios { TestClient, anonymous }
 import server/two_worlds
+import ../share/billing { Amount }
 import ../share/cuts { Name, Note }
 import ./account { joined, signed_in }
 import ./conversation
@@ -83,19 +84,28 @@ test "another customer can't tell what Ann writes to Bo" with scenarios {
 
 test "Bo can't tell whether Ann has paid" with scenarios {
   set_time_limit(5m)
+  hide_anns_payment(200, 300)
+}
+
+test "Bo can't tell whether Ann has paid up, even once he has" with scenarios {
+  set_time_limit(5m)
+  hide_anns_payment(1_037.01, 1_037)
+}
+
+fn hide_anns_payment(anns: Amount, bos: Amount) {
   two_worlds.run(play, worlds => {
     (here, cy) = (Scene(), joined("cy"))
     here.set_prices(usual_prices)
     here.weigh(372.5)
-    here.pay(:second, 300)
+    here.pay(:second, bos)
     here.reach_agreement()
     update = here.update_call()
     here.lock()
-    deposit = here.payment_call(:first, 200, note: "Check 1041")
+    payment = here.payment_call(:first, anns, note: "Check 1041")
     _ = worlds.secretly(
       owner: here.farmer,
       outsiders: [here.bo, cy, anonymous()],
-      () => here.farmer.post_call(deposit),
+      () => here.farmer.post_call(payment),
     )
 
     // The test doesn't find these calls by itself.

@@ -82,7 +82,9 @@ fn Model.disputed(self) -> List<Text> {
     .map(row => Text(row.listed.section.name))
 }
 
-fn Model.stage(self) -> Stage {
+// For someone who may see the balances in these seats.
+fn Model.stage(self, seats: [Int]) -> Stage {
+  if seats.all(seat => @balance(seat) == 0) { return :paid_up }
   if @is_locked { return :locked }
   if not @approved_in_round.has(none) { return :approved }
   if @disputed().size > 0 { return :disputed }
@@ -201,8 +203,9 @@ fn cut_names(listed: ListedSection) -> List<Text> { listed.section.cuts.map(cut 
 
 // ## Comparing
 
-// What the farmer is shown. Each of the butcher's orders is one line of text.
-data Shown { sheet: Sheet?, orders: List<Text>?, bill: Bill? }
+// What the farmer is shown, and the stages in Ann's list and Bo's. Each of the butcher's orders is
+// one line of text.
+data Shown { sheet: Sheet?, orders: List<Text>?, bill: Bill?, own_stages: List<Stage> = [] }
 
 fn look(here: Scene) -> Shown {
   shown = here.farmer.send(Server.sides.get(here.side_id)) catch e {
@@ -218,15 +221,17 @@ fn look(here: Scene) -> Shown {
     expect here.bo.send(Server.bills.get(here.side_id)) == bos_part
   }
 
+  own_stages = [here.ann, here.bo].map(customer => customer.send(Server.sides.list())[0].stage)
   agreed = here.farmer.send(Server.farm.butcher_sheet(here.side_id)) catch e {
     expect e.kind is :forbidden
-    return Shown { sheet: shown, orders: none, bill }
+    return Shown { sheet: shown, orders: none, bill, own_stages }
   }
 
   Shown {
     sheet: shown,
     orders: agreed.orders.map(it => "{it.section} {it.cut} {it.instructions}"),
     bill,
+    own_stages,
   }
 }
 
@@ -254,7 +259,8 @@ fn Model.explains(self, shown: Shown) -> Bool {
     and @explains_bill(shown.bill)
     and (rows, chosen, proposal.revision, shown.orders) == (@rows, @cuts(), @revision, @orders())
     and overview.details.title == @title
-    and (overview.stage, overview.disputed_sections) == (@stage(), @disputed())
+    and (overview.stage, overview.disputed_sections) == (@stage([0, 1]), @disputed())
+    and shown.own_stages == [@stage([0]), @stage([1])]
     and [overview.section_count, overview.settled_count] + customers.map(it => it.unranked_count)
       == @counts()
     and customers.map(it => it.approved_at is none) == @approved_in_round.map(it => it is none)
@@ -316,11 +322,14 @@ fn draw_step(edit rng: Rng, seen: Model, round: Int) -> Step {
   Step { person: if rng.chance(0.1) { Person.all[rng.below(4)] } else { person }, action, seen }
 }
 
-// There are few prices and weights, so that they're often saved again or changed back.
+// There are few prices and weights, so that they're often saved again or changed back. A bill is
+// often settled to the cent.
 fn draw_money_step(edit rng: Rng, seen: Model) -> Step {
   customer = rng.below(2)
   held = seen.payments[customer].sum()
+  owed = seen.balance(customer) else 0
   action: Action = match rng.below(if seen.prices.is_empty() { 5 } else { 16 }) {
+    _ if owed != 0 and rng.chance(0.7) => :pay(customer, owed)
     0 => :price(Prices { ..usual_prices, beef: if rng.chance(0.5) { 4.25 } else { 4.49 } })
     1..=3 => :weigh([Weight(372.5), 327.5, 400.1][rng.below(3)])
     4..=7 => :pay(customer, 1 + rng.below(150_000))
