@@ -42,6 +42,10 @@ pub fn own_seat(user: User, saved: Side) -> Seat {
 
 // Every side that the user may see, with its id.
 pub fn visible_sides(db: State, user: User) -> List<(Text, Side)> {
+  claim every entry in result {
+    db.side(entry.0) is some(found) and identical(found, entry.1)
+  }
+
   rows = if is_farmer(user) {
     db.sides.all().to_list()
   } else {

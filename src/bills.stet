@@ -51,9 +51,11 @@ export query balances(user: User, db: State) -> List<SideBalances> {
   })
 }
 
-// This goes by the balances that the user may see, so for a customer it's just their own. If it went
-// by both, one who had paid could tell whether the other has.
+// This goes by the balances that the user may see, so for a customer it's just their own. If it
+// went by both, one who had paid could tell whether the other has.
 pub fn is_paid_up(db: State, user: User, id: Str, saved: Side) -> Bool {
+  claim result == has_nothing_left(db, user, id, saved)
+
   if not saved.is_billed() { return false }
   shown = Seat.all.filter_map(seat => balance(db, user, id, saved, seat))
   not shown.is_empty() and shown.all(owed => owed == 0)
@@ -88,6 +90,14 @@ fn statement(db: State, user: User, id: Str, saved: Side, seat: Seat) -> Stateme
 
 spec fn may_see(user: User, saved: Side, seat: Seat) -> Bool {
   user.role >= Role.farmer.rank() or user.id == saved.customer_ids.at(seat)
+}
+
+// There's a bill, and each balance that the user may see is zero. A stranger sees neither.
+pub spec fn has_nothing_left(db: State, user: User, id: Str, saved: Side) -> Bool {
+  (any seat: Seat { may_see(user, saved, seat) }) and every seat: Seat {
+    not may_see(user, saved, seat)
+      or saved.has_balance(seat, db.ledger(id, saved.customer_ids.at(seat)), Usd(0))
+  }
 }
 
 // It's shown just to that customer and the farmers, with each of their payments and their balance.

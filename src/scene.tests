@@ -61,7 +61,12 @@ pub const usual_prices = Prices { beef: 4.25, cutting: 1.15, fee: 62.50 }
 pub fn Scene.priced() -> Scene { Scene.standard(prices: usual_prices) }
 
 // Opens a second side for Ann and Bo, who rank every cut of that too.
-pub fn Scene.with_another_side(self, title: Name, prices: Prices?, day: Str = "2027-03-15") -> Scene {
+pub fn Scene.with_another_side(
+  self,
+  title: Name,
+  prices: Prices?,
+  day: Str = "2027-03-15",
+) -> Scene {
   opening = Server.farm.open_side(details(title, day), @ann_id, @bo_id, prices)
   other = Scene { ..self, side_id: @farmer.send(opening) }
   other.accept_every_cut()

@@ -9,6 +9,7 @@ import ./conversation
 import ./roles { Role }
 import ./sides
 import ./state { State }
+import ./summary { Summary }
 
 pub fn sheet_is_hidden(
   edit db: State,
@@ -79,6 +80,49 @@ pub fn payments_are_hidden_in_lists(
   before = answer(() => bills.balances(user, db))
   db.ledgers.remove(key)
   after = answer(() => bills.balances(user, db))
+  proof_only(identical(before, after))
+}
+
+// A side's status doesn't give them away.
+pub fn payments_are_hidden_on_sheets(
+  edit db: State,
+  user: User,
+  key: (Text, Text),
+  asked_id: Text,
+) -> ProofOnly<Bool> fails nothing {
+  claim result
+
+  if user.role >= Role.farmer.rank() or user.id == key.1 { return proof_only(true) }
+  before = answer(() => sides.get(user, db, asked_id))
+  db.ledgers.remove(key)
+  after = answer(() => sides.get(user, db, asked_id))
+  proof_only(identical(before, after))
+}
+
+// Nor do the statuses in the list of sides, or its order.
+pub fn payments_are_hidden_among_sides(
+  edit db: State,
+  user: User,
+  key: (Text, Text),
+) -> ProofOnly<Bool> fails nothing {
+  claim result
+
+  if user.role >= Role.farmer.rank() or user.id == key.1 { return proof_only(true) }
+  before = answer(() => sides.list(user, db))
+  db.ledgers.remove(key)
+  after = answer(() => sides.list(user, db))
+
+  // The same sides are listed, and each has the same summary.
+  spec seen = access.visible_sides(db, user)
+  prove identical(access.visible_sides(old db, user), seen)
+  prove every entry in seen {
+    identical(Summary(old db, user, entry.0, entry.1), Summary(db, user, entry.0, entry.1))
+  }
+
+  prove identical(
+    seen.map(((id, saved)) => Summary(old db, user, id, saved)),
+    seen.map(((id, saved)) => Summary(db, user, id, saved)),
+  )
   proof_only(identical(before, after))
 }
 

@@ -14,12 +14,24 @@ import ./side_rules
 import ./state { State }
 import ./summary { Summary }
 
+export query list(user: User, db: State) -> List<Summary> {
+  claim if succeeds {
+    every listed in result {
+      db.side(listed.id) is some(stored) and listed.has_stage_of(db, user, stored)
+    }
+  }
+
+  in_order(access.visible_sides(db, user).map(((id, saved)) => Summary(db, user, id, saved)))
+}
+
 // The open sides come first, starting with the soonest. Then come those with the butcher, and then
 // those that are paid up, each with the latest first.
-export query list(user: User, db: State) -> List<Summary> {
-  by_date = access.visible_sides(db, user)
-    .map(((id, saved)) => Summary(db, user, id, saved))
-    .sorted_by(it => it.details.butcher_date)
+fn in_order(summaries: [Summary]) -> List<Summary> {
+  claim every listed in result {
+    any given in summaries { identical(given, listed) }
+  }
+
+  by_date = summaries.sorted_by(it => it.details.butcher_date)
   by_date.filter(it => not it.stage.is_locked)
     + by_date.filter(it => it.stage is :locked).reversed()
     + by_date.filter(it => it.stage is :paid_up).reversed()
@@ -27,7 +39,10 @@ export query list(user: User, db: State) -> List<Summary> {
 
 export query get(user: User, db: State, id: Text) -> Sheet {
   claim if succeeds {
-    db.side(id) is some(stored) and result.shows(stored) and result.side.id == id
+    db.side(id) is some(stored)
+      and result.shows(stored)
+      and result.side.id == id
+      and result.side.has_stage_of(db, user, stored)
   }
 
   saved = access.visible_side(db, user, id)

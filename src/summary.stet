@@ -4,6 +4,7 @@ import ../share/seats { Pair, Seat }
 import ../share/stage { Stage }
 import ./account
 import ./bills
+import ./matching { Outcome }
 import ./side { Details, Side }
 import ./state { State }
 
@@ -22,12 +23,22 @@ pub data Summary {
 }
 
 pub fn Summary.new(db: State, user: User, id: Str, saved: Side) -> Summary {
-  outcomes = saved.outcomes()
-  var disputed_sections = List<Text>()
-  for index, outcome in outcomes {
-    if outcome is :no_common_cut { disputed_sections.push(saved.lines[index].section.name) }
+  claim result.id == id and result.has_stage_of(db, user, saved)
+
+  // Whoever is told that it's paid up has a bill, and neither owes a cent of it nor is owed one.
+  claim every seat: Seat {
+    if result.stage is :paid_up and saved.customer_ids.at(seat) == user.id {
+      saved.locked_at is not none
+        and saved.charges() is some(charged)
+        and db.ledger(id, user.id).cents_of(:payment) - db.ledger(id, user.id).cents_of(:refund)
+          == charged.shares.at(seat).units
+    }
   }
 
+  // No payment makes a locked side look open, or an open one locked.
+  claim result.stage.is_locked == (saved.locked_at is not none)
+
+  outcomes = saved.outcomes()
   Summary {
     id,
     details: saved.details,
@@ -39,7 +50,7 @@ pub fn Summary.new(db: State, user: User, id: Str, saved: Side) -> Summary {
     stage: if bills.is_paid_up(db, user, id, saved) { :paid_up } else { saved.stage() },
     section_count: outcomes.size,
     settled_count: outcomes.count(outcome => outcome is :chosen(_)),
-    disputed_sections,
+    disputed_sections: disputed_sections(saved, outcomes),
   }
 }
 
@@ -47,6 +58,15 @@ pub fn Summary.names(self) -> Pair<Text> {
   claim every seat: Seat { result.at(seat) == @customers.at(seat).name }
 
   Pair { first: @customers.first.name, second: @customers.second.name }
+}
+
+fn disputed_sections(saved: Side, outcomes: [Outcome]) -> List<Text> {
+  var names = List<Text>()
+  for index, outcome in outcomes {
+    if outcome is :no_common_cut { names.push(saved.lines[index].section.name) }
+  }
+
+  names
 }
 
 fn customer_at(db: State, saved: Side, seat: Seat) -> Customer {
@@ -61,4 +81,11 @@ fn customer_at(db: State, saved: Side, seat: Seat) -> Customer {
     unranked_count: saved.lines.count(line => line.rankings.at(seat).is_empty()),
     approved_at: saved.approvals.at(seat),
   }
+}
+
+// ## What the claims mean
+
+pub spec fn Summary.has_stage_of(self, db: State, user: User, saved: Side) -> Bool {
+  if bills.has_nothing_left(db, user, @id, saved) { return @stage is :paid_up }
+  @stage != :paid_up and @stage == saved.stage()
 }
