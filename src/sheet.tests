@@ -220,11 +220,11 @@ test "on a phone, the stage, the tabs and the first section show without scrolli
   })
 }
 
-type Situation = unranked | all_disputed | approving | all_changed | approved | locked
+type Situation = unranked | all_disputed | approving | all_changed | approved | locked | paid_up
 
 // Leaves a newer cut list too, which gives the farmer one more button.
 fn bring_about(here: Scene, situation: Situation) {
-  if situation is :all_changed | :approved | :locked {
+  if situation is :all_changed | :approved | :locked | :paid_up {
     for customer in [here.ann, here.bo] { here.approve(customer) }
   }
 
@@ -235,7 +235,12 @@ fn bring_about(here: Scene, situation: Situation) {
     if situation is :all_disputed | :all_changed { here.rank(here.bo, name, [offered[1]]) }
   }
 
-  if situation is :locked { here.farmer.send(Server.farm.lock(here.printout())) }
+  if situation is :locked | :paid_up { here.farmer.send(Server.farm.lock(here.printout())) }
+  if situation is :paid_up and here.sheet().prices is not none {
+    here.weigh(400)
+    for seat in seats.Seat.all { here.pay(seat, 1_111.25) }
+  }
+
   _ = here.farmer.send(Server.cut_list.add(section_with("Neck", ["Stew"])))
 }
 
