@@ -166,15 +166,15 @@ test "the farmer's list never sets a refund against what's due, on one side or a
     expect tab.texts(css("tbody td:first-child, .bill-cell div")) == [
       "Bull", "No bill",
       "Heifer", "$4.00 due", "$10.00 to be refunded",
-      "Ox", "Paid in full",
       "Steer 1", "$615.50 due", "$121.50 to be refunded",
+      "Ox", "Paid in full",
     ]
     expect tab.texts(in_all) == ["$619.50", "$131.50"]
     expect here.ann.open_tab("/").texts(css(".side-card h2, .balance")) == [
       "Bull",
       "Heifer", "$10.00 to be refunded",
-      "Ox", "Paid in full",
       "Steer 1", "$121.50 to be refunded",
+      "Ox", "Paid in full",
     ]
   })
 }
