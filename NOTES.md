@@ -1,7 +1,7 @@
 # Notes
 
 ## Open questions about the spec
-- **Should a customer who has settled their half see "Paid up" while the other hasn't?** Today they do, and farmers see "With the butcher" until both have settled. The status was asked for once there's nothing left to pay on the side, but a customer who had paid could then tell whether the other has, and a customer never learns another's balance. To give everyone the same status, that rule would have to be relaxed.
+There are none.
 
 ## Rules that always hold
 Who may see and do what:
