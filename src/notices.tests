@@ -16,7 +16,7 @@ import ./sides
 
 with scenarios
 
-const ready = "This side is ready for the butcher."
+pub const ready = "This side is ready for the butcher."
 
 pub fn news_for(name: Str, since: Checkpoint) -> List<Text> {
   since.outgoing_calls("MAIL {name}@example.com").map(email => Text(email.body.lines()[2]))
@@ -437,7 +437,7 @@ test "each customer is emailed the last thing that someone else did, and told if
 // ## Prices, weights and balances
 
 // All that each email says between its title and its link.
-fn emails_to(name: Str, since: Checkpoint) -> List<Text> {
+pub fn emails_to(name: Str, since: Checkpoint) -> List<Text> {
   since.outgoing_calls("MAIL {name}@example.com").map(email => {
     email.body.lines()[1..]
       .filter(line => not line.is_blank() and not line.contains("https:"))

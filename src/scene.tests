@@ -60,6 +60,14 @@ pub const usual_prices = Prices { beef: 4.25, cutting: 1.15, fee: 62.50 }
 
 pub fn Scene.priced() -> Scene { Scene.standard(prices: usual_prices) }
 
+// The side with three sections has the usual prices, and both have approved it.
+pub fn Scene.agreed() -> Scene {
+  here = Scene()
+  here.set_prices(usual_prices)
+  here.reach_agreement()
+  here
+}
+
 // Opens a second side for Ann and Bo, who rank every cut of that too.
 pub fn Scene.with_another_side(
   self,
