@@ -1,9 +1,15 @@
 // What an email tells a customer about where their side stands as it's sent.
-import server/scenarios { Checkpoint, checkpoint, wait }
+import random { Rng }
+import sim
+import server/scenarios { Checkpoint, checkpoint, set_peer, wait }
 import ../share/billing { Prices }
+import ../share/seats { Seat }
+import ./conversation
 import ./main { play }
 import ./notices { emails_to, ready }
 import ./scene { Scene, usual_prices }
+import ./sheet { Sheet }
+import ./sides
 
 with scenarios
 
@@ -83,5 +89,76 @@ test "a customer who has approved again isn't emailed that a ranking cleared the
     here.approve(here.ann)
     wait(5m)
     expect emails_to("ann", since) == ["The other customer changed their ranking for Chuck."]
+  })
+}
+
+// ## Whatever happens
+
+// Does one thing that the side's state may or may not allow.
+fn act_at_random(edit rng: Rng, here: Scene) {
+  customer = if rng.chance(0.5) { here.ann } else { here.bo }
+  _ = match rng.below(12) {
+    0..=3 => customer.post_call(here.approval_call(customer))
+    4 => customer.post_call(here.withdrawal_call(customer))
+    5..=7 => {
+      cuts: List<Text> = ["Steaks", "Roast"]
+      section = if rng.chance(0.5) { "Chuck" } else { "Rib" }
+      ranking = rng.sample(cuts, [0, 1, 1, 1, 2, 2][rng.below(6)])
+      customer.post_call(here.ranking_call(customer, section, ranking))
+    }
+    8 => customer.post_call(Server.conversation.write(here.side_id, "Hi"))
+    9 => here.farmer.post_call(here.weighing_call(if rng.chance(0.5) { 400 } else { 372.5 }))
+    else =>
+      here.farmer.post_call(here.pricing_call(if rng.chance(0.5) { dearer } else { usual_prices }))
+  }
+}
+
+// What an email has to add to its news, given what its reader's screen says.
+fn expected_reminders(screen: Sheet, seat: Seat) -> List<Text> {
+  var sentences = List<Text>()
+  if screen.since_my_approval is not none {
+    sentences.push(approve_again)
+    match (screen.last_approved_prices.at(seat), screen.prices) {
+      (none, some(now)) =>
+        sentences.push("There were no prices when you approved. They're now {now.in_words()}.")
+      (some(was), some(now)) if was != now =>
+        sentences.push("The farm changed {billing.price_changes(was, now)}.")
+      else => {}
+    }
+  }
+
+  sentences
+}
+
+test "whatever its news, an email says what its reader's screen says as it's sent" (
+  seed: sim.Seed,
+) {
+  set_time_limit(2m)
+  play(() => {
+    here = Scene()
+    here.reach_agreement()
+    wait(5m)
+    var rng = random.new(seed)
+    for _ in 0..10 {
+      (since, is_relay_down) = (checkpoint(), rng.chance(0.2))
+      if is_relay_down { set_peer("smtp", :down, optional: true) }
+      for _ in 0..4 {
+        act_at_random(edit rng, here)
+        wait(if is_relay_down { 5m } else { 25s })
+      }
+
+      set_peer("smtp", :ok)
+      wait(30m)
+      for (name, reader, seat) in [("ann", here.ann, Seat.first), ("bo", here.bo, Seat.second)] {
+        screen = reader.send(Server.sides.get(here.side_id))
+        has_approved = screen.side.customers.at(seat).approved_at is not none
+        for email in since.outgoing_calls("MAIL {name}@example.com") {
+          // The title and the news come first, and the link last.
+          paragraphs = email.body.lines().filter(line => not line.is_blank()).map(it => Text(it))
+          expect paragraphs[2..paragraphs.size - 1] == expected_reminders(screen, seat)
+          expect not (has_approved and email.contains("cleared"))
+        }
+      }
+    }
   })
 }
