@@ -16,6 +16,7 @@ Who may see and do what:
 - Only farmers see email addresses.
 - People choose their own names.
 - No email calls a side ready for the butcher unless it is when the email is sent.
+- An email to a customer says that their approval was cleared exactly when their screen would as it's sent.
 - No email about a side has any text that someone who is only a customer typed.
 
 The cutting sheet:
@@ -73,6 +74,7 @@ The bill:
 - A side with a bill shows "Paid up" in place of "With the butcher" while every balance that the reader may see is zero. That's both for a farmer, even one who shares the side, and their own for a customer. Its badge has its own color, and its sentence is "There's nothing left to pay." Nobody sets it, and it's neither listed in Messages nor emailed.
 - Both lists of sides have the open ones first, soonest first, then those with the butcher, and then those that are paid up, each with the latest butcher date first. The farmer can filter by any status. The counts at the top are of open sides only.
 - A change of prices or weight is listed in Messages with the old and new figures, and emailed like any other. A payment or a refund is neither listed nor emailed.
+- While a customer's approval is cleared, each email to them about that side adds "Your approval was cleared, so you'll need to approve again." If the prices differ from those that they approved, it says how, as their screen does. Once they've approved again, news of a ranking doesn't say that it cleared the approvals.
 - Once there's a bill, each email to a customer about that side gives their own balance as of sending.
 - A cut list has up to 30 sections, each with 1 to 8 cuts. No two sections share a name, and nor do two cuts of one section. Capitals, spacing and unseen characters don't make a name different.
 - Messages can't be edited or deleted, and can still be written once a side is locked. They go when their side is removed. The latest 200 entries are shown.

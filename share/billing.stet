@@ -59,6 +59,12 @@ pub fn Prices.in_words(self) -> Text {
   "{dollars(@beef)} a pound for beef, {dollars(@cutting)} a pound for cutting and {dollars(@fee)} for slaughter"
 }
 
+// Tells a customer how the prices differ from those that they approved, if they do.
+pub fn since_approval(approved: Prices?, now: Prices) -> Text? {
+  was = approved else return "There were no prices when you approved. They're now {now.in_words()}."
+  if was == now { none } else { "The farm changed {price_changes(was, now)}." }
+}
+
 // Gives the old and new figure of each price that differs. It follows "changed" in a sentence.
 pub fn price_changes(was: Prices, now: Prices) -> Text {
   [

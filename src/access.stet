@@ -91,6 +91,19 @@ pub fn read_ledger(db: State, user: User, side_id: Str, customer_id: Str) -> Led
   stored.read(private_rows.read_as(stored.owner))
 }
 
+// For an email to this member. Returns none unless they share the side.
+pub fn own_side(db: State, member: Member, side_id: Str) -> (Side, Seat)? {
+  claim if db.side(side_id) is some(found) and found.seat_of(member.id) is some(own) {
+    result is some(shared) and identical(shared.0, found) and shared.1 == own
+  } else {
+    result is none
+  }
+
+  stored = try db.sides.get(side_id)
+  saved = try stored.read(private_rows.read_as(stored.owner))
+  (saved, try saved.seat_of(member.id))
+}
+
 // For an email to this member. Returns none unless they share the side, and it has a bill.
 pub fn own_balance(db: State, member: Member, side_id: Str) -> Usd? {
   claim if db.side(side_id) is some(found) and found.seat_of(member.id) is some(own) {
@@ -99,9 +112,7 @@ pub fn own_balance(db: State, member: Member, side_id: Str) -> Usd? {
     result is none
   }
 
-  stored = try db.sides.get(side_id)
-  saved = try stored.read(private_rows.read_as(stored.owner))
-  seat = try saved.seat_of(member.id)
+  (saved, seat) = try own_side(db, member, side_id)
   row = db.ledgers.get((side_id, member.id)) else return saved.balance(seat, Ledger {})
   saved.balance(seat, try row.read(private_rows.read_as(row.owner)))
 }

@@ -8,8 +8,7 @@ pub data Change { key section: Text, was: Order?, now: Order? }
 
 // Returns none unless the customer has approved an earlier sheet, and not this one.
 pub fn since_approval(saved: Side, seat: Seat) -> List<Change>? {
-  if saved.approvals.at(seat) is not none { return none }
-  between(try saved.last_approved.at(seat), saved.orders())
+  between(try saved.cleared_approval(seat), saved.orders())
 }
 
 fn between(earlier: [Order], current: [Order]) -> List<Change> {

@@ -22,6 +22,9 @@ pub const max_entries_each = 500
 
 pub data Event { author_id: Text, at: Moment, happening: Happening }
 
+// This ends the phrase for a change of ranking.
+pub const cleared_approvals = ", which cleared the approvals"
+
 // This follows the author in a sentence. It goes in emails, so it has nothing that a customer
 // typed.
 pub fn Happening.phrase(self) -> Text {
@@ -30,7 +33,7 @@ pub fn Happening.phrase(self) -> Text {
     :wrote(_) => "wrote a message"
     :approved => "approved the sheet"
     :withdrew => "withdrew their approval"
-    :reranked(section) => "changed their ranking for {section}, which cleared the approvals"
+    :reranked(section) => "changed their ranking for {section}{cleared_approvals}"
     :updated_sections => "updated the sections, so the sheet needs a fresh look"
     :updated_details => "changed this side's name, butcher or date"
     :locked => "locked the sheet for the butcher"

@@ -24,12 +24,14 @@ claim never uses private_rows.read_as except [
   access.read_side,
   access.latest_events,
   access.read_ledger,
+  access.own_side,
   access.own_balance,
   state.State.rules,
   state.State.invariants,
 ]
 
-// No query or mutation can ask for a balance in someone else's name.
+// No query or mutation can ask for a side or a balance in someone else's name.
+claim never uses access.own_side except [notices.send]
 claim never uses access.own_balance except [notices.send]
 
 fn main() {

@@ -5,10 +5,13 @@ import smtp
 import server/backend { Tx }
 import server/jobs
 import server/mail
+import server/members { Member }
 import ../share/billing
 import ./access
 import ./account_mail
+import ./event { cleared_approvals }
 import ./mail_settings { Mailer }
+import ./reminders
 import ./roles { Role }
 import ./side { Side }
 import ./state { database, State }
@@ -113,20 +116,7 @@ fn send(mailer: Mailer, site_url: Href, notice: Notice, key: Str) {
   member = database.members().get(notice.member_id) else return
   if not access.may_be_emailed(database.state(), member, notice.side_id) { return }
 
-  // This is asked now, since the reader may have withdrawn while their email waited.
-  ending = if is_ready(database.state(), notice.side_id) {
-    " This side is ready for the butcher."
-  } else {
-    ""
-  }
-
-  // So is this, since a payment sends no email of its own.
-  balance = if access.own_balance(database.state(), member, notice.side_id) is some(owed) {
-    "Your balance: {billing.balance_in_words(owed)}\n\n"
-  } else {
-    ""
-  }
-
+  body = paragraphs(database.state(), member, notice).join("\n\n")
   address =
     smtp.Address.parse_international(member.name) else fail jobs.give_up(error.other("bad address"))
   link: Href = "{site_url}/sides/{notice.side_id}"
@@ -134,8 +124,30 @@ fn send(mailer: Mailer, site_url: Href, notice: Notice, key: Str) {
     sender: smtp.Mailbox { name: "", address: mailer.sender },
     to: [smtp.Mailbox { name: "", address }],
     subject: "News about a side of beef",
-    text: "{notice.title}\n\n{notice.news}{ending}\n\n{balance}{link}\n",
+    text: "{notice.title}\n\n{body}\n\n{link}\n",
   }
 
   jobs.require_sent(mail.try_send_smtp(mailer.relay, key, message))
+}
+
+// All but the news is as of sending, since the side may have changed while the email waited.
+fn paragraphs(db: State, reader: Member, notice: Notice) -> List<Text> {
+  var news = copy notice.news, additions = List<Text>()
+  if access.own_side(db, reader, notice.side_id) is some((saved, seat)) {
+    if saved.approvals.at(seat) is not none { news = without_clearing(news) }
+    additions = reminders.about_approval(saved, seat)
+  }
+
+  if is_ready(db, notice.side_id) { news += " This side is ready for the butcher." }
+  if access.own_balance(db, reader, notice.side_id) is some(owed) {
+    additions.push("Your balance: {billing.balance_in_words(owed)}")
+  }
+
+  [news] + additions
+}
+
+// For a reader who has approved again, and would otherwise think that they still have to.
+fn without_clearing(news: Str) -> Text {
+  deed = news.strip_suffix("{cleared_approvals}.") else return news
+  "{deed}."
 }

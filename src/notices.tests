@@ -420,7 +420,8 @@ test "each customer is emailed the last thing that someone else did, and told if
       set_peer("smtp", :ok)
       wait(30m)
       entries = here.ann.send(Server.conversation.latest(here.side_id)).entries
-      ending = if here.sheet().side.stage is :approved { " {ready}" } else { "" }
+      overview = here.sheet().side
+      ending = if overview.stage is :approved { " {ready}" } else { "" }
       for (name, seat) in [("ann", Seat.first), ("bo", Seat.second)] {
         last = entries[..entries.size - earlier].first_where(it => it.author_seat != seat) else {
           expect news_for(name, since).is_empty()
@@ -428,7 +429,13 @@ test "each customer is emailed the last thing that someone else did, and told if
         }
 
         party = if last.author_seat is none { "The farm" } else { "The other customer" }
-        expect news_for(name, since) == ["{party} {last.phrase}.{ending}"]
+        phrase = if overview.customers.at(seat).approved_at is none {
+          copy last.phrase
+        } else {
+          last.phrase.replace(", which cleared the approvals", "")
+        }
+
+        expect news_for(name, since) == ["{party} {phrase}.{ending}"]
       }
     }
   })

@@ -111,6 +111,12 @@ pub fn Side.is_approved(self) -> Bool {
   @approvals.first is not none and @approvals.second is not none
 }
 
+// What this customer approved, if a change has cleared that and they haven't approved since.
+pub fn Side.cleared_approval(self, seat: Seat) -> List<Order>? {
+  if @approvals.at(seat) is not none { return none }
+  @last_approved.at(seat)
+}
+
 pub fn Side.is_ready(self) -> Bool {
   claim result == (@stage() is :approved)
 

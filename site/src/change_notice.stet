@@ -17,9 +17,7 @@ pub view ChangeNotice(changed: List<Change>, approved_prices: Prices?, prices: P
 }
 
 fn describe_prices(approved: Prices?, now: Prices) -> Text {
-  was = approved else return "There were no prices when you approved. They're now {now.in_words()}."
-  if was == now { return "The prices are the same as when you approved." }
-  "The farm changed {billing.price_changes(was, now)}."
+  billing.since_approval(approved, now) else "The prices are the same as when you approved."
 }
 
 fn describe(change: Change) -> Text {
