@@ -1,7 +1,7 @@
 // What an email tells a customer about where their side stands as it's sent.
 import random { Rng }
 import sim
-import server/scenarios { Checkpoint, checkpoint, set_peer, wait }
+import server/scenarios { Checkpoint, checkpoint, kill, set_peer, start, wait }
 import ../share/billing { Prices }
 import ../share/seats { Seat }
 import ./conversation
@@ -89,6 +89,94 @@ test "a customer who has approved again isn't emailed that a ranking cleared the
     here.approve(here.ann)
     wait(5m)
     expect emails_to("ann", since) == ["The other customer changed their ranking for Chuck."]
+  })
+}
+
+// ## No common choice
+
+const wrote = "The other customer wrote a message."
+const chuck_is_stuck = "Chuck has no common choice."
+
+// Nobody has approved. Ann accepts only Roast for Chuck, which Bo hasn't ranked.
+fn unranked_chuck() -> Scene {
+  here = Scene()
+  here.set_prices(usual_prices)
+  here.rank_everything()
+  here.rank(here.ann, "Chuck", ["Roast"])
+  here.rank(here.bo, "Chuck", [])
+  here
+}
+
+test "only the other customer is emailed when a section comes to have no common choice" {
+  play(() => {
+    (here, since) = (unranked_chuck(), once_quiet())
+    listed = here.history()
+    here.rank(here.bo, "Chuck", ["Ground"])
+    wait(115s)
+    expect since.outgoing_calls("MAIL").is_empty()
+    wait(10s)
+    expect emails_to("ann", since) == [chuck_is_stuck] and here.history() == listed
+
+    // Neither of these leaves a section newly without one.
+    wait(1h)
+    here.rank(here.bo, "Rib", ["Roast", "Steaks"])
+    here.rank(here.bo, "Chuck", ["Ground", "Steaks"])
+    wait(1h)
+    expect since.outgoing_calls("MAIL").size == 1
+
+    later = checkpoint()
+    here.farmer.send(Server.conversation.write(here.side_id, "Can you agree?"))
+    wait(5m)
+    for name in ["ann", "bo"] {
+      expect emails_to(name, later) == ["The farm wrote a message. {chuck_is_stuck}"]
+    }
+  })
+}
+
+type Ending = still_stuck | bo_gives_way | ann_gives_way
+
+test "a section with no common choice shares an email with other news, or else may need none" {
+  play(() => {
+    (here, since) = (unranked_chuck(), once_quiet())
+    (has_written, ending) = (each(false, true), each(Ending.all))
+    if has_written { here.bo.send(Server.conversation.write(here.side_id, "Hi")) }
+    wait(1m)
+    here.rank(here.bo, "Chuck", ["Ground"])
+    wait(30s)
+    match ending {
+      :still_stuck => {}
+      :bo_gives_way => here.rank(here.bo, "Chuck", ["Ground", "Roast"])
+      :ann_gives_way => here.rank(here.ann, "Chuck", ["Roast", "Ground"])
+    }
+
+    // The two quiet minutes count from the ranking, and outlast a restart.
+    kill()
+    start([])
+    wait(80s)
+    expect since.outgoing_calls("MAIL").is_empty()
+    wait(5m)
+    expected: List<Text> = match (has_written, ending) {
+      (true, :still_stuck) => ["{wrote} {chuck_is_stuck}"]
+      (true, _) => [wrote]
+      (false, :still_stuck) => [chuck_is_stuck]
+      (false, _) => []
+    }
+
+    expect emails_to("ann", since) == expected
+    expect since.outgoing_calls("MAIL").size == expected.size
+  })
+}
+
+test "one email tells of a cleared approval, and of each section with no common choice" {
+  play(() => {
+    (here, since) = (Scene.agreed(), once_quiet())
+    here.rank(here.bo, "Chuck", ["Steaks"])
+    here.rank(here.ann, "Round", ["Roast"])
+    wait(5m)
+    reranked = "The other customer changed their ranking for Chuck, which cleared the approvals."
+    reminded = "{approve_again} {chuck_is_stuck} Round has no common choice."
+    expect emails_to("ann", since) == ["{reranked} {reminded}"]
+    expect emails_to("bo", since) == [reminded]
   })
 }
 
