@@ -182,9 +182,11 @@ test "one email tells of a cleared approval, and of each section with no common 
 
 // ## Whatever happens
 
-// Does one thing that the side's state may or may not allow.
-fn act_at_random(edit rng: Rng, here: Scene) {
-  customer = if rng.chance(0.5) { here.ann } else { here.bo }
+// Does one thing that the side's state may or may not allow. If a customer does it, that's the one
+// in the seat that's returned.
+fn act_at_random(edit rng: Rng, here: Scene) -> Seat {
+  seat = Seat.all[rng.below(2)]
+  customer = if seat is :first { here.ann } else { here.bo }
   _ = match rng.below(12) {
     0..=3 => customer.post_call(here.approval_call(customer))
     4 => customer.post_call(here.withdrawal_call(customer))
@@ -199,6 +201,8 @@ fn act_at_random(edit rng: Rng, here: Scene) {
     else =>
       here.farmer.post_call(here.pricing_call(if rng.chance(0.5) { dearer } else { usual_prices }))
   }
+
+  seat
 }
 
 // What an email has to add to its news, given what its reader's screen says.
@@ -215,7 +219,23 @@ fn expected_reminders(screen: Sheet, seat: Seat) -> List<Text> {
     }
   }
 
-  sentences
+  sentences + screen.side.disputed_sections.map(name => "{name} has no common choice.")
+}
+
+// Checks a customer's emails against their screen, and returns them.
+fn checked_emails(here: Scene, seat: Seat, since: Checkpoint) -> List<Text> {
+  (name, reader) = if seat is :first { ("ann", here.ann) } else { ("bo", here.bo) }
+  screen = reader.send(Server.sides.get(here.side_id))
+  has_approved = screen.side.customers.at(seat).approved_at is not none
+  for email in since.outgoing_calls("MAIL {name}@example.com") {
+    // The title comes first, then any news, and the link last.
+    lines = email.body.lines().filter(line => not line.is_blank()).map(line => Text(line))
+    has_news = ["The farm ", "The other customer "].any(party => lines[1].starts_with(party))
+    expect lines[if has_news { 2 } else { 1 }..lines.size - 1] == expected_reminders(screen, seat)
+    expect not (has_approved and email.contains("cleared"))
+  }
+
+  emails_to(name, since)
 }
 
 test "whatever its news, an email says what its reader's screen says as it's sent" (
@@ -231,21 +251,48 @@ test "whatever its news, an email says what its reader's screen says as it's sen
       (since, is_relay_down) = (checkpoint(), rng.chance(0.2))
       if is_relay_down { set_peer("smtp", :down, optional: true) }
       for _ in 0..4 {
-        act_at_random(edit rng, here)
+        _ = act_at_random(edit rng, here)
         wait(if is_relay_down { 5m } else { 25s })
       }
 
       set_peer("smtp", :ok)
       wait(30m)
-      for (name, reader, seat) in [("ann", here.ann, Seat.first), ("bo", here.bo, Seat.second)] {
-        screen = reader.send(Server.sides.get(here.side_id))
-        has_approved = screen.side.customers.at(seat).approved_at is not none
-        for email in since.outgoing_calls("MAIL {name}@example.com") {
-          // The title and the news come first, and the link last.
-          paragraphs = email.body.lines().filter(line => not line.is_blank()).map(it => Text(it))
-          expect paragraphs[2..paragraphs.size - 1] == expected_reminders(screen, seat)
-          expect not (has_approved and email.contains("cleared"))
+      for seat in Seat.all { _ = checked_emails(here, seat, since) }
+    }
+  })
+}
+
+test "a customer gets one email just if someone else has made news, or left the side stuck" (
+  seed: sim.Seed,
+) {
+  set_time_limit(2m)
+  play(() => {
+    here = Scene()
+    here.rank_everything()
+    wait(5m)
+    var rng = random.new(seed)
+    for _ in 0..10 {
+      (since, earlier) = (checkpoint(), here.history().size)
+      var stuck = here.sheet().side.disputed_sections, stuck_by = List<Seat>()
+      for _ in 0..4 {
+        doer = act_at_random(edit rng, here)
+        was_stuck = replace(edit stuck, here.sheet().side.disputed_sections)
+        if stuck.any(name => not was_stuck.has(name)) { stuck_by.push(doer) }
+        wait(25s)
+      }
+
+      wait(5m)
+      expect emails_to("admin", since).all(email => email.ends_with(ready))
+      entries = here.farmer.send(Server.conversation.latest(here.side_id)).entries
+      for seat in Seat.all {
+        emails = checked_emails(here, seat, since)
+        last = entries[..entries.size - earlier].first_where(it => it.author_seat != seat) else {
+          is_owed = stuck_by.has(seat.other()) and not stuck.is_empty()
+          expect emails.size == if is_owed { 1 } else { 0 }
+          continue
         }
+
+        expect emails.size == 1 and emails[0].contains(last.phrase.cut(',').0)
       }
     }
   })
