@@ -1,7 +1,7 @@
 # Notes
 
 ## Open questions about the spec
-There are none.
+- **If a section that newly has no common choice is mended within the two quiet minutes, but another section still has none, should the email go?** Today it does, and names that other section, since the side is still stuck. The customer may have been told of it before.
 
 ## Rules that always hold
 Who may see and do what:
@@ -16,7 +16,7 @@ Who may see and do what:
 - Only farmers see email addresses.
 - People choose their own names.
 - No email calls a side ready for the butcher unless it is when the email is sent.
-- An email to a customer says that their approval was cleared exactly when their screen would as it's sent.
+- An email to a customer says that their approval was cleared, or that a section has no common choice, exactly when their screen would as it's sent.
 - No email about a side has any text that someone who is only a customer typed.
 
 The cutting sheet:
@@ -82,7 +82,9 @@ The bill:
 - Each entry in a conversation is marked as the first customer's, the second's or the farm's. A farmer who shares the side is marked as its customer.
 - Each person can add 500 entries to a side's conversation. After that their messages are refused, and their decisions, prices and weights still count and are emailed, but aren't listed.
 - A customer is emailed when someone else opens or removes their side, or adds to its conversation. Farmers are emailed too while both approvals stand and the sheet isn't locked. Changes less than two minutes apart get one email, about the last. A farmer gets none if the side is no longer ready by then, or if they made the last change themselves. Nor does anyone who has lost access to the side by then.
-- What a customer does never cancels or delays their own waiting email, which is about the last thing that someone else did.
+- When a ranking leaves a section newly without a common choice, the other customer is emailed two quiet minutes later, and any news that was waiting for them goes in that email. If there's no other news, and by then no section of the side lacks a common choice, nothing is sent. This isn't listed in Messages, or emailed to the farm.
+- Each email to a customer names the side's sections that have no common choice, as in "Chuck has no common choice."
+- What a customer does never cancels or delays the news that's waiting for them, which is the last thing that someone else did.
 - When a customer writes on a locked side, the farmers are emailed too, after the same two quiet minutes, unless the farm has answered by then. Entering a weight isn't an answer. A farmer who shares the side writes and is emailed as its customer. Nobody gets an email twice, or about their own news.
 - An email about a side names nobody. It says "The farm" for whoever Messages marks as the farm. A customer is "The other customer" to the one who shares the side, and "A customer" to anyone else.
 - At 390 by 800, a side's stage, its tabs and the sheet's first section show without scrolling. The notice of what changed comes after the sheet there, above Approve, and then the chart, the freezer totals and the approvals.

@@ -19,7 +19,8 @@ import ./state { database, State }
 // Several changes in a row get one email, about the last that wasn't the reader's own.
 const quiet_time = 2m
 
-data Notice { member_id: Text, side_id: Text, title: Text, news: Text }
+// One with no `news` is only about the sections that have no common choice.
+data Notice { member_id: Text, side_id: Text, title: Text, news: Text? }
 
 Notice is Json {
   is_saved = true
@@ -67,10 +68,8 @@ pub fn announce(
   customer_ids: List<Text> = [saved.customer_ids.first, saved.customer_ids.second]
   for member_id in customer_ids {
     if member_id == tx.user_id { continue }
-    owner: Text = "{member_id} {side_id}"
     party = if is_from_customer { "The other customer" } else { "The farm" }
-    Notices {}.remove_for(edit tx, owner)
-    Notices {}.add(edit tx, owner, Notice { member_id, side_id, title, news: "{party} {phrase}." })
+    replace_waiting(edit tx, Notice { member_id, side_id, title, news: "{party} {phrase}." })
   }
 
   // A weight is no answer to a customer who has written on a locked side.
@@ -94,6 +93,22 @@ pub fn announce(
   }
 }
 
+// Tells a customer that the other's ranking has left a section with no common choice. Any news that
+// was waiting for them goes in the same email.
+pub fn announce_dispute(edit tx: Tx, side_id: Str, saved: Side, member_id: Str) {
+  news = Notices {}.first_for(tx, customer_owner(member_id, side_id))?.value.news
+  replace_waiting(edit tx, Notice { member_id, side_id, title: saved.details.title, news })
+}
+
+// A customer has at most one email waiting for each side.
+fn replace_waiting(edit tx: Tx, notice: Notice) {
+  owner = customer_owner(notice.member_id, notice.side_id)
+  Notices {}.remove_for(edit tx, owner)
+  Notices {}.add(edit tx, owner, notice)
+}
+
+fn customer_owner(member_id: Str, side_id: Str) -> Text { "{member_id} {side_id}" }
+
 fn is_ready(db: State, side_id: Str) -> Bool { db.sides.count_by(it => it.ready, side_id) > 0 }
 
 fn farmer_ids(tx: Tx) -> List<Text> {
@@ -116,7 +131,7 @@ fn send(mailer: Mailer, site_url: Href, notice: Notice, key: Str) {
   member = database.members().get(notice.member_id) else return
   if not access.may_be_emailed(database.state(), member, notice.side_id) { return }
 
-  body = paragraphs(database.state(), member, notice).join("\n\n")
+  body = body_for(database.state(), member, notice) else return
   address =
     smtp.Address.parse_international(member.name) else fail jobs.give_up(error.other("bad address"))
   link: Href = "{site_url}/sides/{notice.side_id}"
@@ -131,19 +146,28 @@ fn send(mailer: Mailer, site_url: Href, notice: Notice, key: Str) {
 }
 
 // All but the news is as of sending, since the side may have changed while the email waited.
-fn paragraphs(db: State, reader: Member, notice: Notice) -> List<Text> {
-  var news = copy notice.news, additions = List<Text>()
-  if access.own_side(db, reader, notice.side_id) is some((saved, seat)) {
-    if saved.approvals.at(seat) is not none { news = without_clearing(news) }
-    additions = reminders.about_approval(saved, seat)
+// Returns none if there's no longer anything to tell.
+fn body_for(db: State, reader: Member, notice: Notice) -> Text? {
+  shared = access.own_side(db, reader, notice.side_id)
+  var paragraphs = List<Text>()
+  if notice.news is some(news) {
+    has_approved = shared is some((saved, seat)) and saved.approvals.at(seat) is not none
+    ending = if is_ready(db, notice.side_id) { " This side is ready for the butcher." } else { "" }
+    paragraphs.push("{if has_approved { without_clearing(news) } else { news }}{ending}")
+  } else {
+    (saved, _) = try shared
+    if saved.disputed_sections().is_empty() { return none }
   }
 
-  if is_ready(db, notice.side_id) { news += " This side is ready for the butcher." }
+  if shared is some((saved, seat)) {
+    paragraphs.append(reminders.about_approval(saved, seat) + reminders.about_disputes(saved))
+  }
+
   if access.own_balance(db, reader, notice.side_id) is some(owed) {
-    additions.push("Your balance: {billing.balance_in_words(owed)}")
+    paragraphs.push("Your balance: {billing.balance_in_words(owed)}")
   }
 
-  [news] + additions
+  paragraphs.join("\n\n")
 }
 
 // For a reader who has approved again, and would otherwise think that they still have to.

@@ -24,3 +24,7 @@ pub fn about_approval(saved: Side, seat: Seat) -> List<Text> {
 
   sentences
 }
+
+pub fn about_disputes(saved: Side) -> List<Text> {
+  saved.disputed_sections().map(section => "{section} has no common choice.")
+}

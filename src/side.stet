@@ -107,6 +107,24 @@ pub fn Side.is_complete(self) -> Bool {
   @lines.all(line => line.rankings.first.any(cut => line.rankings.second.has(cut)))
 }
 
+// The names of the sections that have no common choice.
+pub fn Side.disputed_sections(self) -> List<Text> {
+  claim every i, line in @lines {
+    if @outcomes()[i] is :no_common_cut { result.has(line.section.name) }
+  }
+
+  claim every name in result {
+    any i, line in @lines { line.section.name == name and @outcomes()[i] is :no_common_cut }
+  }
+
+  @lines.filter(line => line.is_disputed()).map(line => Text(line.section.name))
+}
+
+fn Line.is_disputed(self) -> Bool {
+  Pair { first, second } = @rankings
+  not first.is_empty() and not second.is_empty() and not first.any(cut => second.has(cut))
+}
+
 pub fn Side.is_approved(self) -> Bool {
   @approvals.first is not none and @approvals.second is not none
 }

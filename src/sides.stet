@@ -8,6 +8,7 @@ import ./agreement
 import ./conversation
 import ./event { Happening }
 import ./matching { Ranking }
+import ./notices
 import ./sheet { Sheet, Version }
 import ./side { Side }
 import ./side_rules
@@ -68,10 +69,15 @@ export mutation rank(
 
   var saved = access.visible_side(db, user, id)
   (seat, old_approvals) = (access.own_seat(user, saved), saved.approvals)
+  old_dispute_count = saved.disputed_sections().size
   section_name = agreement.rank(edit saved, seat, section_id, was, ranking)
   db.sides.put(id, Private(id, saved))
   if saved.approvals != old_approvals {
     conversation.record(edit db, edit tx, id, saved, :reranked(section_name))
+  }
+
+  if saved.disputed_sections().size > old_dispute_count {
+    notices.announce_dispute(edit tx, id, saved, saved.customer_ids.at(seat.other()))
   }
 }
 

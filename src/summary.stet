@@ -4,7 +4,6 @@ import ../share/seats { Pair, Seat }
 import ../share/stage { Stage }
 import ./account
 import ./bills
-import ./matching { Outcome }
 import ./side { Details, Side }
 import ./state { State }
 
@@ -50,7 +49,7 @@ pub fn Summary.new(db: State, user: User, id: Str, saved: Side) -> Summary {
     stage: if bills.is_paid_up(db, user, id, saved) { :paid_up } else { saved.stage() },
     section_count: outcomes.size,
     settled_count: outcomes.count(outcome => outcome is :chosen(_)),
-    disputed_sections: disputed_sections(saved, outcomes),
+    disputed_sections: saved.disputed_sections(),
   }
 }
 
@@ -58,15 +57,6 @@ pub fn Summary.names(self) -> Pair<Text> {
   claim every seat: Seat { result.at(seat) == @customers.at(seat).name }
 
   Pair { first: @customers.first.name, second: @customers.second.name }
-}
-
-fn disputed_sections(saved: Side, outcomes: [Outcome]) -> List<Text> {
-  var names = List<Text>()
-  for index, outcome in outcomes {
-    if outcome is :no_common_cut { names.push(saved.lines[index].section.name) }
-  }
-
-  names
 }
 
 fn customer_at(db: State, saved: Side, seat: Seat) -> Customer {
