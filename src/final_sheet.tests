@@ -8,7 +8,7 @@ import ./account { UserName }
 import ./cut_list { section_with }
 import ./farm
 import ./main { play }
-import ./scene { Scene }
+import ./scene { Scene, usual_prices }
 import ./side { Details }
 import ./conversation
 
@@ -29,6 +29,37 @@ test "the farmer reads the final sheet, and locks it before printing" with test_
     tab.click("Lock for the butcher")
     tab.click("Lock it")
     expect tab.is_visible("Print") and not tab.has_text(css(".paper"), "Not locked")
+  })
+}
+
+const no_changes = "After that nobody can change it, not even you."
+const no_bill = "This side has no prices. Once it's locked, it can never be billed here."
+
+test "the question before a lock warns of a side without prices, until it's given some"
+    with test_tabs {
+  play(() => {
+    here = Scene()
+    here.reach_agreement()
+    tab = here.farmer.open_tab("{here.address()}/butcher")
+    tab.click("Lock for the butcher")
+    expect tab.is_visible("{no_changes} {no_bill}")
+    tab.click("Cancel")
+    expect here.sheet().side.stage is :approved
+
+    here.set_prices(usual_prices)
+    here.approve_both()
+    tab.reload()
+    tab.click("Lock for the butcher")
+    expect tab.is_visible(no_changes) and not tab.screen().contains("no prices")
+    tab.click("Cancel")
+
+    unpriced = here.with_another_side("Steer 2", none)
+    unpriced.approve_both()
+    tab.visit("{unpriced.address()}/butcher")
+    tab.click("Lock for the butcher")
+    expect tab.is_visible("{no_changes} {no_bill}")
+    tab.click("Lock it")
+    expect unpriced.sheet().side.stage is :locked
   })
 }
 
