@@ -3,6 +3,7 @@ import sim
 import tasks
 import test_tabs { css, wait }
 import server/scenarios
+import ../share/billing { Prices }
 import ../share/cuts { Name, Note }
 import ./account { UserName }
 import ./cut_list { section_with }
@@ -61,6 +62,40 @@ test "the question before a lock warns of a side without prices, until it's give
     tab.click("Lock it")
     expect unpriced.sheet().side.stage is :locked
   })
+}
+
+type Pricing = not_at_all | before_reading | while_reading | while_confirming
+
+test "whenever it's priced, a side that gets locked can be billed just if there was no warning"
+    with test_tabs {
+  play(() => {
+    (here, pricing) = (Scene(), each(Pricing.all))
+    here.reach_agreement()
+    prices = if each(true, false) { usual_prices } else { Prices { beef: 0, cutting: 0, fee: 0 } }
+    if pricing is :before_reading { price_and_approve(here, prices) }
+    tab = here.farmer.open_tab("{here.address()}/butcher")
+    if pricing is :while_reading { price_and_approve(here, prices) }
+    tab.click("Lock for the butcher")
+    was_warned = tab.screen().contains(no_bill)
+    if pricing is :while_confirming {
+      tab.set_network(:late_request(3s))
+      tab.click("Lock it")
+      price_and_approve(here, prices)
+      wait(10s)
+      expect here.sheet().side.stage is :approved
+    } else {
+      tab.click("Lock it")
+      expect here.sheet().side.stage is :locked
+      can_be_billed = here.farmer.post_call(here.weighing_call(400)).status() == 200
+      expect was_warned == (not can_be_billed)
+    }
+  })
+}
+
+fn price_and_approve(here: Scene, prices: Prices) {
+  here.set_prices(prices)
+  here.approve_both()
+  wait(2s)
 }
 
 test "there's no final sheet, and no locking, with only one approval" {
