@@ -68,6 +68,7 @@ The bill:
 - A hanging weight is 50 to 1,000 lb, in tenths. A payment or a refund is $0.01 to $100,000, with an optional note of up to 200 characters, which that customer can read.
 - Saving the prices or the weight that a side already has changes nothing, and succeeds however late it is. Once the side is locked, any prices are refused.
 - A customer sees the prices beside Approve. If their approval is cleared, the notice gives the prices that they approved and the new ones.
+- For a side without prices, the question before the lock adds "This side has no prices. Once it's locked, it can never be billed here." The farmer can still lock it.
 - A tab that's still on a release from before prices can't approve a priced side until it's reloaded.
 - A priced side has a Bill tab, with the prices, the weight, the charges, and the reader's share and payments. Once there's a bill, it gives their balance as "$12.50 due", "Paid in full" or "$12.50 to be refunded". A farmer sees both customers'.
 - A customer's list of sides gives their balance on each that has a bill. Once any side has one, the farmer's list gives what's due and what's to be refunded, for each side and in all.

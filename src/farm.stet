@@ -256,6 +256,7 @@ export query butcher_sheet(farmer: Staff, db: State, id: Text) -> FinalSheet {
     db.side(id) is some(stored)
       and result.orders == final_sheet.orders(stored)
       and result.revision == stored.revision
+      and result.has_prices == (stored.prices is not none)
       and result.side.details == stored.details
       and (stored.locked_names is none or stored.locked_names == result.side.names())
   }
@@ -266,6 +267,7 @@ export query butcher_sheet(farmer: Staff, db: State, id: Text) -> FinalSheet {
     side: Summary(db, user, id, saved),
     revision: saved.revision,
     orders: final_sheet.orders(saved),
+    has_prices: saved.prices is not none,
   }
 }
 

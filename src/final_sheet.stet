@@ -4,7 +4,7 @@ import ./sheet { Sheet }
 import ./side { Line, Order, Side }
 import ./summary { Summary }
 
-pub data FinalSheet { side: Summary, revision: Int, orders: List<Order> }
+pub data FinalSheet { side: Summary, revision: Int, orders: List<Order>, has_prices: Bool }
 
 // All that a farmer reads before they lock a sheet. The revision stands for its orders.
 pub data Printout { side: Summary, revision: Int }

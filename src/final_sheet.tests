@@ -74,7 +74,14 @@ test "whenever it's priced, a side that gets locked can be billed just if there 
     prices = if each(true, false) { usual_prices } else { Prices { beef: 0, cutting: 0, fee: 0 } }
     if pricing is :before_reading { price_and_approve(here, prices) }
     tab = here.farmer.open_tab("{here.address()}/butcher")
-    if pricing is :while_reading { price_and_approve(here, prices) }
+    if pricing is :while_reading {
+      price_and_approve(here, prices)
+
+      // The first try after a sheet changes on the screen is always stopped.
+      for button in ["Lock for the butcher", "Lock it"] { tab.click(button) }
+      expect here.sheet().side.stage is :approved
+    }
+
     tab.click("Lock for the butcher")
     was_warned = tab.screen().contains(no_bill)
     if pricing is :while_confirming {

@@ -17,7 +17,11 @@ view ButcherScreen(id: Text) at "/sides/{id}/butcher" in Shell {
   live decision = calls.deciding_on(Printout { side: @agreed.side, revision: @agreed.revision })
 
   fn lock() {
-    detail = "After that nobody can change it, not even you."
+    var detail = "After that nobody can change it, not even you."
+    if not @agreed.has_prices {
+      detail += " This side has no prices. Once it's locked, it can never be billed here."
+    }
+
     if await dialog.confirm("Lock this sheet?", detail: detail, accept: "Lock it") {
       await Server.farm.lock(@decision.seen)
     }
