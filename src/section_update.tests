@@ -12,12 +12,12 @@ import ./sides
 
 with scenarios
 
-fn listed(farmer: TestClient, name: Str) -> ListedSection {
+pub fn listed(farmer: TestClient, name: Str) -> ListedSection {
   farmer.send(Server.cut_list.sections()).first_where(it => it.section.name == name)
     else panic("no such section")
 }
 
-fn edit_section(farmer: TestClient, name: Str, make_edit: fn(edit Section)) {
+pub fn edit_section(farmer: TestClient, name: Str, make_edit: fn(edit Section)) {
   was = listed(farmer, name)
   var section = copy was.section
   make_edit(edit section)
