@@ -1,11 +1,14 @@
 import calls { Seen }
+import random { Rng }
+import sim
 import test_tabs { css, wait }
 import server/scenarios { kill, start }
-import ../share/cuts { Name }
-import ./cut_list
+import ../share/cuts { Cut, Name }
+import ./cut_list { section_with }
 import ./main { play }
 import ./scene { Scene }
 import ./section_update { edit_section, listed }
+import ./sheet { SheetLine }
 import ./sides
 
 test "a section that's added, dropped or cut differently is a change" {
@@ -138,5 +141,100 @@ test "a section that's removed and typed in again is still known by its name"
     expect anns_notice(here) == ["Round: was Ground, and now has no cut."]
     for customer in [here.ann, here.bo] { here.rank(customer, "Round", ["Ground"]) }
     expect anns_notice(here) == [same_cuts]
+  })
+}
+
+// ## Whatever happens to the sections
+
+const section_names: List<Name> = ["Chuck", "Rib", "Round", "Shoulder", "Neck"]
+
+// There are few names, so that they often pass from one section to another.
+fn change_cut_list(edit rng: Rng, here: Scene) {
+  offered = here.farmer.send(Server.cut_list.sections())
+  chosen = offered[rng.below(offered.size)]
+  unused = section_names.filter(name => offered.all(it => it.section.name != name))
+  name = unused[rng.below(unused.size)]
+  match rng.below(8) {
+    0 if offered.size > 1 => here.farmer.send(Server.cut_list.remove(Seen.of(chosen)))
+    1 if offered.size < 4 =>
+      _ = here.farmer.send(Server.cut_list.add(section_with(name, ["Steaks", "Roast"])))
+    2 => here.farmer.send(Server.cut_list.move(chosen.id, none))
+    3 => edit_section(here.farmer, chosen.section.name, it => {
+      for edit cut in it.cuts {
+        cut.instructions = if cut.instructions == "Thin" { "Thick" } else { "Thin" }
+      }
+    })
+    else => rename(here, chosen.section.name, name)
+  }
+}
+
+fn cut_of(line: SheetLine) -> Cut? {
+  :chosen(choice) = line.outcome else return none
+  line.section.cut_named(choice.cut)
+}
+
+// What the notice has to say, in any order, given the sheet that was approved and the one that's
+// there now.
+fn plain_notice(approved: [SheetLine], current: [SheetLine]) -> List<Text> {
+  var renames = List<Text>(), changed = List<Text>()
+  var added = current.filter(line => approved.all(it => it.section_id != line.section_id))
+  for was in approved {
+    (old_name, old_cut) = (was.section.name, cut_of(was) else panic("it was approved"))
+    kept = current.first_where(it => it.section_id == was.section_id)
+    retyped = if kept is none { added.first_where(it => it.section.name == old_name) } else { none }
+    now = kept else retyped else {
+      is_reused = current.any(it => it.section.name == old_name)
+      label: Text = if is_reused { "The earlier {old_name}" } else { old_name }
+      changed.push("{label}: was {old_cut.name}, and now has no cut.")
+      continue
+    }
+
+    name = now.section.name
+    if name != old_name { renames.push("{old_name} is now called {name}.") }
+    match cut_of(now) {
+      none => changed.push("{name}: was {old_cut.name}, and now has no cut.")
+      some(cut) if cut.name != old_cut.name =>
+        changed.push("{name}: was {old_cut.name}, and is now {cut.name}.")
+      some(cut) if cut.instructions != old_cut.instructions =>
+        changed.push("{name}: still {cut.name}, but with new instructions.")
+      else => {}
+    }
+
+    added.retain(it => it.section_id != now.section_id)
+  }
+
+  for line in added.filter(it => cut_of(it) is not none) {
+    changed.push("{line.section.name}: new on this sheet.")
+  }
+
+  renames + if changed.is_empty() { [same_cuts] } else { changed }
+}
+
+test "the notice gives each new name and each changed cut, whatever happens to the sections" (
+  seed: sim.Seed,
+) with scenarios, test_tabs {
+  set_time_limit(2m)
+  play(() => {
+    here = Scene()
+    here.reach_agreement()
+    var rng = random.new(seed), approved = here.sheet()
+    for _ in 0..12 {
+      for _ in 0..rng.below(4) { change_cut_list(edit rng, here) }
+      here.update_sections()
+      if rng.chance(0.4) { here.accept_every_cut() }
+      if rng.chance(0.6) {
+        lines = here.sheet().lines
+        section = lines[rng.below(lines.size)].section
+        here.rank(here.bo, section.name, rng.sample(section.cuts, 1).map(cut => Text(cut.name)))
+      }
+
+      current = here.sheet()
+      if current.revision == approved.revision { continue }
+      expect anns_notice(here).sorted() == plain_notice(approved.lines, current.lines).sorted()
+      if current.side.stage is :approving and rng.chance(0.4) {
+        here.approve(here.ann)
+        approved = current
+      }
+    }
   })
 }
