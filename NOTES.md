@@ -35,6 +35,7 @@ Approving:
 - A request that arrives late never overturns a customer's newer approval or withdrawal, though a change of ranking, however late, always clears approvals. An approval or a withdrawal is refused if that customer has made one since the screen that they acted on. The other customer's never cause that.
 - Nobody approves a sheet until every section has a cut.
 - The butcher gets only a sheet that both customers have approved, with the cuts and instructions that they were shown.
+- The notice of a cleared approval reports every cut that differs from the one approved, whatever its section is now called.
 - A lock is refused if anything on the butcher's sheet has changed since the farmer read it.
 - A locked side is never removed, and only its weight and payments change. Its sheet keeps the names that it was locked with.
 - The butcher's sheet shows no money.
@@ -61,6 +62,7 @@ The bill:
 - A farmer can also be one of a side's customers, and can still price it, weigh it and record their own payments.
 - A side keeps the cut list that it was opened with, until a farmer brings it up to date. Rankings then keep only the cuts whose names are unchanged.
 - Before an update, the farmer is shown each section and cut that's added, removed or altered, whether the sections' order changes, the ranked cuts that each customer loses, and whose approval is cleared. A renamed cut counts as removed and added.
+- The notice of a cleared approval says "Chuck is now called Shoulder." of a renamed section, and gives any change of its cut or instructions under the new name. A section that's removed and typed in again is known by its name. A removed one whose name another has taken is "The earlier Chuck".
 - An update is also refused if the side's details or a customer's name have changed since the preview.
 - A side's new butcher date can't be in the past.
 - An approval or a withdrawal that would change nothing succeeds, however late it is, and doesn't count as a new one.

@@ -11,15 +11,27 @@ import ./section_update { edit_section, listed }
 import ./sheet { SheetLine }
 import ./sides
 
-test "a section that's added, dropped or cut differently is a change" {
+// Compares an approval that has no ids with a sheet of these orders.
+fn by_name(approved: [Order], current: [Order]) -> List<Change> {
+  lines = current.map(order => Line {
+    section_id: order.section_id else panic("a sheet's own orders have ids"),
+    section: section_with(Name(order.section), ["Steaks"]),
+  })
+
+  between(approved, lines, current)
+}
+
+fn with_id(order: Order) -> Order { Order { ..order, section_id: "id of {order.section}" } }
+
+test "going by names, a section that's added, dropped or cut differently is a change" {
   rib = Order { section: "Rib", cut: "Steaks", instructions: "1 in" }
   (thick, tail, shank) = (
-    Order { ..rib, instructions: "2 in" },
+    with_id(Order { ..rib, instructions: "2 in" }),
     Order { ..rib, section: "Tail" },
-    Order { ..rib, section: "Shank" },
+    with_id(Order { ..rib, section: "Shank" }),
   )
-  expect between([rib, tail], [tail, rib]).is_empty()
-  expect between([rib, tail], [thick, shank]) == [
+  expect by_name([rib, tail], [with_id(tail), with_id(rib)]).is_empty()
+  expect by_name([rib, tail], [thick, shank]) == [
     Change { section: "Rib", was: rib, now: thick },
     Change { section: "Tail", was: tail, now: none },
     Change { section: "Shank", was: none, now: shank },

@@ -2,7 +2,7 @@
 import ../share/billing { Prices }
 import ../share/cuts { Section }
 import ../share/seats { Pair }
-import ./changes { Change }
+import ./changes { Change, Renaming }
 import ./matching { Outcome, Ranking }
 import ./side { Line, Side }
 import ./summary { Summary }
@@ -25,6 +25,7 @@ pub data Sheet {
   prices: Prices?,
   price_revision: Int,
   since_my_approval: List<Change>?,
+  renamed_since_my_approval: List<Renaming>,
   last_approved_prices: Pair<Prices?>,
 }
 
@@ -42,10 +43,10 @@ pub fn Sheet.new(saved: Side, take overview: Summary) -> Sheet {
     })
   }
 
-  since_my_approval = if overview.my_seat is some(seat) {
-    changes.since_approval(saved, seat)
-  } else {
-    none
+  var since_my_approval: List<Change>? = none, renamed_since_my_approval = List<Renaming>()
+  if overview.my_seat is some(seat) {
+    since_my_approval = changes.since_approval(saved, seat)
+    renamed_since_my_approval = changes.renamed_since_approval(saved, seat)
   }
 
   Sheet {
@@ -56,6 +57,7 @@ pub fn Sheet.new(saved: Side, take overview: Summary) -> Sheet {
     prices: saved.prices,
     price_revision: saved.price_revision,
     since_my_approval,
+    renamed_since_my_approval,
     last_approved_prices: saved.last_approved_prices,
   }
 }

@@ -1,6 +1,7 @@
 // One side of beef, as it's saved.
 import fields
 import time
+import server/store
 import ../share/billing { Prices, Usd, Weight }
 import ../share/cuts { Name, Note, Section }
 import ../share/seats { Pair, Seat }
@@ -18,8 +19,9 @@ pub data Line {
   rankings: Pair<Ranking> = Pair { first: [], second: [] },
 } where section.allows(rankings.first) and section.allows(rankings.second)
 
-// How the butcher is to cut one section.
-pub data Order { section: Text, cut: Text, instructions: Text }
+// How the butcher is to cut one section. `section_id` is none only in an approval that had already
+// been cleared when ids began to be saved.
+pub data Order { section: Text, cut: Text, instructions: Text, section_id: Text? = none }
 
 pub Order is fields.Fields
 
@@ -72,8 +74,10 @@ pub fn Side.outcomes(self) -> List<Outcome> {
 // Has an order for each section that has a cut so far.
 pub fn Side.orders(self) -> List<Order> {
   claim if @is_complete() {
-    result.size == @lines.size
-      and every i, line in @lines { carries_out(result[i], line.section, @outcomes()[i]) }
+    result.size == @lines.size and every i, line in @lines {
+      result[i].section_id == line.section_id
+        and carries_out(result[i], line.section, @outcomes()[i])
+    }
   }
 
   var orders = List<Order>()
@@ -95,7 +99,7 @@ pub spec fn carries_out(order: Order, section: Section, outcome: Outcome) -> Boo
 
 fn Line.order_for(self, cut: Text) -> Order {
   offered = @section.cut_named(cut) else panic("a ranking has only its section's cuts")
-  Order { section: @section.name, cut, instructions: offered.instructions }
+  Order { section: @section.name, cut, instructions: offered.instructions, section_id: @section_id }
 }
 
 // Whether every section has a cut that both accept.
@@ -114,7 +118,9 @@ pub fn Side.disputed_sections(self) -> List<Text> {
   }
 
   claim every name in result {
-    any i, line in @lines { line.section.name == name and @outcomes()[i] is :no_common_cut }
+    any i, line in @lines {
+      line.section.name == name and @outcomes()[i] is :no_common_cut
+    }
   }
 
   @lines.filter(line => line.is_disputed()).map(line => Text(line.section.name))
@@ -177,3 +183,64 @@ pub fn Side.stage(self) -> Stage {
   if @is_complete() { return :approving }
   if @outcomes().has(:no_common_cut) { :disputed } else { :ranking }
 }
+
+// ## Sides that an earlier release saved
+
+pub Side is store.Row {
+  version = 2
+
+  fn upgrade(take earlier: SideV1) -> Side {
+    Side {
+      details: earlier.details,
+      customer_ids: earlier.customer_ids,
+      lines: earlier.lines,
+      revision: earlier.revision,
+      approvals: earlier.approvals,
+      locked_at: earlier.locked_at,
+      last_approved: Pair {
+        first: with_section_ids(
+          earlier.last_approved.first, earlier.approvals.first, earlier.lines,
+        ),
+        second: with_section_ids(
+          earlier.last_approved.second, earlier.approvals.second, earlier.lines,
+        ),
+      },
+      locked_names: earlier.locked_names,
+      decision_counts: earlier.decision_counts,
+      prices: earlier.prices,
+      price_revision: earlier.price_revision,
+      last_approved_prices: earlier.last_approved_prices,
+      weight: earlier.weight,
+      weight_revision: earlier.weight_revision,
+    }
+  }
+}
+
+// An approval that stands is for just the side's lines, in order. One that has been cleared can't
+// show which section was which.
+fn with_section_ids(approved: List<Order>?, approved_at: Moment?, lines: [Line]) -> List<Order>? {
+  var orders = try approved
+  if approved_at is none { return orders }
+  for index, edit order in orders { order.section_id = lines.get(index)?.section_id }
+  orders
+}
+
+// Its orders have no ids.
+data SideV1 {
+  details: Details,
+  customer_ids: Pair<Text>,
+  lines: List<Line>,
+  revision: Int = 1,
+  approvals: Pair<Moment?> = no_approvals,
+  locked_at: Moment? = none,
+  last_approved: Pair<List<Order>?> = Pair { first: none, second: none },
+  locked_names: Pair<Text>? = none,
+  decision_counts: Pair<Int> = Pair { first: 0, second: 0 },
+  prices: Prices? = none,
+  price_revision: Int = 0,
+  last_approved_prices: Pair<Prices?> = Pair { first: none, second: none },
+  weight: Weight? = none,
+  weight_revision: Int = 0,
+} where customer_ids.first != customer_ids.second
+
+pub SideV1 is store.Row

@@ -89,7 +89,7 @@ fn agreed_side() -> Side {
   Side { ..blank_side(), lines: [Line { section_id: "rib", section: rib, rankings }] }
 }
 
-const steaks_order = Order { section: "Rib", cut: "Steaks", instructions: "" }
+const steaks_order = Order { section: "Rib", cut: "Steaks", instructions: "", section_id: "rib" }
 
 fn approved_side() -> Side {
   var saved = agreed_side()
@@ -220,6 +220,7 @@ test "an approval records the orders that it's for" {
   for wrong in [
     Order { ..steaks_order, cut: "Roast" },
     Order { ..steaks_order, instructions: "Thin" },
+    Order { ..steaks_order, section_id: none },
   ] {
     expect broken_by_edit(agreed_side(), owner, it => approve(edit it, seat, wrong)) == rule
   }

@@ -1,14 +1,15 @@
 // Tells a customer whose approval was cleared what to look at before they approve again.
 import ../../share/billing { Prices }
-import ../../src/changes { Change }
+import ../../src/changes { Change, Renaming }
 
-pub view ChangeNotice(changed: List<Change>, approved_prices: Prices?, prices: Prices?) {
+pub view ChangeNotice(changed: List<Change>, renamed: List<Renaming>, approved_prices: Prices?, prices: Prices?) {
   <div class="alert warning change-notice">
     <div>
       <strong>"Your approval was cleared by a change."</strong>
       if prices is some(now) { <p>{describe_prices(approved_prices, now)}</p> }
+      for i, name in renamed key i { <p>"{name.was} is now called {name.now}."</p> }
       if changed.is_empty() { <p>"The cuts are the same as when you approved."</p> }
-      for change in changed { <p>"{change.section}: {describe(change)}"</p> }
+      for i, change in changed key i { <p>"{change.section}: {describe(change)}"</p> }
       if changed.size > 1 {
         <small>"One change can shift whose turn it is in the ties below it."</small>
       }

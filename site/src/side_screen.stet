@@ -113,6 +113,7 @@ view ProposedSheet(proposal: Sheet, seat: Seat?) {
   if proposal.since_my_approval is some(changed) and seat is some(mine) {
     <ChangeNotice
       changed={changed}
+      renamed={proposal.renamed_since_my_approval}
       approved_prices={proposal.last_approved_prices.at(mine)}
       prices={proposal.prices}
     />
