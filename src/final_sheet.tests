@@ -2,7 +2,7 @@ import calls { Edit, Seen }
 import sim
 import tasks
 import test_tabs { css, wait }
-import server/scenarios
+import server/scenarios { kill, start }
 import ../share/billing { Prices }
 import ../share/cuts { Name, Note }
 import ./account { UserName }
@@ -243,6 +243,43 @@ test "a customer can't write on a locked sheet by changing their name" {
     rename_bo(here, "bo, but all the steaks go to bo")
     expect here.farmer.send(Server.farm.butcher_sheet(here.side_id)).side.customers.second.name
       == "bo"
+  })
+}
+
+test "a new name reaches a locked side's lists and tabs, but not the butcher's sheet"
+    with test_tabs {
+  play(() => {
+    here = Scene.agreed()
+    here.weigh(400)
+    here.lock()
+    _ = here.ann.send(Server.account.rename(Edit.of("ann", "Annette Park")))
+    for _ in 0..2 {
+      tab = here.farmer.open_tab("/")
+      tab.type(css("input[type=search]"), "Annette")
+      wait(1s)
+      expect tab.texts(css("tbody td"))[..2] == ["Steer 1", "Annette Park and bo"]
+      tab.click("Steer 1")
+      for name in ["Cutting sheet", "Messages", "Bill"] {
+        tab.click(name)
+        expect tab.has_text(css("hgroup"), "Shared by Annette Park and bo")
+        expect not tab.screen().contains("ann")
+      }
+
+      expect tab.texts(css(".statement h2")) == ["Annette Park's half", "bo's half"]
+      expect tab.has_text(css(".statement.first"), "$1,111.25 due")
+      expect here.bo.open_tab("/").has_text(css(".side-card"), "Shared with Annette Park")
+
+      tab.click("Butcher's sheet")
+      for is_printing in [false, true] {
+        tab.set_printing(is_printing)
+        expect tab.texts(css(".facts dd"))[2] == "ann and bo"
+        expect tab.texts(css(".facts dt"))[3..] == ["Approved by ann", "Approved by bo"]
+        expect not tab.screen().contains("Annette")
+      }
+
+      kill()
+      start([])
+    }
   })
 }
 
