@@ -18,7 +18,9 @@ import ./summary { Summary }
 export query list(user: User, db: State) -> List<Summary> {
   claim if succeeds {
     every listed in result {
-      db.side(listed.id) is some(stored) and listed.has_stage_of(db, user, stored)
+      db.side(listed.id) is some(stored)
+        and listed.has_stage_of(db, user, stored)
+        and listed.has_current_names(db, stored)
     }
   }
 
@@ -44,6 +46,7 @@ export query get(user: User, db: State, id: Text) -> Sheet {
       and result.shows(stored)
       and result.side.id == id
       and result.side.has_stage_of(db, user, stored)
+      and result.side.has_current_names(db, stored)
   }
 
   saved = access.visible_side(db, user, id)

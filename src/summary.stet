@@ -23,6 +23,7 @@ pub data Summary {
 
 pub fn Summary.new(db: State, user: User, id: Str, saved: Side) -> Summary {
   claim result.id == id and result.has_stage_of(db, user, saved)
+  claim result.has_current_names(db, saved)
 
   // Whoever is told that it's paid up has a bill, and neither owes a cent of it nor is owed one.
   claim every seat: Seat {
@@ -78,4 +79,10 @@ fn customer_at(db: State, saved: Side, seat: Seat) -> Customer {
 pub spec fn Summary.has_stage_of(self, db: State, user: User, saved: Side) -> Bool {
   if bills.has_nothing_left(db, user, @id, saved) { return @stage is :paid_up }
   @stage != :paid_up and @stage == saved.stage()
+}
+
+pub spec fn Summary.has_current_names(self, db: State, saved: Side) -> Bool {
+  every seat: Seat {
+    db.names.row(saved.customer_ids.at(seat)) is some(name) and @customers.at(seat).name == name
+  }
 }

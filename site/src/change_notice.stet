@@ -2,7 +2,12 @@
 import ../../share/billing { Prices }
 import ../../src/changes { Change, Renaming }
 
-pub view ChangeNotice(changed: List<Change>, renamed: List<Renaming>, approved_prices: Prices?, prices: Prices?) {
+pub view ChangeNotice(
+  changed: List<Change>,
+  renamed: List<Renaming>,
+  approved_prices: Prices?,
+  prices: Prices?,
+) {
   <div class="alert warning change-notice">
     <div>
       <strong>"Your approval was cleared by a change."</strong>
