@@ -37,7 +37,7 @@ Approving:
 - The butcher gets only a sheet that both customers have approved, with the cuts and instructions that they were shown.
 - The notice of a cleared approval reports every cut that differs from the one approved, whatever its section is now called.
 - A lock is refused if anything on the butcher's sheet has changed since the farmer read it.
-- A locked side is never removed, and only its weight and payments change. Its sheet keeps the names that it was locked with.
+- A locked side is never removed, and only its weight and payments change. Its butcher's sheet keeps the names that were saved at the lock.
 - The butcher's sheet shows no money.
 - A customer can change their mind, or withdraw their approval, until the lock. There's no unlocking.
 
@@ -58,7 +58,7 @@ The bill:
 
 ## Other rules
 - Anyone can join, and has nothing to see until a farmer gives them a side.
-- Anyone can change their own name, and the new one shows everywhere but on a locked sheet. A name is one line, with no control characters.
+- Anyone can change their own name, and the new one shows everywhere but on a locked side's butcher's sheet. A name is one line, with no control characters.
 - A farmer can also be one of a side's customers, and can still price it, weigh it and record their own payments.
 - A side keeps the cut list that it was opened with, until a farmer brings it up to date. Rankings then keep only the cuts whose names are unchanged.
 - Before an update, the farmer is shown each section and cut that's added, removed or altered, whether the sections' order changes, the ranked cuts that each customer loses, and whose approval is cleared. A renamed cut counts as removed and added.

@@ -258,13 +258,22 @@ export query butcher_sheet(farmer: Staff, db: State, id: Text) -> FinalSheet {
       and result.revision == stored.revision
       and result.has_prices == (stored.prices is not none)
       and result.side.details == stored.details
-      and (stored.locked_names is none or stored.locked_names == result.side.names())
+      and if stored.locked_names is none {
+        result.side.has_current_names(db, stored)
+      } else {
+        stored.locked_names == result.side.names()
+      }
   }
 
   user = User.of_staff(farmer)
   saved = access.visible_side(db, user, id)
+  var overview = Summary(db, user, id, saved)
+  if saved.locked_names is some(names) {
+    (overview.customers.first.name, overview.customers.second.name) = (names.first, names.second)
+  }
+
   FinalSheet {
-    side: Summary(db, user, id, saved),
+    side: overview,
     revision: saved.revision,
     orders: final_sheet.orders(saved),
     has_prices: saved.prices is not none,

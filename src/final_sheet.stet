@@ -4,6 +4,7 @@ import ./sheet { Sheet }
 import ./side { Line, Order, Side }
 import ./summary { Summary }
 
+// Once it's locked, `side` has the customers' names from then.
 pub data FinalSheet { side: Summary, revision: Int, orders: List<Order>, has_prices: Bool }
 
 // All that a farmer reads before they lock a sheet. The revision stands for its orders.

@@ -37,7 +37,7 @@ pub data Side {
   // This outlasts an approval that's cleared, so that the customer can be shown what's new.
   last_approved: Pair<List<Order>?> = Pair { first: none, second: none },
 
-  // The customers' names when the side was locked. One that an early release locked has none.
+  // The customers' names for the butcher's sheet. A side that an early release locked has none.
   locked_names: Pair<Text>? = none,
 
   // This goes up when a customer approves or withdraws, so that a late request can be told apart.

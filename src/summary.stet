@@ -61,14 +61,8 @@ pub fn Summary.names(self) -> Pair<Text> {
 }
 
 fn customer_at(db: State, saved: Side, seat: Seat) -> Customer {
-  name = if saved.locked_names is some(names) {
-    copy names.at(seat)
-  } else {
-    account.name_of(db, saved.customer_ids.at(seat))
-  }
-
   Customer {
-    name,
+    name: account.name_of(db, saved.customer_ids.at(seat)),
     unranked_count: saved.lines.count(line => line.rankings.at(seat).is_empty()),
     approved_at: saved.approvals.at(seat),
   }
