@@ -11,6 +11,20 @@ pub data Renaming { was: Text, now: Text }
 
 // Returns none unless the customer has approved an earlier sheet, and not this one.
 pub fn since_approval(saved: Side, seat: Seat) -> List<Change>? {
+  claim (result is none)
+    == (saved.approvals.at(seat) is not none or saved.last_approved.at(seat) is none)
+
+  claim if result is some(listed) and saved.last_approved.at(seat) is some(approved) {
+    every was in approved { reports(listed, was, saved.lines, saved.orders()) }
+  }
+
+  // It never reports a cut that's just as it was.
+  claim if result is some(listed) {
+    every change in listed {
+      not (change.was is some(was) and change.now is some(now) and is_cut_alike(was, now))
+    }
+  }
+
   between(try saved.cleared_approval(seat), saved.lines, saved.orders())
 }
 
@@ -24,23 +38,22 @@ pub fn renamed_since_approval(saved: Side, seat: Seat) -> List<Renaming> {
 
 // `current` has the orders that `lines` give.
 fn between(approved: [Order], lines: [Line], current: [Order]) -> List<Change> {
-  var changes = List<Change>(), added = current.list()
-  for was in approved {
-    line = line_for(was, approved, lines) else {
-      is_name_taken = lines.any(it => it.section.name == was.section)
-      section: Text = if is_name_taken { "The earlier {was.section}" } else { was.section }
-      changes.push(Change { section, was, now: none })
-      continue
-    }
+  kept_ids = approved.map(was => line_for(was, approved, lines)?.section_id)
+  added = current.filter(now => not kept_ids.has(now.section_id))
+  approved.filter_map(was => change_to(was, approved, lines, current))
+    + added.map(now => Change { section: now.section, was: none, now })
+}
 
-    added.retain(it => it.section_id != line.section_id)
-    now = current.first_where(it => it.section_id == line.section_id)
-    if now?.cut != was.cut or now?.instructions != was.instructions {
-      changes.push(Change { section: line.section.name, was, now })
-    }
+fn change_to(was: Order, approved: [Order], lines: [Line], current: [Order]) -> Change? {
+  line = line_for(was, approved, lines) else {
+    is_name_taken = lines.any(it => it.section.name == was.section)
+    section: Text = if is_name_taken { "The earlier {was.section}" } else { was.section }
+    return Change { section, was, now: none }
   }
 
-  changes + added.map(now => Change { section: now.section, was: none, now })
+  now = current.first_where(it => it.section_id == line.section_id)
+  if now?.cut == was.cut and now?.instructions == was.instructions { return none }
+  Change { section: line.section.name, was, now }
 }
 
 // The line that an approved order's section has become. The name decides only if no id does, as for
@@ -50,4 +63,20 @@ fn line_for(was: Order, approved: [Order], lines: [Line]) -> read Line? {
   lines.first_where(line => {
     line.section.name == was.section and approved.all(it => it.section_id != line.section_id)
   })
+}
+
+// ## What the claims mean
+
+// If this order's section is still on the sheet, and is now cut in another way or not at all,
+// that's listed under its current name.
+spec fn reports(listed: [Change], was: Order, lines: [Line], current: [Order]) -> Bool {
+  line = lines.first_where(it => it.section_id == was.section_id) else return true
+  now = current.first_where(it => it.section_id == line.section_id)
+  (now is some(order) and is_cut_alike(was, order)) or any change in listed {
+    change.section == line.section.name and change.was == was and change.now == now
+  }
+}
+
+spec fn is_cut_alike(was: Order, now: Order) -> Bool {
+  was.cut == now.cut and was.instructions == now.instructions
 }
