@@ -1,6 +1,7 @@
 // What an email tells a customer about where their side stands as it's sent.
 import random { Rng }
 import sim
+import tasks
 import server/scenarios { Checkpoint, checkpoint, kill, set_peer, start, wait }
 import ../share/billing { Prices }
 import ../share/seats { Seat }
@@ -177,6 +178,25 @@ test "one email tells of a cleared approval, and of each section with no common 
     reminded = "{approve_again} {chuck_is_stuck} Round has no common choice."
     expect emails_to("ann", since) == ["{reranked} {reminded}"]
     expect emails_to("bo", since) == [reminded]
+  })
+}
+
+// Each seed runs the tasks in another order.
+test "when a message races two rankings that clash, each customer gets one email with both" (
+  _seed: sim.Seed,
+) {
+  play(() => {
+    (here, since) = (Scene(), once_quiet())
+    racers = [
+      (copy here.ann, here.ranking_call(here.ann, "Chuck", ["Roast"])),
+      (copy here.bo, here.ranking_call(here.bo, "Chuck", ["Ground"])),
+      (copy here.farmer, Server.conversation.write(here.side_id, "Hi")),
+    ]
+    expect tasks.map_index(3, i => racers[i].0.post_call(racers[i].1).status()) == [200, 200, 200]
+    wait(5m)
+    for name in ["ann", "bo"] {
+      expect emails_to(name, since) == ["The farm wrote a message. {chuck_is_stuck}"]
+    }
   })
 }
 
