@@ -64,6 +64,18 @@ test "the question before a lock warns of a side without prices, until it's give
   })
 }
 
+test "on a phone, the question's heading doesn't run into its warning" with test_tabs {
+  play(() => {
+    here = Scene()
+    here.reach_agreement()
+    tab = here.farmer.open_tab("{here.address()}/butcher")
+    tab.resize(390, 800)
+    tab.click("Lock for the butcher")
+    [heading, warning] = tab.bounding_boxes(css(".confirm :is(h2, p)")) else panic("no question")
+    expect heading.y + heading.height <= warning.y
+  })
+}
+
 type Pricing = not_at_all | before_reading | while_reading | while_confirming
 
 test "whenever it's priced, a side that gets locked can be billed just if there was no warning"
