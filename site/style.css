@@ -10,6 +10,7 @@
 }
 
 h2 { font-family: var(--font-heading); margin-block: 0 }
+.confirm h2 { margin-bottom: 1rem }
 
 /* Each style of cut has the same color wherever it's shown. */
 .style-steaks { --style-color: light-dark(#a63324, #f0907f) }
