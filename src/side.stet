@@ -126,6 +126,10 @@ pub fn Side.disputed_sections(self) -> List<Text> {
   @lines.filter(line => line.is_disputed()).map(line => Text(line.section.name))
 }
 
+pub fn Side.is_disputed(self, section_id: Str) -> Bool {
+  @lines.any(line => line.section_id == section_id and line.is_disputed())
+}
+
 fn Line.is_disputed(self) -> Bool {
   Pair { first, second } = @rankings
   not first.is_empty() and not second.is_empty() and not first.any(cut => second.has(cut))

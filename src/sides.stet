@@ -72,14 +72,14 @@ export mutation rank(
 
   var saved = access.visible_side(db, user, id)
   (seat, old_approvals) = (access.own_seat(user, saved), saved.approvals)
-  old_dispute_count = saved.disputed_sections().size
+  was_disputed = saved.is_disputed(section_id)
   section_name = agreement.rank(edit saved, seat, section_id, was, ranking)
   db.sides.put(id, Private(id, saved))
+
+  // Either way the other customer gets an email, which names any section with no common choice.
   if saved.approvals != old_approvals {
     conversation.record(edit db, edit tx, id, saved, :reranked(section_name))
-  }
-
-  if saved.disputed_sections().size > old_dispute_count {
+  } else if saved.is_disputed(section_id) and not was_disputed {
     notices.announce_dispute(edit tx, id, saved, saved.customer_ids.at(seat.other()))
   }
 }
