@@ -5,15 +5,17 @@ import server/scenarios { TestClient, anonymous }
 import server/two_worlds
 import ../share/billing { Amount }
 import ../share/cuts { Name, Note }
-import ./account { joined, signed_in }
 import ./conversation
-import ./cut_list { ListedSection, section_with }
+import ./cut_list { ListedSection }
 import ./farm
+import ./helpers/accounts { invited, joined, pending, signed_in }
+import ./helpers/sections { section_with }
 import ./main { play }
-import ./people { invited, pending }
-import ./scene { Scene, details, usual_prices }
+import ./helpers/scene { Scene, details, usual_prices }
 import ./sheet { Version }
 import ./sides
+import ./people
+import ./account
 
 // This fails if a user can see or change what's another's, or use what's only for farmers. It finds
 // each export by itself. What the app is meant to share is listed here.

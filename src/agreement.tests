@@ -4,7 +4,7 @@ import test_tabs { css, wait }
 import server/scenarios { TestClient }
 import ./farm
 import ./main { play }
-import ./scene { Scene }
+import ./helpers/scene { Scene }
 
 with scenarios
 

@@ -5,19 +5,11 @@ import server/scenarios { TestClient, kill, start }
 import ../share/billing { Amount, Prices }
 import ../share/cuts { Name, Note }
 import ./conversation
+import ./helpers/screens { lines_of, open_bill }
 import ./main { play }
-import ./scene { Scene, usual_prices }
+import ./helpers/scene { Scene, usual_prices }
 
 with scenarios, test_tabs
-
-pub fn open_bill(reader: TestClient, here: Scene) -> BrowserTab {
-  reader.open_tab("{here.address()}?show=bill")
-}
-
-// Each line of the cards that match, as in "Total: $2,074.01".
-pub fn lines_of(tab: BrowserTab, card: Str) -> List<Text> {
-  tab.texts(css("{card} dt, {card} dd")).chunks(2).map(line => line.join(": "))
-}
 
 test "a weighed side has an estimate, with nothing due, until it's locked" {
   play(() => {

@@ -3,11 +3,12 @@ import test_tabs { BrowserTab, css, wait }
 import server/scenarios { checkpoint, kill, start }
 import ../share/billing { PaymentKind, Prices }
 import ../share/seats { Seat }
-import ./bills { lines_of, open_bill }
 import ./farm
+import ./helpers/accounts { invited }
+import ./helpers/screens { lines_of, open_bill }
 import ./main { play }
-import ./people { invited }
-import ./scene { Scene, usual_prices }
+import ./helpers/scene { Scene, usual_prices }
+import ./bills
 
 with scenarios, test_tabs
 

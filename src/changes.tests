@@ -4,12 +4,12 @@ import sim
 import test_tabs { css, wait }
 import server/scenarios { kill, start }
 import ../share/cuts { Cut, Name }
-import ./cut_list { section_with }
+import ./helpers/sections { edit_section, listed, section_with }
 import ./main { play }
-import ./scene { Scene }
-import ./section_update { edit_section, listed }
+import ./helpers/scene { Scene }
 import ./sheet { SheetLine }
 import ./sides
+import ./cut_list
 
 // Compares an approval that has no ids with a sheet of these orders.
 fn by_name(approved: [Order], current: [Order]) -> List<Change> {

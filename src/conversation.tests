@@ -2,9 +2,9 @@ import calls { Edit }
 import tasks
 import test_tabs { BrowserTab, css, wait }
 import server/scenarios { checkpoint, stored_rows }
-import ./account { joined }
+import ./helpers/accounts { joined }
 import ./main { play }
-import ./scene { Scene }
+import ./helpers/scene { Scene }
 import ./farm
 
 with scenarios

@@ -1,7 +1,8 @@
 import test_tabs { css }
 import server/scenarios
 import ../share/cuts { Cut, Name }
-import ./account { joined, signed_in }
+import ./helpers/accounts { joined, signed_in }
+import ./helpers/sections { section_with }
 import ./main { play }
 
 with scenarios
@@ -11,14 +12,6 @@ test "a new farm's cut list is empty, and only for farmers" with test_tabs {
     expect signed_in("admin").open_tab("/cut-list").is_visible("Your cut list is empty")
     expect joined("ann").send(Server.cut_list.sections()) fails e and e.kind is :forbidden
   })
-}
-
-pub fn section_with(name: Name, cut_names: [Name]) -> Section {
-  Section {
-    name,
-    pounds: 20,
-    cuts: List.filled_by(cut_names.size, id => Cut { id, name: cut_names[id] }),
-  }
 }
 
 test "a farmer adds, edits and removes a section" with test_tabs {

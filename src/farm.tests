@@ -1,12 +1,13 @@
 import test_tabs { css, wait }
 import server/scenarios
 import ../share/cuts
-import ./account { joined, signed_in }
-import ./cut_list { section_with }
+import ./helpers/accounts { id_of, invited, joined, signed_in }
+import ./helpers/sections { section_with }
 import ./main { play }
-import ./people { id_of, invited }
-import ./scene { Scene, details }
+import ./helpers/scene { Scene, details }
 import ./sides
+import ./account
+import ./people
 
 with scenarios
 

@@ -6,12 +6,13 @@ import server/scenarios { kill, start }
 import ../share/billing { Prices }
 import ../share/cuts { Name, Note }
 import ./account { UserName }
-import ./cut_list { section_with }
 import ./farm
+import ./helpers/sections { section_with }
 import ./main { play }
-import ./scene { Scene, usual_prices }
+import ./helpers/scene { Scene, usual_prices }
 import ./side { Details }
 import ./conversation
+import ./cut_list
 
 with scenarios
 

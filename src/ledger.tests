@@ -4,9 +4,9 @@ import tasks
 import server/scenarios { checkpoint, stored_rows, wait }
 import ../share/seats { Seat }
 import ./farm
+import ./helpers/accounts { invited }
 import ./main { play }
-import ./people { invited }
-import ./scene { Scene, usual_prices }
+import ./helpers/scene { Scene, usual_prices }
 
 with scenarios
 

@@ -10,14 +10,14 @@ import ../share/billing { Amount, Prices, Usd, Weight }
 import ../share/cuts { Name, Section }
 import ../share/seats { Seat }
 import ../share/stage { Stage }
-import ./account { joined }
 import ./bill { Bill }
 import ./bills
 import ./cut_list { ListedSection }
 import ./farm { PaymentsVersion, Preview, PricesVersion, WeightVersion }
 import ./final_sheet { Printout }
+import ./helpers/accounts { joined }
 import ./main { play }
-import ./scene { Scene, usual_prices }
+import ./helpers/scene { Scene, usual_prices }
 import ./sheet { Sheet, Version }
 import ./side { Details }
 import ./sides

@@ -5,22 +5,17 @@ import server/scenarios { Checkpoint, TestClient, checkpoint, kill, set_peer, st
 import ../share/billing { Prices }
 import ../share/seats { Seat }
 import ./account
-import ./account { signed_in }
 import ./conversation
 import ./cut_list
 import ./farm
+import ./helpers/accounts { invited, signed_in }
+import ./helpers/inbox { emails_to, news_for, ready }
 import ./main { play }
 import ./people
-import ./scene { Scene, usual_prices }
+import ./helpers/scene { Scene, usual_prices }
 import ./sides
 
 with scenarios
-
-pub const ready = "This side is ready for the butcher."
-
-pub fn news_for(name: Str, since: Checkpoint) -> List<Text> {
-  since.outgoing_calls("MAIL {name}@example.com").map(email => Text(email.body.lines()[2]))
-}
 
 // Returns a scene whose emails so far have all been sent.
 fn quiet_scene() -> Scene {
@@ -87,7 +82,7 @@ type Undoing = withdrawn | reranked | locked | removed
 
 test "a farmer isn't told that a side is ready once it no longer is" {
   play(() => {
-    (here, _) = (quiet_scene(), people.invited("fay", :farmer))
+    (here, _) = (quiet_scene(), invited("fay", :farmer))
     since = checkpoint()
     here.reach_agreement()
     wait(30s)
@@ -107,7 +102,7 @@ test "a farmer isn't told that a side is ready once it no longer is" {
 
 test "each farmer hears once that a side is ready, even one who shares it" {
   play(() => {
-    (here, _) = (quiet_scene(), people.invited("fay", :farmer))
+    (here, _) = (quiet_scene(), invited("fay", :farmer))
     here.farmer.send(Server.people.set_role(here.ann_id, :farmer))
     since = checkpoint()
     here.reach_agreement()
@@ -121,7 +116,7 @@ test "each farmer hears once that a side is ready, even one who shares it" {
 
 test "a farmer who's demoted while their email waits isn't sent it" {
   play(() => {
-    (here, (_, fay_id)) = (quiet_scene(), people.invited("fay", :farmer))
+    (here, (_, fay_id)) = (quiet_scene(), invited("fay", :farmer))
     since = checkpoint()
     here.reach_agreement()
     here.farmer.send(Server.people.set_role(fay_id, :customer))
@@ -135,7 +130,7 @@ type AccountChange = demoted | promoted | disabled
 test "a waiting email is sent just if its reader can still open the side" {
   set_time_limit(2m)
   play(() => {
-    (here, (fay, fay_id)) = (quiet_scene(), people.invited("fay", :farmer))
+    (here, (fay, fay_id)) = (quiet_scene(), invited("fay", :farmer))
     here.farmer.send(Server.people.set_role(here.ann_id, :farmer))
     (name, reader, id) = if each(true, false) {
       ("fay", fay, fay_id)
@@ -220,7 +215,7 @@ fn carry_out(here: Scene, deed: Deed, doer: TestClient) {
 test "whoever does whatever, each email says which party it was, and has nothing that they typed" {
   set_time_limit(2m)
   play(() => {
-    (here, _, deed) = (Scene(), people.invited("fay", :farmer), each(Deed.all))
+    (here, _, deed) = (Scene(), invited("fay", :farmer), each(Deed.all))
     here.farmer.send(Server.people.set_role(here.ann_id, :farmer))
     here.reach_agreement()
     wait(5m)
@@ -262,7 +257,7 @@ test "an email that an earlier release left waiting loses the name that it began
 
 // Fay and Gus are farmers, and the side was locked an hour ago.
 fn locked_scene(prices: Prices? = none) -> Scene {
-  (here, _) = (Scene.standard(prices: prices), people.invited("gus", :farmer))
+  (here, _) = (Scene.standard(prices: prices), invited("gus", :farmer))
   for customer in [here.ann, here.bo] { here.approve(customer) }
   here.farmer.send(Server.farm.lock(here.printout()))
   wait(1h)
@@ -319,7 +314,7 @@ test "entering a weight doesn't answer a customer who wrote on a locked side" {
 test "whoever writes on a locked side, the farm hears once just if a customer had the last word" {
   set_time_limit(2m)
   play(() => {
-    (here, _) = (Scene(), people.invited("fay", :farmer))
+    (here, _) = (Scene(), invited("fay", :farmer))
     here.farmer.send(Server.people.set_role(here.ann_id, :farmer))
     here.reach_agreement()
 
@@ -356,7 +351,7 @@ test "whoever writes on a locked side, the farm hears once just if a customer ha
 
 // Ann approved an hour ago.
 fn half_approved_scene() -> Scene {
-  (here, _) = (Scene.standard(), people.invited("gus", :farmer))
+  (here, _) = (Scene.standard(), invited("gus", :farmer))
   here.approve(here.ann)
   wait(1h)
   here
@@ -450,18 +445,9 @@ test "each customer is emailed the last thing that someone else did, and told if
 
 // ## Prices, weights and balances
 
-// All that each email says between its title and its link.
-pub fn emails_to(name: Str, since: Checkpoint) -> List<Text> {
-  since.outgoing_calls("MAIL {name}@example.com").map(email => {
-    email.body.lines()[1..]
-      .filter(line => not line.is_blank() and not line.contains("https:"))
-      .join(" ")
-  })
-}
-
 test "prices and weights are emailed like other changes, and an estimate gives no balance" {
   play(() => {
-    (here, _) = (Scene.priced(), people.invited("gus", :farmer))
+    (here, _) = (Scene.priced(), invited("gus", :farmer))
     here.pay(:first, 200)
     wait(5m)
     since = checkpoint()

@@ -2,14 +2,13 @@
 import test_tabs { BrowserTab, css, role, wait }
 import server/scenarios { checkpoint, kill, start }
 import ../share/billing { Amount, Prices }
-import ./account { signed_in }
-import ./bills { lines_of }
 import ./conversation
+import ./helpers/accounts { signed_in }
+import ./helpers/inbox { news_for }
+import ./helpers/screens { first_section, is_on_first_screen, lines_of, open_on_phone, stage_badge }
 import ./main { play }
-import ./notices { news_for }
 import ./people
-import ./scene { Scene, usual_prices }
-import ./sheet { first_section, is_on_first_screen, open_on_phone, stage_badge }
+import ./helpers/scene { Scene, usual_prices }
 
 with scenarios, test_tabs
 

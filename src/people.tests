@@ -1,23 +1,9 @@
 import test_tabs { open_tab }
 import server/scenarios { TestClient, anonymous, checkpoint, stored_rows }
-import ./account { joined, mailed_code, signed_in }
+import ./helpers/accounts { id_of, invited, joined, mailed_code, pending, signed_in }
 import ./main { play }
 import ./people
 import ./reset
-import ./roles { Role }
-
-// Returns someone whom the admin has invited, and their account's id.
-pub fn invited(name: Str, role: Role = :customer) -> (TestClient, Text) {
-  (admin, since) = (signed_in("admin"), checkpoint())
-  admin.send(Server.people.invite(name, "{name}@example.com", role))
-  anonymous().send(Server.reset.set_password(mailed_code(name, since), "a-password"))
-  (signed_in(name), id_of(admin, name))
-}
-
-pub fn id_of(staff: TestClient, name: Str) -> Text {
-  everyone = staff.send(Server.people.list())
-  copy (everyone.first_where(it => it.email == "{name}@example.com") else panic("not listed")).id
-}
 
 test "an admin invites someone as a farmer, demotes them, and disables them"
     with scenarios, test_tabs {
@@ -60,13 +46,6 @@ test "an admin can disable another, even the first, but not themselves" with sce
 }
 
 // ## Invitations
-
-// Invites someone who doesn't accept. Returns their id, and the code in their link.
-pub fn pending(name: Str, role: Role = :customer) -> (Text, Text) {
-  (admin, since) = (signed_in("admin"), checkpoint())
-  admin.send(Server.people.invite(name, "{name}@example.com", role))
-  (id_of(admin, name), mailed_code(name, since))
-}
 
 test "deleting an invitation ends its link, forgets its name and frees its address"
     with scenarios, test_tabs {

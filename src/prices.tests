@@ -4,7 +4,7 @@ import test_tabs { BrowserTab, css, wait }
 import server/scenarios
 import ../share/billing { Prices }
 import ./main { play }
-import ./scene { Scene, usual_prices }
+import ./helpers/scene { Scene, usual_prices }
 import ./sheet { Version }
 import ./sides
 

@@ -6,9 +6,9 @@ import server/scenarios { Checkpoint, checkpoint, kill, set_peer, start, wait }
 import ../share/billing { Prices }
 import ../share/seats { Seat }
 import ./conversation
+import ./helpers/inbox { emails_to, ready }
 import ./main { play }
-import ./notices { emails_to, ready }
-import ./scene { Scene, usual_prices }
+import ./helpers/scene { Scene, usual_prices }
 import ./sheet { Sheet }
 import ./sides
 

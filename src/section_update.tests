@@ -4,25 +4,14 @@ import test_tabs { BrowserTab, css }
 import server/scenarios { TestClient }
 import ../share/cuts { Cut, Name, Note, Section }
 import ./conversation
-import ./cut_list { ListedSection, section_with }
+import ./cut_list { ListedSection }
+import ./helpers/accounts { invited }
+import ./helpers/sections { edit_section, listed, section_with }
 import ./main { play }
-import ./people { invited }
-import ./scene { Scene }
+import ./helpers/scene { Scene }
 import ./sides
 
 with scenarios
-
-pub fn listed(farmer: TestClient, name: Str) -> ListedSection {
-  farmer.send(Server.cut_list.sections()).first_where(it => it.section.name == name)
-    else panic("no such section")
-}
-
-pub fn edit_section(farmer: TestClient, name: Str, make_edit: fn(edit Section)) {
-  was = listed(farmer, name)
-  var section = copy was.section
-  make_edit(edit section)
-  _ = farmer.send(Server.cut_list.update(was.id, Edit.of(was.section, section)))
-}
 
 fn preview_on(tab: BrowserTab) -> List<Text> { tab.texts(css(".update-preview :is(h3, li, p)")) }
 

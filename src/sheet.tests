@@ -4,10 +4,12 @@ import test_tabs { BrowserTab, css, role, wait }
 import server/scenarios { TestClient }
 import ./account
 import ./conversation
-import ./cut_list { section_with }
 import ./farm
+import ./helpers/screens { first_section, is_on_first_screen, open_on_phone, stage_badge }
+import ./helpers/sections { section_with }
 import ./main { play }
-import ./scene { Scene }
+import ./helpers/scene { Scene }
+import ./cut_list
 
 with scenarios, test_tabs
 
@@ -185,23 +187,6 @@ test "a part of the chart with two sections waits for both, and then shows the h
 }
 
 // ## On a phone
-
-pub fn open_on_phone(reader: TestClient, here: Scene) -> BrowserTab {
-  tab = reader.open_tab("{here.address()}?show=sheet")
-  tab.resize(390, 800)
-  tab
-}
-
-// A farmer's links are in a bar along the bottom, which hides what's under it.
-pub fn is_on_first_screen(tab: BrowserTab, target: Str) -> Bool {
-  bar = css(".shell nav")
-  bottom = if tab.count(bar) > 0 { tab.bounding_box(bar).y } else { 800.0 }
-  tab.bounding_boxes(target)
-    .all(it => it.y >= 0.0 and it.y + it.height <= bottom and it.x + it.width <= 390.0)
-}
-
-pub const stage_badge = css("aside .badge")
-pub const first_section = css("tbody tr:first-child")
 
 test "on a phone, the stage, the tabs and the first section show without scrolling" {
   play(() => {

@@ -2,11 +2,11 @@
 import sim
 import tasks
 import server/scenarios { anonymous, kill, start }
-import ./account { joined }
 import ./farm
+import ./helpers/accounts { joined }
 import ./main { play }
 import ./people
-import ./scene { Scene }
+import ./helpers/scene { Scene }
 
 with scenarios
 

@@ -2,7 +2,7 @@
 import server/scenarios
 import ./farm
 import ./main { play }
-import ./scene { Scene, usual_prices }
+import ./helpers/scene { Scene, usual_prices }
 
 with scenarios
 

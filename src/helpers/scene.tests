@@ -2,21 +2,20 @@
 import calls { ExportCall, Seen }
 import time
 import server/scenarios { TestClient }
-import ../share/billing { Amount, PaymentKind, Prices, Weight }
-import ../share/cuts { Cut, Name, Note, Section }
-import ../share/seats { Seat }
-import ./account { signed_in }
-import ./bill { Bill, Statement }
-import ./bills
-import ./conversation
-import ./cut_list
-import ./farm { PaymentsVersion, Preview, PricesVersion, WeightVersion }
-import ./final_sheet { Printout }
-import ./matching { Ranking }
-import ./people { invited }
-import ./sheet { Sheet, Version }
-import ./side { Details }
-import ./sides
+import ../../share/billing { Amount, PaymentKind, Prices, Weight }
+import ../../share/cuts { Cut, Name, Note, Section }
+import ../../share/seats { Seat }
+import ../bill { Bill, Statement }
+import ../bills
+import ../conversation
+import ../cut_list
+import ../farm { PaymentsVersion, Preview, PricesVersion, WeightVersion }
+import ../final_sheet { Printout }
+import ../matching { Ranking }
+import ../sheet { Sheet, Version }
+import ../side { Details }
+import ../sides
+import ./accounts { invited, signed_in }
 
 pub data Scene {
   farmer: TestClient,
