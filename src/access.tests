@@ -175,8 +175,7 @@ fn pair_with_a_side(farmer: TestClient, name: Str) -> List<TestClient> {
   here.accept_every_cut()  // The test's own requests may have changed the cut list by now.
   first = copy here.sheet().lines[0]
   here.rank(ann, first.section.name, first.rankings.first.reversed())
-  here.approve(ann)
-  here.approve(bo)
+  here.approve_both()
   here.withdraw(bo)
   change_as_farmer(here, title)
   lock_another_side(here, title)
@@ -187,8 +186,8 @@ fn lock_another_side(here: Scene, title: Name) {
   opening = Server.farm.open_side(details(title), here.ann_id, here.bo_id, usual_prices)
   other = Scene { ..here, side_id: here.farmer.send(opening) }
   other.accept_every_cut()
-  for customer in [here.ann, here.bo] { other.approve(customer) }
-  here.farmer.send(Server.farm.lock(other.printout()))
+  other.approve_both()
+  other.lock()
   other.weigh(400)
 }
 
@@ -206,8 +205,7 @@ fn change_as_farmer(here: Scene, title: Name) {
   spare.weigh(372.5)
   spare.pay(:second, 200)
   spare.refund(:second, 200)
-  later = Edit.of(details(title), details(title, "2027-04-02"))
-  _ = farmer.send(Server.farm.update_details(spare.side_id, later))
-  farmer.send(Server.farm.remove_side(Seen.of(spare.sheet().side)))
+  spare.set_details(details(title, "2027-04-02"))
+  spare.remove()
   farmer.send(Server.cut_list.remove(Seen.of(ListedSection { id, section: jerky })))
 }

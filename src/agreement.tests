@@ -2,7 +2,6 @@
 import calls { ExportCall }
 import test_tabs { css, wait }
 import server/scenarios { TestClient }
-import ./farm
 import ./main { play }
 import ./helpers/scene { Scene }
 
@@ -23,8 +22,7 @@ test "an Approve that's held up doesn't undo a later withdrawal" with test_tabs 
     wait(20s)
     expect here.approvers() == ["bo"]
     expect phone.has_text(css("body"), decided_since)
-    expect here.farmer.send(Server.farm.lock(here.printout())) fails e
-      and e.message == "Both customers have to approve the sheet first."
+    expect here.lock() fails e and e.message == "Both customers have to approve the sheet first."
 
     phone.click("Approve this sheet")
     expect here.approvers() == ["ann", "bo"]

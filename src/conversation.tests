@@ -95,8 +95,8 @@ fn run_errand(here: Scene, tab: BrowserTab, errand: Errand) {
     :approves => tab.click("Approve this sheet")
     :waits_for_bo => here.rank(here.bo, "Round", [])
     :waits_for_lock => {
-      for customer in [here.ann, here.bo] { here.approve(customer) }
-      here.farmer.send(Server.farm.lock(here.printout()))
+      here.approve_both()
+      here.lock()
     }
     :reloads => {
       tab.click(css("[role=tab]:last-child"))

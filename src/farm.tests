@@ -175,7 +175,7 @@ test "a farmer removes a side, but not if it's been approved since they looked" 
   play(() => {
     here = Scene()
     here.rank_everything()
-    outdated = Server.farm.remove_side(Seen.of(here.sheet().side))
+    outdated = here.removal_call()
     here.approve(here.ann)
     expect here.farmer.send(outdated) fails e and e.code == "changed_elsewhere"
 
@@ -193,14 +193,12 @@ test "a farmer can't change or remove a locked side" {
   play(() => {
     here = Scene()
     here.reach_agreement()
-    here.farmer.send(Server.farm.lock(here.printout()))
-    seen = Seen.of(here.sheet().side)
-    for call in [here.update_call(), Server.farm.remove_side(seen)] {
+    here.lock()
+    for call in [here.update_call(), here.removal_call()] {
       expect here.farmer.send(call) fails e and e.message.contains("locked for the butcher")
     }
 
-    renaming = Server.farm.update_details(here.side_id, Edit.of(seen.value.details, details("Ox")))
-    expect here.farmer.send(renaming) fails e and e.message.contains("locked for the butcher")
+    expect here.set_details(details("Ox")) fails e and e.message.contains("locked for the butcher")
   })
 }
 
@@ -212,7 +210,7 @@ test "open sides are listed soonest first, and then locked ones, latest first" {
       other = Scene { ..here, side_id: here.farmer.send(opening) }
       if day == "2027-03-10" { continue }
       other.reach_agreement()
-      other.farmer.send(Server.farm.lock(other.printout()))
+      other.lock()
     }
 
     listed = here.ann.send(Server.sides.list())

@@ -125,8 +125,7 @@ test "there's no final sheet, and no locking, with only one approval" {
     here.approve(if each(true, false) { here.ann } else { here.bo })
     expect here.farmer.send(Server.farm.butcher_sheet(here.side_id)) fails e
       and e.message == "There's no final sheet until both customers approve."
-    expect here.farmer.send(Server.farm.lock(here.printout())) fails e
-      and e.message == "Both customers have to approve the sheet first."
+    expect here.lock() fails e and e.message == "Both customers have to approve the sheet first."
   })
 }
 
@@ -146,11 +145,10 @@ test "only a farmer locks a sheet, and only the one that they saw" {
   play(() => {
     here = Scene()
     here.reach_agreement()
-    locking = Server.farm.lock(here.printout())
+    locking = here.lock_call()
     expect here.ann.send(locking) fails e and e.kind is :forbidden
     here.rank(here.bo, "Round", ["Roast"])
-    here.approve(here.ann)
-    here.approve(here.bo)
+    here.approve_both()
     expect here.farmer.send(locking) fails e and e.message.contains("has changed since you saw it")
   })
 }
@@ -159,7 +157,7 @@ test "a customer can read a locked sheet, but can't change it" with test_tabs {
   play(() => {
     here = Scene()
     here.reach_agreement()
-    here.farmer.send(Server.farm.lock(here.printout()))
+    here.lock()
     tab = here.bo.open_tab("{here.address()}?show=ranking")
     expect tab.texts(css(".cut")) == ["Roast", "Steaks", "Ground"]
     expect not tab.is_visible("Rank your cuts") and not tab.is_visible("Withdraw approval")
@@ -176,7 +174,7 @@ test "when a lock races a change of ranking, exactly one of them wins" (_seed: s
     here = Scene()
     here.reach_agreement()
     racers = [
-      (copy here.farmer, Server.farm.lock(here.printout())),
+      (copy here.farmer, here.lock_call()),
       (copy here.bo, here.ranking_call(here.bo, "Round", ["Roast"])),
     ]
     simulate(only: [], () => {
@@ -201,8 +199,7 @@ test "the longest sheet is shown whole, to its customers and to the butcher" wit
       here.rank(here.bo, line.section.name, ["Roast"])
     }
 
-    here.approve(here.ann)
-    here.approve(here.bo)
+    here.approve_both()
     expect here.ann.open_tab(here.address()).count(css("td strong")) == 30
     expect here.farmer.open_tab("{here.address()}/butcher").count(css("td strong")) == 30
   })
@@ -228,8 +225,7 @@ test "the screens say who approved, and when" with test_tabs {
 // ## What's locked is what was read
 
 fn change_details(here: Scene, details: Details) -> Int {
-  change = Edit.of(here.sheet().side.details, details)
-  here.farmer.post_call(Server.farm.update_details(here.side_id, change)).status()
+  here.farmer.post_call(here.details_call(details)).status()
 }
 
 fn rename_bo(here: Scene, name: UserName) {
@@ -252,7 +248,7 @@ test "a customer can't write on a locked sheet by changing their name" {
   play(() => {
     here = Scene()
     here.reach_agreement()
-    here.farmer.send(Server.farm.lock(here.printout()))
+    here.lock()
     rename_bo(here, "bo, but all the steaks go to bo")
     expect here.farmer.send(Server.farm.butcher_sheet(here.side_id)).side.customers.second.name
       == "bo"
@@ -378,8 +374,7 @@ test "on paper, each text fits at its longest, and so do all of them at once" wi
       }
     }
 
-    here.approve(here.ann)
-    here.approve(here.bo)
+    here.approve_both()
     expect_to_fit_on_paper(here)
   })
 }
@@ -398,7 +393,7 @@ fn widen(here: Scene, printed: Printed) {
     :instructions => section.cuts[0].instructions = note
   }
 
-  _ = here.farmer.send(Server.farm.update_details(here.side_id, Edit.of(was, details)))
+  here.set_details(details)
   _ = here.farmer.send(Server.cut_list.update(chuck.id, Edit.of(chuck.section, section)))
 }
 

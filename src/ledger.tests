@@ -41,7 +41,7 @@ test "a payment is neither listed nor emailed, and outdates no approval or lock"
     here.approve_both()
     wait(5m)
     before = (here.sheet(), here.history())
-    (locking, since) = (Server.farm.lock(here.printout()), checkpoint())
+    (locking, since) = (here.lock_call(), checkpoint())
     here.pay(:first, 100_000)
     here.refund(:first, 0.01)
     wait(5m)

@@ -7,7 +7,6 @@ import ../share/seats { Seat }
 import ./account
 import ./conversation
 import ./cut_list
-import ./farm
 import ./helpers/accounts { invited, signed_in }
 import ./helpers/inbox { emails_to, news_for, ready }
 import ./main { play }
@@ -71,7 +70,7 @@ test "customers hear that their side was removed, unless their account is disabl
   play(() => {
     (here, since) = (quiet_scene(), checkpoint())
     here.farmer.send(Server.people.set_disabled(here.bo_id, true))
-    here.farmer.send(Server.farm.remove_side(Seen.of(here.sheet().side)))
+    here.remove()
     wait(5m)
     expect news_for("ann", since) == ["The farm removed this side."]
       and news_for("bo", since).is_empty()
@@ -90,8 +89,8 @@ test "a farmer isn't told that a side is ready once it no longer is" {
     match undoing {
       :withdrawn => here.withdraw(here.bo)
       :reranked => here.rank(here.bo, "Round", ["Roast"])
-      :locked => here.farmer.send(Server.farm.lock(here.printout()))
-      :removed => here.farmer.send(Server.farm.remove_side(Seen.of(here.sheet().side)))
+      :locked => here.lock()
+      :removed => here.remove()
     }
 
     wait(5m)
@@ -190,7 +189,7 @@ type Deed = writes | withdraws | approves | reranks | edits_details | updates | 
 
 // Ann is a farmer here, so that a customer can do each of these. Both have approved.
 fn carry_out(here: Scene, deed: Deed, doer: TestClient) {
-  theirs = Scene { ..here, farmer: doer }
+  theirs = here.run_by(doer)
   match deed {
     :writes => doer.send(Server.conversation.write(here.side_id, "Pay at example.net"))
     :withdraws => here.withdraw(doer)
@@ -199,16 +198,13 @@ fn carry_out(here: Scene, deed: Deed, doer: TestClient) {
       here.approve(doer)
     }
     :reranks => here.rank(doer, "Round", ["Ground", "Roast"])
-    :edits_details => {
-      change = Edit.of(here.sheet().side.details, scene.details("Steer 1", "2027-04-02"))
-      _ = doer.send(Server.farm.update_details(here.side_id, change))
-    }
+    :edits_details => theirs.set_details(scene.details("Steer 1", "2027-04-02"))
     :updates => {
       doer.send(Server.cut_list.move(here.sheet().lines[0].section_id, none))
       theirs.update_sections()
     }
-    :locks => doer.send(Server.farm.lock(theirs.printout()))
-    :removes => doer.send(Server.farm.remove_side(Seen.of(theirs.sheet().side)))
+    :locks => theirs.lock()
+    :removes => theirs.remove()
   }
 }
 
@@ -258,8 +254,8 @@ test "an email that an earlier release left waiting loses the name that it began
 // Fay and Gus are farmers, and the side was locked an hour ago.
 fn locked_scene(prices: Prices? = none) -> Scene {
   (here, _) = (Scene.standard(prices: prices), invited("gus", :farmer))
-  for customer in [here.ann, here.bo] { here.approve(customer) }
-  here.farmer.send(Server.farm.lock(here.printout()))
+  here.approve_both()
+  here.lock()
   wait(1h)
   here
 }
@@ -320,7 +316,7 @@ test "whoever writes on a locked side, the farm hears once just if a customer ha
 
     // Ann is marked as a customer, and locking the side isn't writing on it.
     before_lock = checkpoint()
-    here.ann.send(Server.farm.lock(Scene { ..here, farmer: here.ann }.printout()))
+    here.run_by(here.ann).lock()
     wait(5m)
     expect news_for("fay", before_lock).is_empty()
 
@@ -394,7 +390,7 @@ fn act_at_random(edit rng: Rng, here: Scene) {
     7 => customer.post_call(here.ranking_call(customer, "Rib", rng.sample(rib_cuts, 2)))
     8..=9 => customer.post_call(Server.conversation.write(here.side_id, "Hi"))
     10 => here.farmer.post_call(Server.conversation.write(here.side_id, "Hi"))
-    else => here.ann.post_call(Server.farm.lock(Scene { ..here, farmer: here.ann }.printout()))
+    else => here.ann.post_call(here.run_by(here.ann).lock_call())
   }
 }
 

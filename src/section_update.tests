@@ -21,7 +21,7 @@ test "an update is refused if another farmer removes a section while it's being 
     with test_tabs {
   play(() => {
     (here, (gus, _)) = (Scene.standard(), invited("gus", :farmer))
-    for customer in [here.ann, here.bo] { here.approve(customer) }
+    here.approve_both()
     edit_section(here.farmer, "Chuck", it => { it.cuts[0].name = "Pot roasts" })
     tab = here.farmer.open_tab(here.address())
     tab.click("Use the newer cut list")

@@ -4,7 +4,6 @@ import test_tabs { BrowserTab, css, role, wait }
 import server/scenarios { TestClient }
 import ./account
 import ./conversation
-import ./farm
 import ./helpers/screens { first_section, is_on_first_screen, open_on_phone, stage_badge }
 import ./helpers/sections { section_with }
 import ./main { play }
@@ -209,9 +208,7 @@ type Situation = unranked | all_disputed | approving | all_changed | approved | 
 
 // Leaves a newer cut list too, which gives the farmer one more button.
 fn bring_about(here: Scene, situation: Situation) {
-  if situation is :all_changed | :approved | :locked | :paid_up {
-    for customer in [here.ann, here.bo] { here.approve(customer) }
-  }
+  if situation is :all_changed | :approved | :locked | :paid_up { here.approve_both() }
 
   for line in here.sheet().lines {
     (name, offered) = (line.section.name, line.rankings.first)
@@ -220,7 +217,7 @@ fn bring_about(here: Scene, situation: Situation) {
     if situation is :all_disputed | :all_changed { here.rank(here.bo, name, [offered[1]]) }
   }
 
-  if situation is :locked | :paid_up { here.farmer.send(Server.farm.lock(here.printout())) }
+  if situation is :locked | :paid_up { here.lock() }
   if situation is :paid_up and here.sheet().prices is not none {
     here.weigh(400)
     for seat in seats.Seat.all { here.pay(seat, 1_111.25) }
@@ -233,10 +230,7 @@ test "on a phone, the first section shows for each reader, however the side stan
   set_time_limit(2m)
   play(() => {
     here = if each(false, true) { Scene.priced() } else { Scene.standard() }
-    longer = scene.details("Red Angus steer 114, from the north pasture")
-    _ = here.farmer.send(
-      Server.farm.update_details(here.side_id, Edit.of(here.sheet().side.details, longer))
-    )
+    here.set_details(scene.details("Red Angus steer 114, from the north pasture"))
     _ = here.ann.send(Server.account.rename(Edit.of("ann", "Annabel Fitzgerald-Moreno")))
     _ = here.bo.send(Server.account.rename(Edit.of("bo", "Bo and Margaret Vanderheyden")))
     here.bo.send(Server.conversation.write(here.side_id, "Hi"))

@@ -2,7 +2,6 @@
 import sim
 import tasks
 import server/scenarios { anonymous, kill, start }
-import ./farm
 import ./helpers/accounts { joined }
 import ./main { play }
 import ./people
@@ -76,7 +75,7 @@ test "disabling a customer's account leaves their approval standing" {
     here = Scene()
     here.reach_agreement()
     here.farmer.send(Server.people.set_disabled(here.bo_id, true))
-    here.farmer.send(Server.farm.lock(here.printout()))
+    here.lock()
     expect here.approvers() == ["ann", "bo"]
   })
 }

@@ -1,6 +1,5 @@
 // A side's hanging weight, which stays open after the lock.
 import server/scenarios
-import ./farm
 import ./main { play }
 import ./helpers/scene { Scene, usual_prices }
 
@@ -13,7 +12,7 @@ test "a weight doesn't clear an approval, or outdate one or a lock that's on its
     approval = here.approval_call(here.bo)
     here.weigh(372.5)
     here.bo.send(approval)
-    locking = Server.farm.lock(here.printout())
+    locking = here.lock_call()
     here.weigh(373)
     expect here.approvers() == ["ann", "bo"] and not here.bill().is_final
     here.farmer.send(locking)

@@ -1,5 +1,5 @@
 // The farm that most scenes start from. Ann and Bo share a side that has three sections.
-import calls { ExportCall, Seen }
+import calls { Edit, ExportCall, Seen }
 import time
 import server/scenarios { TestClient }
 import ../../share/billing { Amount, PaymentKind, Prices, Weight }
@@ -133,11 +133,6 @@ pub fn Scene.accept_every_cut(self) {
   }
 }
 
-pub fn Scene.printout(self) -> Seen<Printout> {
-  shown = @sheet()
-  Seen.of(Printout { side: shown.side, revision: shown.revision })
-}
-
 // The calls that a customer's page would make now to approve, and to withdraw.
 pub fn Scene.approval_call(self, customer: TestClient) -> ExportCall<()> {
   shown = customer.send(Server.sides.get(@side_id))
@@ -160,6 +155,13 @@ pub fn Scene.approve(self, customer: TestClient) { customer.send(@approval_call(
 
 pub fn Scene.withdraw(self, customer: TestClient) { customer.send(@withdrawal_call(customer)) }
 
+// The call that a farmer's page would make now to give the side these details.
+pub fn Scene.details_call(self, wanted: Details) -> ExportCall<Details> {
+  Server.farm.update_details(@side_id, Edit.of(@sheet().side.details, wanted))
+}
+
+pub fn Scene.set_details(self, wanted: Details) { _ = @farmer.send(@details_call(wanted)) }
+
 pub fn Scene.preview(self) -> Preview { @farmer.send(Server.farm.preview_cut_list(@side_id)) }
 
 // The call that a farmer's page would make now to give the side the current cut list.
@@ -171,8 +173,7 @@ pub fn Scene.update_sections(self) { @farmer.send(@update_call()) }
 
 pub fn Scene.reach_agreement(self) {
   @rank_everything()
-  @approve(@ann)
-  @approve(@bo)
+  @approve_both()
 }
 
 // The names of those who have approved.
@@ -186,7 +187,22 @@ pub fn Scene.approve_both(self) {
   @approve(@bo)
 }
 
-pub fn Scene.lock(self) { @farmer.send(Server.farm.lock(@printout())) }
+// The calls that a farmer's page would make now to lock the side, and to remove it.
+pub fn Scene.lock_call(self) -> ExportCall<()> {
+  shown = @sheet()
+  Server.farm.lock(Seen.of(Printout { side: shown.side, revision: shown.revision }))
+}
+
+pub fn Scene.removal_call(self) -> ExportCall<()> {
+  Server.farm.remove_side(Seen.of(@sheet().side))
+}
+
+pub fn Scene.lock(self) { @farmer.send(@lock_call()) }
+
+pub fn Scene.remove(self) { @farmer.send(@removal_call()) }
+
+// The same side, with someone else doing the farmer's part.
+pub fn Scene.run_by(self, farmer: TestClient) -> Scene { Scene { ..self, farmer } }
 
 // What Messages lists, oldest first.
 pub fn Scene.history(self) -> List<Text> {
@@ -241,10 +257,6 @@ pub fn Scene.pay(self, seat: Seat, amount: Amount) { @farmer.send(@payment_call(
 
 pub fn Scene.refund(self, seat: Seat, amount: Amount) {
   @farmer.send(@payment_call(seat, amount, kind: :refund))
-}
-
-pub fn Scene.remove(self) {
-  @farmer.send(Server.farm.remove_side(Seen.of(@sheet().side)))
 }
 
 // Ann has paid $200 and Bo $300 for a side of 372.5 lb, which is locked.
