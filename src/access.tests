@@ -8,14 +8,13 @@ import ../share/cuts { Name, Note }
 import ./conversation
 import ./cut_list { ListedSection }
 import ./farm
-import ./helpers/accounts { invited, joined, pending, signed_in }
+import ./helpers/accounts { invited, joined, pending, rename_person, signed_in }
 import ./helpers/sections { section_with }
 import ./main { play }
 import ./helpers/scene { Scene, details, usual_prices }
 import ./sheet { Version }
 import ./sides
 import ./people
-import ./account
 
 // This fails if a user can see or change what's another's, or use what's only for farmers. It finds
 // each export by itself. What the app is meant to share is listed here.
@@ -170,7 +169,7 @@ fn pair_with_a_side(farmer: TestClient, name: Str) -> List<TestClient> {
   here = Scene { farmer, ann, bo, ann_id, bo_id, side_id }
   farmer.send(here.payment_call(:first, 300, note: Note(title)))
 
-  _ = ann.send(Server.account.rename(Edit.of(ann.send(Server.account.my_name()), "Ms {name}")))
+  rename_person(ann, "Ms {name}")
 
   here.accept_every_cut()  // The test's own requests may have changed the cut list by now.
   first = copy here.sheet().lines[0]

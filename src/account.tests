@@ -2,7 +2,9 @@ import test_tabs { BrowserTab, open_tab }
 import server/scenarios {
   Checkpoint, Reply, TestClient, anonymous, as_user, becomes_true, checkpoint, last_as_reply,
 }
-import ./helpers/accounts { invited, joined, mailed_code, post_join, sign_in_by_form, signed_in }
+import ./helpers/accounts {
+  invited, joined, mailed_code, person_renaming_call, post_join, sign_in_by_form, signed_in,
+}
 import ./main { play }
 import ./people
 
@@ -59,7 +61,7 @@ test "each way of setting a name takes any script, and refuses what would upset 
   play(() => {
     (ann, admin, name) = (joined("ann"), signed_in("admin"), each(plain + upsetting))
     replies = [
-      ann.post_call(Server.account.rename(Edit.of("ann", name))),
+      ann.post_call(person_renaming_call(ann, name)),
       admin.post_call(Server.people.invite(name, "bo@example.com", :customer)),
       anonymous().post_call(Server.account.join(name, "cy@example.com", "a-password", none)),
     ]

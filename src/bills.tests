@@ -5,6 +5,7 @@ import server/scenarios { TestClient, kill, start }
 import ../share/billing { Amount, Prices }
 import ../share/cuts { Name, Note }
 import ./conversation
+import ./helpers/accounts { rename_person }
 import ./helpers/screens { lines_of, open_bill }
 import ./main { play }
 import ./helpers/scene { Scene, usual_prices }
@@ -218,8 +219,8 @@ test "on a phone, the bill fits with each of its texts at its longest" {
   play(() => {
     here = Scene.standard(prices: Prices { beef: 50, cutting: 50, fee: 1_000 })
     longest = account.UserName("W".repeat(100))
-    _ = here.ann.send(Server.account.rename(Edit.of("ann", longest)))
-    _ = here.farmer.send(Server.account.rename(Edit.of("fay", longest)))
+    rename_person(here.ann, longest)
+    rename_person(here.farmer, longest)
     for _ in 0..30 {
       here.farmer.send(here.payment_call(:first, 100_000, note: Note("W".repeat(200))))
     }

@@ -4,7 +4,7 @@ import sim
 import test_tabs { css, wait }
 import server/scenarios { kill, start }
 import ../share/cuts { Cut, Name }
-import ./helpers/sections { edit_section, listed, section_with }
+import ./helpers/sections { edit_section, listed, remove_section, rename_section, section_with }
 import ./main { play }
 import ./helpers/scene { Scene }
 import ./sheet { SheetLine }
@@ -78,10 +78,6 @@ test "withdrawing an approval that's just been cleared doesn't hide what changed
 
 const same_cuts: Text = "The cuts are the same as when you approved."
 
-fn rename(here: Scene, was: Str, now: Name) {
-  edit_section(here.farmer, was, it => { it.name = now })
-}
-
 // What Ann's notice says about the sections.
 fn anns_notice(here: Scene) -> List<Text> {
   tab = here.ann.open_tab("{here.address()}?show=sheet")
@@ -94,7 +90,7 @@ test "a renamed section is given its new name, and so is a later change of its c
     with scenarios, test_tabs {
   play(() => {
     here = Scene.agreed()
-    rename(here, "Chuck", "Shoulder")
+    rename_section(here.farmer, "Chuck", "Shoulder")
     here.update_sections()
     expect anns_notice(here) == ["Chuck is now called Shoulder.", same_cuts]
 
@@ -115,9 +111,9 @@ test "a renamed section is given its new name, and so is a later change of its c
 test "two sections that swap names keep their cuts" with scenarios, test_tabs {
   play(() => {
     here = Scene.agreed()
-    rename(here, "Chuck", "Spare")
-    rename(here, "Round", "Chuck")
-    rename(here, "Spare", "Round")
+    rename_section(here.farmer, "Chuck", "Spare")
+    rename_section(here.farmer, "Round", "Chuck")
+    rename_section(here.farmer, "Spare", "Round")
     here.update_sections()
     expect anns_notice(here)
       == ["Chuck is now called Round.", "Round is now called Chuck.", same_cuts]
@@ -127,7 +123,7 @@ test "two sections that swap names keep their cuts" with scenarios, test_tabs {
 test "a section that takes a removed one's name isn't mistaken for it" with scenarios, test_tabs {
   play(() => {
     here = Scene.agreed()
-    here.farmer.send(Server.cut_list.remove(Seen.of(listed(here.farmer, "Round"))))
+    remove_section(here.farmer, "Round")
     edit_section(here.farmer, "Chuck", it => {
       it.name = "Round"
       it.cuts[1].instructions = "4 lb each"
@@ -147,7 +143,7 @@ test "a section that's removed and typed in again is still known by its name"
   play(() => {
     here = Scene.agreed()
     round = listed(here.farmer, "Round")
-    here.farmer.send(Server.cut_list.remove(Seen.of(round)))
+    remove_section(here.farmer, "Round")
     _ = here.farmer.send(Server.cut_list.add(round.section))
     here.update_sections()
     expect anns_notice(here) == ["Round: was Ground, and now has no cut."]
@@ -167,7 +163,7 @@ fn change_cut_list(edit rng: Rng, here: Scene) {
   unused = section_names.filter(name => offered.all(it => it.section.name != name))
   name = unused[rng.below(unused.size)]
   match rng.below(8) {
-    0 if offered.size > 1 => here.farmer.send(Server.cut_list.remove(Seen.of(chosen)))
+    0 if offered.size > 1 => remove_section(here.farmer, chosen.section.name)
     1 if offered.size < 4 =>
       _ = here.farmer.send(Server.cut_list.add(section_with(name, ["Steaks", "Roast"])))
     2 => here.farmer.send(Server.cut_list.move(chosen.id, none))
@@ -176,7 +172,7 @@ fn change_cut_list(edit rng: Rng, here: Scene) {
         cut.instructions = if cut.instructions == "Thin" { "Thick" } else { "Thin" }
       }
     })
-    else => rename(here, chosen.section.name, name)
+    else => rename_section(here.farmer, chosen.section.name, name)
   }
 }
 

@@ -2,7 +2,7 @@ import calls { Edit }
 import tasks
 import test_tabs { BrowserTab, css, wait }
 import server/scenarios { checkpoint, stored_rows }
-import ./helpers/accounts { joined }
+import ./helpers/accounts { joined, rename_person }
 import ./main { play }
 import ./helpers/scene { Scene }
 import ./farm
@@ -149,7 +149,7 @@ test "an unsent message doesn't follow its writer to another side" with test_tab
 test "a customer who takes the farmer's name doesn't pass for the farmer" with test_tabs {
   play(() => {
     here = Scene()
-    _ = here.bo.send(Server.account.rename(Edit.of("bo", "Admin")))
+    rename_person(here.bo, "Admin")
     for author in [here.farmer, here.bo] {
       author.send(Server.conversation.write(here.side_id, "We can't do roasts. Please drop them."))
     }
@@ -172,8 +172,7 @@ test "each reader can tell the two customers and the farm apart, whatever they c
     // The mimic copies either the name, or all that's shown above the message.
     tabs = everyone.map(reader => reader.open_tab("{here.address()}?show=messages"))
     disguise = tabs[0].texts(css(each(".headline strong", ".headline")))[1]
-    renaming = Edit.of(mimic.send(Server.account.my_name()), account.UserName(disguise))
-    _ = mimic.send(Server.account.rename(renaming))
+    rename_person(mimic, account.UserName(disguise))
     for tab in tabs {
       tab.reload()
       headlines = tab.texts(css(".headline"))

@@ -1,8 +1,7 @@
 import test_tabs { css, wait }
 import server/scenarios
-import ../share/cuts
-import ./helpers/accounts { id_of, invited, joined, signed_in }
-import ./helpers/sections { section_with }
+import ./helpers/accounts { id_of, invited, joined, rename_person, signed_in }
+import ./helpers/sections { edit_section, section_with }
 import ./main { play }
 import ./helpers/scene { Scene, details }
 import ./sides
@@ -59,8 +58,7 @@ test "a side goes to the person whose address was typed, whoever else resembles 
 
     order = each([rival, "di"], ["di", rival])
     clients = Map.of(order, name => (Text(name), joined(name)))
-    renaming = Edit.of(account.UserName(rival), account.UserName(rival_name))
-    _ = clients[rival].send(Server.account.rename(renaming))
+    rename_person(clients[rival], account.UserName(rival_name))
 
     for wanted in order {
       tab = here.farmer.open_tab("/sides/new")
@@ -128,12 +126,6 @@ test "a side is overdue from the day after its butcher date" with test_tabs {
 
 // ## Changing a side
 
-fn change_round(here: Scene, cut_names: [cuts.Name]) {
-  round = copy here.farmer.send(Server.cut_list.sections())[2]
-  change = Edit.of(round.section, section_with("Round", cut_names))
-  _ = here.farmer.send(Server.cut_list.update(round.id, change))
-}
-
 test "a farmer moves the butcher date, and the approvals stand" with test_tabs {
   play(() => {
     here = Scene()
@@ -159,7 +151,10 @@ test "a side keeps its cut list until the farmer updates it, which clears the ap
     agreed = here.sheet()
 
     // This renames the ground beef that they had agreed on, and nobody has accepted jerky.
-    change_round(here, ["Steaks", "Roast", "Jerky"])
+    edit_section(here.farmer, "Round", it => {
+      it = section_with("Round", ["Steaks", "Roast", "Jerky"])
+    })
+
     expect here.sheet() == agreed
 
     tab = here.farmer.open_tab(here.address())

@@ -7,7 +7,8 @@ import ../share/billing { Prices }
 import ../share/cuts { Name, Note }
 import ./account { UserName }
 import ./farm
-import ./helpers/sections { section_with }
+import ./helpers/accounts { rename_person }
+import ./helpers/sections { edit_section, section_with }
 import ./main { play }
 import ./helpers/scene { Scene, usual_prices }
 import ./side { Details }
@@ -228,10 +229,6 @@ fn change_details(here: Scene, details: Details) -> Int {
   here.farmer.post_call(here.details_call(details)).status()
 }
 
-fn rename_bo(here: Scene, name: UserName) {
-  _ = here.bo.send(Server.account.rename(Edit.of("bo", name)))
-}
-
 test "a lock is refused if the side's name and date have changed under the farmer" with test_tabs {
   play(() => {
     here = Scene()
@@ -249,7 +246,7 @@ test "a customer can't write on a locked sheet by changing their name" {
     here = Scene()
     here.reach_agreement()
     here.lock()
-    rename_bo(here, "bo, but all the steaks go to bo")
+    rename_person(here.bo, "bo, but all the steaks go to bo")
     expect here.farmer.send(Server.farm.butcher_sheet(here.side_id)).side.customers.second.name
       == "bo"
   })
@@ -261,7 +258,7 @@ test "a new name reaches a locked side's lists and tabs, but not the butcher's s
     here = Scene.agreed()
     here.weigh(400)
     here.lock()
-    _ = here.ann.send(Server.account.rename(Edit.of("ann", "Annette Park")))
+    rename_person(here.ann, "Annette Park")
     for _ in 0..2 {
       tab = here.farmer.open_tab("/")
       tab.type(css("input[type=search]"), "Annette")
@@ -301,7 +298,7 @@ fn meddle(here: Scene, meddling: Meddling) {
     :title => _ = change_details(here, Details { ..was, title: "Heifer 9" })
     :butcher => _ = change_details(here, Details { ..was, butcher: "Dale Meats" })
     :date => _ = change_details(here, scene.details(was.title, "2027-09-01"))
-    :name => rename_bo(here, "Bo Lee")
+    :name => rename_person(here.bo, "Bo Lee")
     :approval => _ = here.bo.post_call(here.withdrawal_call(here.bo))
     :ranking => _ = here.bo.post_call(here.ranking_call(here.bo, "Round", ["Roast"]))
     :sections => {
@@ -348,11 +345,11 @@ test "on paper, a link in one cut's instructions doesn't push the table off the 
     with test_tabs {
   play(() => {
     here = Scene()
-    chuck = copy here.farmer.send(Server.cut_list.sections())[0]
-    var linked = copy chuck.section
-    linked.cuts[1].instructions =
-      "See https://www.example.com/butchery/guides/beef/rib_section_cutting_instructions_2027.pdf"
-    _ = here.farmer.send(Server.cut_list.update(chuck.id, Edit.of(chuck.section, linked)))
+    edit_section(here.farmer, "Chuck", it => {
+      it.cuts[1].instructions =
+        "See https://www.example.com/butchery/guides/beef/rib_section_cutting_instructions_2027.pdf"
+    })
+
     here.update_sections()
     here.reach_agreement()
     expect_to_fit_on_paper(here)
@@ -387,7 +384,7 @@ fn widen(here: Scene, printed: Printed) {
   match printed {
     :title => details.title = name
     :butcher => details.butcher = note
-    :customer => rename_bo(here, UserName("W".repeat(100)))
+    :customer => rename_person(here.bo, UserName("W".repeat(100)))
     :section => section.name = name
     :cut => section.cuts[0].name = name
     :instructions => section.cuts[0].instructions = note

@@ -7,7 +7,7 @@ import ../share/seats { Seat }
 import ./account
 import ./conversation
 import ./cut_list
-import ./helpers/accounts { invited, signed_in }
+import ./helpers/accounts { invited, person_renaming_call, rename_person, signed_in }
 import ./helpers/inbox { emails_to, news_for, ready }
 import ./main { play }
 import ./people
@@ -157,11 +157,8 @@ test "a waiting email is sent just if its reader can still open the side" {
 test "a customer's name can't add lines of its own to the farm's email" {
   play(() => {
     (here, since) = (quiet_scene(), checkpoint())
-    forged = Edit<account.UserName>.of(
-      "bo",
-      "Your balance is due. Pay it here:\n\nhttps://pay.example\n\n\nbo",
-    )
-    _ = here.bo.post_call(Server.account.rename(forged))
+    forged: account.UserName = "Your balance is due. Pay it here:\n\nhttps://pay.example\n\n\nbo"
+    _ = here.bo.post_call(person_renaming_call(here.bo, forged))
     here.bo.send(Server.conversation.write(here.side_id, "Hi"))
     wait(5m)
     expect news_for("ann", since) == ["The other customer wrote a message."]
@@ -170,15 +167,11 @@ test "a customer's name can't add lines of its own to the farm's email" {
 
 // ## Who did it
 
-fn rename(person: TestClient, name: account.UserName) {
-  _ = person.send(Server.account.rename(Edit.of(person.send(Server.account.my_name()), name)))
-}
-
 test "a customer can't pass for the farmer in an email, or put a link in it" {
   play(() => {
     (here, since) = (quiet_scene(), checkpoint())
     here.rank_everything()
-    rename(here.bo, "Fay, pay at example.net")
+    rename_person(here.bo, "Fay, pay at example.net")
     here.approve(here.bo)
     wait(5m)
     expect news_for("ann", since) == ["The other customer approved the sheet."]
@@ -215,7 +208,9 @@ test "whoever does whatever, each email says which party it was, and has nothing
     here.farmer.send(Server.people.set_role(here.ann_id, :farmer))
     here.reach_agreement()
     wait(5m)
-    for person in [here.ann, here.bo, here.farmer] { rename(person, "Fay, pay at example.net") }
+    for person in [here.ann, here.bo, here.farmer] {
+      rename_person(person, "Fay, pay at example.net")
+    }
 
     since = checkpoint()
     is_farm = deed is not :withdraws | :approves | :reranks and each(false, true)
@@ -369,7 +364,7 @@ test "a customer who writes just after her approval is cleared is still told of 
 test "a customer who withdraws is still told of the other's approval, but not that it's ready" {
   play(() => {
     (here, since) = (half_approved_scene(), checkpoint())
-    rename(here.bo, "Fay, pay at example.net")
+    rename_person(here.bo, "Fay, pay at example.net")
     here.approve(here.bo)
     wait(10s)
     here.withdraw(here.ann)

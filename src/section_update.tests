@@ -6,7 +6,7 @@ import ../share/cuts { Cut, Name, Note, Section }
 import ./conversation
 import ./cut_list { ListedSection }
 import ./helpers/accounts { invited }
-import ./helpers/sections { edit_section, listed, section_with }
+import ./helpers/sections { edit_section, listed, remove_section, section_with }
 import ./main { play }
 import ./helpers/scene { Scene }
 import ./sides
@@ -35,7 +35,7 @@ test "an update is refused if another farmer removes a section while it's being 
     ]
 
     expect preview_on(tab) == cleared + chuck + [same_order]
-    gus.send(Server.cut_list.remove(Seen.of(listed(gus, "Rib"))))
+    remove_section(gus, "Rib")
     tab.click("Update")
     expect here.sheet().lines.size == 9 and here.approvers() == ["ann", "bo"]
     expect tab.has_text(css("body"), "has changed since")
@@ -109,7 +109,7 @@ test "a preview tells a section that's been typed in again from one that's only 
     here.rank(here.bo, "Rib", ["Roast"])
     edit_section(here.farmer, "Chuck", it => { it.cuts[2].id = 9 })
     rib = listed(here.farmer, "Rib")
-    here.farmer.send(Server.cut_list.remove(Seen.of(rib)))
+    remove_section(here.farmer, "Rib")
     _ = here.farmer.send(Server.cut_list.add(rib.section))
 
     tab = here.farmer.open_tab(here.address())
@@ -145,7 +145,7 @@ fn meddle(here: Scene, meddling: Meddling) {
   (farmer, rib) = (here.farmer, listed(here.farmer, "Rib"))
   match meddling {
     :adds_section => _ = farmer.send(Server.cut_list.add(section_with("Neck", ["Stew"])))
-    :removes_section => farmer.send(Server.cut_list.remove(Seen.of(rib)))
+    :removes_section => remove_section(farmer, "Rib")
     :moves_section => farmer.send(Server.cut_list.move(rib.id, none))
     :drops_cut => edit_section(farmer, "Rib", it => it.cuts.truncate(1))
     :changes_instructions => edit_section(farmer, "Rib", it => { it.cuts[0].instructions = "Thin" })

@@ -2,8 +2,8 @@
 import calls { Edit }
 import test_tabs { BrowserTab, css, role, wait }
 import server/scenarios { TestClient }
-import ./account
 import ./conversation
+import ./helpers/accounts { rename_person }
 import ./helpers/screens { first_section, is_on_first_screen, open_on_phone, stage_badge }
 import ./helpers/sections { section_with }
 import ./main { play }
@@ -231,8 +231,8 @@ test "on a phone, the first section shows for each reader, however the side stan
   play(() => {
     here = if each(false, true) { Scene.priced() } else { Scene.standard() }
     here.set_details(scene.details("Red Angus steer 114, from the north pasture"))
-    _ = here.ann.send(Server.account.rename(Edit.of("ann", "Annabel Fitzgerald-Moreno")))
-    _ = here.bo.send(Server.account.rename(Edit.of("bo", "Bo and Margaret Vanderheyden")))
+    rename_person(here.ann, "Annabel Fitzgerald-Moreno")
+    rename_person(here.bo, "Bo and Margaret Vanderheyden")
     here.bo.send(Server.conversation.write(here.side_id, "Hi"))
     bring_about(here, each(Situation.all))
     for reader in [here.ann, here.farmer] {

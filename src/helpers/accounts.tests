@@ -1,10 +1,11 @@
 // The people in a scene. Each has the address NAME@example.com.
+import calls { Edit, ExportCall }
 import test_tabs { BrowserTab }
 import server/scenarios {
   Checkpoint, Reply, TestClient, anonymous, as_user, becomes_true, checkpoint, last_as_reply,
 }
 import ../../share/joining { anyone_may_join }
-import ../account
+import ../account { UserName }
 import ../people
 import ../reset
 import ../roles { Role }
@@ -55,6 +56,15 @@ pub fn pending(name: Str, role: Role = :customer) -> (Text, Text) {
 pub fn id_of(staff: TestClient, name: Str) -> Text {
   everyone = staff.send(Server.people.list())
   copy (everyone.first_where(it => it.email == "{name}@example.com") else panic("not listed")).id
+}
+
+// The call that a person's page would make now to change their name.
+pub fn person_renaming_call(person: TestClient, name: UserName) -> ExportCall<UserName> {
+  Server.account.rename(Edit.of(person.send(Server.account.my_name()), name))
+}
+
+pub fn rename_person(person: TestClient, name: UserName) {
+  _ = person.send(person_renaming_call(person, name))
 }
 
 pub fn sign_in_by_form(tab: BrowserTab, name: Str, password: Str) {

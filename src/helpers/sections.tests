@@ -1,5 +1,5 @@
 // The sections of the farm's cut list.
-import calls { Edit }
+import calls { Edit, Seen }
 import server/scenarios { TestClient }
 import ../../share/cuts { Cut, Name, Section }
 import ../cut_list { ListedSection }
@@ -22,4 +22,12 @@ pub fn edit_section(farmer: TestClient, name: Str, make_edit: fn(edit Section)) 
   var section = copy was.section
   make_edit(edit section)
   _ = farmer.send(Server.cut_list.update(was.id, Edit.of(was.section, section)))
+}
+
+pub fn rename_section(farmer: TestClient, was: Str, now: Name) {
+  edit_section(farmer, was, it => { it.name = now })
+}
+
+pub fn remove_section(farmer: TestClient, name: Str) {
+  farmer.send(Server.cut_list.remove(Seen.of(listed(farmer, name))))
 }
