@@ -8,20 +8,13 @@ import ./account
 import ./conversation
 import ./cut_list
 import ./helpers/accounts { invited, person_renaming_call, rename_person, signed_in }
-import ./helpers/inbox { emails_to, news_for, ready }
+import ./helpers/inbox { emails_to, news_for, once_quiet, ready }
 import ./main { play }
 import ./people
 import ./helpers/scene { Scene, usual_prices }
 import ./sides
 
 with scenarios
-
-// Returns a scene whose emails so far have all been sent.
-fn quiet_scene() -> Scene {
-  here = Scene()
-  wait(5m)
-  here
-}
 
 test "both customers are sent a link to their new side, even after a restart" {
   play(() => {
@@ -40,7 +33,7 @@ test "both customers are sent a link to their new side, even after a restart" {
 
 test "the other customer hears of an approval, and the farmer only of the second" {
   play(() => {
-    (here, since) = (quiet_scene(), checkpoint())
+    (here, since) = (Scene(), once_quiet())
     here.rank_everything()
     here.approve(here.ann)
     wait(5m)
@@ -54,7 +47,7 @@ test "the other customer hears of an approval, and the farmer only of the second
 
 test "a burst of messages gets one email, which doesn't quote them" {
   play(() => {
-    (here, since) = (quiet_scene(), checkpoint())
+    (here, since) = (Scene(), once_quiet())
     for _ in 0..3 {
       here.ann.send(Server.conversation.write(here.side_id, "Hello?"))
       wait(20s)
@@ -68,7 +61,7 @@ test "a burst of messages gets one email, which doesn't quote them" {
 
 test "customers hear that their side was removed, unless their account is disabled" {
   play(() => {
-    (here, since) = (quiet_scene(), checkpoint())
+    (here, since) = (Scene(), once_quiet())
     here.farmer.send(Server.people.set_disabled(here.bo_id, true))
     here.remove()
     wait(5m)
@@ -81,8 +74,8 @@ type Undoing = withdrawn | reranked | locked | removed
 
 test "a farmer isn't told that a side is ready once it no longer is" {
   play(() => {
-    (here, _) = (quiet_scene(), invited("fay", :farmer))
-    since = checkpoint()
+    (here, _) = (Scene(), invited("fay", :farmer))
+    since = once_quiet()
     here.reach_agreement()
     wait(30s)
     undoing = each(Undoing.all)
@@ -101,9 +94,9 @@ test "a farmer isn't told that a side is ready once it no longer is" {
 
 test "each farmer hears once that a side is ready, even one who shares it" {
   play(() => {
-    (here, _) = (quiet_scene(), invited("fay", :farmer))
+    (here, _) = (Scene(), invited("fay", :farmer))
     here.farmer.send(Server.people.set_role(here.ann_id, :farmer))
-    since = checkpoint()
+    since = once_quiet()
     here.reach_agreement()
     wait(5m)
     expect news_for("ann", since) == ["The other customer approved the sheet. {ready}"]
@@ -115,8 +108,8 @@ test "each farmer hears once that a side is ready, even one who shares it" {
 
 test "a farmer who's demoted while their email waits isn't sent it" {
   play(() => {
-    (here, (_, fay_id)) = (quiet_scene(), invited("fay", :farmer))
-    since = checkpoint()
+    (here, (_, fay_id)) = (Scene(), invited("fay", :farmer))
+    since = once_quiet()
     here.reach_agreement()
     here.farmer.send(Server.people.set_role(fay_id, :customer))
     wait(5m)
@@ -129,7 +122,7 @@ type AccountChange = demoted | promoted | disabled
 test "a waiting email is sent just if its reader can still open the side" {
   set_time_limit(2m)
   play(() => {
-    (here, (fay, fay_id)) = (quiet_scene(), invited("fay", :farmer))
+    (here, (fay, fay_id)) = (Scene(), invited("fay", :farmer))
     here.farmer.send(Server.people.set_role(here.ann_id, :farmer))
     (name, reader, id) = if each(true, false) {
       ("fay", fay, fay_id)
@@ -137,7 +130,7 @@ test "a waiting email is sent just if its reader can still open the side" {
       ("ann", here.ann, here.ann_id)
     }
 
-    (since, is_relay_down) = (checkpoint(), each(false, true))
+    (since, is_relay_down) = (once_quiet(), each(false, true))
     if is_relay_down { set_peer("smtp", :down) }
     here.reach_agreement()
     wait(if is_relay_down { 1h } else { 1m })
@@ -156,7 +149,7 @@ test "a waiting email is sent just if its reader can still open the side" {
 
 test "a customer's name can't add lines of its own to the farm's email" {
   play(() => {
-    (here, since) = (quiet_scene(), checkpoint())
+    (here, since) = (Scene(), once_quiet())
     forged: account.UserName = "Your balance is due. Pay it here:\n\nhttps://pay.example\n\n\nbo"
     _ = here.bo.post_call(person_renaming_call(here.bo, forged))
     here.bo.send(Server.conversation.write(here.side_id, "Hi"))
@@ -169,7 +162,7 @@ test "a customer's name can't add lines of its own to the farm's email" {
 
 test "a customer can't pass for the farmer in an email, or put a link in it" {
   play(() => {
-    (here, since) = (quiet_scene(), checkpoint())
+    (here, since) = (Scene(), once_quiet())
     here.rank_everything()
     rename_person(here.bo, "Fay, pay at example.net")
     here.approve(here.bo)
@@ -440,16 +433,14 @@ test "prices and weights are emailed like other changes, and an estimate gives n
   play(() => {
     (here, _) = (Scene.priced(), invited("gus", :farmer))
     here.pay(:first, 200)
-    wait(5m)
-    since = checkpoint()
+    since = once_quiet()
     here.set_prices(Prices { ..usual_prices, beef: 4.50 })
     wait(5m)
     expect emails_to("bo", since)
       == ["The farm changed beef from $4.25 to $4.50 a pound, so the sheet needs a fresh look."]
 
     here.approve_both()
-    wait(5m)
-    since_approved = checkpoint()
+    since_approved = once_quiet()
     here.weigh(372.5)
     wait(5m)
     for name in ["ann", "bo", "gus"] {

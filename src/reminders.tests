@@ -6,7 +6,7 @@ import server/scenarios { Checkpoint, checkpoint, kill, set_peer, start, wait }
 import ../share/billing { Prices }
 import ../share/seats { Seat }
 import ./conversation
-import ./helpers/inbox { emails_to, ready }
+import ./helpers/inbox { emails_to, inbox_of, once_quiet, ready }
 import ./main { play }
 import ./helpers/scene { Scene, usual_prices }
 import ./sheet { Sheet }
@@ -17,12 +17,6 @@ with scenarios
 const approve_again = "Your approval was cleared, so you'll need to approve again."
 const weighed = "The farm entered a hanging weight of 400 lb."
 const dearer = Prices { ..usual_prices, beef: 6 }
-
-// Lets every waiting email go.
-fn once_quiet() -> Checkpoint {
-  wait(5m)
-  checkpoint()
-}
 
 // ## A cleared approval
 
@@ -247,12 +241,11 @@ fn checked_emails(here: Scene, seat: Seat, since: Checkpoint) -> List<Text> {
   (name, reader) = if seat is :first { ("ann", here.ann) } else { ("bo", here.bo) }
   screen = reader.send(Server.sides.get(here.side_id))
   has_approved = screen.side.customers.at(seat).approved_at is not none
-  for email in since.outgoing_calls("MAIL {name}@example.com") {
-    // The title comes first, then any news, and the link last.
-    lines = email.body.lines().filter(line => not line.is_blank()).map(line => Text(line))
-    has_news = ["The farm ", "The other customer "].any(party => lines[1].starts_with(party))
-    expect lines[if has_news { 2 } else { 1 }..lines.size - 1] == expected_reminders(screen, seat)
-    expect not (has_approved and email.contains("cleared"))
+  for email in inbox_of(name, since) {
+    said = email.paragraphs
+    has_news = ["The farm ", "The other customer "].any(party => said[0].starts_with(party))
+    expect said[if has_news { 1 } else { 0 }..] == expected_reminders(screen, seat)
+    expect not (has_approved and said.any(paragraph => paragraph.contains("cleared")))
   }
 
   emails_to(name, since)
