@@ -14,7 +14,7 @@ with scenarios, test_tabs
 
 test "a weighed side has an estimate, with nothing due, until it's locked" {
   play(() => {
-    here = Scene.priced()
+    here = Scene.standard_priced()
     here.pay(:first, 200)
     here.pay(:second, 300)
     here.approve_both()
@@ -49,7 +49,7 @@ test "a weighed side has an estimate, with nothing due, until it's locked" {
 
 test "each payment shows when it was recorded and by whom, newest first" {
   play(() => {
-    here = Scene.priced()
+    here = Scene.standard_priced()
     here.farmer.send(here.payment_call(:second, 300, note: "Check 1041"))
     wait(3h)
     here.refund(:second, 12.50)
@@ -113,7 +113,7 @@ const bill_cells = css(".bill-cell div")
 
 test "the lists have no balances until there's a bill, and then a customer's has just their own" {
   play(() => {
-    here = Scene.priced()
+    here = Scene.standard_priced()
     here.pay(:first, 200)
     here.approve_both()
     is_weighed_first = each(true, false)
@@ -131,7 +131,7 @@ test "the lists have no balances until there's a bill, and then a customer's has
 
 test "the farmer's list never sets a refund against what's due, on one side or across them" {
   play(() => {
-    here = Scene.billed()
+    here = Scene.standard_billed()
     tab = here.farmer.open_tab("/")
     expect tab.texts(bill_cells) == ["$1,574.01 due"]
       and tab.texts(in_all) == ["$1,574.01", "$0.00"]
@@ -180,7 +180,7 @@ fn fits_across(tab: BrowserTab) -> Bool {
 
 test "on a phone, a side that's locked before it's weighed has nothing due until it is" {
   play(() => {
-    here = Scene.priced()
+    here = Scene.standard_priced()
     here.approve_both()
     here.lock()
     here.pay(:first, 200)
@@ -205,7 +205,7 @@ test "on a phone, a side that's locked before it's weighed has nothing due until
 
 test "on a phone, all four tabs fit on one line, even with a hundred messages" {
   play(() => {
-    here = Scene.priced()
+    here = Scene.standard_priced()
     for _ in 0..100 { here.bo.send(Server.conversation.write(here.side_id, "Hi")) }
     tab = open_bill(here.ann, here)
     tab.resize(390, 800)

@@ -7,7 +7,7 @@ import ./farm
 import ./helpers/accounts { invited }
 import ./helpers/screens { lines_of, open_bill }
 import ./main { play }
-import ./helpers/scene { Scene, usual_prices }
+import ./helpers/scene { Scene, beef_at, usual_prices }
 import ./bills
 
 with scenarios, test_tabs
@@ -36,7 +36,8 @@ fn reconnect(tab: BrowserTab) {
 
 test "a corrected weight turns a settled bill into a refund, which survives a restart" {
   play(() => {
-    (here, (gus, _), is_following) = (Scene.billed(), invited("gus", :farmer), each(true, false))
+    (here, (gus, _), is_following) =
+      (Scene.standard_billed(), invited("gus", :farmer), each(true, false))
     (fay_tab, gus_tab) = (open_bill(here.farmer, here), open_bill(gus, here))
     record(fay_tab, :first, "837.01")
     expect fay_tab.texts(balances) == ["Paid in full", "$737.00 due"]
@@ -53,8 +54,7 @@ test "a corrected weight turns a settled bill into a refund, which survives a re
     save_weight(fay_tab, "375")
     reconnect(fay_tab)
     expect fay_tab.has_text(css(".charges"), "has changed since") and here.bill().weight == 327.5
-    expect here.set_prices(Prices { ..usual_prices, beef: 4.50 }) fails e
-      and e.message.contains("locked for the butcher")
+    expect here.set_prices(beef_at(4.50)) fails e and e.message.contains("locked for the butcher")
 
     record(fay_tab, :first, "121.50", kind: :refund)
     expect fay_tab.texts(balances) == ["Paid in full", "$615.50 due"]
@@ -68,7 +68,8 @@ test "a corrected weight turns a settled bill into a refund, which survives a re
 
 test "a check counts once, though one farmer's page retries and another records it too" {
   play(() => {
-    (here, (gus, _), is_following) = (Scene.priced(), invited("gus", :farmer), each(true, false))
+    (here, (gus, _), is_following) =
+      (Scene.standard_priced(), invited("gus", :farmer), each(true, false))
     (fay_tab, gus_tab) = (open_bill(here.farmer, here), open_bill(gus, here))
     if not is_following { gus_tab.set_network(:offline) }
     fay_tab.set_network(:lost_reply(1), only: "/_calls/farm/record_payment")
@@ -87,7 +88,7 @@ test "a check counts once, though one farmer's page retries and another records 
 
 test "a payment whose reply is lost in a crash counts once" {
   play(() => {
-    here = Scene.priced()
+    here = Scene.standard_priced()
     tab = open_bill(here.farmer, here)
     tab.set_network(:lost_reply(1), only: "/_calls/farm/record_payment")
     record(tab, :first, "200")
@@ -100,7 +101,7 @@ test "a payment whose reply is lost in a crash counts once" {
 
 test "a farmer is told why a side can't be removed yet, and that its payments go with it" {
   play(() => {
-    here = Scene.priced()
+    here = Scene.standard_priced()
     tab = open_bill(here.farmer, here)
     record(tab, :second, "200")
     for target in ["Manage", "Remove this side", "Remove"] { tab.click(target) }
@@ -116,7 +117,7 @@ test "a farmer is told why a side can't be removed yet, and that its payments go
 
 test "what's typed for one customer doesn't move to the other after a reload" {
   play(() => {
-    (here, seat) = (Scene.priced(), each(Seat.all))
+    (here, seat) = (Scene.standard_priced(), each(Seat.all))
     tab = open_bill(here.farmer, here)
     tab.type(field(seat, "kind"), "Refund")
     tab.type(field(seat, "amount"), "300")
@@ -129,7 +130,7 @@ test "what's typed for one customer doesn't move to the other after a reload" {
 
 test "a weight or a payment that's out of range is refused with its reason" {
   play(() => {
-    here = Scene.priced()
+    here = Scene.standard_priced()
     (tab, before) = (open_bill(here.farmer, here), here.bill())
     for (weight, reason) in [
       ("49.9", "Enter a weight from 50 to 1,000 lb."),
@@ -161,7 +162,7 @@ test "a weight or a payment that's out of range is refused with its reason" {
 
 test "Bo finds Ann's payment on no screen, in no email and in no reply" {
   play(() => {
-    (here, since) = (Scene.priced(), checkpoint())
+    (here, since) = (Scene.standard_priced(), checkpoint())
     here.farmer.send(here.payment_call(:first, 200, note: "Check 1041"))
     here.pay(:second, 300)
     here.approve_both()
@@ -185,13 +186,13 @@ test "Bo finds Ann's payment on no screen, in no email and in no reply" {
 
 test "a customer can't set prices or a weight or record a payment, and a stranger learns nothing" {
   play(() => {
-    (here, (cy, cy_id)) = (Scene.priced(), invited("cy"))
+    (here, (cy, cy_id)) = (Scene.standard_priced(), invited("cy"))
     _ = here.farmer.send(
       Server.farm.open_side(scene.details("Ox"), cy_id, here.bo_id, usual_prices)
     )
     before = here.bill()
     for call in [
-      here.pricing_call(Prices { ..usual_prices, beef: 0 }),
+      here.pricing_call(beef_at(0)),
       here.weighing_call(50),
       here.payment_call(:second, 300),
     ] {

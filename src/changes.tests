@@ -89,7 +89,7 @@ fn anns_notice(here: Scene) -> List<Text> {
 test "a renamed section is given its new name, and so is a later change of its cut"
     with scenarios, test_tabs {
   play(() => {
-    here = Scene.agreed()
+    here = Scene.three_sections_agreed()
     rename_section(here.farmer, "Chuck", "Shoulder")
     here.update_sections()
     expect anns_notice(here) == ["Chuck is now called Shoulder.", same_cuts]
@@ -110,7 +110,7 @@ test "a renamed section is given its new name, and so is a later change of its c
 
 test "two sections that swap names keep their cuts" with scenarios, test_tabs {
   play(() => {
-    here = Scene.agreed()
+    here = Scene.three_sections_agreed()
     rename_section(here.farmer, "Chuck", "Spare")
     rename_section(here.farmer, "Round", "Chuck")
     rename_section(here.farmer, "Spare", "Round")
@@ -122,7 +122,7 @@ test "two sections that swap names keep their cuts" with scenarios, test_tabs {
 
 test "a section that takes a removed one's name isn't mistaken for it" with scenarios, test_tabs {
   play(() => {
-    here = Scene.agreed()
+    here = Scene.three_sections_agreed()
     remove_section(here.farmer, "Round")
     edit_section(here.farmer, "Chuck", it => {
       it.name = "Round"
@@ -141,7 +141,7 @@ test "a section that takes a removed one's name isn't mistaken for it" with scen
 test "a section that's removed and typed in again is still known by its name"
     with scenarios, test_tabs {
   play(() => {
-    here = Scene.agreed()
+    here = Scene.three_sections_agreed()
     round = listed(here.farmer, "Round")
     remove_section(here.farmer, "Round")
     _ = here.farmer.send(Server.cut_list.add(round.section))

@@ -255,7 +255,7 @@ test "a customer can't write on a locked sheet by changing their name" {
 test "a new name reaches a locked side's lists and tabs, but not the butcher's sheet"
     with test_tabs {
   play(() => {
-    here = Scene.agreed()
+    here = Scene.three_sections_agreed()
     here.weigh(400)
     here.lock()
     rename_person(here.ann, "Annette Park")

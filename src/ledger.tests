@@ -12,7 +12,7 @@ with scenarios
 
 test "a side is only removed once all of its money is refunded, and its payments go with it" {
   play(() => {
-    (here, seat) = (Scene.priced(), each(Seat.all))
+    (here, seat) = (Scene.standard_priced(), each(Seat.all))
     here.pay(seat, 200)
     expect here.remove() fails e and e.message.contains("holds a customer's money")
     expect here.refund(seat, 200.01) fails e and e.message.contains("more than the $200.00")
@@ -37,7 +37,7 @@ test "a payment is refused on a side without prices" {
 
 test "a payment is neither listed nor emailed, and outdates no approval or lock" {
   play(() => {
-    here = Scene.priced()
+    here = Scene.standard_priced()
     here.approve_both()
     wait(5m)
     before = (here.sheet(), here.history())
@@ -52,7 +52,7 @@ test "a payment is neither listed nor emailed, and outdates no approval or lock"
 
 test "a payment is refused if that customer's payments have changed, even if they net the same" {
   play(() => {
-    here = Scene.priced()
+    here = Scene.standard_priced()
     (from_ann, from_bo) = (here.payment_call(:first, 200), here.payment_call(:second, 300))
     here.pay(:first, 200)
     here.refund(:first, 200)
@@ -65,7 +65,7 @@ test "a payment is refused if that customer's payments have changed, even if the
 
 test "a customer's payments for one side don't count on another" {
   play(() => {
-    here = Scene.priced()
+    here = Scene.standard_priced()
     opening = Server.farm.open_side(scene.details("Ox"), here.bo_id, here.ann_id, usual_prices)
     other = Scene { ..here, side_id: here.farmer.send(opening) }
     here.pay(:first, 200)

@@ -11,7 +11,7 @@ import ./helpers/accounts { invited, person_renaming_call, rename_person, signed
 import ./helpers/inbox { emails_to, news_for, once_quiet, ready }
 import ./main { play }
 import ./people
-import ./helpers/scene { Scene, usual_prices }
+import ./helpers/scene { Scene, beef_at, usual_prices }
 import ./sides
 
 with scenarios
@@ -370,7 +370,7 @@ test "a customer who withdraws is still told of the other's approval, but not th
 }
 
 // Does one thing that the side's state may or may not allow.
-fn act_at_random(edit rng: Rng, here: Scene) {
+fn decide_write_or_lock_at_random(edit rng: Rng, here: Scene) {
   customer = if rng.chance(0.5) { here.ann } else { here.bo }
   _ = match rng.below(12) {
     0..=4 => customer.post_call(here.approval_call(customer))
@@ -399,7 +399,7 @@ test "each customer is emailed the last thing that someone else did, and told if
       earlier = here.ann.send(Server.conversation.latest(here.side_id)).entries.size
       if is_relay_down { set_peer("smtp", :down, optional: true) }
       for _ in 0..3 {
-        act_at_random(edit rng, here)
+        decide_write_or_lock_at_random(edit rng, here)
         wait(if is_relay_down { 5m } else { 30s })
       }
 
@@ -431,10 +431,10 @@ test "each customer is emailed the last thing that someone else did, and told if
 
 test "prices and weights are emailed like other changes, and an estimate gives no balance" {
   play(() => {
-    (here, _) = (Scene.priced(), invited("gus", :farmer))
+    (here, _) = (Scene.standard_priced(), invited("gus", :farmer))
     here.pay(:first, 200)
     since = once_quiet()
-    here.set_prices(Prices { ..usual_prices, beef: 4.50 })
+    here.set_prices(beef_at(4.50))
     wait(5m)
     expect emails_to("bo", since)
       == ["The farm changed beef from $4.25 to $4.50 a pound, so the sheet needs a fresh look."]
@@ -452,7 +452,7 @@ test "prices and weights are emailed like other changes, and an estimate gives n
 
 test "two minutes after the lock, each customer's one email has their own balance" {
   play(() => {
-    (here, since) = (Scene.billed(), checkpoint())
+    (here, since) = (Scene.standard_billed(), checkpoint())
     wait(125s)
     locked = "The farm locked the sheet for the butcher."
     expect emails_to("ann", since) == ["{locked} Your balance: $837.01 due"]
@@ -463,7 +463,7 @@ test "two minutes after the lock, each customer's one email has their own balanc
 
 test "an email's balance is as of sending, and a farmer gets one only for a side that they share" {
   play(() => {
-    here = Scene.billed()
+    here = Scene.standard_billed()
     signed_in("admin").send(Server.people.set_role(here.ann_id, :farmer))
     wait(5m)
     (since, is_relay_down) = (checkpoint(), each(false, true))

@@ -50,7 +50,7 @@ fn statuses(screens: [BrowserTab]) -> List<Text> {
 
 test "a side is paid up at its last cent, and open screens follow" {
   play(() => {
-    here = bill_for_400_lb(Scene.priced())
+    here = bill_for_400_lb(Scene.standard_priced())
     screens = open_screens(here)
     expect statuses(screens) == [butcher, butcher, butcher]
     here.pay(:first, share)
@@ -69,7 +69,7 @@ test "a side is paid up at its last cent, and open screens follow" {
 
 test "on a phone, a paid-up side's status, sentence, tabs and first section show at once" {
   play(() => {
-    here = bill_for_400_lb(Scene.priced())
+    here = bill_for_400_lb(Scene.standard_priced())
     pay_both_shares(here)
     for reader in [here.ann, here.farmer] {
       tab = open_on_phone(reader, here)
@@ -83,7 +83,7 @@ test "on a phone, a paid-up side's status, sentence, tabs and first section show
 
 test "a corrected weight takes a side back to the butcher, until both are refunded" {
   play(() => {
-    here = bill_for_400_lb(Scene.priced())
+    here = bill_for_400_lb(Scene.standard_priced())
     pay_both_shares(here)
     screens = open_screens(here)
     here.weigh(390)
@@ -102,7 +102,7 @@ test "a corrected weight takes a side back to the butcher, until both are refund
 
 test "a cent more that's paid or refunded takes a side back to the butcher" {
   play(() => {
-    here = bill_for_400_lb(Scene.priced())
+    here = bill_for_400_lb(Scene.standard_priced())
     pay_both_shares(here)
     screens = open_screens(here)
     here.farmer.send(here.payment_call(:first, 0.01, kind: each(:payment, :refund)))
@@ -112,7 +112,7 @@ test "a cent more that's paid or refunded takes a side back to the butcher" {
 
 test "one customer's overpayment doesn't make up for what the other owes" {
   play(() => {
-    here = bill_for_400_lb(Scene.priced())
+    here = bill_for_400_lb(Scene.standard_priced())
     here.pay(:first, 1_211.25)
     here.pay(:second, 1_011.25)
     expect statuses(open_screens(here)) == [butcher, butcher, butcher]
@@ -121,7 +121,7 @@ test "one customer's overpayment doesn't make up for what the other owes" {
 
 test "a farmer who shares a side sees it as paid up only once both have paid" {
   play(() => {
-    here = bill_for_400_lb(Scene.priced())
+    here = bill_for_400_lb(Scene.standard_priced())
     signed_in("admin").send(Server.people.set_role(here.ann_id, :farmer))
     screens = open_screens(here)
     here.pay(:first, share)
@@ -133,7 +133,7 @@ test "a farmer who shares a side sees it as paid up only once both have paid" {
 
 test "a side that's paid for in advance is paid up once it's locked" {
   play(() => {
-    here = Scene.priced()
+    here = Scene.standard_priced()
     here.approve_both()
     here.weigh(400)
     pay_both_shares(here)
@@ -147,7 +147,7 @@ test "a side that's paid for in advance is paid up once it's locked" {
 test "a locked side that has no weight or no prices isn't paid up, whatever has been paid" {
   play(() => {
     (has_prices, has_payments) = each((false, false), (true, false), (true, true))
-    here = if has_prices { Scene.priced() } else { Scene.standard() }
+    here = if has_prices { Scene.standard_priced() } else { Scene.standard() }
     here.approve_both()
     here.lock()
     if has_payments { pay_both_shares(here) }
@@ -216,7 +216,7 @@ test "the farmer can filter by either locked status" {
 
 test "becoming paid up is neither listed nor emailed, but a customer's message still is" {
   play(() => {
-    here = bill_for_400_lb(Scene.priced())
+    here = bill_for_400_lb(Scene.standard_priced())
     wait(5m)
     (listed, since) = (here.history(), checkpoint())
     pay_both_shares(here)
@@ -232,7 +232,7 @@ test "becoming paid up is neither listed nor emailed, but a customer's message s
 
 test "a paid-up side can't be changed or removed, and has the same sheet for the butcher" {
   play(() => {
-    here = bill_for_400_lb(Scene.priced())
+    here = bill_for_400_lb(Scene.standard_priced())
     paper = here.farmer.open_tab("{here.address()}/butcher")
     printed = paper.screen()
     pay_both_shares(here)
@@ -257,7 +257,7 @@ test "a paid-up side can't be changed or removed, and has the same sheet for the
 
 test "a paid-up side isn't overdue once its butcher date has passed" {
   play(() => {
-    here = bill_for_400_lb(Scene.priced())
+    here = bill_for_400_lb(Scene.standard_priced())
     pay_both_shares(here)
     wait(384h)  // until March 17
     screens = open_screens(here)

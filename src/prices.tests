@@ -4,18 +4,16 @@ import test_tabs { BrowserTab, css, wait }
 import server/scenarios
 import ../share/billing { Prices }
 import ./main { play }
-import ./helpers/scene { Scene, usual_prices }
+import ./helpers/scene { Scene, beef_at, usual_prices }
 import ./sheet { Version }
 import ./sides
 
 with scenarios
 
-const dearer = Prices { ..usual_prices, beef: 4.50 }
-
 test "setting or changing prices clears both approvals, and Messages gives the figures" {
   play(() => {
     here = Scene.standard()
-    for prices in [usual_prices, dearer, Prices { beef: 4.50, cutting: 1, fee: 1_000 }] {
+    for prices in [usual_prices, beef_at(4.50), Prices { beef: 4.50, cutting: 1, fee: 1_000 }] {
       here.approve_both()
       here.set_prices(prices)
       expect here.approvers().is_empty() and here.sheet().prices == prices
@@ -31,7 +29,7 @@ test "setting or changing prices clears both approvals, and Messages gives the f
 
 test "saving the same prices changes nothing" {
   play(() => {
-    here = Scene.priced()
+    here = Scene.standard_priced()
     here.approve(here.ann)
     before = (here.sheet(), here.history())
     here.set_prices(usual_prices)
@@ -41,9 +39,9 @@ test "saving the same prices changes nothing" {
 
 test "a change of prices is refused if they've changed since, even if they were changed back" {
   play(() => {
-    here = Scene.priced()
+    here = Scene.standard_priced()
     late = here.pricing_call(Prices { ..usual_prices, fee: 70 })
-    for prices in [dearer, usual_prices] {
+    for prices in [beef_at(4.50), usual_prices] {
       here.set_prices(prices)
       expect here.farmer.send(late) fails e and e.message.contains("The prices have changed")
       expect here.sheet().prices == prices
@@ -53,15 +51,15 @@ test "a change of prices is refused if they've changed since, even if they were 
 
 test "a ranking or an approval doesn't outdate a change of prices, but the lock refuses it" {
   play(() => {
-    here = Scene.priced()
-    late = here.pricing_call(dearer)
+    here = Scene.standard_priced()
+    late = here.pricing_call(beef_at(4.50))
     here.rank(here.bo, "Rib", ["Ribeye steaks"])
     here.approve_both()
     here.farmer.send(late)
     here.approve_both()
     here.lock()
     expect here.set_prices(usual_prices) fails e and e.message.contains("locked for the butcher")
-    expect here.sheet().prices == dearer
+    expect here.sheet().prices == beef_at(4.50)
   })
 }
 
@@ -122,7 +120,7 @@ test "a side is opened with all three prices, or with none" with test_tabs {
 
 test "an Approve that's held up while the prices go up and come back is refused" with test_tabs {
   play(() => {
-    here = Scene.priced()
+    here = Scene.standard_priced()
     (ann, bo) = (here.ann.open_tab(here.address()), here.bo.open_tab(here.address()))
     fay = here.farmer.open_tab(here.address())
     expect ann.texts(css(".action-bar:has(button.primary) .prices")) == [
@@ -172,7 +170,7 @@ test "a customer who approved a side without prices is shown the ones that it ge
 test "a price that's out of range, or not in whole cents, is refused with its reason"
     with test_tabs {
   play(() => {
-    here = Scene.priced()
+    here = Scene.standard_priced()
     tab = here.farmer.open_tab(here.address())
     before = here.sheet()
     (field, figure, reason) = each(
@@ -191,17 +189,17 @@ test "a price that's out of range, or not in whole cents, is refused with its re
 
 test "Save is stopped if the prices change under the farmer, who is shown them" with test_tabs {
   play(() => {
-    here = Scene.priced()
+    here = Scene.standard_priced()
     tab = here.farmer.open_tab(here.address())
     for target in ["Manage", "Change prices"] { tab.click(target) }
     tab.type(fee, "70")
-    here.set_prices(dearer)
+    here.set_prices(beef_at(4.50))
     wait(2s)
     tab.click("Save")
-    expect tab.has_text(css("dialog"), "has changed since") and here.sheet().prices == dearer
+    expect tab.has_text(css("dialog"), "has changed since") and here.sheet().prices == beef_at(4.50)
     expect tab.has_text(css("dialog"), "They're now $4.50 a pound for beef")
 
     tab.click("Save")
-    expect here.sheet().prices == Prices { ..dearer, fee: 70 }
+    expect here.sheet().prices == Prices { ..usual_prices, beef: 4.50, fee: 70 }
   })
 }

@@ -8,7 +8,7 @@ import ../share/seats { Seat }
 import ./conversation
 import ./helpers/inbox { emails_to, inbox_of, once_quiet, ready }
 import ./main { play }
-import ./helpers/scene { Scene, usual_prices }
+import ./helpers/scene { Scene, beef_at, usual_prices }
 import ./sheet { Sheet }
 import ./sides
 
@@ -16,13 +16,12 @@ with scenarios
 
 const approve_again = "Your approval was cleared, so you'll need to approve again."
 const weighed = "The farm entered a hanging weight of 400 lb."
-const dearer = Prices { ..usual_prices, beef: 6 }
 
 // ## A cleared approval
 
 test "an email about the other's approval says that the reader's was cleared, unless it's back" {
   play(() => {
-    (here, since, approves_again) = (Scene.agreed(), once_quiet(), each(false, true))
+    (here, since, approves_again) = (Scene.three_sections_agreed(), once_quiet(), each(false, true))
     here.rank(here.bo, "Chuck", ["Ground"])
     wait(10s)
     here.approve(here.bo)
@@ -37,10 +36,10 @@ test "an email about the other's approval says that the reader's was cleared, un
 
 test "an email about the weight tells of a price rise, but not to a customer who had withdrawn" {
   play(() => {
-    (here, has_withdrawn) = (Scene.agreed(), each(false, true))
+    (here, has_withdrawn) = (Scene.three_sections_agreed(), each(false, true))
     if has_withdrawn { here.withdraw(here.ann) }
     since = once_quiet()
-    here.set_prices(dearer)
+    here.set_prices(beef_at(6))
     wait(1m)
     here.weigh(400)
     wait(5m)
@@ -52,8 +51,8 @@ test "an email about the weight tells of a price rise, but not to a customer who
 
 test "a price that was put back still cleared the approvals, and isn't given as a change" {
   play(() => {
-    (here, since) = (Scene.agreed(), once_quiet())
-    here.set_prices(dearer)
+    (here, since) = (Scene.three_sections_agreed(), once_quiet())
+    here.set_prices(beef_at(6))
     here.set_prices(usual_prices)
     wait(1m)
     here.weigh(400)
@@ -78,7 +77,7 @@ test "a customer who approved a side without prices is emailed the ones that it 
 
 test "a customer who has approved again isn't emailed that a ranking cleared the approvals" {
   play(() => {
-    (here, since) = (Scene.agreed(), once_quiet())
+    (here, since) = (Scene.three_sections_agreed(), once_quiet())
     here.rank(here.bo, "Chuck", ["Ground"])
     wait(30s)
     here.approve(here.ann)
@@ -164,7 +163,7 @@ test "a section with no common choice shares an email with other news, or else m
 
 test "one email tells of a cleared approval, and of each section with no common choice" {
   play(() => {
-    (here, since) = (Scene.agreed(), once_quiet())
+    (here, since) = (Scene.three_sections_agreed(), once_quiet())
     here.rank(here.bo, "Chuck", ["Steaks"])
     here.rank(here.ann, "Round", ["Roast"])
     wait(5m)
@@ -198,7 +197,7 @@ test "when a message races two rankings that clash, each customer gets one email
 
 // Does one thing that the side's state may or may not allow. If a customer does it, that's the one
 // in the seat that's returned.
-fn act_at_random(edit rng: Rng, here: Scene) -> Seat {
+fn rank_decide_or_price_at_random(edit rng: Rng, here: Scene) -> Seat {
   seat = Seat.all[rng.below(2)]
   customer = if seat is :first { here.ann } else { here.bo }
   _ = match rng.below(12) {
@@ -212,8 +211,9 @@ fn act_at_random(edit rng: Rng, here: Scene) -> Seat {
     }
     8 => customer.post_call(Server.conversation.write(here.side_id, "Hi"))
     9 => here.farmer.post_call(here.weighing_call(if rng.chance(0.5) { 400 } else { 372.5 }))
-    else =>
-      here.farmer.post_call(here.pricing_call(if rng.chance(0.5) { dearer } else { usual_prices }))
+    else => here.farmer.post_call(
+      here.pricing_call(if rng.chance(0.5) { beef_at(6) } else { usual_prices })
+    )
   }
 
   seat
@@ -264,7 +264,7 @@ test "whatever its news, an email says what its reader's screen says as it's sen
       (since, is_relay_down) = (checkpoint(), rng.chance(0.2))
       if is_relay_down { set_peer("smtp", :down, optional: true) }
       for _ in 0..4 {
-        _ = act_at_random(edit rng, here)
+        _ = rank_decide_or_price_at_random(edit rng, here)
         wait(if is_relay_down { 5m } else { 25s })
       }
 
@@ -288,7 +288,7 @@ test "a customer gets one email just if someone else has made news, or left the 
       (since, earlier) = (checkpoint(), here.history().size)
       var stuck = here.sheet().side.disputed_sections, stuck_by = List<Seat>()
       for _ in 0..4 {
-        doer = act_at_random(edit rng, here)
+        doer = rank_decide_or_price_at_random(edit rng, here)
         was_stuck = replace(edit stuck, here.sheet().side.disputed_sections)
         if stuck.any(name => not was_stuck.has(name)) { stuck_by.push(doer) }
         wait(25s)

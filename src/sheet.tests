@@ -229,7 +229,7 @@ fn bring_about(here: Scene, situation: Situation) {
 test "on a phone, the first section shows for each reader, however the side stands" {
   set_time_limit(2m)
   play(() => {
-    here = if each(false, true) { Scene.priced() } else { Scene.standard() }
+    here = if each(false, true) { Scene.standard_priced() } else { Scene.standard() }
     here.set_details(scene.details("Red Angus steer 114, from the north pasture"))
     rename_person(here.ann, "Annabel Fitzgerald-Moreno")
     rename_person(here.bo, "Bo and Margaret Vanderheyden")

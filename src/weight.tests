@@ -7,7 +7,7 @@ with scenarios
 
 test "a weight doesn't clear an approval, or outdate one or a lock that's on its way" {
   play(() => {
-    here = Scene.priced()
+    here = Scene.standard_priced()
     here.approve(here.ann)
     approval = here.approval_call(here.bo)
     here.weigh(372.5)
@@ -22,7 +22,7 @@ test "a weight doesn't clear an approval, or outdate one or a lock that's on its
 
 test "a weight is entered and corrected after the lock, and Messages gives the figures" {
   play(() => {
-    here = Scene.priced()
+    here = Scene.standard_priced()
     here.approve_both()
     here.lock()
     locked = here.sheet()
@@ -39,7 +39,7 @@ test "a weight is entered and corrected after the lock, and Messages gives the f
 
 test "a weight is refused if it has changed since, even if it was changed back" {
   play(() => {
-    here = Scene.priced()
+    here = Scene.standard_priced()
     here.weigh(372.5)
     late = here.weighing_call(400)
     here.weigh(327.5)

@@ -1,8 +1,9 @@
-// The farm that most scenes start from. Ann and Bo share a side that has three sections.
+// The farms that scenes start from, where Ann and Bo share a side. It has three sections, except in
+// the scenes whose names begin with `standard`, which have the standard cut list.
 import calls { Edit, ExportCall, Seen }
 import time
 import server/scenarios { TestClient }
-import ../../share/billing { Amount, PaymentKind, Prices, Weight }
+import ../../share/billing { Amount, PaymentKind, PerPound, Prices, Weight }
 import ../../share/cuts { Cut, Name, Note, Section }
 import ../../share/seats { Seat }
 import ../bill { Bill, Statement }
@@ -30,17 +31,31 @@ const steaks = Cut { id: 1, name: "Steaks", style: :steaks, instructions: "1 in 
 const roast = Cut { id: 2, name: "Roast", style: :roasts, instructions: "3 lb each" }
 const ground = Cut { id: 3, name: "Ground", style: :ground, instructions: "1 lb packs" }
 
-const sections: List<Section> = [
+const three_sections: List<Section> = [
   Section { name: "Chuck", region: :chuck, pounds: 55, cuts: [steaks, roast, ground] },
   Section { name: "Rib", region: :rib, pounds: 20, cuts: [steaks, roast] },
   Section { name: "Round", region: :round, pounds: 48, cuts: [steaks, roast, ground] },
 ]
 
+pub const usual_prices = Prices { beef: 4.25, cutting: 1.15, fee: 62.50 }
+
+// The usual prices, but for the beef's.
+pub fn beef_at(beef: PerPound) -> Prices { Prices { ..usual_prices, beef } }
+
+// The admin is the farmer here. The side has no prices, and nobody has ranked anything.
 pub fn Scene.new() -> Scene {
   (farmer, (ann, ann_id), (bo, bo_id)) = (signed_in("admin"), invited("ann"), invited("bo"))
   add_sections(farmer)
   side_id = farmer.send(Server.farm.open_side(details("Steer 1"), ann_id, bo_id))
   Scene { farmer, ann, bo, ann_id, bo_id, side_id }
+}
+
+// The side has the usual prices, and both have approved it.
+pub fn Scene.three_sections_agreed() -> Scene {
+  here = Scene()
+  here.set_prices(usual_prices)
+  here.reach_agreement()
+  here
 }
 
 // Fay is the farmer here. The side has the standard cut list, and Ann and Bo have each ranked every
@@ -55,15 +70,16 @@ pub fn Scene.standard(prices: Prices? = none) -> Scene {
   here
 }
 
-pub const usual_prices = Prices { beef: 4.25, cutting: 1.15, fee: 62.50 }
+pub fn Scene.standard_priced() -> Scene { Scene.standard(prices: usual_prices) }
 
-pub fn Scene.priced() -> Scene { Scene.standard(prices: usual_prices) }
-
-// The side with three sections has the usual prices, and both have approved it.
-pub fn Scene.agreed() -> Scene {
-  here = Scene()
-  here.set_prices(usual_prices)
-  here.reach_agreement()
+// Ann has paid $200 and Bo $300 for a side of 372.5 lb, which is locked.
+pub fn Scene.standard_billed() -> Scene {
+  here = Scene.standard_priced()
+  here.pay(:first, 200)
+  here.pay(:second, 300)
+  here.approve_both()
+  here.weigh(372.5)
+  here.lock()
   here
 }
 
@@ -81,7 +97,7 @@ pub fn Scene.with_another_side(
 }
 
 pub fn add_sections(farmer: TestClient) {
-  for section in sections { _ = farmer.send(Server.cut_list.add(section)) }
+  for section in three_sections { _ = farmer.send(Server.cut_list.add(section)) }
 }
 
 // A scene starts on 2027-03-01.
@@ -257,15 +273,4 @@ pub fn Scene.pay(self, seat: Seat, amount: Amount) { @farmer.send(@payment_call(
 
 pub fn Scene.refund(self, seat: Seat, amount: Amount) {
   @farmer.send(@payment_call(seat, amount, kind: :refund))
-}
-
-// Ann has paid $200 and Bo $300 for a side of 372.5 lb, which is locked.
-pub fn Scene.billed() -> Scene {
-  here = Scene.priced()
-  here.pay(:first, 200)
-  here.pay(:second, 300)
-  here.approve_both()
-  here.weigh(372.5)
-  here.lock()
-  here
 }
