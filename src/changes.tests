@@ -2,11 +2,15 @@ import calls { Seen }
 import random { Rng }
 import sim
 import test_tabs { css, wait }
-import server/scenarios { kill, start }
+import server/scenarios { TestClient, kill, start }
 import ../share/cuts { Cut, Name }
+import ./conversation
+import ./helpers/accounts { signed_in }
+import ./helpers/inbox { approve_again, emails_to, once_quiet }
 import ./helpers/sections { edit_section, listed, remove_section, rename_section, section_with }
 import ./main { play }
 import ./helpers/scene { Scene }
+import ./people
 import ./sheet { SheetLine }
 import ./sides
 import ./cut_list
@@ -74,17 +78,78 @@ test "withdrawing an approval that's just been cleared doesn't hide what changed
   })
 }
 
-// ## Renamed sections
-
 const same_cuts: Text = "The cuts are the same as when you approved."
+const turns_shift: Text = "One change can shift whose turn it is in the ties below it."
 
-// What Ann's notice says about the sections.
-fn anns_notice(here: Scene) -> List<Text> {
-  tab = here.ann.open_tab("{here.address()}?show=sheet")
-  lines = tab.texts(css(".change-notice p"))
+// What this customer's notice says below its heading, if the prices are the same.
+fn whole_notice(reader: TestClient, here: Scene) -> List<Text> {
+  tab = reader.open_tab("{here.address()}?show=sheet")
+  lines = tab.texts(css(".change-notice :is(p, small)"))
   tab.close()
   lines.filter(line => line != "The prices are the same as when you approved.")
 }
+
+// What Ann's notice says about the sections.
+fn anns_notice(here: Scene) -> List<Text> {
+  whole_notice(here.ann, here).filter(line => line != turns_shift)
+}
+
+test "new instructions are in the notice, which only speaks of turns once two cuts have changed"
+    with scenarios, test_tabs {
+  play(() => {
+    (here, since) = (Scene.three_sections_agreed().run_by_fay(), once_quiet())
+    edit_section(here.farmer, "Rib", it => { it.cuts[0].instructions = "2 in thick" })
+    here.update_sections()
+    wait(5m)
+    updated = "The farm updated the sections, so the sheet needs a fresh look."
+    for name in ["ann", "bo"] {
+      expect emails_to(name, since) == ["{updated} {approve_again}"]
+    }
+
+    rib: Text = "Rib: still Steaks, but with new instructions."
+    expect whole_notice(here.ann, here) == [rib]
+
+    here.rank(here.bo, "Round", ["Roast"])
+    expect whole_notice(here.ann, here)
+      == [rib, "Round: was Ground, and is now Roast.", turns_shift]
+  })
+}
+
+test "a late ranking of a removed section is refused, and the notice says that it has no cut"
+    with scenarios, test_tabs {
+  play(() => {
+    here = Scene.three_sections_agreed().run_by_fay()
+    late = here.ranking_call(here.ann, "Rib", ["Steaks"])
+    remove_section(here.farmer, "Rib")
+    here.update_sections()
+    before = (here.sheet(), here.history())
+    expect here.ann.send(late) fails e
+      and e.message == "The farm has taken that section off this side."
+    expect (here.sheet(), here.history()) == before
+    expect whole_notice(here.ann, here) == ["Rib: was Steaks, and now has no cut."]
+  })
+}
+
+test "a customer who was disabled when his approval was cleared is told with the next news"
+    with scenarios, test_tabs {
+  play(() => {
+    (here, since) = (Scene.three_sections_agreed().run_by_fay(), once_quiet())
+    here.farmer.send(Server.people.set_disabled(here.bo_id, true))
+    here.rank(here.ann, "Chuck", ["Ground"])
+    wait(5m)
+    here.farmer.send(Server.people.set_disabled(here.bo_id, false))
+    wait(1h)
+    expect since.outgoing_calls("MAIL").is_empty()
+
+    here.farmer.send(Server.conversation.write(here.side_id, "Welcome back."))
+    wait(5m)
+    expect emails_to("bo", since) == ["The farm wrote a message. {approve_again}"]
+    expect whole_notice(signed_in("bo"), here)
+      == ["Chuck: was Roast, and is now Ground.", "Rib: was Steaks, and is now Roast.", turns_shift]
+  })
+}
+
+// ## Renamed sections
 
 test "a renamed section is given its new name, and so is a later change of its cut"
     with scenarios, test_tabs {

@@ -63,6 +63,13 @@ test "a second space doesn't make a new cut" {
   })
 }
 
+test "a name that's one word isn't the same as one that's two" {
+  play(() => {
+    both = section_with("Rib", ["Rib eye", "Ribeye"])
+    expect signed_in("admin").send(Server.cut_list.add(both)) succeeds
+  })
+}
+
 // Ways to write two words that a reader can't tell apart, or only by their capitals.
 fn spellings(first: Str, second: Str) -> List<Name> {
   gaps: [Str] = [" ", "  ", "\t", "\n", "\u{a0}", " \u{200b} "]

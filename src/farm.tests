@@ -1,9 +1,11 @@
 import test_tabs { css, wait }
-import server/scenarios
+import server/scenarios { checkpoint }
 import ./helpers/accounts { id_of, invited, joined, rename_person, signed_in }
+import ./helpers/inbox { Email, inbox_of, ready }
 import ./helpers/sections { edit_section, section_with }
 import ./main { play }
 import ./helpers/scene { Scene, details }
+import ./side { Details }
 import ./sides
 import ./account
 import ./people
@@ -139,6 +141,31 @@ test "a farmer moves the butcher date, and the approvals stand" with test_tabs {
     tab.type("Butcher date", "2027-04-02")
     tab.click("Save")
     expect tab.is_visible("Apr 2, 2027") and here.approvers() == ["ann", "bo"]
+  })
+}
+
+test "an overdue side can be renamed and lose its butcher, but can't move to a day that's passed"
+    with test_tabs {
+  play(() => {
+    here = Scene.three_sections_agreed().run_by_fay()
+    wait(384h)  // until March 17
+    (since, renamed) = (checkpoint(), Details { ..details("Ox"), butcher: "" })
+    here.set_details(renamed)
+    wait(1h)
+    expect here.sheet().side.details == renamed and here.approvers() == ["ann", "bo"]
+    news: Text = "The farm changed this side's name, butcher or date. {ready}"
+    for name in ["ann", "admin"] {
+      expect inbox_of(name, since) == [Email { title: "Ox", paragraphs: [news] }]
+    }
+
+    expect inbox_of("fay", since).is_empty()
+    tab = here.farmer.open_tab(here.address())
+    expect tab.has_text(css("hgroup"), "Mar 15, 2027 (overdue)")
+    tab.click("Butcher's sheet")
+    expect tab.texts(css(".facts dt"))
+      == ["To be cut", "Divide evenly between", "Approved by ann", "Approved by bo"]
+    expect here.set_details(Details { ..details("Ox", "2027-03-14"), butcher: "" }) fails e
+      and e.message == "That date has already passed."
   })
 }
 

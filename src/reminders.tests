@@ -6,7 +6,7 @@ import server/scenarios { Checkpoint, checkpoint, kill, set_peer, start, wait }
 import ../share/billing { Prices }
 import ../share/seats { Seat }
 import ./conversation
-import ./helpers/inbox { emails_to, inbox_of, once_quiet, ready }
+import ./helpers/inbox { approve_again, emails_to, inbox_of, once_quiet, ready }
 import ./main { play }
 import ./helpers/scene { Scene, beef_at, usual_prices }
 import ./sheet { Sheet }
@@ -14,7 +14,6 @@ import ./sides
 
 with scenarios
 
-const approve_again = "Your approval was cleared, so you'll need to approve again."
 const weighed = "The farm entered a hanging weight of 400 lb."
 
 // ## A cleared approval
@@ -158,6 +157,37 @@ test "a section with no common choice shares an email with other news, or else m
 
     expect emails_to("ann", since) == expected
     expect since.outgoing_calls("MAIL").size == expected.size
+  })
+}
+
+test "if a new dispute is mended in time, its email still goes, and names an older one" {
+  play(() => {
+    here = Scene().run_by_fay()
+    here.set_prices(usual_prices)
+    here.rank_everything()
+    here.rank(here.bo, "Chuck", ["Steaks"])
+    wait(1h)
+    since = checkpoint()
+    here.rank(here.ann, "Round", ["Roast"])
+    wait(30s)
+    here.rank(here.ann, "Round", ["Roast", "Ground"])
+    wait(1h)
+    expect emails_to("bo", since) == [chuck_is_stuck] and since.outgoing_calls("MAIL").size == 1
+  })
+}
+
+test "an email about a removed side says nothing of a cleared approval or a dispute" {
+  play(() => {
+    (here, since) = (Scene.three_sections_agreed().run_by_fay(), once_quiet())
+    here.rank(here.bo, "Chuck", ["Steaks"])
+    wait(30s)
+    here.remove()
+    wait(1h)
+    for name in ["ann", "bo"] {
+      expect emails_to(name, since) == ["The farm removed this side."]
+    }
+
+    expect since.outgoing_calls("MAIL").size == 2
   })
 }
 

@@ -1,8 +1,8 @@
 // Giving a side the farm's current cut list.
 import calls { Edit, Seen }
-import test_tabs { BrowserTab, css }
+import test_tabs { BrowserTab, css, wait }
 import server/scenarios { TestClient }
-import ../share/cuts { Cut, Name, Note, Section }
+import ../share/cuts { Cut, Name, Note, Pounds, Section }
 import ./conversation
 import ./cut_list { ListedSection }
 import ./helpers/accounts { invited }
@@ -127,6 +127,36 @@ test "a preview tells a section that's been typed in again from one that's only 
       "Gains “Roast” (Roasts: 3 lb each).",
       same_order,
     ]
+  })
+}
+
+test "an update is offered just while the cut list differs, and refused if that's empty"
+    with test_tabs {
+  play(() => {
+    here = Scene.three_sections_agreed().run_by_fay()
+    (before, tab) = (here.sheet(), here.farmer.open_tab(here.address()))
+    for pounds in [Pounds(25), 20] {
+      edit_section(here.farmer, "Rib", it => { it.pounds = pounds })
+      wait(2s)
+      expect tab.is_visible("Use the newer cut list") == (pounds == 25)
+    }
+
+    for name in ["Chuck", "Rib", "Round"] { remove_section(here.farmer, name) }
+    wait(2s)
+    tab.click("Use the newer cut list")
+    expect tab.has_text(css("body"), "Add some sections to your cut list first.")
+    expect here.sheet() == before and before.lines.size == 3 and here.approvers() == ["ann", "bo"]
+  })
+}
+
+test "a cut with new capitals counts as renamed, and so leaves both rankings" {
+  play(() => {
+    here = Scene()
+    here.rank_everything()
+    edit_section(here.farmer, "Chuck", it => { it.cuts[1].name = "ROAST" })
+    here.update_sections()
+    rankings = here.sheet().lines[0].rankings
+    expect rankings.first == ["Ground"] and rankings.second == ["Ground"]
   })
 }
 

@@ -2,6 +2,7 @@
 import server/scenarios { Checkpoint, checkpoint, wait }
 
 pub const ready = "This side is ready for the butcher."
+pub const approve_again = "Your approval was cleared, so you'll need to approve again."
 
 // Lets every waiting email go, and marks that moment.
 pub fn once_quiet() -> Checkpoint {

@@ -96,6 +96,12 @@ pub fn Scene.with_another_side(
   other
 }
 
+// The same side, with someone else doing the farmer's part.
+pub fn Scene.run_by(self, farmer: TestClient) -> Scene { Scene { ..self, farmer } }
+
+// Fay takes over from the admin, who is still a farmer.
+pub fn Scene.run_by_fay(self) -> Scene { @run_by(invited("fay", :farmer).0) }
+
 pub fn add_sections(farmer: TestClient) {
   for section in three_sections { _ = farmer.send(Server.cut_list.add(section)) }
 }
@@ -216,9 +222,6 @@ pub fn Scene.removal_call(self) -> ExportCall<()> {
 pub fn Scene.lock(self) { @farmer.send(@lock_call()) }
 
 pub fn Scene.remove(self) { @farmer.send(@removal_call()) }
-
-// The same side, with someone else doing the farmer's part.
-pub fn Scene.run_by(self, farmer: TestClient) -> Scene { Scene { ..self, farmer } }
 
 // What Messages lists, oldest first.
 pub fn Scene.history(self) -> List<Text> {
