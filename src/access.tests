@@ -9,12 +9,12 @@ import ./conversation
 import ./cut_list { ListedSection }
 import ./farm
 import ./helpers/accounts { invited, joined, pending, rename_person, signed_in }
+import ./helpers/scene { Scene, details, usual_prices }
 import ./helpers/sections { section_with }
 import ./main { play }
-import ./helpers/scene { Scene, details, usual_prices }
+import ./people
 import ./sheet { Version }
 import ./sides
-import ./people
 
 // This fails if a user can see or change what's another's, or use what's only for farmers. It finds
 // each export by itself. What the app is meant to share is listed here.

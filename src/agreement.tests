@@ -2,8 +2,8 @@
 import calls { ExportCall }
 import test_tabs { css, wait }
 import server/scenarios { TestClient }
-import ./main { play }
 import ./helpers/scene { Scene }
+import ./main { play }
 
 with scenarios
 

@@ -6,9 +6,9 @@ import ../share/billing { Amount, Prices }
 import ../share/cuts { Name, Note }
 import ./conversation
 import ./helpers/accounts { rename_person }
+import ./helpers/scene { Scene, usual_prices }
 import ./helpers/screens { lines_of, open_bill }
 import ./main { play }
-import ./helpers/scene { Scene, usual_prices }
 
 with scenarios, test_tabs
 

@@ -3,12 +3,12 @@ import test_tabs { BrowserTab, css, wait }
 import server/scenarios { checkpoint, kill, start }
 import ../share/billing { PaymentKind, Prices }
 import ../share/seats { Seat }
+import ./bills
 import ./farm
 import ./helpers/accounts { invited }
+import ./helpers/scene { Scene, beef_at, usual_prices }
 import ./helpers/screens { lines_of, open_bill }
 import ./main { play }
-import ./helpers/scene { Scene, beef_at, usual_prices }
-import ./bills
 
 with scenarios, test_tabs
 

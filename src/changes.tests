@@ -5,15 +5,15 @@ import test_tabs { css, wait }
 import server/scenarios { TestClient, kill, start }
 import ../share/cuts { Cut, Name }
 import ./conversation
+import ./cut_list
 import ./helpers/accounts { signed_in }
 import ./helpers/inbox { approve_again, emails_to, once_quiet }
+import ./helpers/scene { Scene }
 import ./helpers/sections { edit_section, listed, remove_section, rename_section, section_with }
 import ./main { play }
-import ./helpers/scene { Scene }
 import ./people
 import ./sheet { SheetLine }
 import ./sides
-import ./cut_list
 
 // Compares an approval that has no ids with a sheet of these orders.
 fn by_name(approved: [Order], current: [Order]) -> List<Change> {

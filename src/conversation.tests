@@ -2,10 +2,10 @@ import calls { Edit }
 import tasks
 import test_tabs { BrowserTab, css, wait }
 import server/scenarios { checkpoint, stored_rows }
-import ./helpers/accounts { joined, rename_person }
-import ./main { play }
-import ./helpers/scene { Scene }
 import ./farm
+import ./helpers/accounts { joined, rename_person }
+import ./helpers/scene { Scene }
+import ./main { play }
 
 with scenarios
 

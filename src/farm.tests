@@ -1,14 +1,14 @@
 import test_tabs { css, wait }
 import server/scenarios { checkpoint }
+import ./account
 import ./helpers/accounts { id_of, invited, joined, rename_person, signed_in }
 import ./helpers/inbox { Email, inbox_of, ready }
+import ./helpers/scene { Scene, details }
 import ./helpers/sections { edit_section, section_with }
 import ./main { play }
-import ./helpers/scene { Scene, details }
+import ./people
 import ./side { Details }
 import ./sides
-import ./account
-import ./people
 
 with scenarios
 

@@ -6,14 +6,14 @@ import server/scenarios { kill, start }
 import ../share/billing { Prices }
 import ../share/cuts { Name, Note }
 import ./account { UserName }
-import ./farm
-import ./helpers/accounts { rename_person }
-import ./helpers/sections { edit_section, section_with }
-import ./main { play }
-import ./helpers/scene { Scene, usual_prices }
-import ./side { Details }
 import ./conversation
 import ./cut_list
+import ./farm
+import ./helpers/accounts { rename_person }
+import ./helpers/scene { Scene, usual_prices }
+import ./helpers/sections { edit_section, section_with }
+import ./main { play }
+import ./side { Details }
 
 with scenarios
 

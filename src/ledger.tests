@@ -5,8 +5,8 @@ import server/scenarios { checkpoint, stored_rows, wait }
 import ../share/seats { Seat }
 import ./farm
 import ./helpers/accounts { invited }
-import ./main { play }
 import ./helpers/scene { Scene, usual_prices }
+import ./main { play }
 
 with scenarios
 

@@ -16,8 +16,8 @@ import ./cut_list { ListedSection }
 import ./farm { PaymentsVersion, Preview, PricesVersion, WeightVersion }
 import ./final_sheet { Printout }
 import ./helpers/accounts { joined }
-import ./main { play }
 import ./helpers/scene { Scene, usual_prices }
+import ./main { play }
 import ./sheet { Sheet, Version }
 import ./side { Details }
 import ./sides

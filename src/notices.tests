@@ -9,9 +9,9 @@ import ./conversation
 import ./cut_list
 import ./helpers/accounts { invited, person_renaming_call, rename_person, signed_in }
 import ./helpers/inbox { emails_to, news_for, once_quiet, ready }
+import ./helpers/scene { Scene, beef_at, usual_prices }
 import ./main { play }
 import ./people
-import ./helpers/scene { Scene, beef_at, usual_prices }
 import ./sides
 
 with scenarios

@@ -5,10 +5,10 @@ import ../share/billing { Amount, Prices }
 import ./conversation
 import ./helpers/accounts { signed_in }
 import ./helpers/inbox { news_for }
+import ./helpers/scene { Scene, usual_prices }
 import ./helpers/screens { first_section, is_on_first_screen, lines_of, open_on_phone, stage_badge }
 import ./main { play }
 import ./people
-import ./helpers/scene { Scene, usual_prices }
 
 with scenarios, test_tabs
 

@@ -3,8 +3,8 @@ import calls { Seen }
 import test_tabs { BrowserTab, css, wait }
 import server/scenarios
 import ../share/billing { Prices }
-import ./main { play }
 import ./helpers/scene { Scene, beef_at, usual_prices }
+import ./main { play }
 import ./sheet { Version }
 import ./sides
 

@@ -7,8 +7,8 @@ import ../share/billing { Prices }
 import ../share/seats { Seat }
 import ./conversation
 import ./helpers/inbox { approve_again, emails_to, inbox_of, once_quiet, ready }
-import ./main { play }
 import ./helpers/scene { Scene, beef_at, usual_prices }
+import ./main { play }
 import ./sheet { Sheet }
 import ./sides
 

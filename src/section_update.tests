@@ -6,9 +6,9 @@ import ../share/cuts { Cut, Name, Note, Pounds, Section }
 import ./conversation
 import ./cut_list { ListedSection }
 import ./helpers/accounts { invited }
+import ./helpers/scene { Scene }
 import ./helpers/sections { edit_section, listed, remove_section, section_with }
 import ./main { play }
-import ./helpers/scene { Scene }
 import ./sides
 
 with scenarios

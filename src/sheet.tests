@@ -3,12 +3,12 @@ import calls { Edit }
 import test_tabs { BrowserTab, css, role, wait }
 import server/scenarios { TestClient }
 import ./conversation
+import ./cut_list
 import ./helpers/accounts { rename_person }
+import ./helpers/scene { Scene }
 import ./helpers/screens { first_section, is_on_first_screen, open_on_phone, stage_badge }
 import ./helpers/sections { section_with }
 import ./main { play }
-import ./helpers/scene { Scene }
-import ./cut_list
 
 with scenarios, test_tabs
 

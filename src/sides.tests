@@ -3,9 +3,9 @@ import sim
 import tasks
 import server/scenarios { anonymous, kill, start }
 import ./helpers/accounts { joined }
+import ./helpers/scene { Scene }
 import ./main { play }
 import ./people
-import ./helpers/scene { Scene }
 
 with scenarios
 

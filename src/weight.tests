@@ -1,7 +1,7 @@
 // A side's hanging weight, which stays open after the lock.
 import server/scenarios
-import ./main { play }
 import ./helpers/scene { Scene, usual_prices }
+import ./main { play }
 
 with scenarios
 
