@@ -7,7 +7,7 @@ import ../share/seats { Seat }
 import ./access
 import ./account
 import ./event { Event, Happening, Message, max_entries_each }
-import ./notices
+import ./side_mail
 import ./side { Side }
 import ./state { State }
 
@@ -62,7 +62,7 @@ pub fn record(edit db: State, edit tx: Tx, side_id: Str, saved: Side, happening:
     db.events.insert((side_id, tx.new_id()), Private(side_id, happened))
   }
 
-  notices.announce(
+  side_mail.announce(
     db,
     edit tx,
     side_id,

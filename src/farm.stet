@@ -15,7 +15,7 @@ import ./conversation
 import ./cut_list { ListedSection }
 import ./final_sheet { FinalSheet, Printout }
 import ./ledger { Ledger, Payment }
-import ./notices
+import ./side_mail
 import ./side { Details, Line, Side }
 import ./side_rules
 import ./sides
@@ -248,7 +248,7 @@ export mutation remove_side(farmer: Staff, edit db: State, edit tx: Tx, seen: Se
   db.ledgers.remove((id, first_id))
   db.ledgers.remove((id, second_id))
   _ = db.events.remove_range(:under(id))
-  notices.announce(db, edit tx, id, removed, "removed this side")
+  side_mail.announce(db, edit tx, id, removed, "removed this side")
 }
 
 export query butcher_sheet(farmer: Staff, db: State, id: Text) -> FinalSheet {

@@ -13,7 +13,7 @@ import server/http
 import server/private_rows
 import server/saved_state
 import ./access
-import ./notices
+import ./side_mail
 import ./people
 import ./routes
 import ./secrecy  // so that it's proved
@@ -31,8 +31,8 @@ claim never uses private_rows.read_as except [
 ]
 
 // No query or mutation can ask for a side or a balance in someone else's name.
-claim never uses access.own_side except [notices.send]
-claim never uses access.own_balance except [notices.send]
+claim never uses access.own_side except [side_mail.send]
+claim never uses access.own_balance except [side_mail.send]
 
 fn main() {
   system.private_file_modes()  // so that this machine's other users can't read what it saves

@@ -7,7 +7,7 @@ import ./bills
 import ./conversation
 import ./cut_list
 import ./farm
-import ./notices
+import ./side_mail
 import ./people
 import ./reset
 import ./sides
@@ -33,7 +33,7 @@ pub fn add(edit router: backend.Router) {
   backend.add_sign_out(edit router, database)
   router.background(() => account_mail.send_codes(database))
   router.background(() => account_mail.send_links(database))
-  router.background(() => notices.send_all())
+  router.background(() => side_mail.send_all())
 }
 
 // Says who sent each request.

@@ -8,7 +8,7 @@ import ./agreement
 import ./conversation
 import ./event { Happening }
 import ./matching { Ranking }
-import ./notices
+import ./side_mail
 import ./sheet { Sheet, Version }
 import ./side { Side }
 import ./side_rules
@@ -80,7 +80,7 @@ export mutation rank(
   if saved.approvals != old_approvals {
     conversation.record(edit db, edit tx, id, saved, :reranked(section_name))
   } else if saved.is_disputed(section_id) and not was_disputed {
-    notices.announce_dispute(edit tx, id, saved, saved.customer_ids.at(seat.other()))
+    side_mail.announce_dispute(edit tx, id, saved, saved.customer_ids.at(seat.other()))
   }
 }
 
