@@ -62,15 +62,7 @@ pub fn record(edit db: State, edit tx: Tx, side_id: Str, saved: Side, happening:
     db.events.insert((side_id, tx.new_id()), Private(side_id, happened))
   }
 
-  side_mail.announce(
-    db,
-    edit tx,
-    side_id,
-    saved,
-    happening.phrase(),
-    is_message: happening is :wrote(_),
-    is_weighing: happening is :weighed(_, _),
-  )
+  side_mail.announce(edit tx, side_id, saved, happening)
 }
 
 fn has_room(db: State, side_id: Str, author_id: Str) -> Bool {

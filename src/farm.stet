@@ -248,7 +248,7 @@ export mutation remove_side(farmer: Staff, edit db: State, edit tx: Tx, seen: Se
   db.ledgers.remove((id, first_id))
   db.ledgers.remove((id, second_id))
   _ = db.events.remove_range(:under(id))
-  side_mail.announce(db, edit tx, id, removed, "removed this side")
+  side_mail.announce_removal(edit tx, id, removed)
 }
 
 export query butcher_sheet(farmer: Staff, db: State, id: Text) -> FinalSheet {

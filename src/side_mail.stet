@@ -7,9 +7,10 @@ import server/jobs
 import server/mail
 import server/members { Member }
 import ../share/billing
+import ../share/seats { Seat }
 import ./access
 import ./account_mail
-import ./event { cleared_approvals }
+import ./event { Happening, cleared_approvals }
 import ./mail_settings { Mailer }
 import ./reminders
 import ./roles { Role }
@@ -49,48 +50,26 @@ Outbox is jobs.Queue {
   Value = WaitingEmail
 }
 
-// Tells the side's customers what the caller did. Farmers are told too while the sheet is waiting
-// to be locked, and of a customer's message once it is. People choose their own names, so `phrase`
-// follows which party the caller is.
-pub fn announce(
-  db: State,
-  edit tx: Tx,
-  side_id: Str,
-  saved: Side,
-  phrase: Str,
-  is_message: Bool = false,
-  is_weighing: Bool = false,
-) {
-  is_from_customer = saved.seat_of(tx.user_id) is not none
-  title = saved.details.title
+// ## Who is told
 
-  // The caller's own waiting email stays, since it's about what someone else did.
-  customer_ids: List<Text> = [saved.customer_ids.first, saved.customer_ids.second]
-  for member_id in customer_ids {
-    if member_id == tx.user_id { continue }
-    party = if is_from_customer { "The other customer" } else { "The farm" }
-    replace_waiting(edit tx, WaitingEmail { member_id, side_id, title, news: "{party} {phrase}." })
-  }
+// Tells the others what the caller did. `saved` is the side as that left it.
+pub fn announce(edit tx: Tx, side_id: Str, saved: Side, happening: Happening) {
+  phrase = happening.phrase()
+  tell_customers(edit tx, side_id, saved, phrase)
 
   // A weight is no answer to a customer who has written on a locked side.
-  if is_weighing and saved.locked_at is not none { return }
+  is_locked = saved.locked_at is not none
+  if is_locked and happening is :weighed(_, _) { return }
 
-  // Any other change takes back the farmers' unsent emails, since the side may no longer be ready,
-  // or the farm may have answered.
-  farmers: Text = "farmers {side_id}"
-  Outbox {}.remove_for(edit tx, farmers)
-  awaits_answer = is_message and is_from_customer and saved.locked_at is not none
-  if not is_ready(db, side_id) and not awaits_answer { return }
-  for member_id in farmer_ids(tx) {
-    if member_id == tx.user_id or customer_ids.has(member_id) { continue }
-    party = if is_from_customer { "A customer" } else { "The farm" }
-    Outbox {}.add(edit tx, farmers, WaitingEmail {
-      member_id,
-      side_id,
-      title,
-      news: "{party} {phrase}.",
-    })
-  }
+  // After anything else, the side may no longer be ready, or the farm may have answered.
+  cancel_for_farmers(edit tx, side_id)
+  awaits_answer = is_locked and happening is :wrote(_) and is_from_customer(tx, saved)
+  if saved.is_ready() or awaits_answer { tell_farmers(edit tx, side_id, saved, phrase) }
+}
+
+pub fn announce_removal(edit tx: Tx, side_id: Str, removed: Side) {
+  tell_customers(edit tx, side_id, removed, "removed this side")
+  cancel_for_farmers(edit tx, side_id)
 }
 
 // Tells a customer that the other's ranking has left a section with no common choice. Any news that
@@ -100,6 +79,30 @@ pub fn announce_dispute(edit tx: Tx, side_id: Str, saved: Side, member_id: Str) 
   replace_waiting(edit tx, WaitingEmail { member_id, side_id, title: saved.details.title, news })
 }
 
+// The caller's own waiting email stays, since it's about what someone else did.
+fn tell_customers(edit tx: Tx, side_id: Str, saved: Side, phrase: Str) {
+  party = if is_from_customer(tx, saved) { "The other customer" } else { "The farm" }
+  (title, news) = (saved.details.title, "{party} {phrase}.")
+  for member_id in [saved.customer_ids.first, saved.customer_ids.second] {
+    if member_id == tx.user_id { continue }
+    replace_waiting(edit tx, WaitingEmail { member_id, side_id, title, news })
+  }
+}
+
+// A farmer who shares the side is told as its customer, and not here.
+fn tell_farmers(edit tx: Tx, side_id: Str, saved: Side, phrase: Str) {
+  party = if is_from_customer(tx, saved) { "A customer" } else { "The farm" }
+  (title, news) = (saved.details.title, "{party} {phrase}.")
+  for member_id in farmer_ids(tx) {
+    if member_id == tx.user_id or saved.seat_of(member_id) is not none { continue }
+    Outbox {}.add(edit tx, farmers_owner(side_id), WaitingEmail { member_id, side_id, title, news })
+  }
+}
+
+fn cancel_for_farmers(edit tx: Tx, side_id: Str) {
+  Outbox {}.remove_for(edit tx, farmers_owner(side_id))
+}
+
 // A customer has at most one email waiting for each side.
 fn replace_waiting(edit tx: Tx, email: WaitingEmail) {
   owner = customer_owner(email.member_id, email.side_id)
@@ -107,15 +110,20 @@ fn replace_waiting(edit tx: Tx, email: WaitingEmail) {
   Outbox {}.add(edit tx, owner, email)
 }
 
+// The outbox finds and removes emails by their owner.
 fn customer_owner(member_id: Str, side_id: Str) -> Text { "{member_id} {side_id}" }
+fn farmers_owner(side_id: Str) -> Text { "farmers {side_id}" }
 
-fn is_ready(db: State, side_id: Str) -> Bool { db.sides.count_by(it => it.ready, side_id) > 0 }
+// People choose their own names, so an email only says which party the caller is.
+fn is_from_customer(tx: Tx, saved: Side) -> Bool { saved.seat_of(tx.user_id) is not none }
 
 fn farmer_ids(tx: Tx) -> List<Text> {
   tx.members.list().items
     .filter(member => member.role >= Role.farmer.rank())
     .map(member => member.id)
 }
+
+// ## Sending
 
 // Sends the emails until the server stops. account_mail logs what's wrong with the settings.
 pub fn send_all() {
@@ -129,9 +137,14 @@ pub fn send_all() {
 
 fn send(mailer: Mailer, site_url: Href, email: WaitingEmail, key: Str) {
   member = database.members().get(email.member_id) else return
-  if not access.may_be_emailed(database.state(), member, email.side_id) { return }
+  body = {
+    db = database.state()  // This block lets go of it before the wait for the relay.
+    if not access.may_be_emailed(db, member, email.side_id) { return }
+    shared = access.own_side(db, member, email.side_id)
+    if not has_anything_to_tell(email, shared) { return }
+    body_for(db, member, email, shared)
+  }
 
-  body = body_for(database.state(), member, email) else return
   address =
     smtp.Address.parse_international(member.name) else fail jobs.give_up(error.other("bad address"))
   link: Href = "{site_url}/sides/{email.side_id}"
@@ -145,18 +158,21 @@ fn send(mailer: Mailer, site_url: Href, email: WaitingEmail, key: Str) {
   jobs.require_sent(mail.try_send_smtp(mailer.relay, key, message))
 }
 
+// `shared` is the side and the reader's seat, if they're one of its customers. An email without
+// news is only about disputes, which may have been settled while it waited.
+fn has_anything_to_tell(email: WaitingEmail, shared: (Side, Seat)?) -> Bool {
+  if email.news is not none { return true }
+  shared is some((saved, _)) and not saved.disputed_sections().is_empty()
+}
+
 // All but the news is as of sending, since the side may have changed while the email waited.
-// Returns none if there's no longer anything to tell.
-fn body_for(db: State, reader: Member, email: WaitingEmail) -> Text? {
-  shared = access.own_side(db, reader, email.side_id)
+fn body_for(db: State, reader: Member, email: WaitingEmail, shared: (Side, Seat)?) -> Text {
   var paragraphs = List<Text>()
   if email.news is some(news) {
     has_approved = shared is some((saved, seat)) and saved.approvals.at(seat) is not none
-    ending = if is_ready(db, email.side_id) { " This side is ready for the butcher." } else { "" }
-    paragraphs.push("{if has_approved { without_clearing(news) } else { news }}{ending}")
-  } else {
-    (saved, _) = try shared
-    if saved.disputed_sections().is_empty() { return none }
+    var opening: Text = if has_approved { without_clearing(news) } else { news }
+    if is_in_ready_index(db, email.side_id) { opening += " This side is ready for the butcher." }
+    paragraphs.push(opening)
   }
 
   if shared is some((saved, seat)) {
@@ -168,6 +184,12 @@ fn body_for(db: State, reader: Member, email: WaitingEmail) -> Text? {
   }
 
   paragraphs.join("\n\n")
+}
+
+// The index has the answer of `Side.is_ready`. Sending can't ask the side itself for a farmer's
+// email, since it may only look inside a side that the reader shares.
+fn is_in_ready_index(db: State, side_id: Str) -> Bool {
+  db.sides.count_by(it => it.ready, side_id) > 0
 }
 
 // For a reader who has approved again, and would otherwise think that they still have to.
