@@ -22,9 +22,6 @@ pub const max_entries_each = 500
 
 pub data Event { author_id: Text, at: Moment, happening: Happening }
 
-// This ends the phrase for a change of ranking.
-pub const cleared_approvals = ", which cleared the approvals"
-
 // This follows the author in a sentence. It goes in emails, so it has nothing that a customer
 // typed.
 pub fn Happening.phrase(self) -> Text {
@@ -33,7 +30,7 @@ pub fn Happening.phrase(self) -> Text {
     :wrote(_) => "wrote a message"
     :approved => "approved the sheet"
     :withdrew => "withdrew their approval"
-    :reranked(section) => "changed their ranking for {section}{cleared_approvals}"
+    :reranked(section) => "{reranking(section)}, which cleared the approvals"
     :updated_sections => "updated the sections, so the sheet needs a fresh look"
     :updated_details => "changed this side's name, butcher or date"
     :locked => "locked the sheet for the butcher"
@@ -44,3 +41,11 @@ pub fn Happening.phrase(self) -> Text {
     :weighed(some(was), now) => "changed the hanging weight from {pounds(was)} to {pounds(now)}"
   }
 }
+
+// Only a ranking has another phrase for a reader who has approved since. They would otherwise think
+// that they still have to.
+pub fn Happening.phrase_once_approved(self) -> Text? {
+  if self is :reranked(section) { reranking(section) } else { none }
+}
+
+fn reranking(section: Str) -> Text { "changed their ranking for {section}" }

@@ -1,6 +1,5 @@
 // Emails that tell people when something has happened on a side, since they seldom have it open.
 import error
-import json { Json }
 import smtp
 import server/backend { Tx }
 import server/jobs
@@ -10,38 +9,16 @@ import ../share/billing
 import ../share/seats { Seat }
 import ./access
 import ./account_mail
-import ./event { Happening, cleared_approvals }
+import ./event { Happening }
 import ./mail_settings { Mailer }
 import ./reminders
 import ./roles { Role }
 import ./side { Side }
 import ./state { database, State }
+import ./waiting_email { News, WaitingEmail }
 
 // Several changes in a row get one email, about the last that wasn't the reader's own.
 const quiet_time = 2m
-
-// One with no `news` is only about the sections that have no common choice.
-data WaitingEmail { member_id: Text, side_id: Text, title: Text, news: Text? }
-
-WaitingEmail is Json {
-  is_saved = true
-  version = 2
-
-  fn upgrade(take earlier: WaitingEmailV1) -> WaitingEmail {
-    _ = earlier.news  // It began with a name, which a customer may have typed.
-    WaitingEmail {
-      member_id: earlier.member_id,
-      side_id: earlier.side_id,
-      title: earlier.title,
-      news: "There's news about this side.",
-    }
-  }
-}
-
-// One that an earlier release left waiting.
-data WaitingEmailV1 { member_id: Text, side_id: Text, title: Text, news: Text }
-
-WaitingEmailV1 is Json
 
 data Outbox {}
 
@@ -54,8 +31,7 @@ Outbox is jobs.Queue {
 
 // Tells the others what the caller did. `saved` is the side as that left it.
 pub fn announce(edit tx: Tx, side_id: Str, saved: Side, happening: Happening) {
-  phrase = happening.phrase()
-  tell_customers(edit tx, side_id, saved, phrase)
+  tell_customers(edit tx, side_id, saved, news_of(party_for_customers(tx, saved), happening))
 
   // A weight is no answer to a customer who has written on a locked side.
   is_locked = saved.locked_at is not none
@@ -64,11 +40,14 @@ pub fn announce(edit tx: Tx, side_id: Str, saved: Side, happening: Happening) {
   // After anything else, the side may no longer be ready, or the farm may have answered.
   cancel_for_farmers(edit tx, side_id)
   awaits_answer = is_locked and happening is :wrote(_) and is_from_customer(tx, saved)
-  if saved.is_ready() or awaits_answer { tell_farmers(edit tx, side_id, saved, phrase) }
+  if saved.is_ready() or awaits_answer {
+    tell_farmers(edit tx, side_id, saved, news_of(party_for_farmers(tx, saved), happening))
+  }
 }
 
 pub fn announce_removal(edit tx: Tx, side_id: Str, removed: Side) {
-  tell_customers(edit tx, side_id, removed, "removed this side")
+  news = News { sentence: "{party_for_customers(tx, removed)} removed this side." }
+  tell_customers(edit tx, side_id, removed, news)
   cancel_for_farmers(edit tx, side_id)
 }
 
@@ -80,9 +59,8 @@ pub fn announce_dispute(edit tx: Tx, side_id: Str, saved: Side, member_id: Str) 
 }
 
 // The caller's own waiting email stays, since it's about what someone else did.
-fn tell_customers(edit tx: Tx, side_id: Str, saved: Side, phrase: Str) {
-  party = if is_from_customer(tx, saved) { "The other customer" } else { "The farm" }
-  (title, news) = (saved.details.title, "{party} {phrase}.")
+fn tell_customers(edit tx: Tx, side_id: Str, saved: Side, news: News) {
+  title = saved.details.title
   for member_id in [saved.customer_ids.first, saved.customer_ids.second] {
     if member_id == tx.user_id { continue }
     replace_waiting(edit tx, WaitingEmail { member_id, side_id, title, news })
@@ -90,9 +68,8 @@ fn tell_customers(edit tx: Tx, side_id: Str, saved: Side, phrase: Str) {
 }
 
 // A farmer who shares the side is told as its customer, and not here.
-fn tell_farmers(edit tx: Tx, side_id: Str, saved: Side, phrase: Str) {
-  party = if is_from_customer(tx, saved) { "A customer" } else { "The farm" }
-  (title, news) = (saved.details.title, "{party} {phrase}.")
+fn tell_farmers(edit tx: Tx, side_id: Str, saved: Side, news: News) {
+  title = saved.details.title
   for member_id in farmer_ids(tx) {
     if member_id == tx.user_id or saved.seat_of(member_id) is not none { continue }
     Outbox {}.add(edit tx, farmers_owner(side_id), WaitingEmail { member_id, side_id, title, news })
@@ -114,13 +91,57 @@ fn replace_waiting(edit tx: Tx, email: WaitingEmail) {
 fn customer_owner(member_id: Str, side_id: Str) -> Text { "{member_id} {side_id}" }
 fn farmers_owner(side_id: Str) -> Text { "farmers {side_id}" }
 
-// People choose their own names, so an email only says which party the caller is.
 fn is_from_customer(tx: Tx, saved: Side) -> Bool { saved.seat_of(tx.user_id) is not none }
 
 fn farmer_ids(tx: Tx) -> List<Text> {
   tx.members.list().items
     .filter(member => member.role >= Role.farmer.rank())
     .map(member => member.id)
+}
+
+// ## What they're told
+
+fn news_of(party: Str, happening: Happening) -> News {
+  News {
+    sentence: "{party} {happening.phrase()}.",
+    once_approved: happening.phrase_once_approved().map(phrase => "{party} {phrase}."),
+  }
+}
+
+// People choose their own names, so an email only says which party the caller is.
+fn party_for_customers(tx: Tx, saved: Side) -> Text {
+  if is_from_customer(tx, saved) { "The other customer" } else { "The farm" }
+}
+
+fn party_for_farmers(tx: Tx, saved: Side) -> Text {
+  if is_from_customer(tx, saved) { "A customer" } else { "The farm" }
+}
+
+// All but the news is as of sending, since the side may have changed while the email waited.
+fn body_for(db: State, reader: Member, email: WaitingEmail, shared: (Side, Seat)?) -> Text {
+  var paragraphs = List<Text>()
+  if email.news is some(news) {
+    has_approved = shared is some((saved, seat)) and saved.approvals.at(seat) is not none
+    var opening = if has_approved { news.once_approved else news.sentence } else { news.sentence }
+    if is_in_ready_index(db, email.side_id) { opening += " This side is ready for the butcher." }
+    paragraphs.push(opening)
+  }
+
+  if shared is some((saved, seat)) {
+    paragraphs.append(reminders.about_approval(saved, seat) + reminders.about_disputes(saved))
+  }
+
+  if access.own_balance(db, reader, email.side_id) is some(owed) {
+    paragraphs.push("Your balance: {billing.balance_in_words(owed)}")
+  }
+
+  paragraphs.join("\n\n")
+}
+
+// The index has the answer of `Side.is_ready`. Sending can't ask the side itself for a farmer's
+// email, since it may only look inside a side that the reader shares.
+fn is_in_ready_index(db: State, side_id: Str) -> Bool {
+  db.sides.count_by(it => it.ready, side_id) > 0
 }
 
 // ## Sending
@@ -163,37 +184,4 @@ fn send(mailer: Mailer, site_url: Href, email: WaitingEmail, key: Str) {
 fn has_anything_to_tell(email: WaitingEmail, shared: (Side, Seat)?) -> Bool {
   if email.news is not none { return true }
   shared is some((saved, _)) and not saved.disputed_sections().is_empty()
-}
-
-// All but the news is as of sending, since the side may have changed while the email waited.
-fn body_for(db: State, reader: Member, email: WaitingEmail, shared: (Side, Seat)?) -> Text {
-  var paragraphs = List<Text>()
-  if email.news is some(news) {
-    has_approved = shared is some((saved, seat)) and saved.approvals.at(seat) is not none
-    var opening: Text = if has_approved { without_clearing(news) } else { news }
-    if is_in_ready_index(db, email.side_id) { opening += " This side is ready for the butcher." }
-    paragraphs.push(opening)
-  }
-
-  if shared is some((saved, seat)) {
-    paragraphs.append(reminders.about_approval(saved, seat) + reminders.about_disputes(saved))
-  }
-
-  if access.own_balance(db, reader, email.side_id) is some(owed) {
-    paragraphs.push("Your balance: {billing.balance_in_words(owed)}")
-  }
-
-  paragraphs.join("\n\n")
-}
-
-// The index has the answer of `Side.is_ready`. Sending can't ask the side itself for a farmer's
-// email, since it may only look inside a side that the reader shares.
-fn is_in_ready_index(db: State, side_id: Str) -> Bool {
-  db.sides.count_by(it => it.ready, side_id) > 0
-}
-
-// For a reader who has approved again, and would otherwise think that they still have to.
-fn without_clearing(news: Str) -> Text {
-  deed = news.strip_suffix("{cleared_approvals}.") else return news
-  "{deed}."
 }

@@ -218,25 +218,6 @@ test "whoever does whatever, each email says which party it was, and has nothing
   })
 }
 
-test "an email that was saved when every one had news keeps its news" {
-  waiting = json.decode_saved<WaitingEmail>(
-    `{"stet_version":2,"member_id":"m1","side_id":"s1","title":"Steer 1","news":"Some news."}`
-  )
-  expect waiting.news == "Some news."
-}
-
-test "an email that an earlier release left waiting loses the name that it began with" {
-  waiting = json.decode_saved<WaitingEmail>(
-    `{"member_id":"m1","side_id":"s1","title":"Steer 1","news":"Fay, pay at example.net wrote a message."}`
-  )
-  expect waiting == WaitingEmail {
-    member_id: "m1",
-    side_id: "s1",
-    title: "Steer 1",
-    news: "There's news about this side.",
-  }
-}
-
 // ## On a locked side
 
 // Fay and Gus are farmers, and the side was locked an hour ago.
