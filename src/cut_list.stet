@@ -2,6 +2,7 @@
 import calls { Edit, Seen }
 import server/backend { Staff, Tx }
 import ../share/cuts { Section }
+import ./side { Line }
 import ./standard_cuts
 import ./state { CutListEntry, State }
 
@@ -13,6 +14,16 @@ pub data ListedSection { key id: Text, section: Section }
 pub fn in_order(db: State) -> List<ListedSection> {
   rows = db.cut_list.all().to_list().sorted_by(((_, entry)) => entry.position)
   rows.map(((id, entry)) => ListedSection { id, section: entry.section })
+}
+
+// The lines of a side that has this cut list, and no rankings yet.
+pub fn blank_lines(db: State) -> List<Line> {
+  listed = in_order(db)
+  if listed.is_empty() {
+    fail calls.invalid("Add some sections to your cut list first.")
+  }
+
+  listed.map(it => Line { section_id: it.id, section: it.section })
 }
 
 export query sections(_farmer: Staff, db: State) -> List<ListedSection> { in_order(db) }

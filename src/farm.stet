@@ -1,8 +1,5 @@
 // What only a farmer can do to a side.
 import calls { Edit, Seen }
-import codec
-import json { Json }
-import sha256
 import time
 import server/backend { Staff, Tx, User }
 import server/private_rows { Private }
@@ -15,6 +12,7 @@ import ./conversation
 import ./cut_list { ListedSection }
 import ./final_sheet { FinalSheet, Printout }
 import ./ledger { Ledger, Payment }
+import ./section_update { Basis, Preview, digest_of }
 import ./side_mail
 import ./side { Details, Line, Side }
 import ./side_rules
@@ -42,7 +40,7 @@ export mutation open_side(
   opened = Side {
     details,
     customer_ids: Pair { first: first_id, second: second_id },
-    lines: blank_lines(db),
+    lines: cut_list.blank_lines(db),
     prices,
   }
 
@@ -172,18 +170,8 @@ export mutation record_payment(
 }
 
 export query has_newer_cut_list(farmer: Staff, db: State, id: Text) -> Bool {
-  saved = access.visible_side(db, User.of_staff(farmer), id)
-  offered = saved.lines.map(line => ListedSection { id: line.section_id, section: line.section })
-  offered != cut_list.in_order(db)
+  section_update.is_offered(db, access.visible_side(db, User.of_staff(farmer), id))
 }
-
-// A side's lines as they are, and as the current cut list would leave them. So `after` has the
-// whole cut list.
-pub data Preview { basis: Basis, before: List<Line>, after: List<Line> }
-
-// What a farmer confirms. `side` has the approvals, and the digest stands for the preview's lines,
-// which can come to a megabyte.
-pub data Basis { side: Summary, digest: Text }
 
 export query preview_cut_list(farmer: Staff, db: State, id: Text) -> Preview {
   claim if succeeds {
@@ -191,14 +179,7 @@ export query preview_cut_list(farmer: Staff, db: State, id: Text) -> Preview {
   }
 
   user = User.of_staff(farmer)
-  saved = access.visible_side(db, user, id)
-  updated = with_current_cut_list(db, saved)
-  basis = Basis {
-    side: Summary(db, user, id, saved),
-    digest: digest_of(saved.lines, updated.lines),
-  }
-
-  Preview { basis, before: saved.lines, after: updated.lines }
+  section_update.preview(db, user, id, access.visible_side(db, user, id))
 }
 
 export mutation use_current_cut_list(
@@ -225,13 +206,7 @@ export mutation use_current_cut_list(
   }
 
   (user, id) = (User.of_staff(farmer), seen.value.side.id)
-  saved = access.visible_side(db, user, id)
-  agreement.check_unlocked(saved)
-  updated = with_current_cut_list(db, saved)
-  seen.check_unchanged(
-    Basis { side: Summary(db, user, id, saved), digest: digest_of(saved.lines, updated.lines) },
-    message: "The cut list or this side has changed since your preview, so nothing was updated. Look again.",
-  )
+  updated = section_update.confirm(db, user, access.visible_side(db, user, id), seen)
   sides.save(edit db, edit tx, id, updated, :updated_sections)
 }
 
@@ -308,29 +283,6 @@ fn check_holds_nothing(db: State, farmer: User, side_id: Str, customer_id: Str) 
   if ledger_for_farmer(db, farmer, side_id, customer_id).held() > 0 {
     fail calls.invalid("The farm holds a customer's money for this side. Record its refund first.")
   }
-}
-
-fn with_current_cut_list(db: State, saved: Side) -> Side {
-  var updated = copy saved
-  agreement.replace_sections(edit updated, blank_lines(db))
-  updated
-}
-
-data Comparison { before: List<Line>, after: List<Line> }
-
-Comparison is Json
-
-fn digest_of(before: List<Line>, after: List<Line>) -> Text {
-  codec.hex(sha256.sha256(json.encode(Comparison { before, after })))
-}
-
-fn blank_lines(db: State) -> List<Line> {
-  sections = cut_list.in_order(db)
-  if sections.is_empty() {
-    fail calls.invalid("Add some sections to your cut list first.")
-  }
-
-  sections.map(listed => Line { section_id: listed.id, section: listed.section })
 }
 
 fn check_can_share(tx: Tx, member_id: Str, field: Str) {

@@ -13,11 +13,12 @@ import ../share/stage { Stage }
 import ./bill { Bill }
 import ./bills
 import ./cut_list { ListedSection }
-import ./farm { PaymentsVersion, Preview, PricesVersion, WeightVersion }
+import ./farm { PaymentsVersion, PricesVersion, WeightVersion }
 import ./final_sheet { Printout }
 import ./helpers/accounts { joined }
 import ./helpers/scene { Scene, usual_prices }
 import ./main { play }
+import ./section_update { Preview }
 import ./sheet { Sheet, Version }
 import ./side { Details }
 import ./sides

@@ -5,7 +5,8 @@ import icons { Icon }
 import router
 import widgets/dialog
 import widgets/menus { Menu, MenuItem }
-import ../../src/farm { Preview }
+import ../../src/farm
+import ../../src/section_update { Preview }
 import ../../src/sheet { Sheet }
 import ../../src/summary { Summary }
 import ./layout { Field }

@@ -1,6 +1,6 @@
 // Shows a farmer what the current cut list would do to a side, and asks whether to go ahead.
 import widgets/dialog
-import ../../src/farm { Preview }
+import ../../src/section_update { Preview }
 import ./update_wording
 
 pub view UpdateDialog(preview: Preview, on.confirm, on.close) {

@@ -1,7 +1,7 @@
 // Puts into words what the current cut list would do to a side.
 import ../../share/cuts { Cut, Section }
 import ../../share/seats { Seat }
-import ../../src/farm { Preview }
+import ../../src/section_update { Preview }
 import ../../src/side { Line }
 
 // What happens to one section.

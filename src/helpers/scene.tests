@@ -10,9 +10,10 @@ import ../bill { Bill, Statement }
 import ../bills
 import ../conversation
 import ../cut_list
-import ../farm { PaymentsVersion, Preview, PricesVersion, WeightVersion }
+import ../farm { PaymentsVersion, PricesVersion, WeightVersion }
 import ../final_sheet { Printout }
 import ../matching { Ranking }
+import ../section_update { Preview }
 import ../sheet { Sheet, Version }
 import ../side { Details }
 import ../sides
