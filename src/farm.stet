@@ -8,10 +8,12 @@ import ../share/cuts { Note }
 import ../share/seats { Pair, Seat }
 import ./access
 import ./agreement
+import ./bookkeeping { PaymentsVersion, PricesVersion, WeightVersion, is_recorded }
 import ./conversation
 import ./cut_list { ListedSection }
 import ./final_sheet { FinalSheet, Printout }
 import ./ledger { Ledger, Payment }
+import ./opening
 import ./section_update { Basis, Preview, digest_of }
 import ./side_mail
 import ./side { Details, Line, Side }
@@ -30,20 +32,7 @@ export mutation open_side(
   second_id: Text,
   prices: Prices? = none,
 ) -> Text {
-  check_not_past(details.butcher_date, tx.now)
-  check_can_share(tx, first_id, field: "first_id")
-  check_can_share(tx, second_id, field: "second_id")
-  if first_id == second_id {
-    fail calls.invalid("Choose two different customers.", field: "second_id")
-  }
-
-  opened = Side {
-    details,
-    customer_ids: Pair { first: first_id, second: second_id },
-    lines: cut_list.blank_lines(db),
-    prices,
-  }
-
+  opened = opening.new_side(db, tx, details, Pair { first: first_id, second: second_id }, prices)
   id = tx.new_id()
   db.sides.insert(id, Private(id, opened))
   conversation.record(edit db, edit tx, id, opened, :opened)
@@ -69,16 +58,13 @@ export mutation update_details(
   agreement.check_unlocked(saved)
   details = change.over(saved.details)
   if details.butcher_date != saved.details.butcher_date {
-    check_not_past(details.butcher_date, tx.now)
+    opening.check_not_past(details.butcher_date, tx.now)
   }
 
   saved.details = details
   sides.save(edit db, edit tx, id, saved, :updated_details)
   details
 }
-
-// The prices that a farmer's screen showed.
-pub data PricesVersion { side_id: Text, price_revision: Int }
 
 export mutation set_prices(
   farmer: Staff,
@@ -101,9 +87,6 @@ export mutation set_prices(
   sides.save(edit db, edit tx, id, saved, :priced(was, prices))
 }
 
-// The weight that a farmer's screen showed.
-pub data WeightVersion { side_id: Text, weight_revision: Int }
-
 export mutation set_weight(
   farmer: Staff,
   edit db: State,
@@ -124,9 +107,6 @@ export mutation set_weight(
   agreement.set_weight(edit saved, seen.value.weight_revision, weight)
   sides.save(edit db, edit tx, id, saved, :weighed(was, weight))
 }
-
-// One customer's payments, as a farmer's screen showed them.
-pub data PaymentsVersion { side_id: Text, seat: Seat, payment_count: Int }
 
 // This is neither listed in the conversation nor emailed, since the other customer would see it.
 export mutation record_payment(
@@ -153,20 +133,8 @@ export mutation record_payment(
       )
   }
 
-  (user, id) = (User.of_staff(farmer), seen.value.side_id)
-  saved = access.visible_side(db, user, id)
-  agreement.check_priced(saved)
-  customer_id = saved.customer_ids.at(seen.value.seat)
-  var paid = ledger_for_farmer(db, user, id, customer_id)
-  paid.record(seen.value.payment_count, Payment {
-    kind,
-    amount,
-    note,
-    farmer_id: tx.user_id,
-    at: tx.now,
-  })
-
-  db.ledgers.put((id, customer_id), Private(customer_id, paid))
+  payment = Payment { kind, amount, note, farmer_id: tx.user_id, at: tx.now }
+  bookkeeping.record_payment(edit db, User.of_staff(farmer), seen.value, payment)
 }
 
 export query has_newer_cut_list(farmer: Staff, db: State, id: Text) -> Bool {
@@ -216,12 +184,8 @@ export mutation remove_side(farmer: Staff, edit db: State, edit tx: Tx, seen: Se
   removed = access.visible_side(db, user, id)
   agreement.check_unlocked(removed)
   seen.check_unchanged(Summary(db, user, id, removed))
-  (first_id, second_id) = (removed.customer_ids.first, removed.customer_ids.second)
-  check_holds_nothing(db, user, id, first_id)
-  check_holds_nothing(db, user, id, second_id)
+  bookkeeping.remove_payments(edit db, user, id, removed)
   db.sides.remove(id)
-  db.ledgers.remove((id, first_id))
-  db.ledgers.remove((id, second_id))
   _ = db.events.remove_range(:under(id))
   side_mail.announce_removal(edit tx, id, removed)
 }
@@ -273,33 +237,4 @@ export mutation lock(farmer: Staff, edit db: State, edit tx: Tx, seen: Seen<Prin
   agreement.lock(edit saved, seen.value.revision, current.side.names(), tx.now)
   seen.check_unchanged(current)
   sides.save(edit db, edit tx, id, saved, :locked)
-}
-
-fn ledger_for_farmer(db: State, farmer: User, side_id: Str, customer_id: Str) -> Ledger {
-  access.read_ledger(db, farmer, side_id, customer_id) else panic("a farmer sees every ledger")
-}
-
-fn check_holds_nothing(db: State, farmer: User, side_id: Str, customer_id: Str) {
-  if ledger_for_farmer(db, farmer, side_id, customer_id).held() > 0 {
-    fail calls.invalid("The farm holds a customer's money for this side. Record its refund first.")
-  }
-}
-
-fn check_can_share(tx: Tx, member_id: Str, field: Str) {
-  if tx.members.get(member_id)?.disabled != false {
-    fail calls.invalid("That account has been removed or disabled.", field: field)
-  }
-}
-
-// The server doesn't know the farm's time zone, so a day has passed once it's over everywhere.
-fn check_not_past(day: time.Date, now: Moment) {
-  if day < time.date(now - 12h) {
-    fail calls.invalid("That date has already passed.", field: "butcher_date")
-  }
-}
-
-// ## What the claims mean
-
-spec fn is_recorded(before: Ledger, after: Ledger, seen_count: Int, payment: Payment) -> Bool {
-  before.payments.size == seen_count and after.payments == before.payments + [payment]
 }

@@ -6,6 +6,7 @@ import ./helpers/inbox { Email, inbox_of, ready }
 import ./helpers/scene { Scene, details }
 import ./helpers/sections { edit_section, section_with }
 import ./main { play }
+import ./opening { check_not_past }
 import ./people
 import ./side { Details }
 import ./sides

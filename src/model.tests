@@ -12,8 +12,9 @@ import ../share/seats { Seat }
 import ../share/stage { Stage }
 import ./bill { Bill }
 import ./bills
+import ./bookkeeping { PaymentsVersion, PricesVersion, WeightVersion }
 import ./cut_list { ListedSection }
-import ./farm { PaymentsVersion, PricesVersion, WeightVersion }
+import ./farm
 import ./final_sheet { Printout }
 import ./helpers/accounts { joined }
 import ./helpers/scene { Scene, usual_prices }

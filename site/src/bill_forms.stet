@@ -3,7 +3,8 @@ import calls
 import ../../share/billing { PaymentKind }
 import ../../share/seats { Seat }
 import ../../src/bill { Bill }
-import ../../src/farm { PaymentsVersion, WeightVersion }
+import ../../src/bookkeeping { PaymentsVersion, WeightVersion }
+import ../../src/farm
 import ./layout { Field }
 
 pub view WeightForm(side_id: Text, bill: Bill) {

@@ -2,7 +2,8 @@
 import calls
 import widgets/dialog
 import ../../share/billing { Prices }
-import ../../src/farm { PricesVersion }
+import ../../src/bookkeeping { PricesVersion }
+import ../../src/farm
 import ../../src/sheet { Sheet }
 import ./layout { Field }
 

@@ -8,9 +8,10 @@ import ../../share/cuts { Cut, Name, Note, Section }
 import ../../share/seats { Seat }
 import ../bill { Bill, Statement }
 import ../bills
+import ../bookkeeping { PaymentsVersion, PricesVersion, WeightVersion }
 import ../conversation
 import ../cut_list
-import ../farm { PaymentsVersion, PricesVersion, WeightVersion }
+import ../farm
 import ../final_sheet { Printout }
 import ../matching { Ranking }
 import ../section_update { Preview }
