@@ -1,26 +1,28 @@
-// What only a farmer can do to a side.
+// What only a farmer can call about a side, and what's claimed of each call. The work is done in
+// opening, agreement, bookkeeping, section_update and final_sheet. The exports stay together since
+// this file's name is in their addresses, which pages that are open during a deploy go on calling.
 import calls { Edit, Seen }
-import time
 import server/backend { Staff, Tx, User }
 import server/private_rows { Private }
 import ../share/billing { Amount, PaymentKind, Prices, Weight }
 import ../share/cuts { Note }
-import ../share/seats { Pair, Seat }
+import ../share/seats { Pair }
 import ./access
 import ./agreement
 import ./bookkeeping { PaymentsVersion, PricesVersion, WeightVersion, is_recorded }
 import ./conversation
-import ./cut_list { ListedSection }
 import ./final_sheet { FinalSheet, Printout }
-import ./ledger { Ledger, Payment }
+import ./ledger { Payment }
 import ./opening
 import ./section_update { Basis, Preview, digest_of }
 import ./side_mail
-import ./side { Details, Line, Side }
+import ./side { Details, Side }
 import ./side_rules
 import ./sides
 import ./state { State }
 import ./summary { Summary }
+
+// ## Opening, editing and removing
 
 // Returns the new side's id. Its first tie favors the first customer.
 export mutation open_side(
@@ -65,6 +67,20 @@ export mutation update_details(
   sides.save(edit db, edit tx, id, saved, :updated_details)
   details
 }
+
+// `seen` keeps a farmer from throwing away an approval that they haven't seen.
+export mutation remove_side(farmer: Staff, edit db: State, edit tx: Tx, seen: Seen<Summary>) {
+  (user, id) = (User.of_staff(farmer), seen.value.id)
+  removed = access.visible_side(db, user, id)
+  agreement.check_unlocked(removed)
+  seen.check_unchanged(Summary(db, user, id, removed))
+  bookkeeping.remove_payments(edit db, user, id, removed)
+  db.sides.remove(id)
+  _ = db.events.remove_range(:under(id))
+  side_mail.announce_removal(edit tx, id, removed)
+}
+
+// ## Money
 
 export mutation set_prices(
   farmer: Staff,
@@ -137,6 +153,8 @@ export mutation record_payment(
   bookkeeping.record_payment(edit db, User.of_staff(farmer), seen.value, payment)
 }
 
+// ## A newer cut list
+
 export query has_newer_cut_list(farmer: Staff, db: State, id: Text) -> Bool {
   section_update.is_offered(db, access.visible_side(db, User.of_staff(farmer), id))
 }
@@ -178,17 +196,7 @@ export mutation use_current_cut_list(
   sides.save(edit db, edit tx, id, updated, :updated_sections)
 }
 
-// `seen` keeps a farmer from throwing away an approval that they haven't seen.
-export mutation remove_side(farmer: Staff, edit db: State, edit tx: Tx, seen: Seen<Summary>) {
-  (user, id) = (User.of_staff(farmer), seen.value.id)
-  removed = access.visible_side(db, user, id)
-  agreement.check_unlocked(removed)
-  seen.check_unchanged(Summary(db, user, id, removed))
-  bookkeeping.remove_payments(edit db, user, id, removed)
-  db.sides.remove(id)
-  _ = db.events.remove_range(:under(id))
-  side_mail.announce_removal(edit tx, id, removed)
-}
+// ## The butcher's sheet
 
 export query butcher_sheet(farmer: Staff, db: State, id: Text) -> FinalSheet {
   claim if succeeds {
@@ -205,18 +213,7 @@ export query butcher_sheet(farmer: Staff, db: State, id: Text) -> FinalSheet {
   }
 
   user = User.of_staff(farmer)
-  saved = access.visible_side(db, user, id)
-  var overview = Summary(db, user, id, saved)
-  if saved.locked_names is some(names) {
-    (overview.customers.first.name, overview.customers.second.name) = (names.first, names.second)
-  }
-
-  FinalSheet {
-    side: overview,
-    revision: saved.revision,
-    orders: final_sheet.orders(saved),
-    has_prices: saved.prices is not none,
-  }
+  FinalSheet(db, user, id, access.visible_side(db, user, id))
 }
 
 export mutation lock(farmer: Staff, edit db: State, edit tx: Tx, seen: Seen<Printout>) {
@@ -231,10 +228,6 @@ export mutation lock(farmer: Staff, edit db: State, edit tx: Tx, seen: Seen<Prin
 
   (user, id) = (User.of_staff(farmer), seen.value.side.id)
   var saved = access.visible_side(db, user, id)
-  current = Printout { side: Summary(db, user, id, saved), revision: saved.revision }
-
-  // This comes first, since its refusals say more.
-  agreement.lock(edit saved, seen.value.revision, current.side.names(), tx.now)
-  seen.check_unchanged(current)
+  final_sheet.lock(db, user, edit saved, seen, tx.now)
   sides.save(edit db, edit tx, id, saved, :locked)
 }

@@ -1,4 +1,5 @@
 import test_tabs { css, wait }
+import time
 import server/scenarios { checkpoint }
 import ./account
 import ./helpers/accounts { id_of, invited, joined, rename_person, signed_in }
@@ -10,6 +11,7 @@ import ./opening { check_not_past }
 import ./people
 import ./side { Details }
 import ./sides
+import ./cut_list
 
 with scenarios
 

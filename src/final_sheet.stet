@@ -1,14 +1,37 @@
-// The sheet that the butcher gets.
-import calls
+// The sheet that the butcher gets, and locking it.
+import calls { Seen }
+import server/backend { User }
+import ./agreement
 import ./sheet { Sheet }
 import ./side { Line, Order, Side }
+import ./state { State }
 import ./summary { Summary }
 
-// Once it's locked, `side` has the customers' names from then.
 pub data FinalSheet { side: Summary, revision: Int, orders: List<Order>, has_prices: Bool }
 
 // All that a farmer reads before they lock a sheet. The revision stands for its orders.
 pub data Printout { side: Summary, revision: Int }
+
+pub fn FinalSheet.new(db: State, farmer: User, id: Str, saved: Side) -> FinalSheet {
+  FinalSheet {
+    side: Summary.for_butcher(db, farmer, id, saved),
+    revision: saved.revision,
+    orders: orders(saved),
+    has_prices: saved.prices is not none,
+  }
+}
+
+// Refuses unless the sheet is just as the farmer read it.
+pub fn lock(db: State, farmer: User, edit saved: Side, seen: Seen<Printout>, now: Moment) {
+  current = Printout {
+    side: Summary.for_butcher(db, farmer, seen.value.side.id, saved),
+    revision: saved.revision,
+  }
+
+  // This comes first, since its refusals say more.
+  agreement.lock(edit saved, seen.value.revision, current.side.names(), now)
+  seen.check_unchanged(current)
+}
 
 pub fn orders(saved: Side) -> List<Order> {
   claim succeeds == (saved.approvals.first is not none and saved.approvals.second is not none)

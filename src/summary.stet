@@ -9,7 +9,8 @@ import ./state { State }
 
 pub data Customer { name: Text, unranked_count: Int, approved_at: Moment? }
 
-// `my_seat` is none for a farmer who isn't one of this side's customers.
+// `my_seat` is none for a farmer who isn't one of this side's customers. The customers' names are
+// their current ones, unless it comes from `Summary.for_butcher`.
 pub data Summary {
   key id: Text,
   details: Details,
@@ -38,13 +39,23 @@ pub fn Summary.new(db: State, user: User, id: Str, saved: Side) -> Summary {
   // No payment makes a locked side look open, or an open one locked.
   claim result.stage.is_locked == (saved.locked_at is not none)
 
+  summarize(db, user, id, saved, current_names(db, saved))
+}
+
+// For the butcher's sheet, where nobody can write by changing their name after the lock. A side
+// that's still open, or that an early release locked, has no saved names.
+pub fn Summary.for_butcher(db: State, user: User, id: Str, saved: Side) -> Summary {
+  summarize(db, user, id, saved, saved.locked_names else current_names(db, saved))
+}
+
+fn summarize(db: State, user: User, id: Str, saved: Side, take names: Pair<Text>) -> Summary {
   outcomes = saved.outcomes()
   Summary {
     id,
     details: saved.details,
     customers: Pair {
-      first: customer_at(db, saved, :first),
-      second: customer_at(db, saved, :second),
+      first: customer_at(saved, :first, names.first),
+      second: customer_at(saved, :second, names.second),
     },
     my_seat: saved.seat_of(user.id),
     stage: if bills.is_paid_up(db, user, id, saved) { :paid_up } else { saved.stage() },
@@ -60,9 +71,16 @@ pub fn Summary.names(self) -> Pair<Text> {
   Pair { first: @customers.first.name, second: @customers.second.name }
 }
 
-fn customer_at(db: State, saved: Side, seat: Seat) -> Customer {
+fn current_names(db: State, saved: Side) -> Pair<Text> {
+  Pair {
+    first: account.name_of(db, saved.customer_ids.first),
+    second: account.name_of(db, saved.customer_ids.second),
+  }
+}
+
+fn customer_at(saved: Side, seat: Seat, take name: Text) -> Customer {
   Customer {
-    name: account.name_of(db, saved.customer_ids.at(seat)),
+    name,
     unranked_count: saved.lines.count(line => line.rankings.at(seat).is_empty()),
     approved_at: saved.approvals.at(seat),
   }
