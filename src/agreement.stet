@@ -61,7 +61,7 @@ pub fn replace_sections(edit saved: Side, blank_lines: [Line]) {
       and line.rankings.second == carried_over((old saved).lines, line, :second)
   }
 
-  // Without this, the proof of State.rules only just passes.
+  // Without this, the proof of "nobody ranks for someone else" in State.rules only just passes.
   claim side_rules.rankings_stand(old saved, saved, :first)
     and side_rules.rankings_stand(old saved, saved, :second)
 
@@ -178,7 +178,7 @@ pub fn withdraw_approval(edit saved: Side, seat: Seat, decision_count: Int) {
     saved == old saved
   }
 
-  // The proof of State.rules needs this.
+  // The proof of State.rules needs this for "each approval and withdrawal is counted".
   claim side_rules.decisions_are_counted(old saved, saved)
 
   check_unlocked(saved)

@@ -183,7 +183,8 @@ export mutation use_current_cut_list(
       and agreement.is_revised(before, after)
   }
 
-  // The proof of State.rules needs this.
+  // The proof of State.rules needs this for "a side has at least one section" and "nobody ranks for
+  // someone else".
   claim if succeeds {
     ((old db).side(seen.value.side.id), db.side(seen.value.side.id)) is (some(before), some(after))
       and after.lines.size > 0

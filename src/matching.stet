@@ -60,6 +60,19 @@ fn decide(rankings: Pair<Ranking>, turn: Seat) -> Outcome {
   :chosen(Choice { cut: best, tie_winner: if is_tie { turn } else { none } })
 }
 
+// Whether a section's outcome is `:no_common_cut`. That doesn't depend on whose turn it is, so this
+// can tell without deciding the whole sheet.
+pub fn has_no_common_cut(rankings: Pair<Ranking>) -> Bool {
+  claim every outcome: Outcome {
+    every turn: Seat {
+      if is_right(outcome, rankings, turn) { result == (outcome is :no_common_cut) }
+    }
+  }
+
+  Pair { first, second } = rankings
+  not first.is_empty() and not second.is_empty() and not first.any(cut => second.has(cut))
+}
+
 // Lower is better. The cut has to be in both rankings.
 fn combined_rank(rankings: Pair<Ranking>, cut: Text) -> Int {
   (some(first), some(second)) = (rankings.first.find(cut), rankings.second.find(cut))

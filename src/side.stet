@@ -123,16 +123,13 @@ pub fn Side.disputed_sections(self) -> List<Text> {
     }
   }
 
-  @lines.filter(line => line.is_disputed()).map(line => Text(line.section.name))
+  @lines
+    .filter(line => matching.has_no_common_cut(line.rankings))
+    .map(line => Text(line.section.name))
 }
 
-pub fn Side.is_disputed(self, section_id: Str) -> Bool {
-  @lines.any(line => line.section_id == section_id and line.is_disputed())
-}
-
-fn Line.is_disputed(self) -> Bool {
-  Pair { first, second } = @rankings
-  not first.is_empty() and not second.is_empty() and not first.any(cut => second.has(cut))
+pub fn Side.is_section_disputed(self, section_id: Str) -> Bool {
+  @lines.any(line => line.section_id == section_id and matching.has_no_common_cut(line.rankings))
 }
 
 pub fn Side.is_approved(self) -> Bool {
@@ -185,7 +182,7 @@ pub fn Side.stage(self) -> Stage {
   if @locked_at is not none { return :locked }
   if @is_approved() { return :approved }
   if @is_complete() { return :approving }
-  if @outcomes().has(:no_common_cut) { :disputed } else { :ranking }
+  if @lines.any(line => matching.has_no_common_cut(line.rankings)) { :disputed } else { :ranking }
 }
 
 // ## Sides that an earlier release saved

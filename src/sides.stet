@@ -72,14 +72,17 @@ export mutation rank(
 
   var saved = access.visible_side(db, user, id)
   (seat, old_approvals) = (access.own_seat(user, saved), saved.approvals)
-  was_disputed = saved.is_disputed(section_id)
+
+  // A ranking can only put its own section in dispute. Comparing `disputed_sections` before and
+  // after would do too, but the thorough proof of State.rules for conversations then fails.
+  was_disputed = saved.is_section_disputed(section_id)
   section_name = agreement.rank(edit saved, seat, section_id, was, ranking)
   db.sides.put(id, Private(id, saved))
 
   // Either way the other customer gets an email, which names any section with no common choice.
   if saved.approvals != old_approvals {
     conversation.record(edit db, edit tx, id, saved, :reranked(section_name))
-  } else if saved.is_disputed(section_id) and not was_disputed {
+  } else if saved.is_section_disputed(section_id) and not was_disputed {
     side_mail.announce_dispute(edit tx, id, saved, saved.customer_ids.at(seat.other()))
   }
 }
@@ -105,7 +108,8 @@ export mutation approve(
       and agreement.changes_only_approval(before, after, own)
   }
 
-  // The proof of State.rules needs this.
+  // The proof of State.rules needs this for "each approval and withdrawal is counted", and its last
+  // line for "an approval records the orders that it's for".
   claim if succeeds {
     ((old db).side(seen.value.side_id), db.side(seen.value.side_id)) is (some(before), some(after))
       and side_rules.decisions_are_counted(before, after)
@@ -135,7 +139,7 @@ export mutation withdraw_approval(
       and agreement.changes_only_approval(before, after, own)
   }
 
-  // The proof of State.rules needs this.
+  // The proof of State.rules needs this for "each approval and withdrawal is counted".
   claim if succeeds {
     ((old db).side(id), db.side(id)) is (some(before), some(after))
       and side_rules.decisions_are_counted(before, after)
