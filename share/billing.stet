@@ -59,8 +59,9 @@ pub fn Prices.in_words(self) -> Text {
   "{dollars(@beef)} a pound for beef, {dollars(@cutting)} a pound for cutting and {dollars(@fee)} for slaughter"
 }
 
-// Tells a customer how the prices differ from those that they approved, if they do.
-pub fn since_approval(approved: Prices?, now: Prices) -> Text? {
+// The sentence that tells a customer how the prices differ from those that they approved, if they
+// do. The notice and the emails both use it.
+pub fn describe_repricing(approved: Prices?, now: Prices) -> Text? {
   was = approved else return "There were no prices when you approved. They're now {now.in_words()}."
   if was == now { none } else { "The farm changed {price_changes(was, now)}." }
 }

@@ -1,16 +1,21 @@
-// What's different on a sheet since a customer last approved it. One new ranking can shift the
-// turns, and so change sections that nobody touched.
+// How a sheet's cuts and sections differ from those that a customer last approved. One new ranking
+// can shift the turns, and so change sections that nobody touched. site/src/change_notice.stet
+// makes the notice from these and the prices.
+import json { Json }
 import ../share/seats { Seat }
 import ./side { Line, Order, Side }
 
-// `section` is what it's called now. `was` is none for a section that's new, and `now` for one that
-// has no cut or has gone.
-pub data Change { section: Text, was: Order?, now: Order? }
+// `label` is the section's current name, or else its `label_once_removed`. `was` is none for a
+// section that's new, and `now` for one that has no cut or has gone.
+pub data Change { label: Text, was: Order?, now: Order? }
+
+// Pages that are already open know the field by its earlier name.
+pub Change is Json { label as "section" }
 
 pub data Renaming { was: Text, now: Text }
 
 // Returns none unless the customer has approved an earlier sheet, and not this one.
-pub fn since_approval(saved: Side, seat: Seat) -> List<Change>? {
+pub fn cuts_since_approval(saved: Side, seat: Seat) -> List<Change>? {
   claim (result is none)
     == (saved.approvals.at(seat) is not none or saved.last_approved.at(seat) is none)
 
@@ -28,7 +33,7 @@ pub fn since_approval(saved: Side, seat: Seat) -> List<Change>? {
   between(try saved.cleared_approval(seat), saved.lines, saved.orders())
 }
 
-pub fn renamed_since_approval(saved: Side, seat: Seat) -> List<Renaming> {
+pub fn renamings_since_approval(saved: Side, seat: Seat) -> List<Renaming> {
   approved = saved.cleared_approval(seat) else return []
   approved.filter_map(was => {
     name = (try line_for(was, approved, saved.lines)).section.name
@@ -41,19 +46,20 @@ fn between(approved: [Order], lines: [Line], current: [Order]) -> List<Change> {
   kept_ids = approved.map(was => line_for(was, approved, lines)?.section_id)
   added = current.filter(now => not kept_ids.has(now.section_id))
   approved.filter_map(was => change_to(was, approved, lines, current))
-    + added.map(now => Change { section: now.section, was: none, now })
+    + added.map(now => Change { label: now.section, was: none, now })
 }
 
 fn change_to(was: Order, approved: [Order], lines: [Line], current: [Order]) -> Change? {
-  line = line_for(was, approved, lines) else {
-    is_name_taken = lines.any(it => it.section.name == was.section)
-    section: Text = if is_name_taken { "The earlier {was.section}" } else { was.section }
-    return Change { section, was, now: none }
-  }
-
+  line = line_for(was, approved, lines)
+    else return Change { label: label_once_removed(was.section, lines), was, now: none }
   now = current.first_where(it => it.section_id == line.section_id)
   if now?.cut == was.cut and now?.instructions == was.instructions { return none }
-  Change { section: line.section.name, was, now }
+  Change { label: line.section.name, was, now }
+}
+
+// Another section may have taken the removed one's name.
+fn label_once_removed(name: Str, lines: [Line]) -> Text {
+  if lines.any(line => line.section.name == name) { "The earlier {name}" } else { name }
 }
 
 // The line that an approved order's section has become. The name decides only if no id does, as for
@@ -73,7 +79,7 @@ spec fn reports(listed: [Change], was: Order, lines: [Line], current: [Order]) -
   line = lines.first_where(it => it.section_id == was.section_id) else return true
   now = current.first_where(it => it.section_id == line.section_id)
   (now is some(order) and is_cut_alike(was, order)) or any change in listed {
-    change.section == line.section.name and change.was == was and change.now == now
+    change.label == line.section.name and change.was == was and change.now == now
   }
 }
 

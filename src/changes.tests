@@ -36,9 +36,9 @@ test "going by names, a section that's added, dropped or cut differently is a ch
   )
   expect by_name([rib, tail], [with_id(tail), with_id(rib)]).is_empty()
   expect by_name([rib, tail], [thick, shank]) == [
-    Change { section: "Rib", was: rib, now: thick },
-    Change { section: "Tail", was: tail, now: none },
-    Change { section: "Shank", was: none, now: shank },
+    Change { label: "Rib", was: rib, now: thick },
+    Change { label: "Tail", was: tail, now: none },
+    Change { label: "Shank", was: none, now: shank },
   ]
 }
 
@@ -74,7 +74,7 @@ test "withdrawing an approval that's just been cleared doesn't hide what changed
     here.rank(here.bo, "Round", ["Roast"])
     here.withdraw(here.ann)
     changed = here.ann.send(Server.sides.get(here.side_id)).since_my_approval else []
-    expect changed.map(change => change.section) == ["Round"]
+    expect changed.map(change => change.label) == ["Round"]
   })
 }
 

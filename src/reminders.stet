@@ -7,7 +7,7 @@ import ./side { Side }
 
 pub fn about_approval(saved: Side, seat: Seat) -> List<Text> {
   // It's said just when their screen says it, and so never of an approval that stands.
-  claim result.is_empty() == (changes.since_approval(saved, seat) is none)
+  claim result.is_empty() == (changes.cuts_since_approval(saved, seat) is none)
   claim if saved.approvals.at(seat) is not none { result.is_empty() }
   claim if not result.is_empty() {
     result[0] == "Your approval was cleared, so you'll need to approve again."
@@ -18,7 +18,7 @@ pub fn about_approval(saved: Side, seat: Seat) -> List<Text> {
   if saved.cleared_approval(seat) is none { return [] }
   var sentences: List<Text> = ["Your approval was cleared, so you'll need to approve again."]
   if saved.prices is some(now)
-      and billing.since_approval(saved.last_approved_prices.at(seat), now) is some(change) {
+      and billing.describe_repricing(saved.last_approved_prices.at(seat), now) is some(change) {
     sentences.push(change)
   }
 

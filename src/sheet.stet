@@ -24,6 +24,9 @@ pub data Sheet {
   lines: List<SheetLine>,
   prices: Prices?,
   price_revision: Int,
+
+  // These are for the notice of a cleared approval, and the first is none if the reader has no
+  // such approval. They aren't one record, since pages that are already open read them here.
   since_my_approval: List<Change>?,
   renamed_since_my_approval: List<Renaming>,
   last_approved_prices: Pair<Prices?>,
@@ -45,8 +48,8 @@ pub fn Sheet.new(saved: Side, take overview: Summary) -> Sheet {
 
   var since_my_approval: List<Change>? = none, renamed_since_my_approval = List<Renaming>()
   if overview.my_seat is some(seat) {
-    since_my_approval = changes.since_approval(saved, seat)
-    renamed_since_my_approval = changes.renamed_since_approval(saved, seat)
+    since_my_approval = changes.cuts_since_approval(saved, seat)
+    renamed_since_my_approval = changes.renamings_since_approval(saved, seat)
   }
 
   Sheet {

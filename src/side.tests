@@ -29,16 +29,16 @@ fn earlier_side() -> SideV1 {
 test "an earlier approval that stands follows a renamed section, and a cleared one goes by names" {
   var saved = Side.upgrade(earlier_side())
   expect side_rules.approvals_are_current(saved) and saved.approvals.first == noon
-  expect changes.since_approval(saved, :second)?.size == 0
+  expect changes.cuts_since_approval(saved, :second)?.size == 0
 
   agreement.replace_sections(edit saved, [blank_line("1", "Shoulder"), blank_line("2", "Rib")])
-  expect changes.since_approval(saved, :first)?.size == 0
-  expect changes.renamed_since_approval(saved, :first)
+  expect changes.cuts_since_approval(saved, :first)?.size == 0
+  expect changes.renamings_since_approval(saved, :first)
     == [Renaming { was: "Chuck", now: "Shoulder" }]
 
-  expect (changes.since_approval(saved, :second) else []).map(it => it.section)
+  expect (changes.cuts_since_approval(saved, :second) else []).map(it => it.label)
     == ["Chuck", "Shoulder"]
-  expect changes.renamed_since_approval(saved, :second).is_empty()
+  expect changes.renamings_since_approval(saved, :second).is_empty()
 }
 
 test "an upgrade doesn't make an earlier approval fit a sheet that it wasn't for" {

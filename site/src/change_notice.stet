@@ -1,29 +1,38 @@
 // Tells a customer whose approval was cleared what to look at before they approve again.
-import ../../share/billing { Prices }
-import ../../src/changes { Change, Renaming }
+import ../../share/billing
+import ../../share/seats { Seat }
+import ../../src/changes { Change }
+import ../../src/sheet { Sheet }
 
-pub view ChangeNotice(
-  changed: List<Change>,
-  renamed: List<Renaming>,
-  approved_prices: Prices?,
-  prices: Prices?,
-) {
-  <div class="alert warning change-notice">
-    <div>
-      <strong>"Your approval was cleared by a change."</strong>
-      if prices is some(now) { <p>{describe_prices(approved_prices, now)}</p> }
-      for i, name in renamed key i { <p>"{name.was} is now called {name.now}."</p> }
-      if changed.is_empty() { <p>"The cuts are the same as when you approved."</p> }
-      for i, change in changed key i { <p>"{change.section}: {describe(change)}"</p> }
-      if changed.size > 1 {
-        <small>"One change can shift whose turn it is in the ties below it."</small>
-      }
+// This shows nothing unless their approval was cleared.
+pub view ChangeNotice(proposal: Sheet, seat: Seat) {
+  if proposal.since_my_approval is some(changed) {
+    sentences = about_prices(proposal, seat) + about_names(proposal) + about_cuts(changed)
+    <div class="alert warning change-notice">
+      <div>
+        <strong>"Your approval was cleared by a change."</strong>
+        for i, sentence in sentences key i { <p>{sentence}</p> }
+        if changed.size > 1 {
+          <small>"One change can shift whose turn it is in the ties below it."</small>
+        }
+      </div>
     </div>
-  </div>
+  }
 }
 
-fn describe_prices(approved: Prices?, now: Prices) -> Text {
-  billing.since_approval(approved, now) else "The prices are the same as when you approved."
+fn about_prices(proposal: Sheet, seat: Seat) -> List<Text> {
+  now = proposal.prices else return []
+  approved = proposal.last_approved_prices.at(seat)
+  [billing.describe_repricing(approved, now) else "The prices are the same as when you approved."]
+}
+
+fn about_names(proposal: Sheet) -> List<Text> {
+  proposal.renamed_since_my_approval.map(name => "{name.was} is now called {name.now}.")
+}
+
+fn about_cuts(changed: [Change]) -> List<Text> {
+  if changed.is_empty() { return ["The cuts are the same as when you approved."] }
+  changed.map(change => "{change.label}: {describe(change)}")
 }
 
 fn describe(change: Change) -> Text {

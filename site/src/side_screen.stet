@@ -110,14 +110,7 @@ view Rankings(proposal: Sheet, seat: Seat) {
 }
 
 view ProposedSheet(proposal: Sheet, seat: Seat?) {
-  if proposal.since_my_approval is some(changed) and seat is some(mine) {
-    <ChangeNotice
-      changed={changed}
-      renamed={proposal.renamed_since_my_approval}
-      approved_prices={proposal.last_approved_prices.at(mine)}
-      prices={proposal.prices}
-    />
-  }
+  if seat is some(mine) { <ChangeNotice proposal={proposal} seat={mine}/> }
   <p class="muted">
     "Each section gets the cut that both accept with the best combined rank. Ties go to each customer in turn, starting with {proposal.side.customers.first.name}."
   </p>
