@@ -17,7 +17,7 @@ export query get(user: User, db: State, id: Text) -> Bill? {
         shown.prices == stored.prices
           and shown.weight == stored.weight
           and shown.charges == stored.charges()
-          and shown.is_final == (stored.weight is not none and stored.locked_at is not none)
+          and shown.is_billed == (stored.weight is not none and stored.locked_at is not none)
           and is_statement(db, user, id, stored, :first, shown.statements.first)
           and is_statement(db, user, id, stored, :second, shown.statements.second)
       } else {
@@ -31,7 +31,7 @@ export query get(user: User, db: State, id: Text) -> Bill? {
     weight: saved.weight,
     weight_revision: saved.weight_revision,
     charges: saved.charges(),
-    is_final: saved.is_billed(),
+    is_billed: saved.is_billed(),
     statements: Pair {
       first: statement(db, user, id, saved, :first),
       second: statement(db, user, id, saved, :second),

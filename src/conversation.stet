@@ -7,8 +7,8 @@ import ../share/seats { Seat }
 import ./access
 import ./account
 import ./event { Event, Happening, Message, max_entries_each }
-import ./side_mail
 import ./side { Side }
+import ./side_mail
 import ./state { State }
 
 // Anyone can choose any name, so `author_seat` says who wrote it. That's none for the farm.

@@ -15,8 +15,8 @@ import ./final_sheet { FinalSheet, Printout }
 import ./ledger { Payment }
 import ./opening
 import ./section_update { Basis, Preview, digest_of }
-import ./side_mail
 import ./side { Details, Side }
+import ./side_mail
 import ./side_rules
 import ./sides
 import ./state { State }

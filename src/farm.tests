@@ -2,6 +2,7 @@ import test_tabs { css, wait }
 import time
 import server/scenarios { checkpoint }
 import ./account
+import ./cut_list
 import ./helpers/accounts { id_of, invited, joined, rename_person, signed_in }
 import ./helpers/inbox { Email, inbox_of, ready }
 import ./helpers/scene { Scene, details }
@@ -11,7 +12,6 @@ import ./opening { check_not_past }
 import ./people
 import ./side { Details }
 import ./sides
-import ./cut_list
 
 with scenarios
 

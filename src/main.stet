@@ -13,10 +13,10 @@ import server/http
 import server/private_rows
 import server/saved_state
 import ./access
-import ./side_mail
 import ./people
 import ./routes
 import ./secrecy  // so that it's proved
+import ./side_mail
 import ./state { database }
 
 // Only these functions can look inside a saved side, its conversation or its payments.

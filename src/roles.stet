@@ -4,7 +4,7 @@ import calls
 
 pub type Role = customer | farmer | admin
 
-// The gap is for roles that you add later, since a saved rank can't change its meaning.
+// Accounts are saved with these ranks, so none of them can change its meaning.
 pub table Role.rank(self) -> Int {
   :customer => 0
   :farmer   => 1

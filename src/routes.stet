@@ -7,13 +7,12 @@ import ./bills
 import ./conversation
 import ./cut_list
 import ./farm
-import ./side_mail
 import ./people
 import ./reset
+import ./side_mail
 import ./sides
 import ./state { database }
 
-// To keep one user from filling the server, add `calls_per_tenant` (`stet doc OVERLOAD`).
 pub fn config() -> http.Config {
   http.Config {
     logged_params: ["id"],  // The log shows each mutation's id, so it mustn't be a secret.

@@ -69,7 +69,7 @@ pub fn payments_are_hidden_on_bills(
   proof_only(identical(before, after))
 }
 
-pub fn payments_are_hidden_in_lists(
+pub fn payments_are_hidden_in_balances(
   edit db: State,
   user: User,
   key: (Text, Text),
@@ -100,7 +100,7 @@ pub fn payments_are_hidden_on_sheets(
 }
 
 // Nor do the statuses in the list of sides, or its order.
-pub fn payments_are_hidden_among_sides(
+pub fn payments_are_hidden_in_list_of_sides(
   edit db: State,
   user: User,
   key: (Text, Text),

@@ -8,9 +8,9 @@ import ./agreement
 import ./conversation
 import ./event { Happening }
 import ./matching { Ranking }
-import ./side_mail
 import ./sheet { Sheet, Version }
 import ./side { Side }
+import ./side_mail
 import ./side_rules
 import ./state { State }
 import ./summary { Summary }

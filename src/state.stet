@@ -81,8 +81,7 @@ pub const store_options: saved_state.Options = saved_state.Options {
   members: members.Options {
     token_transport: :cookie,
     names: :confirmed_emails,
-    // So that an admin who leaves can be removed by another. Any admin can then demote or disable
-    // the rest, so say that in your README.
+    // Any admin can demote or disable the rest, so that one who leaves can be removed by another.
     top_role: Role.admin.rank(),
   },
 }
@@ -122,7 +121,7 @@ pub State is saved_state.Stored {
     })
 
     kept_farmers_parts = tx.keeps_rule(
-      "only a farmer opens, edits, locks or removes a side",
+      "only a farmer opens, edits, prices, weighs, locks or removes a side",
       is_customers_change or is_farmer,
     )
     proved require kept_farmers_parts

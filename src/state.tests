@@ -138,8 +138,8 @@ fn ann_accepts_roast(edit saved: Side) {
   set_line(edit saved, rib_line(["Steaks", "Roast"], ["Steaks"]))
 }
 
-test "only a farmer opens, edits, locks or removes a side" {
-  rule = "only a farmer opens, edits, locks or removes a side"
+test "only a farmer opens, edits, prices, weighs, locks or removes a side" {
+  rule = "only a farmer opens, edits, prices, weighs, locks or removes a side"
   expect broken_by_opening(blank_side(), "fay") is none
   expect broken_by_opening(blank_side(), "ann") == rule
   expect broken_by_edit(blank_side(), "ann", it => { it.details.title = "Mine" }) == rule
@@ -310,7 +310,7 @@ test "only a farmer sets prices, and nobody removes them" {
   before = each(approved_side(), approved_priced_side())
   expect broken_by_edit(before, "fay", it => reprice(edit it, high)) is none
   expect broken_by_edit(before, "ann", it => reprice(edit it, high))
-    == "only a farmer opens, edits, locks or removes a side"
+    == "only a farmer opens, edits, prices, weighs, locks or removes a side"
   expect broken_by_edit(priced_side(), "fay", it => reprice(edit it, none))
     == "a side's prices are never removed"
 }
@@ -372,7 +372,7 @@ test "nobody is billed at prices that they didn't approve" {
 test "only a farmer weighs a side, only once it's priced, and each change is counted" {
   expect broken_by_edit(approved_priced_side(), "fay", weigh) is none
   expect broken_by_edit(priced_side(), "ann", weigh)
-    == "only a farmer opens, edits, locks or removes a side"
+    == "only a farmer opens, edits, prices, weighs, locks or removes a side"
   expect broken_by_edit(agreed_side(), "fay", weigh) == "only a priced side is weighed"
   expect broken_by_opening(Side { ..blank_side(), weight: 400 }, "fay")
     == "only a priced side is weighed"

@@ -14,9 +14,9 @@ test "a weight doesn't clear an approval, or outdate one or a lock that's on its
     here.bo.send(approval)
     locking = here.lock_call()
     here.weigh(373)
-    expect here.approvers() == ["ann", "bo"] and not here.bill().is_final
+    expect here.approvers() == ["ann", "bo"] and not here.bill().is_billed
     here.farmer.send(locking)
-    expect here.bill().is_final
+    expect here.bill().is_billed
   })
 }
 
@@ -26,7 +26,7 @@ test "a weight is entered and corrected after the lock, and Messages gives the f
     here.approve_both()
     here.lock()
     locked = here.sheet()
-    expect here.bill().charges is none and not here.bill().is_final
+    expect here.bill().charges is none and not here.bill().is_billed
     here.weigh(372.5)
     for _ in 0..2 { here.weigh(327.5) }
     expect here.bill().charges?.total == 1_831.01 and here.sheet() == locked

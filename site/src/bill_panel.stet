@@ -16,7 +16,7 @@ pub view BillPanel(side: Summary, bill: Bill, is_farmer: Bool) {
 
 view ChargesCard(side: Summary, bill: Bill, is_farmer: Bool) {
   <div class="card stack charges">
-    if bill.is_final {
+    if bill.is_billed {
       <h2>"Charges"</h2>
     } else if bill.charges is not none {
       <h2>"Estimate"</h2>

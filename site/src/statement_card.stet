@@ -27,7 +27,7 @@ pub view StatementCard(
       if bill.charges is some(charges) {
         <div>
           <dt>
-            if bill.is_final { "Share" } else { "Estimated share" }
+            if bill.is_billed { "Share" } else { "Estimated share" }
           </dt>
           <dd>{dollars(charges.shares.at(seat))}</dd>
         </div>
