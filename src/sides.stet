@@ -70,11 +70,15 @@ export mutation rank(
       and agreement.is_reranked(before, after, own, section_id, ranking)
   }
 
+  // The proof of State.rules needs this for "a conversation is never edited", "nobody writes in
+  // someone else's name" and "nobody goes over their share of a conversation".
+  claim if succeeds { state.only_adds_own_entries(old db, db, old tx.user_id) }
+
   var saved = access.visible_side(db, user, id)
   (seat, old_approvals) = (access.own_seat(user, saved), saved.approvals)
 
-  // A ranking can only put its own section in dispute. Comparing `disputed_sections` before and
-  // after would do too, but the thorough proof of State.rules for conversations then fails.
+  // The other customer is told if this section is newly in dispute. The side's stage can't show
+  // that, since another section may be in dispute already.
   was_disputed = saved.is_section_disputed(section_id)
   section_name = agreement.rank(edit saved, seat, section_id, was, ranking)
   db.sides.put(id, Private(id, saved))

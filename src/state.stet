@@ -385,6 +385,18 @@ pub spec fn State.ledger(self, side_id: Str, customer_id: Str) -> Ledger {
   inside(row)
 }
 
+// Each entry is as it was, or else is new, and is this author's and within their share. This is for
+// claims, and says what the first three of `conversation_rules` need.
+pub spec fn only_adds_own_entries(before: State, after: State, author_id: Str) -> Bool {
+  every key: (Text, Text) {
+    identical(after.events.row(key), before.events.row(key))
+      or (before.events.row(key) is none
+        and after.events.row(key) is some(row)
+        and row.read(private_rows.read_as(key.0))?.author_id == author_id
+        and after.events.count_by(it => it.author, (key.0, author_id)) <= event.max_entries_each)
+  }
+}
+
 // The claim in main.stet lets only the rules and the invariants call this.
 fn inside<T>(stored: Private<T>) -> read T {
   stored.read(private_rows.read_as(stored.owner)) else never
