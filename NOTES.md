@@ -51,8 +51,8 @@ Emails about a side:
 
 ## Other rules
 People:
-- Someone who joins has nothing to see until a farmer gives them a side.
-- People choose their own names, and a new one shows everywhere but on a locked side's butcher's sheet. A name is one line, with no control characters.
+- Anyone can join, and has nothing to see until a farmer gives them a side.
+- People choose their own names, and a new one shows everywhere but on a locked side's butcher's sheet.
 - A farmer can also be one of a side's customers, and can still price it, weigh it and record their own payments. In its messages and emails they count as its customer.
 - A person who shares a side can't have their invitation deleted.
 
@@ -66,7 +66,6 @@ The cut list and a side's sections:
 Money:
 - Beef and cutting are each $0 to $50 a pound, and the slaughter fee is $0 to $1,000. A side gets all three at once.
 - A hanging weight is 50 to 1,000 lb. A payment or a refund is $0.01 to $100,000, with an optional note of up to 200 characters, which that customer can read.
-- Saving the prices or the weight that a side already has changes nothing, and succeeds however late it is. Once the side is locked, any prices are refused.
 - A customer sees the prices beside Approve. If their approval is cleared, the notice gives the prices that they approved and the new ones. A tab that's still on a release from before prices can't approve a priced side until it's reloaded.
 - For a side without prices, the question before the lock adds "This side has no prices. Once it's locked, it can never be billed here."
 - A priced side has a Bill tab, with the prices, the weight, the charges, and the reader's share and payments. Once there's a bill, it gives their balance as "$12.50 due", "Paid in full" or "$12.50 to be refunded". A farmer sees both customers'.
